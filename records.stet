@@ -22,7 +22,7 @@ pub fn Value.is_same_kind(self, other: Value) -> Bool {
 }
 
 // A mistake in how a field was described or used. Each case holds the field's name.
-pub type FieldError = missing(Text) | repeated(Text) | wrong_kind(Text)
+pub type FieldError = missing(Text) | repeated(Text) | wrong_kind(Text) | overflow(Text)
 
 FieldError is Shown {
   fn text(self) -> Text {
@@ -30,6 +30,7 @@ FieldError is Shown {
       :missing(field) => "the record has no field named {field}"
       :repeated(field) => "{field} is named twice"
       :wrong_kind(field) => "{field} holds another kind of value"
+      :overflow(field) => "the edits make {field} too large for an Int"
     }
   }
 }

@@ -2,8 +2,13 @@
 
 pub module
 
+import ./edits
 import ./records
 
 pub type Record = records.Record
 pub type Value = records.Value
 pub type FieldError = records.FieldError
+pub type Change = edits.Change
+pub type Effect = edits.Effect
+pub type Effort = edits.Effort
+pub type Edit = edits.Edit

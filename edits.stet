@@ -1,0 +1,61 @@
+// Edits, and the record that a set of them makes.
+
+import ./records { FieldError, Record, Value }
+
+pub type Change = set(Value) | add(Int)
+pub data Effect { field: Text, change: Change }
+
+// An effort is in any unit that the caller likes. If one could be negative, adding an edit would
+// make a set cheaper, and sets couldn't be tried in order.
+pub type Effort = Int where it >= 0
+
+// One thing that could be done. The edits of one field are alternatives to each other.
+pub data Edit {
+  field: Text,
+  change: Change,
+  effort: Effort,
+  side_effects: List<Effect> = [],
+  label: Text = "",  // The caller's own words for it, which the search only hands back.
+}
+
+// Returns the edit's own change, and then its side effects.
+pub fn Edit.effects(self) -> List<Effect> {
+  [Effect { field: @field, change: @change }] + @side_effects
+}
+
+// Two edits can't both be made if they edit one field, or would set a field to different values.
+pub fn Edit.clashes_with(self, other: Edit) -> Bool {
+  @field == other.field
+    or other.contradicts(@field, @change)
+    or @side_effects.any(effect => other.contradicts(effect.field, effect.change))
+}
+
+fn Edit.contradicts(self, field: Str, change: Change) -> Bool {
+  if change is not :set(_) { return false }
+
+  (@field == field and @change is :set(_) and @change != change) or @side_effects.any(effect => {
+    effect.field == field and effect.change is :set(_) and effect.change != change
+  })
+}
+
+// Returns the record with these edits made. Every `set` comes before every `add`, so the order of
+// edits that don't clash makes no difference.
+pub fn apply(record: Record, edits: [Edit]) -> Record fails FieldError {
+  effects = edits.flat_map(each => each.effects())
+  var edited = copy record
+  for effect in effects {
+    if effect.change is :set(value) {
+      if not record.value(effect.field).is_same_kind(value) { fail :wrong_kind(effect.field) }
+      edited.values[effect.field] = value
+    }
+  }
+
+  for effect in effects {
+    if effect.change is :add(amount) {
+      sum = edited.number(effect.field).checked_add(amount) else fail :overflow(effect.field)
+      edited.values[effect.field] = :number(sum)
+    }
+  }
+
+  edited
+}
