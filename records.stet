@@ -22,7 +22,14 @@ pub fn Value.is_same_kind(self, other: Value) -> Bool {
 }
 
 // A mistake in how a field was described or used. Each case holds the field's name.
-pub type FieldError = missing(Text) | repeated(Text) | wrong_kind(Text) | overflow(Text)
+pub type FieldError =
+  | missing(Text)
+  | repeated(Text)
+  | wrong_kind(Text)
+  | no_direction(Text)
+  | unlisted_word(Text)
+  | overflow(Text)
+  | too_much_effort(Text)
 
 FieldError is Shown {
   fn text(self) -> Text {
@@ -30,7 +37,10 @@ FieldError is Shown {
       :missing(field) => "the record has no field named {field}"
       :repeated(field) => "{field} is named twice"
       :wrong_kind(field) => "{field} holds another kind of value"
+      :no_direction(field) => "an edit changes {field}, but the rules give it no direction"
+      :unlisted_word(field) => "{field} has a word that its direction doesn't list"
       :overflow(field) => "the edits make {field} too large for an Int"
+      :too_much_effort(field) => "an edit of {field} makes the total effort too large for an Int"
     }
   }
 }

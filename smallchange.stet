@@ -4,6 +4,7 @@ pub module
 
 import ./edits
 import ./records
+import ./rules
 
 pub type Record = records.Record
 pub type Value = records.Value
@@ -12,3 +13,5 @@ pub type Change = edits.Change
 pub type Effect = edits.Effect
 pub type Effort = edits.Effort
 pub type Edit = edits.Edit
+pub type Direction = rules.Direction
+pub type Rules = rules.Rules

@@ -1,0 +1,100 @@
+// Which way each field may move, and so which edits are open to a record.
+
+import ./edits { Change, Edit, Effect }
+import ./records { FieldError, Record, Value }
+
+// `up` and `down` are for numbers and flags, where false is below true. `along` is for words, and
+// only lets a field move to a later one in its list.
+pub type Direction = locked | up | down | along(List<Text>) | free
+
+// Every field that an edit or a side effect names needs a direction. The others never change.
+pub data Rules { directions: Map<Text, Direction>, edits: List<Edit> }
+
+// Returns the edits that change their own field, and move no field against its direction. The
+// others aren't mistakes, so that one set of rules can serve many records.
+pub fn Rules.open_edits(self, record: Record) -> List<Edit> fails FieldError {
+  @check(record)
+  @edits.filter(each => {
+    changes_its_field(record, each) and each.effects().all(effect => @permits(record, effect))
+  })
+}
+
+// Without this, someone who has a degree could be told to get it, for the sake of its side effects.
+fn changes_its_field(record: Record, candidate: Edit) -> Bool {
+  match candidate.change {
+    :set(value) => record.values.get(candidate.field) != value
+    :add(amount) => amount != 0
+  }
+}
+
+// Each effect is judged alone, so any subset of a suggestion keeps to the directions too.
+fn Rules.permits(self, record: Record, effect: Effect) -> Bool {
+  direction = @directions.get(effect.field) else return false
+  before = record.values.get(effect.field) else return false
+  match effect.change {
+    :set(after) => direction.allows(before, after)
+    :add(amount) => direction.allows(:number(0), :number(amount))
+  }
+}
+
+fn Direction.allows(self, before: Value, after: Value) -> Bool {
+  before == after or match self {
+    :locked => false
+    :up => is_below(before, after)
+    :down => is_below(after, before)
+    :along(words) =>
+      position(words, before) is some(from) and position(words, after) is some(to) and from < to
+    :free => true
+  }
+}
+
+table is_below(low: Value, high: Value) -> Bool {
+  :number(a) | :number(b) => a < b
+  :flag(a)   | :flag(b)   => b and not a
+  _          | _          => false
+}
+
+fn position(words: [Text], value: Value) -> Int? {
+  :word(word) = value else return none
+  words.find(word)
+}
+
+// Finds mistakes before the search, which might never reach the edit that has one.
+fn Rules.check(self, record: Record) fails FieldError {
+  for field, direction in @directions { direction.check(field, record.value(field)) }
+
+  var total_effort = 0
+  for each in @edits {
+    total_effort = total_effort.checked_add(each.effort) else fail :too_much_effort(each.field)
+    var named = Set<Text>()
+    for effect in each.effects() {
+      if named.has(effect.field) { fail :repeated(effect.field) }
+      named.add(effect.field)
+      @check_change(record, effect.field, effect.change)
+    }
+  }
+}
+
+fn Rules.check_change(self, record: Record, field: Str, change: Change) fails FieldError {
+  before = record.value(field)
+  direction = @directions.get(field) else fail :no_direction(field)
+  match change {
+    :set(after) => {
+      if not before.is_same_kind(after) { fail :wrong_kind(field) }
+      direction.check(field, after)
+    }
+    :add(_) => if before is not :number(_) { fail :wrong_kind(field) }
+  }
+}
+
+// Fails if this direction can't tell where the value stands.
+fn Direction.check(self, field: Str, value: Value) fails FieldError {
+  match self {
+    :up | :down => if value is :word(_) { fail :wrong_kind(field) }
+    :along(words) => {
+      :word(word) = value else fail :wrong_kind(field)
+      if not words.has(word) { fail :unlisted_word(field) }
+    }
+    :locked | :free => {}
+  }
+}
