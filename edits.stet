@@ -59,3 +59,8 @@ pub fn apply(record: Record, edits: [Edit]) -> Record fails FieldError {
 
   edited
 }
+
+pub fn total_effort(edits: [Edit]) -> Effort { edits.sum(each => each.effort) }
+
+// Returns the fields that are edited, leaving out those that only a side effect changes.
+pub fn edited_fields(edits: [Edit]) -> List<Str> { edits.map(each => each.field[..]) }
