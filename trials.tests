@@ -1,0 +1,32 @@
+fn zeros() -> Record {
+  Record.of([("a", :number(0)), ("b", :number(0)), ("c", :number(0))])
+}
+
+fn raises(fields: [Str]) -> List<Edit> {
+  fields.map(field => Edit { field, change: :add(1), effort: 1 })
+}
+
+test "edits that make no difference are dropped" {
+  var budget = Budget { tests_left: 100 }
+  kept = strip(zeros(), raises(["a", "b", "c"]), edit budget, record => record.number("b") == 1)
+  expect kept == raises(["b"])
+}
+
+test "an edit goes too if it only made up for one that's dropped after it" {
+  var budget = Budget { tests_left: 100 }
+  kept = strip(zeros(), raises(["a", "b", "c"]), edit budget, record => {
+    record.number("a") == 1 and record.number("c") >= record.number("b")
+  })
+
+  expect kept == raises(["a"])
+}
+
+test "a set that's only partly stripped when the tests run out isn't returned" {
+  var budget = Budget { tests_left: 2 }, calls = 0
+  expect strip(zeros(), raises(["a", "b", "c"]), edit budget, _ => {
+    calls += 1
+    false
+  }) fails OutOfTests {}
+
+  expect calls == 2
+}
