@@ -1,0 +1,94 @@
+fn applicant() -> Record {
+  Record.of([
+    ("age", :number(22)),
+    ("income", :number(30)),
+    ("debt", :number(20)),
+    ("savings", :number(8)),
+    ("cosigner", :flag(false)),
+  ])
+}
+
+fn repay(amount: Int, effort: Effort) -> Edit {
+  side_effects: List<Effect> = [Effect { field: "savings", change: :add(-amount) }]
+  Edit { field: "debt", change: :add(-amount), effort, side_effects, label: "repay {amount}" }
+}
+
+fn loan_rules() -> Rules {
+  Rules {
+    directions: Map.of_pairs([
+      ("age", :locked),
+      ("income", :up),
+      ("debt", :down),
+      ("savings", :free),
+      ("cosigner", :up),
+    ]),
+    edits: [
+      Edit { field: "age", change: :add(10), effort: 0, label: "be older" },
+      Edit { field: "income", change: :add(5), effort: 3, label: "earn 5" },
+      Edit { field: "income", change: :add(10), effort: 8, label: "earn 10" },
+      repay(5, 1),
+      repay(10, 2),
+      Edit { field: "cosigner", change: :set(:flag(true)), effort: 9, label: "cosign" },
+    ],
+  }
+}
+
+fn approves(record: Record) -> Bool {
+  record.number("savings") >= 0
+    and (record.number("age") > 30
+      or record.flag("cosigner")
+      or record.number("income") - record.number("debt") >= 20)
+}
+
+fn summary(found: [Suggestion]) -> List<Text> {
+  found.map(each => "{each.effort}: {each.edits.map(one => one.label).join(", ")}")
+}
+
+test "the suggestions are the cheapest that share no field" {
+  :found(found) = suggest(applicant(), loan_rules(), approves) else panic("none was found")
+  expect summary(found) == ["4: repay 5, earn 5", "9: cosign"]
+  expect found[0].record.number("savings") == 3
+}
+
+test "an overlapping suggestion only has to spare one field of each earlier one" {
+  outcome = suggest(applicant(), loan_rules(), approves, Options { variety: :overlapping })
+  expect outcome is :found(found)
+    and summary(found) == ["4: repay 5, earn 5", "8: earn 10", "9: cosign"]
+}
+
+test "the search stops when it has as many as were asked for" {
+  outcome = suggest(applicant(), loan_rules(), approves, Options { max_suggestions: 1 })
+  expect outcome is :found(found) and summary(found) == ["4: repay 5, earn 5"]
+}
+
+expect suggest(applicant(), loan_rules(), _ => true) == :already_accepted
+expect suggest(applicant(), loan_rules(), record => record.number("age") > 30) == :impossible
+expect suggest(applicant(), Rules { directions: Map(), edits: [] }, approves) == :impossible
+
+test "running out of tests is never taken to mean that nothing would help" {
+  expect suggest(applicant(), loan_rules(), approves, Options { max_tests: 1 }) == :cut_short([])
+}
+
+test "a mistake in the rules is reported even if the record is accepted" {
+  var misspelled = loan_rules()
+  misspelled.directions["agee"] = :locked
+  expect suggest(applicant(), misspelled, _ => true) fails :missing("agee")
+}
+
+port Lender {
+  decide(record: Record) -> yes | no | down
+}
+
+data LenderDown {}
+
+test "the test can use a port, and its failure stops the search" {
+  Lender.decide.answer_next(:no)
+  Lender.decide.answer_next(:down)
+  expect suggest(applicant(), loan_rules(), record => match Lender.decide(record) {
+    :yes => true
+    :no => false
+    :down => fail LenderDown {}
+  }) fails LenderDown {}
+
+  expect Lender.decide.calls.size == 2
+}

@@ -1,0 +1,32 @@
+// What a search returns, and what makes two suggestions different.
+
+import ./edits { Edit, Effort, apply, edited_fields, total_effort }
+import ./records { FieldError, Record }
+
+pub data Suggestion {
+  edits: List<Edit>,
+  effort: Effort,
+  record: Record,  // The record with those edits made, which the test accepted.
+}
+
+pub fn Suggestion.of(record: Record, take edits: List<Edit>) -> Suggestion fails FieldError {
+  Suggestion { effort: total_effort(edits), record: apply(record, edits), edits }
+}
+
+// How a suggestion has to differ from each one before it. With `separate` it edits none of that
+// one's fields, and with `overlapping` it leaves at least one of them alone.
+pub type Variety = separate | overlapping
+
+// Whether a suggestion that edits these fields may follow the earlier ones.
+pub fn Variety.admits(self, earlier: [Suggestion], fields: [Str]) -> Bool {
+  earlier.all(suggestion => match self {
+    :separate => not suggestion.edits.any(each => fields.has(each.field))
+    :overlapping => not suggestion.edits.all(each => fields.has(each.field))
+  })
+}
+
+pub type Outcome =
+  | already_accepted
+  | found(List<Suggestion>)      // As many as were asked for, or else all that there are.
+  | impossible                   // Every allowed set of edits was refused.
+  | cut_short(List<Suggestion>)  // There were too many sets to try. The list may be empty.
