@@ -1,0 +1,208 @@
+// Compares the package with a model that tries every subset, on small worlds whose test is
+// arbitrary. The model works on plain arrays, and calls nothing of the package's.
+
+import random
+import smallchange { Change, Direction, Edit, Effect, Options, Record, Rules, Suggestion, suggest }
+
+const field_count = 5
+const edit_count = 9
+
+type Numbers = [Int; field_count]
+type Way = locked | up | down | free
+type Step { field: Size, is_set: Bool, amount: Int }
+type Move { steps: List<Step>, effort: Size }  // The first step is the edit's own.
+type World { seed: u32, start: Numbers, ways: List<Way>, moves: List<Move>, rarity: Int }
+
+fn draw_world(seed: u32) -> World {
+  var rng = random.new(seed), start: Numbers = [0; field_count], moves = List<Move>()
+  for edit number in start { number = rng.between(-1, 1) }
+  mix = [Way.locked, Way.up, Way.down, Way.free, Way.free, Way.free, Way.free]
+  ways = List.filled_by(field_count, _ => mix[rng.below(mix.size)])
+  for _ in 0..edit_count {
+    fields = rng.sample(List.filled_by(field_count, i => i), rng.between(1, 2))
+    steps = fields.map(field => Step { field, is_set: rng.chance(0.4), amount: rng.between(-2, 2) })
+    moves.push(Move { steps, effort: rng.below(5) })
+  }
+
+  World { seed, start, ways, moves, rarity: rng.between(3, 12) }
+}
+
+// The verdicts follow no pattern, so more of a good edit may well be refused.
+fn World.accepts(self, numbers: Numbers) -> Bool {
+  var key = 0
+  for number in numbers { key = key * 64 + number + 32 }
+  var rng = random.stream(@seed, key)
+  rng.below(@rarity) == 0
+}
+
+fn World.is_forward(self, field: Size, distance: Int) -> Bool {
+  match @ways[field] {
+    :locked => distance == 0
+    :up => distance >= 0
+    :down => distance <= 0
+    :free => true
+  }
+}
+
+fn World.distance(self, step: Step) -> Int {
+  if step.is_set { step.amount - @start[step.field] } else { step.amount }
+}
+
+fn World.is_allowed(self, moves: [Move]) -> Bool {
+  steps = moves.flat_map(move => move.steps)
+  sets = steps.filter(step => step.is_set)
+  Set.of(fields_of(moves)).size == moves.size
+    and moves.all(move => @distance(move.steps[0]) != 0)
+    and steps.all(step => @is_forward(step.field, @distance(step)))
+    and sets.all(a => sets.all(b => a.field != b.field or a.amount == b.amount))
+}
+
+fn World.after(self, moves: [Move]) -> Numbers {
+  var numbers = @start
+  for field in 0..field_count {
+    steps = moves.flat_map(move => move.steps).filter(step => step.field == field)
+    base = steps.first_where(step => step.is_set)?.amount else @start[field]
+    numbers[field] = base + steps.filter(step => not step.is_set).sum(step => step.amount)
+  }
+
+  numbers
+}
+
+fn World.accepted_sets(self) -> List<List<Move>> {
+  var subsets: List<List<Move>> = [[]]
+  for move in @moves { subsets.append(subsets.map(subset => subset + [move])) }
+  subsets.filter(subset => @is_allowed(subset) and @accepts(@after(subset)))
+}
+
+fn fields_of(moves: [Move]) -> List<Int> { moves.map(move => Int(move.steps[0].field)) }
+
+fn effort_of(moves: [Move]) -> Int { moves.sum(move => move.effort) }
+
+fn differs(later: [Move], earlier: [Move], may_overlap: Bool) -> Bool {
+  in_common = fields_of(earlier).count(field => fields_of(later).has(field))
+  if may_overlap { in_common < earlier.size } else { in_common == 0 }
+}
+
+// These translate between the model and the package.
+
+fn record_of(numbers: Numbers) -> Record {
+  Record.of(List.filled_by(field_count, i => ("{i}", :number(numbers[i]))))
+}
+
+fn numbers_of(record: Record) -> Numbers {
+  var numbers: Numbers = [0; field_count]
+  for i in 0..field_count { numbers[i] = record.number("{i}") }
+  numbers
+}
+
+fn change_of(step: Step) -> Change {
+  if step.is_set { :set(:number(step.amount)) } else { :add(step.amount) }
+}
+
+table direction_of(way: Way) -> Direction {
+  :locked => :locked
+  :up     => :up
+  :down   => :down
+  :free   => :free
+}
+
+fn World.rules(self) -> Rules {
+  var rules = Rules { directions: Map(), edits: [] }
+  for field, way in @ways { rules.directions["{field}"] = direction_of(way) }
+  for i, move in @moves {
+    rules.edits.push(Edit {
+      field: "{move.steps[0].field}",
+      change: change_of(move.steps[0]),
+      effort: move.effort,
+      side_effects: move.steps[1..].map(step => Effect {
+        field: "{step.field}",
+        change: change_of(step),
+      }),
+      label: "{i}",
+    })
+  }
+
+  rules
+}
+
+fn World.moves_of(self, suggestion: Suggestion) -> List<Move> {
+  suggestion.edits.map(each => @moves[each.label.to_int() else panic("a label is a position")])
+}
+
+// Checks what holds of any one suggestion. `seen` has all that the test was run on.
+fn check_suggestion(world: World, suggestion: Suggestion, seen: [Numbers]) {
+  moves = world.moves_of(suggestion)
+  numbers = numbers_of(suggestion.record)
+  expect world.is_allowed(moves) and numbers == world.after(moves)
+  expect seen.has(numbers) and world.accepts(numbers)
+  expect suggestion.effort == effort_of(moves)
+  for at in 0..moves.size {
+    dropped = world.after(moves[..at] + moves[at + 1..])
+    expect seen.has(dropped) and not world.accepts(dropped)
+  }
+}
+
+fn check_search(world: World, options: Options) {
+  var seen = List<Numbers>()
+  outcome = suggest(record_of(world.start), world.rules(), record => {
+    seen.push(numbers_of(record))
+    world.accepts(numbers_of(record))
+  }, options)
+
+  expect seen.size <= options.max_tests
+  for numbers in seen {
+    for field, number in numbers { expect world.is_forward(field, number - world.start[field]) }
+  }
+
+  expect (outcome is :already_accepted) == world.accepts(world.start)
+  if outcome is :already_accepted { return }
+
+  // These are the accepted sets that could come next.
+  var rivals = world.accepted_sets()
+  found = match outcome {
+    :found(list) | :cut_short(list) => list
+    :impossible | :already_accepted => List<Suggestion>()
+  }
+
+  for suggestion in found {
+    check_suggestion(world, suggestion, seen)
+    moves = world.moves_of(suggestion)
+    expect rivals.any(rival => rival.size == moves.size and rival.all(move => moves.has(move)))
+    expect rivals.all(rival => effort_of(rival) >= suggestion.effort)
+    rivals.retain(rival => differs(rival, moves, options.variety is :overlapping))
+  }
+
+  expect found.size <= options.max_suggestions
+  expect found.map(suggestion => suggestion.effort).is_sorted()
+  if outcome is :cut_short(_) {
+    expect options.max_tests < 1_000  // That's ample for every subset.
+  } else {
+    expect (outcome is :impossible) == found.is_empty()
+    expect found.size == options.max_suggestions or rivals.is_empty()
+  }
+}
+
+type FewSuggestions = Int where 1 <= it <= 6
+type FewTests = Int where 1 <= it <= 40
+
+test "a full search agrees with the model" (seed: u32, max_suggestions: FewSuggestions) {
+  for variety in smallchange.Variety.all {
+    check_search(draw_world(seed), Options { max_suggestions, variety })
+  }
+}
+
+test "a search that's short of tests keeps every promise" (seed: u32, max_tests: FewTests) {
+  for variety in smallchange.Variety.all {
+    check_search(draw_world(seed), Options { max_tests, variety })
+  }
+}
+
+test "the drawn worlds often need several edits at once" {
+  var count = 0
+  for seed in 0..100 {
+    sets = draw_world(u32(seed)).accepted_sets()
+    if not sets.is_empty() and sets.all(moves => moves.size >= 2) { count += 1 }
+  }
+
+  expect count >= 10
+}
