@@ -1,0 +1,122 @@
+// Finds a good set of edits when there are too many cheaper ones to try them all.
+//
+// It starts from drastic sets, since those are the likeliest to pass, and eases off an accepted
+// one as far as the test allows. Then it keeps disturbing the best so far and easing that off, in
+// the hope of trading a costly edit for a cheap one.
+
+import random { Rng }
+import ./edits { Edit, total_effort }
+import ./queue { fits }
+import ./records { FieldError, Record }
+import ./trials { Budget, OutOfTests, passes, strip }
+
+// The edits of one field, cheapest first.
+type Ladder = List<Edit> where it.size > 0
+
+// Returns the cheapest accepted set that it comes across, stripped. It stops improving one after
+// about `share` tests, but spends the whole budget before it returns none.
+pub fn guess<E>(
+  record: Record,
+  open: [Edit],
+  is_wanted: fn([Str]) -> Bool,
+  share: Size,
+  edit budget: Budget,
+  accepts: fn(Record) -> Bool fails E,
+) -> List<Edit>? fails E | FieldError {
+  ladders = ladders_of(open.filter(each => fits([], each, is_wanted)))
+  if ladders.is_empty() { return none }
+
+  stop_at = budget.tests_left - share
+  var best: List<Edit>? = none
+  var rng = random.new(0)  // A fixed seed, so that the same question gets the same answer.
+  var trial = with_more([], ladders, ladders.size, 1.0, is_wanted, edit rng)
+  {
+    while best is none or budget.tests_left > stop_at {
+      if passes(record, trial, edit budget, accepts) {
+        eased = ease(record, ladders, trial, edit budget, accepts)
+        if best is not some(rival) or total_effort(eased) < total_effort(rival) {
+          best = strip(record, eased, edit budget, accepts)
+        }
+      }
+
+      count = rng.between(1, if best is none { ladders.size } else { min(3, ladders.size) })
+      boldness = rng.float()
+      trial = with_more(best else [], ladders, count, boldness, is_wanted, edit rng)
+    }
+  } catch OutOfTests(_) {}
+
+  best
+}
+
+fn ladders_of(edits: [Edit]) -> List<Ladder> {
+  var by_field = Map<Text, Ladder>()
+  for each in edits.sorted_by(one => one.effort) {
+    if edit by_field.get(each.field) is some(ladder) {
+      ladder.push(each)
+    } else {
+      by_field[each.field] = [each]
+    }
+  }
+
+  by_field.values()
+}
+
+// Returns the base with new edits for `count` random fields, where they fit. Each is its field's
+// costliest with a chance of `boldness`. The new ones go first, so that they're eased off last.
+// The old ones are eased off from the costliest, or half the time at random, to get out of a rut.
+fn with_more(
+  base: [Edit],
+  ladders: [Ladder],
+  count: Size,
+  boldness: F64,
+  is_wanted: fn([Str]) -> Bool,
+  edit rng: Rng,
+) -> List<Edit> {
+  var chosen = copy base, order = List.filled_by(ladders.size, at => at)
+  if rng.chance(0.5) { rng.shuffle(edit chosen) } else { chosen.sort_by(each => each.effort) }
+  rng.shuffle(edit order)
+  for at in order.first_items(count) {
+    ladder = ladders[at]
+    extra = ladder[if rng.chance(boldness) { ladder.size - 1 } else { rng.below(ladder.size) }]
+    others = chosen.filter(each => each.field != extra.field)
+    if fits(others, extra, is_wanted) { chosen = [extra] + others }
+  }
+
+  chosen
+}
+
+// Drops each edit of an accepted set, last first, or else swaps it for a cheaper one of its field.
+// The bisection supposes that more effort helps more. Where that's wrong it only misses a saving,
+// since nothing is kept that the test hasn't accepted.
+fn ease<E>(
+  record: Record,
+  ladders: [Ladder],
+  take chosen: List<Edit>,
+  edit budget: Budget,
+  accepts: fn(Record) -> Bool fails E,
+) -> List<Edit> fails E | FieldError | OutOfTests {
+  for at in reverse 0..chosen.size {
+    others = chosen[..at] + chosen[at + 1..]
+    ladder = ladders.first_where(edits => edits[0].field == chosen[at].field)
+      else panic("every chosen edit came from a ladder")
+
+    // Rung -1 stands for no edit. Most edits have no slack at all, so the next rung down goes
+    // first.
+    var low = if others.is_empty() { 0 } else { -1 }
+    var high = ladder.partition_point(each => each.effort < chosen[at].effort), rung = high - 1
+    while low < high {
+      cheaper = if rung < 0 { others } else { others[..at] + [ladder[rung]] + others[at..] }
+      if (rung < 0 or fits(others, ladder[rung], _ => true))
+          and passes(record, cheaper, edit budget, accepts) {
+        chosen = cheaper
+        high = rung
+      } else {
+        low = rung + 1
+      }
+
+      rung = (low + high).floor_div(2)
+    }
+  }
+
+  chosen
+}

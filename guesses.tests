@@ -1,0 +1,40 @@
+// Fields named "0", "1" and so on, which start at 0.
+fn zeros(count: Size) -> Record { Record.of(List.filled_by(count, i => ("{i}", :number(0)))) }
+
+// Each field can be raised by 1 to 5, at its own price for each unit.
+fn raises(prices: [Int]) -> List<Edit> {
+  var edits = List<Edit>()
+  for i, price in prices {
+    for amount in 1..=5 {
+      edits.push(Edit { field: "{i}", change: :add(amount), effort: price * amount })
+    }
+  }
+
+  edits
+}
+
+fn total(record: Record) -> Int { record.values.keys().sum(field => record.number(field)) }
+
+test "it trades costly edits for cheap ones" {
+  var budget = Budget { tests_left: 3_000 }
+  open = raises(List.filled_by(20, i => if i % 2 == 0 { 10 } else { 1 }))
+  best = guess(zeros(20), open, _ => true, 3_000, edit budget, record => total(record) >= 42)
+
+  // The ten cheap fields are enough by themselves.
+  expect best.map(chosen => total_effort(chosen)) == 42
+}
+
+test "it gets past an edit that spoils the most drastic set" {
+  var budget = Budget { tests_left: 2_000 }
+  best = guess(zeros(12), raises(List.filled(12, 1)), _ => true, 100, edit budget, record => {
+    record.number("3") == 0 and total(record) >= 45
+  })
+
+  expect best.map(chosen => total_effort(chosen)) == 45
+}
+
+test "no test is run if no field is wanted" {
+  var budget = Budget { tests_left: 10 }
+  expect guess(zeros(2), raises([1, 1]), _ => false, 10, edit budget, _ => true) is none
+  expect budget.tests_left == 10
+}
