@@ -2,7 +2,8 @@
 
 pub module
 
-import ./edits { edited_fields }
+import ./edits
+import ./guesses { guess }
 import ./queue { Queue }
 import ./records
 import ./rules
@@ -27,7 +28,9 @@ pub type Count = Size where it >= 1
 pub data Options {
   max_suggestions: Count = 3,
   variety: Variety = :separate,
-  max_tests: Count = 100_000,  // How many times the test may be run.
+  // How many times the test may be run. Sets are tried in order for the first half of those, and
+  // if that isn't enough, the rest go on guesses.
+  max_tests: Count = 100_000,
 }
 
 // Looks for sets of edits that make `accepts` return true, and returns them cheapest first. If
@@ -42,17 +45,58 @@ pub fn suggest<E>(
   var budget = Budget { tests_left: options.max_tests }, found = List<Suggestion>()
   {
     if passes(record, [], edit budget, accepts) { return :already_accepted }
-
-    var sets = Queue(open)
-    while found.size < options.max_suggestions {
-      chosen = sets.next(fields => options.variety.admits(found, fields)) else break
-      if passes(record, chosen, edit budget, accepts) {
-        found.push(Suggestion.of(record, strip(record, chosen, edit budget, accepts)))
-      }
+    if add_cheapest(record, open, options, edit found, edit budget, accepts) {
+      return if found.is_empty() { :impossible } else { :found(found) }
     }
-  } catch OutOfTests(_) {
-    return :cut_short(found)
+  } catch OutOfTests(_) {}
+
+  add_guesses(record, open, options, edit found, edit budget, accepts)
+  :cut_short(options.variety.cheapest_first(found))
+}
+
+// Tries sets in order of effort. Returns false if half of the tests are gone before it's done.
+fn add_cheapest<E>(
+  record: Record,
+  open: [Edit],
+  options: Options,
+  edit found: List<Suggestion>,
+  edit budget: Budget,
+  accepts: fn(Record) -> Bool fails E,
+) -> Bool fails E | FieldError | OutOfTests {
+  var sets = Queue(open)
+  while found.size < options.max_suggestions {
+    chosen = sets.next(fields => options.variety.admits(found, fields)) else break
+    if budget.tests_left <= options.max_tests / 2 { return false }
+    if passes(record, chosen, edit budget, accepts) {
+      // Its subsets came earlier, so this seldom drops anything. But it keeps the promise that
+      // every edit is needed from resting on the queue's order.
+      needed = strip(record, chosen, edit budget, accepts)
+      found.push(Suggestion.of(record, needed, is_cheapest: true))
+    }
   }
 
-  if found.is_empty() { :impossible } else { :found(found) }
+  true
+}
+
+// Shares the tests that are left among the suggestions that are still missing.
+fn add_guesses<E>(
+  record: Record,
+  open: [Edit],
+  options: Options,
+  edit found: List<Suggestion>,
+  edit budget: Budget,
+  accepts: fn(Record) -> Bool fails E,
+) fails E | FieldError {
+  while found.size < options.max_suggestions {
+    share = budget.tests_left / (options.max_suggestions - found.size)
+    needed = guess(
+      record,
+      open,
+      fields => options.variety.admits(found, fields),
+      share,
+      edit budget,
+      accepts,
+    ) else return
+    found.push(Suggestion.of(record, needed, is_cheapest: false))
+  }
 }

@@ -69,6 +69,30 @@ test "running out of tests is never taken to mean that nothing would help" {
   expect suggest(applicant(), loan_rules(), approves, Options { max_tests: 1 }) == :cut_short([])
 }
 
+// Forty switches that are all off. The test wants all of the first 15, or else all of the last 20.
+fn switch_outcome(options: Options) -> Outcome {
+  names = List.filled_by(40, i => "{i}")
+  record = Record.of(names.map(name => (name, :flag(false))))
+  allowed = Rules {
+    directions: Map.of(names, name => (name, :up)),
+    edits: names.map(field => Edit { field, change: :set(:flag(true)), effort: 1 }),
+  }
+
+  suggest(record, allowed, edited => {
+    names[..15].all(name => edited.flag(name)) or names[20..].all(name => edited.flag(name))
+  }, options)
+}
+
+test "sets that are too far down the order to reach are guessed, and marked as guesses" {
+  outcome = switch_outcome(Options { max_tests: 2_000 })
+  expect outcome is :cut_short(found)
+    and found.map(each => (each.effort, each.is_cheapest)) == [(15, false), (20, false)]
+}
+
+test "the same question gets the same guesses" {
+  expect switch_outcome(Options { max_tests: 400 }) == switch_outcome(Options { max_tests: 400 })
+}
+
 test "a mistake in the rules is reported even if the record is accepted" {
   var misspelled = loan_rules()
   misspelled.directions["agee"] = :locked

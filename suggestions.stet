@@ -7,10 +7,13 @@ pub data Suggestion {
   edits: List<Edit>,
   effort: Effort,
   record: Record,  // The record with those edits made, which the test accepted.
+  // Whether every cheaper set was ruled out, apart from those too like an earlier suggestion.
+  is_cheapest: Bool,
 }
 
-pub fn Suggestion.of(record: Record, take edits: List<Edit>) -> Suggestion fails FieldError {
-  Suggestion { effort: total_effort(edits), record: apply(record, edits), edits }
+pub fn Suggestion.of(record: Record, take edits: List<Edit>, is_cheapest: Bool) -> Suggestion
+    fails FieldError {
+  Suggestion { effort: total_effort(edits), record: apply(record, edits), edits, is_cheapest }
 }
 
 // How a suggestion has to differ from each one before it. With `separate` it edits none of that
@@ -23,6 +26,16 @@ pub fn Variety.admits(self, earlier: [Suggestion], fields: [Str]) -> Bool {
     :separate => not suggestion.edits.any(each => fields.has(each.field))
     :overlapping => not suggestion.edits.all(each => fields.has(each.field))
   })
+}
+
+// Sorts suggestions by effort, and drops any that's then too like one before it.
+pub fn Variety.cheapest_first(self, suggestions: [Suggestion]) -> List<Suggestion> {
+  var kept = List<Suggestion>()
+  for suggestion in suggestions.sorted_by(each => each.effort) {
+    if @admits(kept, edited_fields(suggestion.edits)) { kept.push(suggestion) }
+  }
+
+  kept
 }
 
 pub type Outcome =

@@ -168,14 +168,18 @@ fn check_search(world: World, options: Options) {
     check_suggestion(world, suggestion, seen)
     moves = world.moves_of(suggestion)
     expect rivals.any(rival => rival.size == moves.size and rival.all(move => moves.has(move)))
-    expect rivals.all(rival => effort_of(rival) >= suggestion.effort)
+    expect suggestion.is_cheapest or outcome is :cut_short(_)
+    if suggestion.is_cheapest {
+      expect rivals.all(rival => effort_of(rival) >= suggestion.effort)
+    }
+
     rivals.retain(rival => differs(rival, moves, options.variety is :overlapping))
   }
 
   expect found.size <= options.max_suggestions
   expect found.map(suggestion => suggestion.effort).is_sorted()
   if outcome is :cut_short(_) {
-    expect options.max_tests < 1_000  // That's ample for every subset.
+    expect options.max_tests < 2_000  // Half of that is ample for every subset.
   } else {
     expect (outcome is :impossible) == found.is_empty()
     expect found.size == options.max_suggestions or rivals.is_empty()

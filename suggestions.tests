@@ -1,0 +1,10 @@
+// A suggestion that raises these fields, each at the same effort.
+fn raising(fields: [Str], effort: Effort) -> Suggestion {
+  record = Record.of([("a", :number(0)), ("b", :number(0)), ("c", :number(0))])
+  Suggestion.of(record, fields.map(field => Edit { field, change: :add(1), effort }), false)
+}
+
+test "a guess is dropped if a cheaper one turns up that edits only some of its fields" {
+  (wide, narrow, other) = (raising(["a", "b"], 5), raising(["a"], 7), raising(["b", "c"], 4))
+  expect Variety.overlapping.cheapest_first([wide, narrow, other]) == [narrow, other]
+}
