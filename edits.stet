@@ -23,6 +23,26 @@ pub fn Edit.effects(self) -> List<Effect> {
   [Effect { field: @field, change: @change }] + @side_effects
 }
 
+// Returns the edit that comes to making this one `count` times.
+internal fn Edit.times(self, count: Size) -> Edit fails FieldError {
+  Edit {
+    ..self,
+    change: @change.times(count, @field),
+    effort: @effort.checked_mul(count) else fail :too_much_effort(@field),
+    side_effects: @side_effects.map(effect => Effect {
+      ..effect,
+      change: effect.change.times(count, effect.field),
+    }),
+  }
+}
+
+fn Change.times(self, count: Size, field: Str) -> Change fails FieldError {
+  match self {
+    :set(_) => self
+    :add(amount) => :add(amount.checked_mul(count) else fail :overflow(field))
+  }
+}
+
 // Two edits can't both be made if they edit one field, or would set a field to different values.
 pub fn Edit.clashes_with(self, other: Edit) -> Bool {
   @field == other.field

@@ -54,6 +54,20 @@ pub fn suggest<E>(
   :cut_short(options.variety.cheapest_first(found))
 }
 
+// Returns the edits that add `amount` to a field once, twice, and so on up to `count` times. The
+// effort, and the amounts that side effects add, are for one step and grow in proportion.
+pub fn steps(
+  field: Str,
+  amount: Int,
+  count: Size,
+  effort: Effort,
+  side_effects: [Effect] = [],
+  label: Str = "",
+) -> List<Edit> fails FieldError {
+  step = Edit { field, change: :add(amount), effort, side_effects, label }
+  List.filled_by(count, done => step.times(done + 1))
+}
+
 // Tries sets in order of effort. Returns false if half of the tests are gone before it's done.
 fn add_cheapest<E>(
   record: Record,

@@ -116,3 +116,17 @@ test "the test can use a port, and its failure stops the search" {
 
   expect Lender.decide.calls.size == 2
 }
+
+test "each step adds its amount, its effort and its side effects once more" {
+  spend = Effect { field: "savings", change: :add(-5) }
+  expect steps("debt", -5, count: 2, effort: 3, side_effects: [spend], label: "repay")
+    == [Edit { ..repay(5, 3), label: "repay" }, Edit { ..repay(10, 6), label: "repay" }]
+}
+
+test "a side effect that sets a value is the same for every step" {
+  mark = Effect { field: "cosigner", change: :set(:flag(true)) }
+  expect steps("debt", -5, 3, 1, [mark]).map(each => each.side_effects[0]) == [mark, mark, mark]
+}
+
+expect steps("debt", Int.max_value(), count: 2, effort: 1) fails :overflow("debt")
+expect steps("debt", 1, count: 2, effort: Int.max_value()) fails :too_much_effort("debt")
