@@ -20,6 +20,7 @@ pub type Edit = edits.Edit
 pub type Direction = rules.Direction
 pub type Rules = rules.Rules
 pub type Suggestion = suggestions.Suggestion
+pub type Difference = suggestions.Difference
 pub type Variety = suggestions.Variety
 pub type Outcome = suggestions.Outcome
 

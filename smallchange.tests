@@ -48,6 +48,7 @@ test "the suggestions are the cheapest that share no field" {
   :found(found) = suggest(applicant(), loan_rules(), approves) else panic("none was found")
   expect summary(found) == ["4: repay 5, earn 5", "9: cosign"]
   expect found[0].record.number("savings") == 3
+  expect "{found[0]}" == "income from 30 to 35, debt from 20 to 15, savings from 8 to 3 (effort 4)"
 }
 
 test "an overlapping suggestion only has to spare one field of each earlier one" {

@@ -1,19 +1,40 @@
 // What a search returns, and what makes two suggestions different.
 
 import ./edits { Edit, Effort, apply, edited_fields, total_effort }
-import ./records { FieldError, Record }
+import ./records { FieldError, Record, Value }
+
+pub data Difference { field: Text, before: Value, after: Value }
+
+Difference is Shown {
+  fn text(self) -> Text { "{@field} from {@before} to {@after}" }
+}
 
 pub data Suggestion {
   edits: List<Edit>,
   effort: Effort,
-  record: Record,  // The record with those edits made, which the test accepted.
+  record: Record,                 // The record with those edits made, which the test accepted.
+  differences: List<Difference>,  // Each field that ends up changed, by a side effect too.
   // Whether every cheaper set was ruled out, apart from those too like an earlier suggestion.
   is_cheapest: Bool,
 }
 
-pub fn Suggestion.of(record: Record, take edits: List<Edit>, is_cheapest: Bool) -> Suggestion
+Suggestion is Shown {
+  fn text(self) -> Text {
+    changes = @differences.map(difference => "{difference}").join(", ")
+    "{changes} (effort {@effort}{if @is_cheapest { "" } else { ", and less may do" }})"
+  }
+}
+
+internal fn Suggestion.of(record: Record, take edits: List<Edit>, is_cheapest: Bool) -> Suggestion
     fails FieldError {
-  Suggestion { effort: total_effort(edits), record: apply(record, edits), edits, is_cheapest }
+  edited = apply(record, edits)
+  var differences = List<Difference>()
+  for field, before in record.values {
+    after = edited.value(field)
+    if after != before { differences.push(Difference { field, before, after }) }
+  }
+
+  Suggestion { effort: total_effort(edits), edits, record: edited, differences, is_cheapest }
 }
 
 // How a suggestion has to differ from each one before it. With `separate` it edits none of that
@@ -21,7 +42,7 @@ pub fn Suggestion.of(record: Record, take edits: List<Edit>, is_cheapest: Bool) 
 pub type Variety = separate | overlapping
 
 // Whether a suggestion that edits these fields may follow the earlier ones.
-pub fn Variety.admits(self, earlier: [Suggestion], fields: [Str]) -> Bool {
+internal fn Variety.admits(self, earlier: [Suggestion], fields: [Str]) -> Bool {
   earlier.all(suggestion => match self {
     :separate => not suggestion.edits.any(each => fields.has(each.field))
     :overlapping => not suggestion.edits.all(each => fields.has(each.field))
@@ -29,7 +50,7 @@ pub fn Variety.admits(self, earlier: [Suggestion], fields: [Str]) -> Bool {
 }
 
 // Sorts suggestions by effort, and drops any that's then too like one before it.
-pub fn Variety.cheapest_first(self, suggestions: [Suggestion]) -> List<Suggestion> {
+internal fn Variety.cheapest_first(self, suggestions: [Suggestion]) -> List<Suggestion> {
   var kept = List<Suggestion>()
   for suggestion in suggestions.sorted_by(each => each.effort) {
     if @admits(kept, edited_fields(suggestion.edits)) { kept.push(suggestion) }
