@@ -1,11 +1,11 @@
 // Finds a good set of edits when there are too many cheaper ones to try them all.
 //
 // It starts from drastic sets, since those are the likeliest to pass, and eases off an accepted
-// one as far as the test allows. Then it keeps disturbing the best so far and easing that off, in
-// the hope of trading a costly edit for a cheap one.
+// one as far as the test allows. Then it tries trades on the best so far: more effort on some
+// fields, and enough less on others to come out cheaper. A bad trade costs only one test.
 
 import random { Rng }
-import ./edits { Edit, total_effort }
+import ./edits { Edit, Effort, total_effort }
 import ./queue { fits }
 import ./records { FieldError, Record }
 import ./trials { Budget, OutOfTests, passes, strip }
@@ -33,15 +33,19 @@ pub fn guess<E>(
   {
     while best is none or budget.tests_left > stop_at {
       if passes(record, trial, edit budget, accepts) {
+        // Easing takes more tests than stripping, so the first find is made safe before it.
+        if best is none {
+          trial = strip(record, trial, edit budget, accepts)
+          best = trial
+        }
+
         eased = ease(record, ladders, trial, edit budget, accepts)
-        if best is not some(rival) or total_effort(eased) < total_effort(rival) {
+        if best is some(rival) and total_effort(eased) < total_effort(rival) {
           best = strip(record, eased, edit budget, accepts)
         }
       }
 
-      count = rng.between(1, if best is none { ladders.size } else { min(3, ladders.size) })
-      boldness = rng.float()
-      trial = with_more(best else [], ladders, count, boldness, is_wanted, edit rng)
+      trial = next_trial(best, ladders, is_wanted, edit rng)
     }
   } catch OutOfTests(_) {}
 
@@ -61,9 +65,27 @@ fn ladders_of(edits: [Edit]) -> List<Ladder> {
   by_field.values()
 }
 
+fn ladder_for(ladders: [Ladder], field: Str) -> read Ladder {
+  ladders.first_where(ladder => ladder[0].field == field) else panic("every edit is on a ladder")
+}
+
+// Returns a trade on the best set, or a random set if there's none yet. It's never empty.
+fn next_trial(
+  best: List<Edit>?,
+  ladders: [Ladder],
+  is_wanted: fn([Str]) -> Bool,
+  edit rng: Rng,
+) -> List<Edit> {
+  boldness = rng.float()
+  count = rng.between(1, if best is none { ladders.size } else { min(2, ladders.size) })
+  some(rival) = best else return with_more([], ladders, count, boldness, is_wanted, edit rng)
+  raised = with_more(rival, ladders, count, boldness, is_wanted, edit rng)
+  traded = cut_down(raised, ladders, total_effort(rival))
+  if traded.is_empty() { raised } else { traded }
+}
+
 // Returns the base with new edits for `count` random fields, where they fit. Each is its field's
-// costliest with a chance of `boldness`. The new ones go first, so that they're eased off last.
-// The old ones are eased off from the costliest, or half the time at random, to get out of a rut.
+// costliest with a chance of `boldness`. The new ones go first, so that they're cut down last.
 fn with_more(
   base: [Edit],
   ladders: [Ladder],
@@ -73,13 +95,26 @@ fn with_more(
   edit rng: Rng,
 ) -> List<Edit> {
   var chosen = copy base, order = List.filled_by(ladders.size, at => at)
-  if rng.chance(0.5) { rng.shuffle(edit chosen) } else { chosen.sort_by(each => each.effort) }
+  rng.shuffle(edit chosen)
   rng.shuffle(edit order)
   for at in order.first_items(count) {
     ladder = ladders[at]
     extra = ladder[if rng.chance(boldness) { ladder.size - 1 } else { rng.below(ladder.size) }]
     others = chosen.filter(each => each.field != extra.field)
     if fits(others, extra, is_wanted) { chosen = [extra] + others }
+  }
+
+  chosen
+}
+
+// Drops or lowers the last edits, just enough to bring the total effort below the limit. The result
+// is empty if that takes them all.
+fn cut_down(take chosen: List<Edit>, ladders: [Ladder], limit: Effort) -> List<Edit> {
+  while total_effort(chosen) >= limit and chosen.pop() is some(last) {
+    ladder = ladder_for(ladders, last.field)
+    room = limit - total_effort(chosen)
+    rung = ladder.partition_point(each => each.effort < room) - 1
+    if rung >= 0 and fits(chosen, ladder[rung], _ => true) { chosen.push(ladder[rung]) }
   }
 
   chosen
@@ -97,8 +132,7 @@ fn ease<E>(
 ) -> List<Edit> fails E | FieldError | OutOfTests {
   for at in reverse 0..chosen.size {
     others = chosen[..at] + chosen[at + 1..]
-    ladder = ladders.first_where(edits => edits[0].field == chosen[at].field)
-      else panic("every chosen edit came from a ladder")
+    ladder = ladder_for(ladders, chosen[at].field)
 
     // Rung -1 stands for no edit. Most edits have no slack at all, so the next rung down goes
     // first.

@@ -38,3 +38,19 @@ test "no test is run if no field is wanted" {
   expect guess(zeros(2), raises([1, 1]), _ => false, 10, edit budget, _ => true) is none
   expect budget.tests_left == 10
 }
+
+test "a stripped set is returned even if no tests are left to ease it off" {
+  var budget = Budget { tests_left: 3 }
+  best = guess(zeros(2), raises([1, 1]), _ => true, 3, edit budget, record => total(record) >= 7)
+  expect best.map(chosen => total_effort(chosen)) == 10
+}
+
+test "the unedited record is never tried again, though nothing else is cheaper" {
+  var budget = Budget { tests_left: 100 }
+  best = guess(zeros(3), raises([1, 1, 1]), _ => true, 100, edit budget, record => {
+    expect total(record) > 0
+    true
+  })
+
+  expect best.map(chosen => total_effort(chosen)) == 1
+}
