@@ -1,0 +1,64 @@
+// Runs searches that are far too large to finish, and holds each best guess against the true
+// optimum. The test is a weighted sum here, so that the optimum can be worked out.
+
+import random
+import smallchange { Options, Record, Rules, steps, suggest }
+
+type Lever { name: Text, gain: Int, price: Int }
+
+fn least_effort(levers: [Lever], step_count: Size, target: Size) -> Int {
+  // For each score up to the target, the least effort that gets at least that far.
+  var least: List<Int?> = List.filled_by(target + 1, score => if score == 0 { 0 } else { none })
+  for lever in levers {
+    for _ in 0..step_count {
+      for score in reverse 1..least.size {
+        effort = (least[max(0, score - lever.gain)] else continue) + lever.price
+        if least[score] is not some(known) or effort < known { least[score] = effort }
+      }
+    }
+  }
+
+  least[target] else panic("the target is within reach")
+}
+
+// Returns whether the best suggestion is within a tenth of the optimum.
+fn is_near_optimum(field_count: Size, step_count: Size, options: Options) -> Bool {
+  var rng = random.new(1), rules = Rules { directions: Map(), edits: [] }
+  levers = List.filled_by(field_count, i => Lever {
+    name: "field {i}",
+    gain: rng.between(1, 9),
+    price: rng.between(1, 9),
+  })
+
+  for lever in levers {
+    rules.directions[lever.name] = :up
+    rules.edits += steps(lever.name, 1, step_count, lever.price)
+  }
+
+  record = Record.of(levers.map(lever => (lever.name, :number(0))))
+  target = levers.sum(lever => lever.gain) * step_count / 4
+  started = Clock.monotonic()
+  outcome = suggest(record, rules, edited => {
+    levers.sum(lever => lever.gain * edited.number(lever.name)) >= target
+  }, options)
+
+  elapsed = Clock.monotonic() - started
+  :cut_short(found) = outcome else panic("the search was meant to be too large")
+  optimum = least_effort(levers, step_count, target)
+  efforts = found.map(suggestion => suggestion.effort)
+  Console.print(
+    "{field_count} fields of {step_count} steps: {efforts} against {optimum}, in {elapsed}"
+  )
+  efforts.first() is some(best) and optimum <= best <= optimum + optimum / 10
+}
+
+fn main() -> u8 {
+  results = [
+    is_near_optimum(20, 10, Options {}),
+    is_near_optimum(20, 10, Options { variety: :overlapping, max_suggestions: 10 }),
+    is_near_optimum(100, 20, Options {}),
+    is_near_optimum(5, 1_000, Options {}),
+  ]
+
+  if results.all(is_near => is_near) { 0 } else { 1 }
+}
