@@ -61,6 +61,8 @@ fn Edit.contradicts(self, field: Str, change: Change) -> Bool {
 // Returns the record with these edits made. Every `set` comes before every `add`, so the order of
 // edits that don't clash makes no difference.
 pub fn apply(record: Record, edits: [Edit]) -> Record fails FieldError {
+  claim if edits.is_empty() { succeeds and identical(result, record) }
+
   effects = edits.flat_map(each => each.effects())
   var edited = copy record
   for effect in effects {

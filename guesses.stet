@@ -8,7 +8,7 @@ import random { Rng }
 import ./edits { Edit, Effort, total_effort }
 import ./queue { fits }
 import ./records { FieldError, Record }
-import ./trials { Budget, OutOfTests, passes, strip }
+import ./trials { Budget, OutOfTests, has_verdict, is_just_enough, passes, strip }
 
 // The edits of one field, cheapest first.
 type Ladder = List<Edit> where it.size > 0
@@ -23,6 +23,10 @@ pub fn guess<E>(
   edit budget: Budget,
   accepts: fn(Record) -> Bool fails E,
 ) -> List<Edit>? fails E | FieldError {
+  claim if succeeds and result is some(found) and has_verdict(record, [], accepts, false) {
+    is_just_enough(record, found, accepts)
+  }
+
   ladders = ladders_of(open.filter(each => fits([], each, is_wanted)))
   if ladders.is_empty() { return none }
 
@@ -32,11 +36,15 @@ pub fn guess<E>(
   var trial = with_more([], ladders, ladders.size, 1.0, is_wanted, edit rng)
   {
     while best is none or budget.tests_left > stop_at {
+      invariant if best is some(found) and has_verdict(record, [], accepts, false) {
+        is_just_enough(record, found, accepts)
+      }
+
       if passes(record, trial, edit budget, accepts) {
         // Easing takes more tests than stripping, so the first find is made safe before it.
         if best is none {
           trial = strip(record, trial, edit budget, accepts)
-          best = trial
+          best = copy trial
         }
 
         eased = ease(record, ladders, trial, edit budget, accepts)
@@ -130,6 +138,10 @@ fn ease<E>(
   edit budget: Budget,
   accepts: fn(Record) -> Bool fails E,
 ) -> List<Edit> fails E | FieldError | OutOfTests {
+  claim if succeeds and has_verdict(record, old chosen, accepts, true) {
+    has_verdict(record, result, accepts, true)
+  }
+
   for at in reverse 0..chosen.size {
     others = chosen[..at] + chosen[at + 1..]
     ladder = ladder_for(ladders, chosen[at].field)

@@ -2,13 +2,13 @@
 
 pub module
 
-import ./edits
+import ./edits { apply }
 import ./guesses { guess }
 import ./queue { Queue }
 import ./records
 import ./rules
 import ./suggestions
-import ./trials { Budget, OutOfTests, passes, strip }
+import ./trials { Budget, OutOfTests, has_verdict, is_just_enough, passes, strip }
 
 pub type Record = records.Record
 pub type Value = records.Value
@@ -42,10 +42,22 @@ pub fn suggest<E>(
   accepts: fn(Record) -> Bool fails E,
   options: Options = Options {},
 ) -> Outcome fails E | FieldError {
+  claim if succeeds { (result is :already_accepted) == accepts(record) }
+  claim if succeeds {
+    every suggestion in listed(result) {
+      accepts(suggestion.record) returns true and is_sound(record, suggestion, accepts)
+    }
+  }
+
   open = allowed.open_edits(record)
   var budget = Budget { tests_left: options.max_tests }, found = List<Suggestion>()
+  is_accepted = passes(record, [], edit budget, accepts) catch OutOfTests(_) {
+    panic("max_tests is at least 1")
+  }
+
+  if is_accepted { return :already_accepted }
+
   {
-    if passes(record, [], edit budget, accepts) { return :already_accepted }
     if add_cheapest(record, open, options, edit found, edit budget, accepts) {
       return if found.is_empty() { :impossible } else { :found(found) }
     }
@@ -78,8 +90,16 @@ fn add_cheapest<E>(
   edit budget: Budget,
   accepts: fn(Record) -> Bool fails E,
 ) -> Bool fails E | FieldError | OutOfTests {
+  claim if has_verdict(record, [], accepts, false) and all_sound(record, old found, accepts) {
+    all_sound(record, found, accepts)
+  }
+
   var sets = Queue(open)
   while found.size < options.max_suggestions {
+    invariant if has_verdict(record, [], accepts, false) and all_sound(record, old found, accepts) {
+      all_sound(record, found, accepts)
+    }
+
     chosen = sets.next(fields => options.variety.admits(found, fields)) else break
     if budget.tests_left <= options.max_tests / 2 { return false }
     if passes(record, chosen, edit budget, accepts) {
@@ -102,7 +122,15 @@ fn add_guesses<E>(
   edit budget: Budget,
   accepts: fn(Record) -> Bool fails E,
 ) fails E | FieldError {
+  claim if has_verdict(record, [], accepts, false) and all_sound(record, old found, accepts) {
+    all_sound(record, found, accepts)
+  }
+
   while found.size < options.max_suggestions {
+    invariant if has_verdict(record, [], accepts, false) and all_sound(record, old found, accepts) {
+      all_sound(record, found, accepts)
+    }
+
     share = budget.tests_left / (options.max_suggestions - found.size)
     needed = guess(
       record,
@@ -114,4 +142,32 @@ fn add_guesses<E>(
     ) else return
     found.push(Suggestion.of(record, needed, is_cheapest: false))
   }
+}
+
+// The claims above are written in terms of these definitions, which are never compiled.
+
+pub spec fn listed(outcome: Outcome) -> [Suggestion] {
+  match outcome {
+    :found(list) | :cut_short(list) => list
+    :already_accepted | :impossible => []
+  }
+}
+
+// The suggestion's record is the one that its edits make, and they're just enough to be accepted.
+pub spec fn is_sound<E>(
+  record: Record,
+  suggestion: Suggestion,
+  accepts: fn(Record) -> Bool fails E,
+) -> Bool {
+  apply(record, suggestion.edits) returns edited
+    and identical(suggestion.record, edited)
+    and is_just_enough(record, suggestion.edits, accepts)
+}
+
+spec fn all_sound<E>(
+  record: Record,
+  found: [Suggestion],
+  accepts: fn(Record) -> Bool fails E,
+) -> Bool {
+  every each in found { is_sound(record, each, accepts) }
 }

@@ -27,6 +27,10 @@ Suggestion is Shown {
 
 internal fn Suggestion.of(record: Record, take edits: List<Edit>, is_cheapest: Bool) -> Suggestion
     fails FieldError {
+  claim if succeeds {
+    result.edits == old edits and identical(result.record, apply(record, old edits))
+  }
+
   edited = apply(record, edits)
   var differences = List<Difference>()
   for field, before in record.values {
@@ -51,6 +55,10 @@ internal fn Variety.admits(self, earlier: [Suggestion], fields: [Str]) -> Bool {
 
 // Sorts suggestions by effort, and drops any that's then too like one before it.
 internal fn Variety.cheapest_first(self, suggestions: [Suggestion]) -> List<Suggestion> {
+  claim every each in result {
+    any given in suggestions { identical(each, given) }
+  }
+
   var kept = List<Suggestion>()
   for suggestion in suggestions.sorted_by(each => each.effort) {
     if @admits(kept, edited_fields(suggestion.edits)) { kept.push(suggestion) }

@@ -13,6 +13,8 @@ pub fn passes<E>(
   edit budget: Budget,
   accepts: fn(Record) -> Bool fails E,
 ) -> Bool fails E | FieldError | OutOfTests {
+  claim if succeeds { has_verdict(record, chosen, accepts, result) }
+
   if budget.tests_left == 0 { fail OutOfTests {} }
   budget.tests_left -= 1
   accepts(apply(record, chosen))
@@ -26,11 +28,30 @@ pub fn strip<E>(
   edit budget: Budget,
   accepts: fn(Record) -> Bool fails E,
 ) -> List<Edit> fails E | FieldError | OutOfTests {
+  claim if succeeds
+      and has_verdict(record, [], accepts, false)
+      and has_verdict(record, old chosen, accepts, true) {
+    is_just_enough(record, result, accepts)
+  }
+
   // An edit may only have been needed to make up for one that's since been dropped. So it takes a
   // whole pass that drops nothing to show that all of them are needed.
   loop {
+    invariant if has_verdict(record, old chosen, accepts, true) {
+      has_verdict(record, chosen, accepts, true)
+    }
+
     size = chosen.size
     for at in reverse 0..size {
+      invariant at <= chosen.size <= size
+      invariant if has_verdict(record, old chosen, accepts, true) {
+        has_verdict(record, chosen, accepts, true)
+      }
+
+      invariant if chosen.size == size {
+        every done in at..size { has_verdict(record, chosen.without(done), accepts, false) }
+      }
+
       if chosen.size == 1 { return chosen }
       rest = chosen[..at] + chosen[at + 1..]
       if passes(record, rest, edit budget, accepts) { chosen = rest }
@@ -38,4 +59,32 @@ pub fn strip<E>(
 
     if chosen.size == size { return chosen }
   }
+}
+
+// Whether the edits can be made, and the test then gives this verdict.
+pub spec fn has_verdict<E>(
+  record: Record,
+  chosen: [Edit],
+  accepts: fn(Record) -> Bool fails E,
+  verdict: Bool,
+) -> Bool {
+  opaque
+  verdict_on(record, chosen, accepts) == verdict
+}
+
+// Only claims call this. It's ordinary code so that they hold even for a test that could panic.
+fn verdict_on<E>(record: Record, chosen: [Edit], accepts: fn(Record) -> Bool fails E) -> Bool? {
+  answer = accepts(apply(record, chosen)) catch _ { return none }
+  answer
+}
+
+// Whether the test accepts these edits, and refuses them with any one left out.
+pub spec fn is_just_enough<E>(
+  record: Record,
+  chosen: [Edit],
+  accepts: fn(Record) -> Bool fails E,
+) -> Bool {
+  opaque
+  has_verdict(record, chosen, accepts, true)
+    and every at in 0..chosen.size { has_verdict(record, chosen.without(at), accepts, false) }
 }

@@ -21,7 +21,7 @@ fn least_effort(levers: [Lever], step_count: Size, target: Size) -> Int {
   least[target] else panic("the target is within reach")
 }
 
-// Returns whether the best suggestion is within a tenth of the optimum.
+// Returns whether the best suggestion is within a tenth of the optimum, and the budget was kept.
 fn is_near_optimum(field_count: Size, step_count: Size, options: Options) -> Bool {
   var rng = random.new(1), rules = Rules { directions: Map(), edits: [] }
   levers = List.filled_by(field_count, i => Lever {
@@ -37,8 +37,10 @@ fn is_near_optimum(field_count: Size, step_count: Size, options: Options) -> Boo
 
   record = Record.of(levers.map(lever => (lever.name, :number(0))))
   target = levers.sum(lever => lever.gain) * step_count / 4
+  var calls = 0
   started = Clock.monotonic()
   outcome = suggest(record, rules, edited => {
+    calls += 1
     levers.sum(lever => lever.gain * edited.number(lever.name)) >= target
   }, options)
 
@@ -49,7 +51,9 @@ fn is_near_optimum(field_count: Size, step_count: Size, options: Options) -> Boo
   Console.print(
     "{field_count} fields of {step_count} steps: {efforts} against {optimum}, in {elapsed}"
   )
-  efforts.first() is some(best) and optimum <= best <= optimum + optimum / 10
+  calls <= options.max_tests
+    and efforts.first() is some(best)
+    and optimum <= best <= optimum + optimum / 10
 }
 
 fn main() -> u8 {

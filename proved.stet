@@ -1,0 +1,20 @@
+// This file is only here for its proofs, since the claims of a function that takes a closure are
+// only confirmed if something calls it. The package's users can't import it.
+
+import ./smallchange { Options, Outcome, Record, Rules, suggest }
+
+pub data Undecided {}
+
+// The two lists can be anything, so this stands for any test that depends only on its record.
+pub fn suggest_for_any_test(
+  record: Record,
+  allowed: Rules,
+  options: Options,
+  accepted: [Record],
+  undecided: [Record],
+) -> Outcome {
+  suggest(record, allowed, edited => {
+    if undecided.has(edited) { fail Undecided {} }
+    accepted.has(edited)
+  }, options)
+}
