@@ -62,17 +62,29 @@ fn Edit.contradicts(self, field: Str, change: Change) -> Bool {
 // edits that don't clash makes no difference.
 pub fn apply(record: Record, edits: [Edit]) -> Record fails FieldError {
   claim if edits.is_empty() { succeeds and identical(result, record) }
+  claim if succeeds { is_result_of(record, effects_of(edits), result) }
 
   effects = edits.flat_map(each => each.effects())
   var edited = copy record
-  for effect in effects {
+  for at, effect in effects {
+    invariant has_same_fields(record, edited)
+    invariant every field, before in record.values {
+      edited.values.get(field) == last_set(field, before, effects[..at])
+    }
+
     if effect.change is :set(value) {
       if not record.value(effect.field).is_same_kind(value) { fail :wrong_kind(effect.field) }
       edited.values[effect.field] = value
     }
   }
 
-  for effect in effects {
+  for at, effect in effects {
+    invariant has_same_fields(record, edited)
+    invariant every field, before in record.values {
+      edited.values.get(field) is some(after)
+        and is_raised_by(last_set(field, before, effects), total_added(field, effects[..at]), after)
+    }
+
     if effect.change is :add(amount) {
       sum = edited.number(effect.field).checked_add(amount) else fail :overflow(effect.field)
       edited.values[effect.field] = :number(sum)
@@ -86,3 +98,40 @@ pub fn total_effort(edits: [Edit]) -> Effort { edits.sum(each => each.effort) }
 
 // Returns the fields that are edited, leaving out those that only a side effect changes.
 pub fn edited_fields(edits: [Edit]) -> List<Str> { edits.map(each => each.field[..]) }
+
+// The claims are written in terms of these definitions, which are never compiled.
+
+pub spec fn effects_of(edits: [Edit]) -> [Effect] { edits.flat_map(each => each.effects()) }
+
+// Each field holds the value that it was set to, or else its old one, plus all that was added.
+pub spec fn is_result_of(record: Record, effects: [Effect], edited: Record) -> Bool {
+  has_same_fields(record, edited) and every field, before in record.values {
+    edited.values.get(field) is some(after)
+      and is_raised_by(last_set(field, before, effects), total_added(field, effects), after)
+  }
+}
+
+pub spec fn has_same_fields(a: Record, b: Record) -> Bool {
+  every field: Text { a.values.has(field) == b.values.has(field) }
+}
+
+pub spec fn last_set(field: Str, before: Value, effects: [Effect]) -> Value {
+  claim result == before
+    or any effect in effects { effect.field == field and effect.change == :set(result) }
+
+  last = effects.last() else return before
+  if last.field == field and last.change is :set(value) { return value }
+  last_set(field, before, effects[..effects.size - 1])
+}
+
+pub spec fn total_added(field: Str, effects: [Effect]) -> Int {
+  effects.sum(effect => if effect.field == field and effect.change is :add(amount) {
+    amount
+  } else {
+    0
+  })
+}
+
+pub spec fn is_raised_by(base: Value, amount: Int, after: Value) -> Bool {
+  if base is :number(from) { after is :number(to) and to == from + amount } else { after == base }
+}
