@@ -135,3 +135,7 @@ pub spec fn total_added(field: Str, effects: [Effect]) -> Int {
 pub spec fn is_raised_by(base: Value, amount: Int, after: Value) -> Bool {
   if base is :number(from) { after is :number(to) and to == from + amount } else { after == base }
 }
+
+pub spec fn are_among(chosen: [Edit], offered: [Edit]) -> Bool {
+  every each in chosen { offered.has(each) }
+}

@@ -5,7 +5,7 @@
 // fields, and enough less on others to come out cheaper. A bad trade costs only one test.
 
 import random { Rng }
-import ./edits { Edit, Effort, total_effort }
+import ./edits { Edit, Effort, are_among, total_effort }
 import ./queue { fits }
 import ./records { FieldError, Record }
 import ./trials { Budget, OutOfTests, has_verdict, is_just_enough, passes, strip }
@@ -23,6 +23,7 @@ pub fn guess<E>(
   edit budget: Budget,
   accepts: fn(Record) -> Bool fails E,
 ) -> List<Edit>? fails E | FieldError {
+  claim if succeeds and result is some(found) { are_among(found, open) }
   claim if succeeds and result is some(found) and has_verdict(record, [], accepts, false) {
     is_just_enough(record, found, accepts)
   }
@@ -36,6 +37,7 @@ pub fn guess<E>(
   var trial = with_more([], ladders, ladders.size, 1.0, is_wanted, edit rng)
   {
     while best is none or budget.tests_left > stop_at {
+      invariant are_on(trial, ladders) and are_on(best else [], ladders)
       invariant if best is some(found) and has_verdict(record, [], accepts, false) {
         is_just_enough(record, found, accepts)
       }
@@ -61,8 +63,12 @@ pub fn guess<E>(
 }
 
 fn ladders_of(edits: [Edit]) -> List<Ladder> {
+  claim every ladder in result { are_among(ladder, edits) }
+
   var by_field = Map<Text, Ladder>()
   for each in edits.sorted_by(one => one.effort) {
+    invariant every _, ladder in by_field { are_among(ladder, edits) }
+
     if edit by_field.get(each.field) is some(ladder) {
       ladder.push(each)
     } else {
@@ -84,6 +90,8 @@ fn next_trial(
   is_wanted: fn([Str]) -> Bool,
   edit rng: Rng,
 ) -> List<Edit> {
+  claim if are_on(best else [], ladders) { are_on(result, ladders) }
+
   boldness = rng.float()
   count = rng.between(1, if best is none { ladders.size } else { min(2, ladders.size) })
   some(rival) = best else return with_more([], ladders, count, boldness, is_wanted, edit rng)
@@ -102,10 +110,14 @@ fn with_more(
   is_wanted: fn([Str]) -> Bool,
   edit rng: Rng,
 ) -> List<Edit> {
+  claim if are_on(base, ladders) { are_on(result, ladders) }
+
   var chosen = copy base, order = List.filled_by(ladders.size, at => at)
   rng.shuffle(edit chosen)
   rng.shuffle(edit order)
   for at in order.first_items(count) {
+    invariant if are_on(base, ladders) { are_on(chosen, ladders) }
+
     ladder = ladders[at]
     extra = ladder[if rng.chance(boldness) { ladder.size - 1 } else { rng.below(ladder.size) }]
     others = chosen.filter(each => each.field != extra.field)
@@ -118,7 +130,11 @@ fn with_more(
 // Drops or lowers the last edits, just enough to bring the total effort below the limit. The result
 // is empty if that takes them all.
 fn cut_down(take chosen: List<Edit>, ladders: [Ladder], limit: Effort) -> List<Edit> {
+  claim if are_on(old chosen, ladders) { are_on(result, ladders) }
+
   while total_effort(chosen) >= limit and chosen.pop() is some(last) {
+    invariant if are_on(old chosen, ladders) { are_on(chosen, ladders) }
+
     ladder = ladder_for(ladders, last.field)
     room = limit - total_effort(chosen)
     rung = ladder.partition_point(each => each.effort < room) - 1
@@ -138,11 +154,14 @@ fn ease<E>(
   edit budget: Budget,
   accepts: fn(Record) -> Bool fails E,
 ) -> List<Edit> fails E | FieldError | OutOfTests {
+  claim if succeeds and are_on(old chosen, ladders) { are_on(result, ladders) }
   claim if succeeds and has_verdict(record, old chosen, accepts, true) {
     has_verdict(record, result, accepts, true)
   }
 
   for at in reverse 0..chosen.size {
+    invariant if are_on(old chosen, ladders) { are_on(chosen, ladders) }
+
     others = chosen[..at] + chosen[at + 1..]
     ladder = ladder_for(ladders, chosen[at].field)
 
@@ -151,6 +170,8 @@ fn ease<E>(
     var low = if others.is_empty() { 0 } else { -1 }
     var high = ladder.partition_point(each => each.effort < chosen[at].effort), rung = high - 1
     while low < high {
+      invariant if are_on(old chosen, ladders) { are_on(chosen, ladders) }
+
       cheaper = if rung < 0 { others } else { others[..at] + [ladder[rung]] + others[at..] }
       if (rung < 0 or fits(others, ladder[rung], _ => true))
           and passes(record, cheaper, edit budget, accepts) {
@@ -165,4 +186,10 @@ fn ease<E>(
   }
 
   chosen
+}
+
+spec fn are_on(chosen: [Edit], ladders: [Ladder]) -> Bool {
+  every each in chosen {
+    any ladder in ladders { ladder.has(each) }
+  }
 }

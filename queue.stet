@@ -4,9 +4,9 @@
 // fits added, and it with its last edit swapped for the next that fits. Neither is cheaper than it,
 // and each set succeeds exactly one other, so a heap of successors yields each set once, in order.
 
-import ./edits { Edit, Effort, edited_fields, total_effort }
+import ./edits { Edit, Effort, are_among, edited_fields, total_effort }
 
-pub type Queue { by_effort: List<Edit>, waiting: Heap<Entry> }
+pub type Queue { pub readonly by_effort: List<Edit>, waiting: Heap<Entry> }
 
 // picks holds positions in by_effort, in rising order, and is never empty.
 type Entry { effort: Effort, picks: List<Size> }
@@ -18,6 +18,8 @@ fn comes_first(a: Entry, b: Entry) -> Bool {
 
 // The edits' total effort has to fit in an Int.
 pub fn Queue.new(edits: [Edit]) -> Queue {
+  claim are_among(result.by_effort, edits)
+
   var queue = Queue { by_effort: edits.sorted_by(each => each.effort), waiting: Heap() }
   queue.push_extended([], [], 0, _ => true)
   queue
@@ -27,6 +29,9 @@ pub fn Queue.new(edits: [Edit]) -> Queue {
 // turned some fields down, it has to turn down every list that includes them, in later calls too.
 // That lets a whole branch be skipped unseen.
 pub fn Queue.next(edit self, is_wanted: fn([Str]) -> Bool) -> List<Edit>? {
+  claim @by_effort == old @by_effort
+  claim if result is some(next) { are_among(next, @by_effort) }
+
   while @waiting.pop(comes_first) is some(entry) {
     chosen = entry.picks.map(pick => @by_effort[pick])
     fields = edited_fields(chosen)

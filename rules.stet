@@ -1,6 +1,6 @@
 // Which way each field may move, and so which edits are open to a record.
 
-import ./edits { Change, Edit, Effect }
+import ./edits { Change, Edit, Effect, effects_of, is_result_of, last_set, total_added }
 import ./records { FieldError, Record, Value }
 
 // `up` and `down` are for numbers and flags, where false is below true. `along` is for words, and
@@ -13,6 +13,10 @@ pub data Rules { directions: Map<Text, Direction>, edits: List<Edit> }
 // Returns the edits that change their own field, and move no field against its direction. The
 // others aren't mistakes, so that one set of rules can serve many records.
 pub fn Rules.open_edits(self, record: Record) -> List<Edit> fails FieldError {
+  claim if succeeds {
+    every each in result { @is_open(record, each) }
+  }
+
   @check(record)
   @edits.filter(each => {
     changes_its_field(record, each) and each.effects().all(effect => @permits(record, effect))
@@ -96,5 +100,76 @@ fn Direction.check(self, field: Str, value: Value) fails FieldError {
       if not words.has(word) { fail :unlisted_word(field) }
     }
     :locked | :free => {}
+  }
+}
+
+// The claims are written in terms of these definitions, which are never compiled.
+
+// Whether each field has stayed put or moved in its direction. One with no direction is as locked.
+pub spec fn Rules.are_obeyed(self, record: Record, edited: Record) -> Bool {
+  every field, before in record.values {
+    edited.values.get(field) is some(after)
+      and is_forward(@directions.get(field) else :locked, before, after)
+  }
+}
+
+pub spec fn is_forward(direction: Direction, before: Value, after: Value) -> Bool {
+  after == before or match (direction, before, after) {
+    (:free, _, _) => true
+    (:up, :number(from), :number(to)) => to > from
+    (:down, :number(from), :number(to)) => to < from
+    (:up, :flag(_), :flag(to)) => to
+    (:down, :flag(_), :flag(to)) => not to
+    (:along(words), :word(from), :word(to)) =>
+      words.find(from) is some(i) and words.find(to) is some(j) and j > i
+    else => false
+  }
+}
+
+pub spec fn Rules.is_open(self, record: Record, candidate: Edit) -> Bool {
+  @edits.has(candidate) and every effect in candidate.effects() { @is_permitted(record, effect) }
+}
+
+spec fn Rules.is_permitted(self, record: Record, effect: Effect) -> Bool {
+  @directions.get(effect.field) is some(direction)
+    and record.values.get(effect.field) is some(before)
+    and match effect.change {
+      :set(after) => is_forward(direction, before, after)
+      :add(amount) => is_forward(direction, :number(0), :number(amount))
+    }
+}
+
+// Edits that each keep to the directions also do so together.
+pub proof fn open_edits_obey(rules: Rules, record: Record, chosen: [Edit], edited: Record) {
+  require every each in chosen { rules.is_open(record, each) }
+  require is_result_of(record, effects_of(chosen), edited)
+  claim rules.are_obeyed(record, edited)
+
+  spec effects = effects_of(chosen)
+  prove every effect in effects { rules.is_permitted(record, effect) }
+  prove every field, before in record.values {
+    edited.values.get(field) is some(after)
+      and is_forward(rules.directions.get(field) else :locked, before, after)
+  } by {
+    sum_keeps_direction(rules, record, effects, field)
+    prove is_forward(
+      rules.directions.get(field) else :locked,
+      before,
+      last_set(field, before, effects),
+    )
+  }
+}
+
+proof fn sum_keeps_direction(rules: Rules, record: Record, effects: [Effect], field: Text) {
+  require every effect in effects { rules.is_permitted(record, effect) }
+  claim match rules.directions.get(field) else :locked {
+    :up => total_added(field, effects) >= 0
+    :down => total_added(field, effects) <= 0
+    :locked | :along(_) => total_added(field, effects) == 0
+    :free => true
+  }
+
+  if effects.size > 0 {
+    sum_keeps_direction(rules, record, effects[..effects.size - 1], field)
   }
 }

@@ -2,11 +2,11 @@
 
 pub module
 
-import ./edits { apply }
+import ./edits { apply, are_among }
 import ./guesses { guess }
 import ./queue { Queue }
 import ./records
-import ./rules
+import ./rules { open_edits_obey }
 import ./suggestions
 import ./trials { Budget, OutOfTests, has_verdict, is_just_enough, passes, strip }
 
@@ -47,6 +47,16 @@ pub fn suggest<E>(
     every suggestion in listed(result) {
       accepts(suggestion.record) returns true and is_sound(record, suggestion, accepts)
     }
+  }
+
+  claim if succeeds {
+    every suggestion in listed(result) { are_among(suggestion.edits, allowed.edits) }
+  }
+
+  claim if succeeds {
+    every suggestion in listed(result) { allowed.are_obeyed(record, suggestion.record) }
+  } by {
+    open_edits_obey(allowed, record, suggestion.edits, suggestion.record)
   }
 
   open = allowed.open_edits(record)
@@ -90,12 +100,15 @@ fn add_cheapest<E>(
   edit budget: Budget,
   accepts: fn(Record) -> Bool fails E,
 ) -> Bool fails E | FieldError | OutOfTests {
+  claim if all_among(old found, open) { all_among(found, open) }
   claim if has_verdict(record, [], accepts, false) and all_sound(record, old found, accepts) {
     all_sound(record, found, accepts)
   }
 
   var sets = Queue(open)
   while found.size < options.max_suggestions {
+    invariant are_among(sets.by_effort, open)
+    invariant if all_among(old found, open) { all_among(found, open) }
     invariant if has_verdict(record, [], accepts, false) and all_sound(record, old found, accepts) {
       all_sound(record, found, accepts)
     }
@@ -122,11 +135,13 @@ fn add_guesses<E>(
   edit budget: Budget,
   accepts: fn(Record) -> Bool fails E,
 ) fails E | FieldError {
+  claim if all_among(old found, open) { all_among(found, open) }
   claim if has_verdict(record, [], accepts, false) and all_sound(record, old found, accepts) {
     all_sound(record, found, accepts)
   }
 
   while found.size < options.max_suggestions {
+    invariant if all_among(old found, open) { all_among(found, open) }
     invariant if has_verdict(record, [], accepts, false) and all_sound(record, old found, accepts) {
       all_sound(record, found, accepts)
     }
@@ -170,4 +185,8 @@ spec fn all_sound<E>(
   accepts: fn(Record) -> Bool fails E,
 ) -> Bool {
   every each in found { is_sound(record, each, accepts) }
+}
+
+spec fn all_among(found: [Suggestion], open: [Edit]) -> Bool {
+  every each in found { are_among(each.edits, open) }
 }

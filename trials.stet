@@ -1,6 +1,6 @@
 // Runs the caller's test on edited records, within a budget, and strips needless edits by it.
 
-import ./edits { Edit, apply }
+import ./edits { Edit, apply, are_among }
 import ./records { FieldError, Record }
 
 pub data Budget { tests_left: Size }
@@ -28,6 +28,7 @@ pub fn strip<E>(
   edit budget: Budget,
   accepts: fn(Record) -> Bool fails E,
 ) -> List<Edit> fails E | FieldError | OutOfTests {
+  claim if succeeds { are_among(result, old chosen) }
   claim if succeeds
       and has_verdict(record, [], accepts, false)
       and has_verdict(record, old chosen, accepts, true) {
@@ -37,6 +38,7 @@ pub fn strip<E>(
   // An edit may only have been needed to make up for one that's since been dropped. So it takes a
   // whole pass that drops nothing to show that all of them are needed.
   loop {
+    invariant are_among(chosen, old chosen)
     invariant if has_verdict(record, old chosen, accepts, true) {
       has_verdict(record, chosen, accepts, true)
     }
@@ -44,6 +46,7 @@ pub fn strip<E>(
     size = chosen.size
     for at in reverse 0..size {
       invariant at <= chosen.size <= size
+      invariant are_among(chosen, old chosen)
       invariant if has_verdict(record, old chosen, accepts, true) {
         has_verdict(record, chosen, accepts, true)
       }
