@@ -101,10 +101,13 @@ pub fn edited_fields(edits: [Edit]) -> List<Str> { edits.map(each => each.field[
 
 // The claims are written in terms of these definitions, which are never compiled.
 
-pub spec fn effects_of(edits: [Edit]) -> [Effect] { edits.flat_map(each => each.effects()) }
+pub spec fn effects_of(edits: [Edit]) -> [Effect] {
+  edits.flat_map(each => [Effect { field: each.field, change: each.change }] + each.side_effects)
+}
 
 // Each field holds the value that it was set to, or else its old one, plus all that was added.
 pub spec fn is_result_of(record: Record, effects: [Effect], edited: Record) -> Bool {
+  opaque
   has_same_fields(record, edited) and every field, before in record.values {
     edited.values.get(field) is some(after)
       and is_raised_by(last_set(field, before, effects), total_added(field, effects), after)

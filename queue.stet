@@ -30,7 +30,9 @@ pub fn Queue.new(edits: [Edit]) -> Queue {
 // That lets a whole branch be skipped unseen.
 pub fn Queue.next(edit self, is_wanted: fn([Str]) -> Bool) -> List<Edit>? {
   claim @by_effort == old @by_effort
-  claim if result is some(next) { are_among(next, @by_effort) }
+  claim if result is some(next) {
+    are_among(next, @by_effort) and is_wanted(edited_fields(next))
+  }
 
   while @waiting.pop(comes_first) is some(entry) {
     chosen = entry.picks.map(pick => @by_effort[pick])

@@ -127,7 +127,9 @@ pub spec fn is_forward(direction: Direction, before: Value, after: Value) -> Boo
 }
 
 pub spec fn Rules.is_open(self, record: Record, candidate: Edit) -> Bool {
-  @edits.has(candidate) and every effect in candidate.effects() { @is_permitted(record, effect) }
+  @edits.has(candidate)
+    and @is_permitted(record, Effect { field: candidate.field, change: candidate.change })
+    and every effect in candidate.side_effects { @is_permitted(record, effect) }
 }
 
 spec fn Rules.is_permitted(self, record: Record, effect: Effect) -> Bool {

@@ -2,7 +2,7 @@
 
 pub module
 
-import ./edits { apply, are_among }
+import ./edits { apply, are_among, effects_of, is_result_of }
 import ./guesses { guess }
 import ./queue { Queue }
 import ./records
@@ -42,21 +42,20 @@ pub fn suggest<E>(
   accepts: fn(Record) -> Bool fails E,
   options: Options = Options {},
 ) -> Outcome fails E | FieldError {
-  claim if succeeds { (result is :already_accepted) == accepts(record) }
-  claim if succeeds {
-    every suggestion in listed(result) {
-      accepts(suggestion.record) returns true and is_sound(record, suggestion, accepts)
-    }
-  }
-
-  claim if succeeds {
-    every suggestion in listed(result) { are_among(suggestion.edits, allowed.edits) }
-  }
-
+  // These hold whatever the test does.
+  claim if succeeds { all_made_from(record, allowed.edits, listed(result)) }
+  claim if succeeds { options.variety.are_different(listed(result)) }
   claim if succeeds {
     every suggestion in listed(result) { allowed.are_obeyed(record, suggestion.record) }
   } by {
     open_edits_obey(allowed, record, suggestion.edits, suggestion.record)
+  }
+
+  // These are about a test whose verdict depends only on the record.
+  claim if succeeds { (result is :already_accepted) == accepts(record) }
+  claim if succeeds { all_just_enough(record, listed(result), accepts) }
+  claim if succeeds {
+    every suggestion in listed(result) { accepts(suggestion.record) }
   }
 
   open = allowed.open_edits(record)
@@ -100,17 +99,20 @@ fn add_cheapest<E>(
   edit budget: Budget,
   accepts: fn(Record) -> Bool fails E,
 ) -> Bool fails E | FieldError | OutOfTests {
-  claim if all_among(old found, open) { all_among(found, open) }
-  claim if has_verdict(record, [], accepts, false) and all_sound(record, old found, accepts) {
-    all_sound(record, found, accepts)
+  claim if options.variety.are_different(old found) { options.variety.are_different(found) }
+  claim if all_made_from(record, open, old found) { all_made_from(record, open, found) }
+  claim if has_verdict(record, [], accepts, false) and all_just_enough(record, old found, accepts) {
+    all_just_enough(record, found, accepts)
   }
 
   var sets = Queue(open)
   while found.size < options.max_suggestions {
     invariant are_among(sets.by_effort, open)
-    invariant if all_among(old found, open) { all_among(found, open) }
-    invariant if has_verdict(record, [], accepts, false) and all_sound(record, old found, accepts) {
-      all_sound(record, found, accepts)
+    invariant if options.variety.are_different(old found) { options.variety.are_different(found) }
+    invariant if all_made_from(record, open, old found) { all_made_from(record, open, found) }
+    invariant if has_verdict(record, [], accepts, false)
+        and all_just_enough(record, old found, accepts) {
+      all_just_enough(record, found, accepts)
     }
 
     chosen = sets.next(fields => options.variety.admits(found, fields)) else break
@@ -135,15 +137,16 @@ fn add_guesses<E>(
   edit budget: Budget,
   accepts: fn(Record) -> Bool fails E,
 ) fails E | FieldError {
-  claim if all_among(old found, open) { all_among(found, open) }
-  claim if has_verdict(record, [], accepts, false) and all_sound(record, old found, accepts) {
-    all_sound(record, found, accepts)
+  claim if all_made_from(record, open, old found) { all_made_from(record, open, found) }
+  claim if has_verdict(record, [], accepts, false) and all_just_enough(record, old found, accepts) {
+    all_just_enough(record, found, accepts)
   }
 
   while found.size < options.max_suggestions {
-    invariant if all_among(old found, open) { all_among(found, open) }
-    invariant if has_verdict(record, [], accepts, false) and all_sound(record, old found, accepts) {
-      all_sound(record, found, accepts)
+    invariant if all_made_from(record, open, old found) { all_made_from(record, open, found) }
+    invariant if has_verdict(record, [], accepts, false)
+        and all_just_enough(record, old found, accepts) {
+      all_just_enough(record, found, accepts)
     }
 
     share = budget.tests_left / (options.max_suggestions - found.size)
@@ -168,25 +171,23 @@ pub spec fn listed(outcome: Outcome) -> [Suggestion] {
   }
 }
 
-// The suggestion's record is the one that its edits make, and they're just enough to be accepted.
-pub spec fn is_sound<E>(
-  record: Record,
-  suggestion: Suggestion,
-  accepts: fn(Record) -> Bool fails E,
-) -> Bool {
-  apply(record, suggestion.edits) returns edited
-    and identical(suggestion.record, edited)
-    and is_just_enough(record, suggestion.edits, accepts)
+// Each suggestion has only edits that were offered, the record that they make, and their total.
+pub spec fn all_made_from(record: Record, offered: [Edit], found: [Suggestion]) -> Bool {
+  every suggestion in found {
+    are_among(suggestion.edits, offered)
+      and is_result_of(record, effects_of(suggestion.edits), suggestion.record)
+      and suggestion.effort == suggestion.edits.sum(each => each.effort)
+  }
 }
 
-spec fn all_sound<E>(
+pub spec fn all_just_enough<E>(
   record: Record,
   found: [Suggestion],
   accepts: fn(Record) -> Bool fails E,
 ) -> Bool {
-  every each in found { is_sound(record, each, accepts) }
-}
-
-spec fn all_among(found: [Suggestion], open: [Edit]) -> Bool {
-  every each in found { are_among(each.edits, open) }
+  every suggestion in found {
+    is_just_enough(record, suggestion.edits, accepts)
+      and apply(record, suggestion.edits) returns edited
+      and identical(suggestion.record, edited)
+  }
 }

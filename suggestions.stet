@@ -1,6 +1,6 @@
 // What a search returns, and what makes two suggestions different.
 
-import ./edits { Edit, Effort, apply, edited_fields, total_effort }
+import ./edits { Edit, Effort, apply, edited_fields, effects_of, is_result_of, total_effort }
 import ./records { FieldError, Record, Value }
 
 pub data Difference { field: Text, before: Value, after: Value }
@@ -31,6 +31,12 @@ internal fn Suggestion.of(record: Record, take edits: List<Edit>, is_cheapest: B
     result.edits == old edits and identical(result.record, apply(record, old edits))
   }
 
+  claim if succeeds {
+    is_result_of(record, effects_of(result.edits), result.record)
+  }
+
+  claim if succeeds { result.effort == result.edits.sum(each => each.effort) }
+
   edited = apply(record, edits)
   var differences = List<Difference>()
   for field, before in record.values {
@@ -59,8 +65,15 @@ internal fn Variety.cheapest_first(self, suggestions: [Suggestion]) -> List<Sugg
     any given in suggestions { identical(each, given) }
   }
 
+  claim @are_different(result)
+
   var kept = List<Suggestion>()
   for suggestion in suggestions.sorted_by(each => each.effort) {
+    invariant @are_different(kept)
+    invariant every each in kept {
+      any given in suggestions { identical(each, given) }
+    }
+
     if @admits(kept, edited_fields(suggestion.edits)) { kept.push(suggestion) }
   }
 
@@ -72,3 +85,24 @@ pub type Outcome =
   | found(List<Suggestion>)      // As many as were asked for, or else all that there are.
   | impossible                   // Every allowed set of edits was refused.
   | cut_short(List<Suggestion>)  // There were too many sets to try. The list may be empty.
+
+// The claims are written in terms of these definitions, which are never compiled.
+
+pub spec fn Variety.are_different(self, suggestions: [Suggestion]) -> Bool {
+  every later in 0..suggestions.size {
+    every earlier in 0..later {
+      @differs_from(suggestions[later].edits, suggestions[earlier].edits)
+    }
+  }
+}
+
+pub spec fn Variety.differs_from(self, later: [Edit], earlier: [Edit]) -> Bool {
+  match self {
+    :separate => every a in earlier {
+      every b in later { a.field != b.field }
+    }
+    :overlapping => any a in earlier {
+      every b in later { a.field != b.field }
+    }
+  }
+}
