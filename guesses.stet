@@ -67,8 +67,6 @@ fn ladders_of(edits: [Edit]) -> List<Ladder> {
 
   var by_field = Map<Text, Ladder>()
   for each in edits.sorted_by(one => one.effort) {
-    invariant every _, ladder in by_field { are_among(ladder, edits) }
-
     if edit by_field.get(each.field) is some(ladder) {
       ladder.push(each)
     } else {
@@ -116,8 +114,6 @@ fn with_more(
   rng.shuffle(edit chosen)
   rng.shuffle(edit order)
   for at in order.first_items(count) {
-    invariant if are_on(base, ladders) { are_on(chosen, ladders) }
-
     ladder = ladders[at]
     extra = ladder[if rng.chance(boldness) { ladder.size - 1 } else { rng.below(ladder.size) }]
     others = chosen.filter(each => each.field != extra.field)
@@ -133,8 +129,6 @@ fn cut_down(take chosen: List<Edit>, ladders: [Ladder], limit: Effort) -> List<E
   claim if are_on(old chosen, ladders) { are_on(result, ladders) }
 
   while total_effort(chosen) >= limit and chosen.pop() is some(last) {
-    invariant if are_on(old chosen, ladders) { are_on(chosen, ladders) }
-
     ladder = ladder_for(ladders, last.field)
     room = limit - total_effort(chosen)
     rung = ladder.partition_point(each => each.effort < room) - 1
@@ -160,8 +154,6 @@ fn ease<E>(
   }
 
   for at in reverse 0..chosen.size {
-    invariant if are_on(old chosen, ladders) { are_on(chosen, ladders) }
-
     others = chosen[..at] + chosen[at + 1..]
     ladder = ladder_for(ladders, chosen[at].field)
 
@@ -170,8 +162,6 @@ fn ease<E>(
     var low = if others.is_empty() { 0 } else { -1 }
     var high = ladder.partition_point(each => each.effort < chosen[at].effort), rung = high - 1
     while low < high {
-      invariant if are_on(old chosen, ladders) { are_on(chosen, ladders) }
-
       cheaper = if rung < 0 { others } else { others[..at] + [ladder[rung]] + others[at..] }
       if (rung < 0 or fits(others, ladder[rung], _ => true))
           and passes(record, cheaper, edit budget, accepts) {

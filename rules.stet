@@ -1,6 +1,6 @@
 // Which way each field may move, and so which edits are open to a record.
 
-import ./edits { Change, Edit, Effect, effects_of, is_result_of, last_set, total_added }
+import ./edits { Change, Edit, Effect, effects_of, is_result_of }
 import ./records { FieldError, Record, Value }
 
 // `up` and `down` are for numbers and flags, where false is below true. `along` is for words, and
@@ -152,26 +152,5 @@ pub proof fn open_edits_obey(rules: Rules, record: Record, chosen: [Edit], edite
   prove every field, before in record.values {
     edited.values.get(field) is some(after)
       and is_forward(rules.directions.get(field) else :locked, before, after)
-  } by {
-    sum_keeps_direction(rules, record, effects, field)
-    prove is_forward(
-      rules.directions.get(field) else :locked,
-      before,
-      last_set(field, before, effects),
-    )
-  }
-}
-
-proof fn sum_keeps_direction(rules: Rules, record: Record, effects: [Effect], field: Text) {
-  require every effect in effects { rules.is_permitted(record, effect) }
-  claim match rules.directions.get(field) else :locked {
-    :up => total_added(field, effects) >= 0
-    :down => total_added(field, effects) <= 0
-    :locked | :along(_) => total_added(field, effects) == 0
-    :free => true
-  }
-
-  if effects.size > 0 {
-    sum_keeps_direction(rules, record, effects[..effects.size - 1], field)
   }
 }

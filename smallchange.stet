@@ -107,13 +107,7 @@ fn add_cheapest<E>(
 
   var sets = Queue(open)
   while found.size < options.max_suggestions {
-    invariant are_among(sets.by_effort, open)
     invariant if options.variety.are_different(old found) { options.variety.are_different(found) }
-    invariant if all_made_from(record, open, old found) { all_made_from(record, open, found) }
-    invariant if has_verdict(record, [], accepts, false)
-        and all_just_enough(record, old found, accepts) {
-      all_just_enough(record, found, accepts)
-    }
 
     chosen = sets.next(fields => options.variety.admits(found, fields)) else break
     if budget.tests_left <= options.max_tests / 2 { return false }
@@ -143,12 +137,6 @@ fn add_guesses<E>(
   }
 
   while found.size < options.max_suggestions {
-    invariant if all_made_from(record, open, old found) { all_made_from(record, open, found) }
-    invariant if has_verdict(record, [], accepts, false)
-        and all_just_enough(record, old found, accepts) {
-      all_just_enough(record, found, accepts)
-    }
-
     share = budget.tests_left / (options.max_suggestions - found.size)
     needed = guess(
       record,

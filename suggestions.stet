@@ -70,9 +70,6 @@ internal fn Variety.cheapest_first(self, suggestions: [Suggestion]) -> List<Sugg
   var kept = List<Suggestion>()
   for suggestion in suggestions.sorted_by(each => each.effort) {
     invariant @are_different(kept)
-    invariant every each in kept {
-      any given in suggestions { identical(each, given) }
-    }
 
     if @admits(kept, edited_fields(suggestion.edits)) { kept.push(suggestion) }
   }

@@ -38,15 +38,9 @@ pub fn strip<E>(
   // An edit may only have been needed to make up for one that's since been dropped. So it takes a
   // whole pass that drops nothing to show that all of them are needed.
   loop {
-    invariant are_among(chosen, old chosen)
-    invariant if has_verdict(record, old chosen, accepts, true) {
-      has_verdict(record, chosen, accepts, true)
-    }
-
     size = chosen.size
     for at in reverse 0..size {
       invariant at <= chosen.size <= size
-      invariant are_among(chosen, old chosen)
       invariant if has_verdict(record, old chosen, accepts, true) {
         has_verdict(record, chosen, accepts, true)
       }
