@@ -19,7 +19,7 @@ pub data Edit {
 }
 
 // Returns the edit's own change, and then its side effects.
-pub fn Edit.effects(self) -> List<Effect> {
+internal fn Edit.effects(self) -> List<Effect> {
   [Effect { field: @field, change: @change }] + @side_effects
 }
 
@@ -44,7 +44,7 @@ fn Change.times(self, count: Size, field: Str) -> Change fails FieldError {
 }
 
 // Two edits can't both be made if they edit one field, or would set a field to different values.
-pub fn Edit.clashes_with(self, other: Edit) -> Bool {
+internal fn Edit.clashes_with(self, other: Edit) -> Bool {
   @field == other.field
     or other.contradicts(@field, @change)
     or @side_effects.any(effect => other.contradicts(effect.field, effect.change))

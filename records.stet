@@ -13,7 +13,7 @@ Value is Shown {
   }
 }
 
-pub fn Value.is_same_kind(self, other: Value) -> Bool {
+internal fn Value.is_same_kind(self, other: Value) -> Bool {
   match self {
     :number(_) => other is :number(_)
     :word(_) => other is :word(_)
