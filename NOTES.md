@@ -12,3 +12,11 @@
 5. The suggestions edit different fields, and each one's effort is the total of its edits.
 6. I'm only told that a suggestion is the cheapest, or that nothing would help, if that's so.
 7. My test is never run more often than I allowed.
+
+## Other rules
+- When edits change the same field, a `set` comes first, and what the others add goes on top of it.
+- Two edits that would set one field to different values are never suggested together.
+- Of two sets that take the same effort, the one with fewer edits is tried first.
+- The same question and the same verdicts always give the same suggestions, guesses included.
+- The rules are checked before the test is first run, even those edits that a direction leaves out. An edit can't name one field twice, and the efforts of all the edits have to add up to an Int.
+- If a set of edits that's tried would take a number past the range of an Int, the whole search fails with `:overflow`.
