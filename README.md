@@ -65,7 +65,9 @@ demo/main.stet does the same for a refused loan.
 - **A direction** for each field that an edit or a side effect names: `:locked`, `:up`, `:down`, `:free`, or for words that only move forward, `:along(["school", "bachelor", "master"])`. For a flag, `:up` means from false to true. An edit is left out if it or a side effect would go against a direction, or if its field already has that value. `rules.open_edits(record)` lists those that remain.
 - **A test,** which should always give the same verdict on the same record. It may use ports, and if it fails, `suggest` stops with its failure. If some records can't exist, such as one with negative savings, have it refuse them.
 
-A misspelled field or a value of the wrong kind fails with a `FieldError`. `suggest` takes `Options { … }` as a fourth argument:
+A misspelled field or a value of the wrong kind fails with a `FieldError`, whether it's in your rules or your test reads it. Catch it as in `suggest(shelf, rules, passes) catch e { … }`, or by `catch FieldError(e)` if your test has failures of its own.
+
+`suggest` takes `Options { … }` as a fourth argument:
 
 | Option | Default | What it means |
 |-|-|-|

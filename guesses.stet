@@ -21,7 +21,7 @@ pub fn guess<E>(
   is_wanted: fn([Str]) -> Bool,
   share: Size,
   edit budget: Budget,
-  accepts: fn(Record) -> Bool fails E,
+  accepts: fn(Record) -> Bool fails E | FieldError,
 ) -> List<Edit>? fails E | FieldError {
   claim if succeeds and result is some(found) { are_among(found, open) }
   claim if succeeds and result is some(found) and has_verdict(record, [], accepts, false) {
@@ -146,7 +146,7 @@ fn ease<E>(
   ladders: [Ladder],
   take chosen: List<Edit>,
   edit budget: Budget,
-  accepts: fn(Record) -> Bool fails E,
+  accepts: fn(Record) -> Bool fails E | FieldError,
 ) -> List<Edit> fails E | FieldError | OutOfTests {
   claim if succeeds and are_on(old chosen, ladders) { are_on(result, ladders) }
   claim if succeeds and has_verdict(record, old chosen, accepts, true) {

@@ -35,11 +35,12 @@ pub data Options {
 }
 
 // Looks for sets of edits that make `accepts` return true, and returns them cheapest first. If
-// `accepts` fails, the search stops with that failure.
+// `accepts` fails, the search stops with that failure. Its type lists FieldError beside E, or else
+// a caller couldn't catch one when its test reads fields.
 pub fn suggest<E>(
   record: Record,
   allowed: Rules,
-  accepts: fn(Record) -> Bool fails E,
+  accepts: fn(Record) -> Bool fails E | FieldError,
   options: Options = Options {},
 ) -> Outcome fails E | FieldError {
   // These hold whatever the test does.
@@ -97,7 +98,7 @@ fn add_cheapest<E>(
   options: Options,
   edit found: List<Suggestion>,
   edit budget: Budget,
-  accepts: fn(Record) -> Bool fails E,
+  accepts: fn(Record) -> Bool fails E | FieldError,
 ) -> Bool fails E | FieldError | OutOfTests {
   claim if options.variety.are_different(old found) { options.variety.are_different(found) }
   claim if all_made_from(record, open, old found) { all_made_from(record, open, found) }
@@ -129,7 +130,7 @@ fn add_guesses<E>(
   options: Options,
   edit found: List<Suggestion>,
   edit budget: Budget,
-  accepts: fn(Record) -> Bool fails E,
+  accepts: fn(Record) -> Bool fails E | FieldError,
 ) fails E | FieldError {
   claim if all_made_from(record, open, old found) { all_made_from(record, open, found) }
   claim if has_verdict(record, [], accepts, false) and all_just_enough(record, old found, accepts) {
@@ -171,7 +172,7 @@ pub spec fn all_made_from(record: Record, offered: [Edit], found: [Suggestion]) 
 pub spec fn all_just_enough<E>(
   record: Record,
   found: [Suggestion],
-  accepts: fn(Record) -> Bool fails E,
+  accepts: fn(Record) -> Bool fails E | FieldError,
 ) -> Bool {
   every suggestion in found {
     is_just_enough(record, suggestion.edits, accepts)

@@ -11,7 +11,7 @@ pub fn passes<E>(
   record: Record,
   chosen: [Edit],
   edit budget: Budget,
-  accepts: fn(Record) -> Bool fails E,
+  accepts: fn(Record) -> Bool fails E | FieldError,
 ) -> Bool fails E | FieldError | OutOfTests {
   claim if succeeds { has_verdict(record, chosen, accepts, result) }
 
@@ -26,7 +26,7 @@ pub fn strip<E>(
   record: Record,
   take chosen: List<Edit>,
   edit budget: Budget,
-  accepts: fn(Record) -> Bool fails E,
+  accepts: fn(Record) -> Bool fails E | FieldError,
 ) -> List<Edit> fails E | FieldError | OutOfTests {
   claim if succeeds { are_among(result, old chosen) }
   claim if succeeds
@@ -62,7 +62,7 @@ pub fn strip<E>(
 pub spec fn has_verdict<E>(
   record: Record,
   chosen: [Edit],
-  accepts: fn(Record) -> Bool fails E,
+  accepts: fn(Record) -> Bool fails E | FieldError,
   verdict: Bool,
 ) -> Bool {
   opaque
@@ -70,7 +70,11 @@ pub spec fn has_verdict<E>(
 }
 
 // Only claims call this. It's ordinary code so that they hold even for a test that could panic.
-fn verdict_on<E>(record: Record, chosen: [Edit], accepts: fn(Record) -> Bool fails E) -> Bool? {
+fn verdict_on<E>(
+  record: Record,
+  chosen: [Edit],
+  accepts: fn(Record) -> Bool fails E | FieldError,
+) -> Bool? {
   answer = accepts(apply(record, chosen)) catch _ { return none }
   answer
 }
@@ -79,7 +83,7 @@ fn verdict_on<E>(record: Record, chosen: [Edit], accepts: fn(Record) -> Bool fai
 pub spec fn is_just_enough<E>(
   record: Record,
   chosen: [Edit],
-  accepts: fn(Record) -> Bool fails E,
+  accepts: fn(Record) -> Bool fails E | FieldError,
 ) -> Bool {
   opaque
   has_verdict(record, chosen, accepts, true)
