@@ -1,30 +1,67 @@
 // Compares the package with a model that tries every subset, on small worlds whose test is
-// arbitrary. The model works on plain arrays, and calls nothing of the package's.
+// arbitrary. The model works on plain arrays, and calls nothing of the package's. It holds a flag
+// as 0 or 1, and a word as its position in `words`.
 
 import random
-import smallchange { Change, Direction, Edit, Effect, Options, Record, Rules, Suggestion, suggest }
+import smallchange {
+  Change, Direction, Edit, Effect, Options, Record, Rules, Suggestion, Value, suggest,
+}
 
 const field_count = 5
 const edit_count = 9
+const words: List<Text> = ["pine", "ash", "teak", "oak"]  // Not in the order of the alphabet.
 
 type Numbers = [Int; field_count]
+type Kind = number | flag | word
 type Way = locked | up | down | free
 type Step { field: Size, is_set: Bool, amount: Int }
 type Move { steps: List<Step>, effort: Size }  // The first step is the edit's own.
-type World { seed: u32, start: Numbers, ways: List<Way>, moves: List<Move>, rarity: Int }
 
-fn draw_world(seed: u32) -> World {
+type World {
+  seed: u32,
+  kinds: List<Kind>,
+  start: Numbers,
+  ways: List<Way>,
+  moves: List<Move>,
+  rarity: Int,
+}
+
+type Shape = numbers | mixed
+
+fn draw_world(shape: Shape, seed: u32) -> World {
+  match shape {
+    :numbers => draw_scattered(seed, [:number])
+    :mixed => draw_scattered(seed, [:number, :flag, :word])
+  }
+}
+
+// Any field may have any edits, side effects and direction.
+fn draw_scattered(seed: u32, kind_mix: [Kind]) -> World {
   var rng = random.new(seed), start: Numbers = [0; field_count], moves = List<Move>()
-  for edit number in start { number = rng.between(-1, 1) }
+  kinds = List.filled_by(field_count, _ => kind_mix[rng.below(kind_mix.size)])
+  for field, kind in kinds { start[field] = draw_number(kind, 1, edit rng) }
   mix = [Way.locked, Way.up, Way.down, Way.free, Way.free, Way.free, Way.free]
   ways = List.filled_by(field_count, _ => mix[rng.below(mix.size)])
   for _ in 0..edit_count {
     fields = rng.sample(List.filled_by(field_count, i => i), rng.between(1, 2))
-    steps = fields.map(field => Step { field, is_set: rng.chance(0.4), amount: rng.between(-2, 2) })
+    steps = fields.map(field => Step {
+      field,
+      is_set: kinds[field] is not :number or rng.chance(0.4),
+      amount: draw_number(kinds[field], 2, edit rng),
+    })
+
     moves.push(Move { steps, effort: rng.below(5) })
   }
 
-  World { seed, start, ways, moves, rarity: rng.between(3, 12) }
+  World { seed, kinds, start, ways, moves, rarity: rng.between(3, 12) }
+}
+
+fn draw_number(kind: Kind, reach: Size, edit rng: random.Rng) -> Int {
+  match kind {
+    :number => rng.between(-reach, reach)
+    :flag => rng.below(2)
+    :word => rng.below(words.size)
+  }
 }
 
 // The verdicts follow no pattern, so more of a good edit may well be refused.
@@ -85,38 +122,58 @@ fn differs(later: [Move], earlier: [Move], may_overlap: Bool) -> Bool {
 
 // These translate between the model and the package.
 
-fn record_of(numbers: Numbers) -> Record {
-  Record.of(List.filled_by(field_count, i => ("{i}", :number(numbers[i]))))
+fn World.value_of(self, field: Size, number: Int) -> Value {
+  match @kinds[field] {
+    :number => :number(number)
+    :flag => :flag(number == 1)
+    :word => :word(words[number])
+  }
 }
 
-fn numbers_of(record: Record) -> Numbers {
+fn World.record_of(self, numbers: Numbers) -> Record {
+  Record.of(List.filled_by(field_count, i => ("{i}", @value_of(i, numbers[i]))))
+}
+
+fn World.numbers_of(self, record: Record) -> Numbers {
   var numbers: Numbers = [0; field_count]
-  for i in 0..field_count { numbers[i] = record.number("{i}") }
+  for i, kind in @kinds {
+    numbers[i] = match kind {
+      :number => record.number("{i}")
+      :flag => if record.flag("{i}") { 1 } else { 0 }
+      :word => words.find(record.word("{i}")) else panic("no edit has another word")
+    }
+  }
+
   numbers
 }
 
-fn change_of(step: Step) -> Change {
-  if step.is_set { :set(:number(step.amount)) } else { :add(step.amount) }
+fn World.change_of(self, step: Step) -> Change {
+  if step.is_set { :set(@value_of(step.field, step.amount)) } else { :add(step.amount) }
 }
 
-table direction_of(way: Way) -> Direction {
-  :locked => :locked
-  :up     => :up
-  :down   => :down
-  :free   => :free
+table direction_of(way: Way, kind: Kind) -> Direction {
+  :locked | _     => :locked
+  :up     | :word => :along(words)
+  :down   | :word => :along(words.reversed())
+  :up     | _     => :up
+  :down   | _     => :down
+  :free   | _     => :free
 }
 
 fn World.rules(self) -> Rules {
   var rules = Rules { directions: Map(), edits: [] }
-  for field, way in @ways { rules.directions["{field}"] = direction_of(way) }
+  for field, way in @ways {
+    rules.directions["{field}"] = direction_of(way, @kinds[field])
+  }
+
   for i, move in @moves {
     rules.edits.push(Edit {
       field: "{move.steps[0].field}",
-      change: change_of(move.steps[0]),
+      change: @change_of(move.steps[0]),
       effort: move.effort,
       side_effects: move.steps[1..].map(step => Effect {
         field: "{step.field}",
-        change: change_of(step),
+        change: @change_of(step),
       }),
       label: "{i}",
     })
@@ -125,17 +182,24 @@ fn World.rules(self) -> Rules {
   rules
 }
 
-fn World.moves_of(self, suggestion: Suggestion) -> List<Move> {
-  suggestion.edits.map(each => @moves[each.label.to_int() else panic("a label is a position")])
+fn World.moves_of(self, edits: [Edit]) -> List<Move> {
+  edits.map(each => @moves[each.label.to_int() else panic("a label is a position")])
 }
 
 // Checks what holds of any one suggestion. `seen` has all that the test was run on.
 fn check_suggestion(world: World, suggestion: Suggestion, seen: [Numbers]) {
-  moves = world.moves_of(suggestion)
-  numbers = numbers_of(suggestion.record)
+  moves = world.moves_of(suggestion.edits)
+  numbers = world.numbers_of(suggestion.record)
   expect world.is_allowed(moves) and numbers == world.after(moves)
   expect seen.has(numbers) and world.accepts(numbers)
   expect suggestion.effort == effort_of(moves)
+  changed = List.filled_by(field_count, i => i).filter(i => numbers[i] != world.start[i])
+  expect suggestion.differences == changed.map(i => smallchange.Difference {
+    field: "{i}",
+    before: world.value_of(i, world.start[i]),
+    after: world.value_of(i, numbers[i]),
+  })
+
   for at in 0..moves.size {
     dropped = world.after(moves[..at] + moves[at + 1..])
     expect seen.has(dropped) and not world.accepts(dropped)
@@ -144,9 +208,9 @@ fn check_suggestion(world: World, suggestion: Suggestion, seen: [Numbers]) {
 
 fn check_search(world: World, options: Options) {
   var seen = List<Numbers>()
-  outcome = suggest(record_of(world.start), world.rules(), record => {
-    seen.push(numbers_of(record))
-    world.accepts(numbers_of(record))
+  outcome = suggest(world.record_of(world.start), world.rules(), record => {
+    seen.push(world.numbers_of(record))
+    world.accepts(world.numbers_of(record))
   }, options)
 
   expect seen.size <= options.max_tests
@@ -166,7 +230,7 @@ fn check_search(world: World, options: Options) {
 
   for suggestion in found {
     check_suggestion(world, suggestion, seen)
-    moves = world.moves_of(suggestion)
+    moves = world.moves_of(suggestion.edits)
     expect rivals.any(rival => rival.size == moves.size and rival.all(move => moves.has(move)))
     expect suggestion.is_cheapest or outcome is :cut_short(_)
     if suggestion.is_cheapest {
@@ -190,22 +254,52 @@ type FewSuggestions = Int where 1 <= it <= 6
 type FewTests = Int where 1 <= it <= 40
 
 test "a full search agrees with the model" (seed: u32, max_suggestions: FewSuggestions) {
-  for variety in smallchange.Variety.all {
-    check_search(draw_world(seed), Options { max_suggestions, variety })
+  for shape in Shape.all {
+    for variety in smallchange.Variety.all {
+      check_search(draw_world(shape, seed), Options { max_suggestions, variety })
+    }
   }
 }
 
 test "a search that's short of tests keeps every promise" (seed: u32, max_tests: FewTests) {
-  for variety in smallchange.Variety.all {
-    check_search(draw_world(seed), Options { max_tests, variety })
+  for shape in Shape.all {
+    for variety in smallchange.Variety.all {
+      check_search(draw_world(shape, seed), Options { max_tests, variety })
+    }
   }
 }
 
 test "the drawn worlds often need several edits at once" {
+  shape = each(Shape.all)
   var count = 0
   for seed in 0..100 {
-    sets = draw_world(u32(seed)).accepted_sets()
+    sets = draw_world(shape, u32(seed)).accepted_sets()
     if not sets.is_empty() and sets.all(moves => moves.size >= 2) { count += 1 }
+  }
+
+  expect count >= 10
+}
+
+test "the open edits are those that the model allows by themselves" (seed: u32) {
+  world = draw_world(:mixed, seed)
+  open = world.rules().open_edits(world.record_of(world.start))
+  expect world.moves_of(open) == world.moves.filter(move => world.is_allowed([move]))
+}
+
+test "the mixed worlds often suggest moving a one-way word, and a one-way flag" {
+  kind = each(Kind.word, Kind.flag)
+  var count = 0
+  for seed in 0..300 {
+    world = draw_world(:mixed, u32(seed))
+    outcome = suggest(world.record_of(world.start), world.rules(), record => {
+      world.accepts(world.numbers_of(record))
+    })
+
+    :found(found) = outcome else continue
+    fields = found.flat_map(suggestion => fields_of(world.moves_of(suggestion.edits)))
+    if fields.any(field => world.kinds[field] == kind and world.ways[field] is :up | :down) {
+      count += 1
+    }
   }
 
   expect count >= 10
