@@ -1,3 +1,5 @@
+import ./edits { Effect }
+
 // Fields named "0", "1" and so on, which start at 0.
 fn zeros(count: Size) -> Record { Record.of(List.filled_by(count, i => ("{i}", :number(0)))) }
 
@@ -53,4 +55,30 @@ test "the unedited record is never tried again, though nothing else is cheaper" 
   })
 
   expect best.map(chosen => total_effort(chosen)) == 1
+}
+
+fn finishing(field: Str, amount: Size, finish: Str) -> Edit {
+  side_effects: List<Effect> = [Effect { field: "finish", change: :set(:word(finish)) }]
+  Edit { field, change: :add(amount), effort: amount, side_effects }
+}
+
+// The cheapest edit of "b" sets the finish to another word than the one edit of "a" does.
+fn finishes() -> List<Edit> {
+  [finishing("a", 1, "oil"), finishing("b", 1, "wax"), finishing("b", 2, "oil")]
+}
+
+test "an edit isn't cut down to one that contradicts the rest" {
+  [a, _, b] = finishes() else panic("there are three")
+  expect cut_down([a, b], ladders_of(finishes()), 3) == [a]
+}
+
+test "an edit isn't eased off to one that contradicts the rest" {
+  [a, _, b] = finishes() else panic("there are three")
+  record = Record.of([("a", :number(0)), ("b", :number(0)), ("finish", :word("bare"))])
+  var budget = Budget { tests_left: 100 }
+  eased = ease(record, ladders_of(finishes()), [a, b], edit budget, edited => {
+    edited.number("a") > 0 and edited.number("b") > 0
+  })
+
+  expect eased == [a, b]
 }

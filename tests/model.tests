@@ -17,21 +17,25 @@ type Way = locked | up | down | free
 type Step { field: Size, is_set: Bool, amount: Int }
 type Move { steps: List<Step>, effort: Size }  // The first step is the edit's own.
 
+// What the test accepts: one record in so many, or those whose numbers reach a total.
+type Rule = one_in(Int) | total_of(Int)
+
 type World {
   seed: u32,
   kinds: List<Kind>,
   start: Numbers,
   ways: List<Way>,
   moves: List<Move>,
-  rarity: Int,
+  rule: Rule,
 }
 
-type Shape = numbers | mixed
+type Shape = numbers | mixed | ladders
 
 fn draw_world(shape: Shape, seed: u32) -> World {
   match shape {
     :numbers => draw_scattered(seed, [:number])
     :mixed => draw_scattered(seed, [:number, :flag, :word])
+    :ladders => draw_ladders(seed)
   }
 }
 
@@ -53,7 +57,34 @@ fn draw_scattered(seed: u32, kind_mix: [Kind]) -> World {
     moves.push(Move { steps, effort: rng.below(5) })
   }
 
-  World { seed, kinds, start, ways, moves, rarity: rng.between(3, 12) }
+  World { seed, kinds, start, ways, moves, rule: :one_in(rng.between(3, 12)) }
+}
+
+// Each number has four steps, and some of those also set a word that they all share. Guesses move
+// up and down such steps, so they keep meeting one that would contradict another field's.
+fn draw_ladders(seed: u32) -> World {
+  var rng = random.new(seed), moves = List<Move>()
+  word_field = field_count - 1
+  for field in 0..word_field {
+    price = rng.between(1, 4)
+    for amount in 1..=4 {
+      var steps: List<Step> = [Step { field, is_set: false, amount }]
+      if rng.chance(0.5) {
+        steps.push(Step { field: word_field, is_set: true, amount: rng.below(words.size) })
+      }
+
+      moves.push(Move { steps, effort: price * amount })
+    }
+  }
+
+  World {
+    seed,
+    kinds: List.filled(word_field, Kind.number) + [Kind.word],
+    start: [0; field_count],
+    ways: List.filled(field_count, Way.free),
+    moves,
+    rule: :total_of(rng.between(5, 12)),
+  }
 }
 
 fn draw_number(kind: Kind, reach: Size, edit rng: random.Rng) -> Int {
@@ -64,12 +95,17 @@ fn draw_number(kind: Kind, reach: Size, edit rng: random.Rng) -> Int {
   }
 }
 
-// The verdicts follow no pattern, so more of a good edit may well be refused.
 fn World.accepts(self, numbers: Numbers) -> Bool {
-  var key = 0
-  for number in numbers { key = key * 64 + number + 32 }
-  var rng = random.stream(@seed, key)
-  rng.below(@rarity) == 0
+  match @rule {
+    // These verdicts follow no pattern, so more of a good edit may well be refused.
+    :one_in(rarity) => {
+      var key = 0
+      for number in numbers { key = key * 64 + number + 32 }
+      var rng = random.stream(@seed, key)
+      rng.below(rarity) == 0
+    }
+    :total_of(target) => numbers.sum() >= target
+  }
 }
 
 fn World.is_forward(self, field: Size, distance: Int) -> Bool {
@@ -105,10 +141,18 @@ fn World.after(self, moves: [Move]) -> Numbers {
   numbers
 }
 
+// No move can be added to a set that isn't allowed to make one that is, so those are left behind.
+fn World.allowed_sets(self) -> List<List<Move>> {
+  var sets: List<List<Move>> = [[]]
+  for move in @moves {
+    sets.append(sets.map(set => set + [move]).filter(set => @is_allowed(set)))
+  }
+
+  sets
+}
+
 fn World.accepted_sets(self) -> List<List<Move>> {
-  var subsets: List<List<Move>> = [[]]
-  for move in @moves { subsets.append(subsets.map(subset => subset + [move])) }
-  subsets.filter(subset => @is_allowed(subset) and @accepts(@after(subset)))
+  @allowed_sets().filter(set => @accepts(@after(set)))
 }
 
 fn fields_of(moves: [Move]) -> List<Int> { moves.map(move => Int(move.steps[0].field)) }
@@ -214,7 +258,9 @@ fn check_search(world: World, options: Options) {
   }, options)
 
   expect seen.size <= options.max_tests
+  reachable = Set.of(world.allowed_sets().map(set => world.after(set)))
   for numbers in seen {
+    expect reachable.has(numbers)
     for field, number in numbers { expect world.is_forward(field, number - world.start[field]) }
   }
 
@@ -266,6 +312,12 @@ test "a search that's short of tests keeps every promise" (seed: u32, max_tests:
     for variety in smallchange.Variety.all {
       check_search(draw_world(shape, seed), Options { max_tests, variety })
     }
+  }
+}
+
+test "guesses never set a word to two values, at any point where the tests run out" {
+  for seed in 0..100 {
+    check_search(draw_ladders(u32(seed)), Options { max_tests: 20 + seed % 60 })
   }
 }
 
