@@ -70,8 +70,9 @@ test "running out of tests is never taken to mean that nothing would help" {
   expect suggest(applicant(), loan_rules(), approves, Options { max_tests: 1 }) == :cut_short([])
 }
 
-// Forty switches that are all off. The test wants all of the first 15, or else all of the last 20.
-fn switch_outcome(options: Options) -> Outcome {
+// Forty switches that are all off. The test wants all of the first 15, or else all of the last 20,
+// and in either case those that are essential.
+fn switch_outcome(options: Options, essential: [Str] = []) -> Outcome {
   names = List.filled_by(40, i => "{i}")
   record = Record.of(names.map(name => (name, :flag(false))))
   allowed = Rules {
@@ -80,7 +81,8 @@ fn switch_outcome(options: Options) -> Outcome {
   }
 
   suggest(record, allowed, edited => {
-    names[..15].all(name => edited.flag(name)) or names[20..].all(name => edited.flag(name))
+    essential.all(name => edited.flag(name))
+      and (names[..15].all(name => edited.flag(name)) or names[20..].all(name => edited.flag(name)))
   }, options)
 }
 
@@ -88,6 +90,15 @@ test "sets that are too far down the order to reach are guessed, and marked as g
   outcome = switch_outcome(Options { max_tests: 2_000 })
   expect outcome is :cut_short(found)
     and found.map(each => (each.effort, each.is_cheapest)) == [(15, false), (20, false)]
+}
+
+test "guesses share a field that always has to change, but only if they may overlap" {
+  overlapping = switch_outcome(Options { variety: :overlapping, max_tests: 4_000 }, ["17"])
+  expect overlapping is :cut_short(both)
+    and both.map(each => (each.effort, each.record.flag("17"))) == [(16, true), (21, true)]
+
+  separate = switch_outcome(Options { variety: :separate, max_tests: 4_000 }, ["17"])
+  expect separate is :cut_short([_])
 }
 
 test "the same question gets the same guesses" {
