@@ -45,6 +45,8 @@ fn Change.times(self, count: Size, field: Str) -> Change fails FieldError {
 
 // Two edits can't both be made if they edit one field, or would set a field to different values.
 internal fn Edit.clashes_with(self, other: Edit) -> Bool {
+  claim result == not go_together(self, other)
+
   @field == other.field
     or other.contradicts(@field, @change)
     or @side_effects.any(effect => other.contradicts(effect.field, effect.change))
@@ -101,8 +103,10 @@ pub fn edited_fields(edits: [Edit]) -> List<Str> { edits.map(each => each.field[
 
 // The claims are written in terms of these definitions, which are never compiled.
 
-pub spec fn effects_of(edits: [Edit]) -> [Effect] {
-  edits.flat_map(each => [Effect { field: each.field, change: each.change }] + each.side_effects)
+pub spec fn effects_of(edits: [Edit]) -> [Effect] { edits.flat_map(each => effects_of_one(each)) }
+
+pub spec fn effects_of_one(each: Edit) -> [Effect] {
+  [Effect { field: each.field, change: each.change }] + each.side_effects
 }
 
 // Each field holds the value that it was set to, or else its old one, plus all that was added.
@@ -141,4 +145,22 @@ pub spec fn is_raised_by(base: Value, amount: Int, after: Value) -> Bool {
 
 pub spec fn are_among(chosen: [Edit], offered: [Edit]) -> Bool {
   every each in chosen { offered.has(each) }
+}
+
+// Whether there's one edit for a field, and no field is set to two values.
+pub spec fn are_compatible(chosen: [Edit]) -> Bool {
+  every i in 0..chosen.size {
+    every j in 0..chosen.size { i == j or go_together(chosen[i], chosen[j]) }
+  }
+}
+
+pub spec fn go_together(a: Edit, b: Edit) -> Bool {
+  opaque
+  a.field != b.field and every x in effects_of_one(a) {
+    every y in effects_of_one(b) { agree(x, y) }
+  }
+}
+
+pub spec fn agree(a: Effect, b: Effect) -> Bool {
+  if a.field == b.field and a.change is :set(x) and b.change is :set(y) { x == y } else { true }
 }

@@ -5,7 +5,7 @@
 // fields, and enough less on others to come out cheaper. A bad trade costs only one test.
 
 import random { Rng }
-import ./edits { Edit, Effort, are_among, total_effort }
+import ./edits { Edit, Effort, are_among, are_compatible, total_effort }
 import ./queue { fits }
 import ./records { FieldError, Record }
 import ./trials { Budget, OutOfTests, has_verdict, is_just_enough, passes, strip }
@@ -23,7 +23,7 @@ pub fn guess<E>(
   edit budget: Budget,
   accepts: fn(Record) -> Bool fails E | FieldError,
 ) -> List<Edit>? fails E | FieldError {
-  claim if succeeds and result is some(found) { are_among(found, open) }
+  claim if succeeds and result is some(found) { are_among(found, open) and are_compatible(found) }
   claim if succeeds and result is some(found) and has_verdict(record, [], accepts, false) {
     is_just_enough(record, found, accepts)
   }
@@ -38,6 +38,7 @@ pub fn guess<E>(
   {
     while best is none or budget.tests_left > stop_at {
       invariant are_on(trial, ladders) and are_on(best else [], ladders)
+      invariant are_compatible(trial) and are_compatible(best else [])
       invariant if best is some(found) and has_verdict(record, [], accepts, false) {
         is_just_enough(record, found, accepts)
       }
@@ -89,6 +90,7 @@ fn next_trial(
   edit rng: Rng,
 ) -> List<Edit> {
   claim if are_on(best else [], ladders) { are_on(result, ladders) }
+  claim if are_compatible(best else []) { are_compatible(result) }
 
   boldness = rng.float()
   count = rng.between(1, if best is none { ladders.size } else { min(2, ladders.size) })
@@ -109,6 +111,7 @@ fn with_more(
   edit rng: Rng,
 ) -> List<Edit> {
   claim if are_on(base, ladders) { are_on(result, ladders) }
+  claim if are_compatible(base) { are_compatible(result) }
 
   var chosen = copy base, order = List.filled_by(ladders.size, at => at)
   rng.shuffle(edit chosen)
@@ -127,6 +130,7 @@ fn with_more(
 // is empty if that takes them all.
 fn cut_down(take chosen: List<Edit>, ladders: [Ladder], limit: Effort) -> List<Edit> {
   claim if are_on(old chosen, ladders) { are_on(result, ladders) }
+  claim if are_compatible(old chosen) { are_compatible(result) }
 
   while total_effort(chosen) >= limit and chosen.pop() is some(last) {
     ladder = ladder_for(ladders, last.field)
@@ -149,6 +153,7 @@ fn ease<E>(
   accepts: fn(Record) -> Bool fails E | FieldError,
 ) -> List<Edit> fails E | FieldError | OutOfTests {
   claim if succeeds and are_on(old chosen, ladders) { are_on(result, ladders) }
+  claim if succeeds and are_compatible(old chosen) { are_compatible(result) }
   claim if succeeds and has_verdict(record, old chosen, accepts, true) {
     has_verdict(record, result, accepts, true)
   }

@@ -4,12 +4,15 @@
 // fits added, and it with its last edit swapped for the next that fits. Neither is cheaper than it,
 // and each set succeeds exactly one other, so a heap of successors yields each set once, in order.
 
-import ./edits { Edit, Effort, are_among, edited_fields, total_effort }
+import ./edits { Edit, Effort, are_among, are_compatible, edited_fields, go_together, total_effort }
 
 pub type Queue { pub readonly by_effort: List<Edit>, waiting: Heap<Entry> }
+  claim every entry in @waiting.items() {
+    are_picked(@by_effort, entry.picks, entry.edits) and are_compatible(entry.edits)
+  }
 
 // picks holds positions in by_effort, in rising order, and is never empty.
-type Entry { effort: Effort, picks: List<Size> }
+type Entry { effort: Effort, picks: List<Size>, edits: ProofOnly<List<Edit>> }
 
 // Fewer edits win a tie, so that a set comes after its subsets even if some edits take no effort.
 fn comes_first(a: Entry, b: Entry) -> Bool {
@@ -31,7 +34,7 @@ pub fn Queue.new(edits: [Edit]) -> Queue {
 pub fn Queue.next(edit self, is_wanted: fn([Str]) -> Bool) -> List<Edit>? {
   claim @by_effort == old @by_effort
   claim if result is some(next) {
-    are_among(next, @by_effort) and is_wanted(edited_fields(next))
+    are_among(next, @by_effort) and are_compatible(next) and is_wanted(edited_fields(next))
   }
 
   while @waiting.pop(comes_first) is some(entry) {
@@ -59,10 +62,18 @@ fn Queue.push_extended(
   from: Size,
   is_wanted: fn([Str]) -> Bool,
 ) {
+  proved require are_picked(@by_effort, picks, chosen) and are_compatible(chosen)
+  claim @by_effort == old @by_effort
+
   for pick in from..@by_effort.size {
     extra = @by_effort[pick]
     if fits(chosen, extra, is_wanted) {
-      entry = Entry { effort: total_effort(chosen) + extra.effort, picks: picks + [pick] }
+      entry = Entry {
+        effort: total_effort(chosen) + extra.effort,
+        picks: picks + [pick],
+        edits: proof_only(chosen + [extra]),
+      }
+
       @waiting.push(entry, comes_first)
       return
     }
@@ -71,9 +82,19 @@ fn Queue.push_extended(
 
 // Whether one more edit can join the chosen ones.
 pub fn fits(chosen: [Edit], extra: Edit, is_wanted: fn([Str]) -> Bool) -> Bool {
+  claim if result {
+    every each in chosen { go_together(each, extra) and go_together(extra, each) }
+  }
+
   if chosen.any(each => each.clashes_with(extra)) { return false }
 
   var fields = edited_fields(chosen)
   fields.push(extra.field)
   is_wanted(fields)
+}
+
+// The claims are written in terms of these definitions, which are never compiled.
+
+spec fn are_picked(by_effort: [Edit], picks: [Size], chosen: [Edit]) -> Bool {
+  picks.size == chosen.size and every at, pick in picks { by_effort.get(pick) == chosen[at] }
 }

@@ -2,7 +2,7 @@
 
 pub module
 
-import ./edits { apply, are_among, effects_of, is_result_of }
+import ./edits { apply, are_among, are_compatible, effects_of, is_result_of }
 import ./guesses { guess }
 import ./queue { Queue }
 import ./records
@@ -160,10 +160,12 @@ pub spec fn listed(outcome: Outcome) -> [Suggestion] {
   }
 }
 
-// Each suggestion has only edits that were offered, the record that they make, and their total.
+// Each suggestion has edits that were offered and go together, the record that they make, and their
+// total.
 pub spec fn all_made_from(record: Record, offered: [Edit], found: [Suggestion]) -> Bool {
   every suggestion in found {
     are_among(suggestion.edits, offered)
+      and are_compatible(suggestion.edits)
       and is_result_of(record, effects_of(suggestion.edits), suggestion.record)
       and suggestion.effort == suggestion.edits.sum(each => each.effort)
   }

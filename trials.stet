@@ -1,6 +1,6 @@
 // Runs the caller's test on edited records, within a budget, and strips needless edits by it.
 
-import ./edits { Edit, apply, are_among }
+import ./edits { Edit, apply, are_among, are_compatible }
 import ./records { FieldError, Record }
 
 pub data Budget { tests_left: Size }
@@ -29,6 +29,7 @@ pub fn strip<E>(
   accepts: fn(Record) -> Bool fails E | FieldError,
 ) -> List<Edit> fails E | FieldError | OutOfTests {
   claim if succeeds { are_among(result, old chosen) }
+  claim if succeeds and are_compatible(old chosen) { are_compatible(result) }
   claim if succeeds
       and has_verdict(record, [], accepts, false)
       and has_verdict(record, old chosen, accepts, true) {
