@@ -8,7 +8,7 @@ import random { Rng }
 import ./edits { Edit, Effort, are_among, are_compatible, total_effort }
 import ./queue { fits }
 import ./records { FieldError, Record }
-import ./trials { Budget, OutOfTests, has_verdict, is_just_enough, passes, strip }
+import ./trials { Budget, OutOfTests, has_verdict, is_just_enough, passes, run_test, strip }
 
 // The edits of one field, cheapest first.
 type Ladder = List<Edit> where it.size > 0
@@ -23,6 +23,8 @@ pub fn guess<E>(
   edit budget: Budget,
   accepts: fn(Record) -> Bool fails E | FieldError,
 ) -> List<Edit>? fails E | FieldError {
+  claim run_test.calls.size <= old budget.tests_left - budget.tests_left
+  claim run_test.calls.size <= old budget.tests_left
   claim if succeeds and result is some(found) { are_among(found, open) and are_compatible(found) }
   claim if succeeds and result is some(found) and has_verdict(record, [], accepts, false) {
     is_just_enough(record, found, accepts)
@@ -152,6 +154,8 @@ fn ease<E>(
   edit budget: Budget,
   accepts: fn(Record) -> Bool fails E | FieldError,
 ) -> List<Edit> fails E | FieldError | OutOfTests {
+  claim run_test.calls.size <= old budget.tests_left - budget.tests_left
+  claim run_test.calls.size <= old budget.tests_left
   claim if succeeds and are_on(old chosen, ladders) { are_on(result, ladders) }
   claim if succeeds and are_compatible(old chosen) { are_compatible(result) }
   claim if succeeds and has_verdict(record, old chosen, accepts, true) {
@@ -159,6 +163,8 @@ fn ease<E>(
   }
 
   for at in reverse 0..chosen.size {
+    invariant run_test.calls.size <= old budget.tests_left - budget.tests_left
+
     others = chosen[..at] + chosen[at + 1..]
     ladder = ladder_for(ladders, chosen[at].field)
 
@@ -167,6 +173,8 @@ fn ease<E>(
     var low = if others.is_empty() { 0 } else { -1 }
     var high = ladder.partition_point(each => each.effort < chosen[at].effort), rung = high - 1
     while low < high {
+      invariant run_test.calls.size <= old budget.tests_left - budget.tests_left
+
       cheaper = if rung < 0 { others } else { others[..at] + [ladder[rung]] + others[at..] }
       if (rung < 0 or fits(others, ladder[rung], _ => true))
           and passes(record, cheaper, edit budget, accepts) {

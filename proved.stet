@@ -18,3 +18,13 @@ pub fn suggest_for_any_test(
     accepted.has(edited)
   }, options)
 }
+
+// The verdicts are given in turn, so this stands for a test that may say anything at any time.
+pub fn suggest_for_any_verdicts(
+  record: Record,
+  allowed: Rules,
+  options: Options,
+  take verdicts: List<Bool>,
+) -> Outcome {
+  suggest(record, allowed, _ => verdicts.pop() else fail Undecided {}, options)
+}

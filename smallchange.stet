@@ -8,7 +8,7 @@ import ./queue { Queue }
 import ./records
 import ./rules { open_edits_obey }
 import ./suggestions
-import ./trials { Budget, OutOfTests, has_verdict, is_just_enough, passes, strip }
+import ./trials { Budget, OutOfTests, has_verdict, is_just_enough, passes, run_test, strip }
 
 pub type Record = records.Record
 pub type Value = records.Value
@@ -44,6 +44,7 @@ pub fn suggest<E>(
   options: Options = Options {},
 ) -> Outcome fails E | FieldError {
   // These hold whatever the test does.
+  claim run_test.calls.size <= options.max_tests
   claim if succeeds { all_made_from(record, allowed.edits, listed(result)) }
   claim if succeeds { options.variety.are_different(listed(result)) }
   claim if succeeds {
@@ -100,6 +101,8 @@ fn add_cheapest<E>(
   edit budget: Budget,
   accepts: fn(Record) -> Bool fails E | FieldError,
 ) -> Bool fails E | FieldError | OutOfTests {
+  claim run_test.calls.size <= old budget.tests_left - budget.tests_left
+  claim run_test.calls.size <= old budget.tests_left
   claim if options.variety.are_different(old found) { options.variety.are_different(found) }
   claim if all_made_from(record, open, old found) { all_made_from(record, open, found) }
   claim if has_verdict(record, [], accepts, false) and all_just_enough(record, old found, accepts) {
@@ -132,6 +135,8 @@ fn add_guesses<E>(
   edit budget: Budget,
   accepts: fn(Record) -> Bool fails E | FieldError,
 ) fails E | FieldError {
+  claim run_test.calls.size <= old budget.tests_left - budget.tests_left
+  claim run_test.calls.size <= old budget.tests_left
   claim if all_made_from(record, open, old found) { all_made_from(record, open, found) }
   claim if has_verdict(record, [], accepts, false) and all_just_enough(record, old found, accepts) {
     all_just_enough(record, found, accepts)

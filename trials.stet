@@ -6,7 +6,6 @@ import ./records { FieldError, Record }
 pub data Budget { tests_left: Size }
 pub data OutOfTests {}
 
-// This is the only place where the caller's test is run.
 pub fn passes<E>(
   record: Record,
   chosen: [Edit],
@@ -15,9 +14,19 @@ pub fn passes<E>(
 ) -> Bool fails E | FieldError | OutOfTests {
   claim if succeeds { has_verdict(record, chosen, accepts, result) }
 
+  // Each run is paid for, and the budget holds at every run, even if the test then panics.
+  claim run_test.calls.size <= old budget.tests_left - budget.tests_left
+  claim run_test.calls.size <= old budget.tests_left
+
   if budget.tests_left == 0 { fail OutOfTests {} }
   budget.tests_left -= 1
-  accepts(apply(record, chosen))
+  run_test(apply(record, chosen), accepts)
+}
+
+// This is the only place where the caller's test is run, so that claims can count the runs.
+pub fn run_test<E>(edited: Record, accepts: fn(Record) -> Bool fails E | FieldError) -> Bool
+    fails E | FieldError {
+  accepts(edited)
 }
 
 // Drops edits from an accepted set, trying the last ones first, until each that's left is needed.
@@ -28,6 +37,8 @@ pub fn strip<E>(
   edit budget: Budget,
   accepts: fn(Record) -> Bool fails E | FieldError,
 ) -> List<Edit> fails E | FieldError | OutOfTests {
+  claim run_test.calls.size <= old budget.tests_left - budget.tests_left
+  claim run_test.calls.size <= old budget.tests_left
   claim if succeeds { are_among(result, old chosen) }
   claim if succeeds and are_compatible(old chosen) { are_compatible(result) }
   claim if succeeds
