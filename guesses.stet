@@ -8,7 +8,9 @@ import random { Rng }
 import ./edits { Edit, Effort, are_among, are_compatible, total_effort }
 import ./queue { fits }
 import ./records { FieldError, Record }
-import ./trials { Budget, OutOfTests, has_verdict, is_just_enough, passes, run_test, strip }
+import ./trials {
+  Budget, OutOfTests, has_verdict, is_just_enough, passes, run_test, strip, was_judged,
+}
 
 // The edits of one field, cheapest first.
 type Ladder = List<Edit> where it.size > 0
@@ -25,6 +27,7 @@ pub fn guess<E>(
 ) -> List<Edit>? fails E | FieldError {
   claim run_test.calls.size <= old budget.tests_left - budget.tests_left
   claim run_test.calls.size <= old budget.tests_left
+  claim if succeeds and result is some(found) { was_judged(record, found, true) }
   claim if succeeds and result is some(found) { are_among(found, open) and are_compatible(found) }
   claim if succeeds and result is some(found) and has_verdict(record, [], accepts, false) {
     is_just_enough(record, found, accepts)
@@ -156,6 +159,7 @@ fn ease<E>(
 ) -> List<Edit> fails E | FieldError | OutOfTests {
   claim run_test.calls.size <= old budget.tests_left - budget.tests_left
   claim run_test.calls.size <= old budget.tests_left
+  claim if succeeds { result == old chosen or was_judged(record, result, true) }
   claim if succeeds and are_on(old chosen, ladders) { are_on(result, ladders) }
   claim if succeeds and are_compatible(old chosen) { are_compatible(result) }
   claim if succeeds and has_verdict(record, old chosen, accepts, true) {

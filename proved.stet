@@ -19,12 +19,12 @@ pub fn suggest_for_any_test(
   }, options)
 }
 
-// The verdicts are given in turn, so this stands for a test that may say anything at any time.
-pub fn suggest_for_any_verdicts(
-  record: Record,
-  allowed: Rules,
-  options: Options,
-  take verdicts: List<Bool>,
-) -> Outcome {
-  suggest(record, allowed, _ => verdicts.pop() else fail Undecided {}, options)
+// This edits a variable and uses a port, and stands for a test that may say anything at any time.
+pub fn suggest_for_any_verdicts(record: Record, allowed: Rules, options: Options) -> Outcome {
+  var is_accepted = false
+  suggest(record, allowed, _ => {
+    if Random.below(2) == 0 { fail Undecided {} }
+    if Random.below(2) == 0 { is_accepted = not is_accepted }
+    is_accepted
+  }, options)
 }

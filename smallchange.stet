@@ -8,7 +8,9 @@ import ./queue { Queue }
 import ./records
 import ./rules { open_edits_obey }
 import ./suggestions
-import ./trials { Budget, OutOfTests, has_verdict, is_just_enough, passes, run_test, strip }
+import ./trials {
+  Budget, OutOfTests, has_verdict, is_just_enough, passes, run_test, strip, was_judged,
+}
 
 pub type Record = records.Record
 pub type Value = records.Value
@@ -46,6 +48,10 @@ pub fn suggest<E>(
   // These hold whatever the test does.
   claim run_test.calls.size <= options.max_tests
   claim if succeeds { all_made_from(record, allowed.edits, listed(result)) }
+  claim if succeeds {
+    every suggestion in listed(result) { was_accepted(suggestion.record) }
+  }
+
   claim if succeeds { options.variety.are_different(listed(result)) }
   claim if succeeds {
     every suggestion in listed(result) { allowed.are_obeyed(record, suggestion.record) }
@@ -104,6 +110,10 @@ fn add_cheapest<E>(
   claim run_test.calls.size <= old budget.tests_left - budget.tests_left
   claim run_test.calls.size <= old budget.tests_left
   claim if options.variety.are_different(old found) { options.variety.are_different(found) }
+  claim every suggestion in found {
+    was_accepted(suggestion.record) or any earlier in old found { identical(earlier, suggestion) }
+  }
+
   claim if all_made_from(record, open, old found) { all_made_from(record, open, found) }
   claim if has_verdict(record, [], accepts, false) and all_just_enough(record, old found, accepts) {
     all_just_enough(record, found, accepts)
@@ -137,6 +147,10 @@ fn add_guesses<E>(
 ) fails E | FieldError {
   claim run_test.calls.size <= old budget.tests_left - budget.tests_left
   claim run_test.calls.size <= old budget.tests_left
+  claim every suggestion in found {
+    was_accepted(suggestion.record) or any earlier in old found { identical(earlier, suggestion) }
+  }
+
   claim if all_made_from(record, open, old found) { all_made_from(record, open, found) }
   claim if has_verdict(record, [], accepts, false) and all_just_enough(record, old found, accepts) {
     all_just_enough(record, found, accepts)
@@ -186,4 +200,8 @@ pub spec fn all_just_enough<E>(
       and apply(record, suggestion.edits) returns edited
       and identical(suggestion.record, edited)
   }
+}
+
+pub spec fn was_accepted(record: Record) -> Bool {
+  any run_test(edited, _) returned answer { answer and identical(edited, record) }
 }

@@ -13,6 +13,7 @@ pub fn passes<E>(
   accepts: fn(Record) -> Bool fails E | FieldError,
 ) -> Bool fails E | FieldError | OutOfTests {
   claim if succeeds { has_verdict(record, chosen, accepts, result) }
+  claim if succeeds { was_judged(record, chosen, result) }
 
   // Each run is paid for, and the budget holds at every run, even if the test then panics.
   claim run_test.calls.size <= old budget.tests_left - budget.tests_left
@@ -40,6 +41,7 @@ pub fn strip<E>(
   claim run_test.calls.size <= old budget.tests_left - budget.tests_left
   claim run_test.calls.size <= old budget.tests_left
   claim if succeeds { are_among(result, old chosen) }
+  claim if succeeds { result == old chosen or was_judged(record, result, true) }
   claim if succeeds and are_compatible(old chosen) { are_compatible(result) }
   claim if succeeds
       and has_verdict(record, [], accepts, false)
@@ -100,4 +102,11 @@ pub spec fn is_just_enough<E>(
   opaque
   has_verdict(record, chosen, accepts, true)
     and every at in 0..chosen.size { has_verdict(record, chosen.without(at), accepts, false) }
+}
+
+// Whether the test has really been run on the record that these edits make, and gave this verdict.
+pub spec fn was_judged(record: Record, chosen: [Edit], verdict: Bool) -> Bool {
+  any run_test(edited, _) returned answer {
+    answer == verdict and apply(record, chosen) returns made and identical(edited, made)
+  }
 }
