@@ -164,3 +164,19 @@ pub spec fn go_together(a: Edit, b: Edit) -> Bool {
 pub spec fn agree(a: Effect, b: Effect) -> Bool {
   if a.field == b.field and a.change is :set(x) and b.change is :set(y) { x == y } else { true }
 }
+
+pub spec fn effort_of(chosen: [Edit]) -> Int { chosen.sum(each => each.effort) }
+
+// Leaving edits out never makes a set dearer.
+pub proof fn part_is_no_dearer(part: [Edit], whole: [Edit]) {
+  require are_compatible(part), are_among(part, whole)
+  claim effort_of(part) <= effort_of(whole)
+  decreases part.size
+
+  if part.last() is some(last) and whole.find(last) is some(at) {
+    spec rest = part[..part.size - 1]
+    prove every each in rest { each != last }
+    prove are_among(rest, whole.without(at))
+    part_is_no_dearer(rest, whole.without(at))
+  }
+}

@@ -4,12 +4,15 @@
 // fits added, and it with its last edit swapped for the next that fits. Neither is cheaper than it,
 // and each set succeeds exactly one other, so a heap of successors yields each set once, in order.
 
-import ./edits { Edit, Effort, are_among, are_compatible, edited_fields, go_together, total_effort }
+import ./edits {
+  Edit, Effort, are_among, are_compatible, edited_fields, effort_of, go_together, part_is_no_dearer,
+  total_effort,
+}
 
 pub type Queue { pub readonly by_effort: List<Edit>, waiting: Heap<Entry> }
-  claim every entry in @waiting.items() {
-    are_picked(@by_effort, entry.picks, entry.edits) and are_compatible(entry.edits)
-  }
+  claim is_by_effort(@by_effort)
+  claim is_heap(@waiting.items(), comes_first)
+  claim every entry in @waiting.items() { entry.is_sound(@by_effort) }
 
 // picks holds positions in by_effort, in rising order, and is never empty.
 type Entry { effort: Effort, picks: List<Size>, edits: ProofOnly<List<Edit>> }
@@ -22,6 +25,9 @@ fn comes_first(a: Entry, b: Entry) -> Bool {
 // The edits' total effort has to fit in an Int.
 pub fn Queue.new(edits: [Edit]) -> Queue {
   claim are_among(result.by_effort, edits)
+  claim every set: List<Edit> {
+    if set.size > 0 and are_among(set, edits) and are_compatible(set) { result.is_ahead(set) }
+  }
 
   var queue = Queue { by_effort: edits.sorted_by(each => each.effort), waiting: Heap() }
   queue.push_extended([], [], 0, _ => true)
@@ -37,11 +43,39 @@ pub fn Queue.next(edit self, is_wanted: fn([Str]) -> Bool) -> List<Edit>? {
     are_among(next, @by_effort) and are_compatible(next) and is_wanted(edited_fields(next))
   }
 
-  while @waiting.pop(comes_first) is some(entry) {
+  // No set is passed over for a dearer one, and none is lost.
+  claim if result is some(next) { next.size > 0 }
+  claim every set: List<Edit> {
+    if (old self).is_ahead(set) and is_in_play(set, is_wanted) {
+      result is some(next)
+        and effort_of(next) <= effort_of(set)
+        and (@is_ahead(set) or are_among(set, next) and are_among(next, set))
+    }
+  }
+
+  while @pop_first() is some(entry) {
+    invariant @by_effort == old @by_effort
+    invariant every set: List<Edit> {
+      if (old self).is_ahead(set) and is_in_play(set, is_wanted) { @is_ahead(set) }
+    }
+
     chosen = entry.picks.map(pick => @by_effort[pick])
     fields = edited_fields(chosen)
     last = chosen.size - 1
     from = entry.picks[last] + 1
+    prove every at in 0..chosen.size { chosen[at] == entry.edits[at] }
+    prove chosen == entry.edits
+    prove every set: List<Edit> {
+      if entry.leads_to(@by_effort, set) {
+        are_fields_of(fields[..last], set)
+          and (can_grow(@by_effort, chosen[..last], from, set)
+            or are_fields_of(fields, set)
+              and are_among(chosen, set)
+              and (are_among(set, chosen) or can_grow(@by_effort, chosen, from, set)))
+      }
+    } by {
+      branches(@by_effort, entry, set)
+    }
 
     // These were wanted when the entry was pushed, but may not be now.
     if not is_wanted(fields[..last]) { continue }
@@ -54,6 +88,29 @@ pub fn Queue.next(edit self, is_wanted: fn([Str]) -> Bool) -> List<Edit>? {
   none
 }
 
+fn Queue.pop_first(edit self) -> Entry? {
+  claim @by_effort == old @by_effort
+  claim if result is some(entry) { entry.is_sound(@by_effort) }
+  claim every set: List<Edit> {
+    if (old self).is_ahead(set) {
+      result is some(entry)
+        and entry.effort <= effort_of(set)
+        and (@is_ahead(set) or entry.leads_to(@by_effort, set))
+    }
+  }
+
+  proof comes_first_is_an_order(@waiting.items())
+  prove every set: List<Edit> {
+    every entry in @waiting.items() {
+      if entry.leads_to(@by_effort, set) { entry.effort <= effort_of(set) }
+    }
+  } by {
+    leads_to_dearer(@by_effort, entry, set)
+  }
+
+  @waiting.pop(comes_first)
+}
+
 // Pushes the chosen edits together with the first one that fits, at or after `from`.
 fn Queue.push_extended(
   edit self,
@@ -64,8 +121,22 @@ fn Queue.push_extended(
 ) {
   proved require are_picked(@by_effort, picks, chosen) and are_compatible(chosen)
   claim @by_effort == old @by_effort
+  claim every set: List<Edit> {
+    if (old self).is_ahead(set) { @is_ahead(set) }
+  }
+
+  claim every set: List<Edit> {
+    if can_grow(@by_effort, chosen, from, set) and is_in_play(set, is_wanted) { @is_ahead(set) }
+  }
 
   for pick in from..@by_effort.size {
+    invariant identical(self, old self)
+    invariant every set: List<Edit> {
+      if can_grow(@by_effort, chosen, from, set) and is_in_play(set, is_wanted) {
+        can_grow(@by_effort, chosen, pick, set)
+      }
+    }
+
     extra = @by_effort[pick]
     if fits(chosen, extra, is_wanted) {
       entry = Entry {
@@ -74,6 +145,12 @@ fn Queue.push_extended(
         edits: proof_only(chosen + [extra]),
       }
 
+      prove entry.is_sound(@by_effort)
+      prove every set: List<Edit> {
+        if can_grow(@by_effort, chosen, pick, set) { entry.leads_to(@by_effort, set) }
+      }
+
+      proof comes_first_is_an_order(@waiting.items() + [entry])
       @waiting.push(entry, comes_first)
       return
     }
@@ -86,10 +163,23 @@ pub fn fits(chosen: [Edit], extra: Edit, is_wanted: fn([Str]) -> Bool) -> Bool {
     every each in chosen { go_together(each, extra) and go_together(extra, each) }
   }
 
+  claim every set: List<Edit> {
+    if is_in_play(set, is_wanted)
+        and are_among(chosen, set)
+        and set.has(extra)
+        and not chosen.has(extra) {
+      result
+    }
+  }
+
   if chosen.any(each => each.clashes_with(extra)) { return false }
 
   var fields = edited_fields(chosen)
   fields.push(extra.field)
+  prove every set: List<Edit> {
+    if are_among(chosen, set) and set.has(extra) { are_fields_of(fields, set) }
+  }
+
   is_wanted(fields)
 }
 
@@ -97,4 +187,82 @@ pub fn fits(chosen: [Edit], extra: Edit, is_wanted: fn([Str]) -> Bool) -> Bool {
 
 spec fn are_picked(by_effort: [Edit], picks: [Size], chosen: [Edit]) -> Bool {
   picks.size == chosen.size and every at, pick in picks { by_effort.get(pick) == chosen[at] }
+}
+
+spec fn is_by_effort(edits: [Edit]) -> Bool {
+  every later in 0..edits.size {
+    every earlier in 0..later { edits[earlier].effort <= edits[later].effort }
+  }
+}
+
+spec fn Entry.is_sound(self, by_effort: [Edit]) -> Bool {
+  @picks.size > 0
+    and are_picked(by_effort, @picks, @edits)
+    and are_compatible(@edits)
+    and @effort == effort_of(@edits)
+}
+
+// Whether the set, in any order, is still to come.
+pub spec fn Queue.is_ahead(self, set: [Edit]) -> Bool {
+  any entry in @waiting.items() { entry.leads_to(@by_effort, set) }
+}
+
+// Whether the set is this entry's, or that of one of its successors, however distant.
+spec fn Entry.leads_to(self, by_effort: [Edit], set: [Edit]) -> Bool {
+  opaque
+  @picks.last() is some(from)
+    and @edits.size > 0
+    and can_grow(by_effort, @edits[..@edits.size - 1], from, set)
+}
+
+// Whether the set is the stem with one or more edits added, from this position on.
+spec fn can_grow(by_effort: [Edit], stem: [Edit], from: Int, set: [Edit]) -> Bool {
+  opaque
+  are_among(stem, set) and not are_among(set, stem) and every each in set {
+    stem.has(each) or any at in 0..by_effort.size { at >= from and by_effort[at] == each }
+  }
+}
+
+// Whether the set has no clash, and any of its fields are wanted together.
+pub spec fn is_in_play(set: [Edit], is_wanted: fn([Str]) -> Bool) -> Bool {
+  are_compatible(set) and every fields: [Str] {
+    if are_fields_of(fields, set) { is_wanted(fields) }
+  }
+}
+
+pub spec fn are_fields_of(fields: [Str], set: [Edit]) -> Bool {
+  opaque
+  every field in fields {
+    any each in set { each.field == field }
+  }
+}
+
+proof fn leads_to_dearer(by_effort: [Edit], entry: Entry, set: [Edit]) {
+  require is_by_effort(by_effort), entry.is_sound(by_effort), entry.leads_to(by_effort, set)
+  claim entry.effort <= effort_of(set)
+
+  spec last = entry.edits.size - 1
+  spec stem = entry.edits[..last]
+  if set.find_where(each => not stem.has(each)) is some(at) {
+    prove set[at].effort >= entry.edits[last].effort
+    prove are_among(stem, set.without(at))
+    part_is_no_dearer(stem, set.without(at))
+  }
+}
+
+proof fn branches(by_effort: [Edit], entry: Entry, set: [Edit]) {
+  require entry.is_sound(by_effort), entry.leads_to(by_effort, set)
+
+  spec last = entry.edits.size - 1
+  spec from = entry.picks[last] + 1
+  claim are_among(entry.edits[..last], set)
+  claim if not set.has(entry.edits[last]) { can_grow(by_effort, entry.edits[..last], from, set) }
+  claim if set.has(entry.edits[last]) {
+    are_among(entry.edits, set)
+      and (are_among(set, entry.edits) or can_grow(by_effort, entry.edits, from, set))
+  }
+}
+
+proof fn comes_first_is_an_order(entries: [Entry]) {
+  claim is_strict_weak_order(entries, comes_first)
 }
