@@ -1,6 +1,6 @@
 // Which way each field may move, and so which edits are open to a record.
 
-import ./edits { Change, Edit, Effect, effects_of, is_result_of }
+import ./edits { Change, Edit, Effect, are_consistent, effects_of, effects_of_one, is_result_of }
 import ./records { FieldError, Record, Value }
 
 // `up` and `down` are for numbers and flags, where false is below true. `along` is for words, and
@@ -13,14 +13,22 @@ pub data Rules { directions: Map<Text, Direction>, edits: List<Edit> }
 // Returns the edits that change their own field, and move no field against its direction. The
 // others aren't mistakes, so that one set of rules can serve many records.
 pub fn Rules.open_edits(self, record: Record) -> List<Edit> fails FieldError {
+  claim if succeeds { result == @open_to(record) }
   claim if succeeds {
     every each in result { @is_open(record, each) }
   }
 
+  claim if succeeds { are_consistent(result) }
+
   @check(record)
-  @edits.filter(each => {
-    changes_its_field(record, each) and each.effects().all(effect => @permits(record, effect))
-  })
+  @edits.filter(each => @leave_open(record, each))
+}
+
+fn Rules.leave_open(self, record: Record, candidate: Edit) -> Bool {
+  claim if @edits.has(candidate) { result == @is_open(record, candidate) }
+
+  changes_its_field(record, candidate)
+    and candidate.effects().all(effect => @permits(record, effect))
 }
 
 // Without this, someone who has a degree could be told to get it, for the sake of its side effects.
@@ -33,6 +41,8 @@ fn changes_its_field(record: Record, candidate: Edit) -> Bool {
 
 // Each effect is judged alone, so any subset of a suggestion keeps to the directions too.
 fn Rules.permits(self, record: Record, effect: Effect) -> Bool {
+  claim result == @is_permitted(record, effect)
+
   direction = @directions.get(effect.field) else return false
   before = record.values.get(effect.field) else return false
   match effect.change {
@@ -65,17 +75,30 @@ fn position(words: [Text], value: Value) -> Int? {
 
 // Finds mistakes before the search, which might never reach the edit that has one.
 fn Rules.check(self, record: Record) fails FieldError {
+  claim if succeeds { are_consistent(@edits) }
+
   for field, direction in @directions { direction.check(field, record.value(field)) }
 
   var total_effort = 0
-  for each in @edits {
+  for done, each in @edits {
+    invariant are_consistent(@edits[..done])
+
     total_effort = total_effort.checked_add(each.effort) else fail :too_much_effort(each.field)
     var named = Set<Text>()
-    for effect in each.effects() {
+    effects = each.effects()
+    for at, effect in effects {
+      invariant every i in 0..at { named.has(effects[i].field) }
+      invariant every j in 0..at {
+        every i in 0..j { effects[i].field != effects[j].field }
+      }
+
       if named.has(effect.field) { fail :repeated(effect.field) }
       named.add(effect.field)
       @check_change(record, effect.field, effect.change)
     }
+
+    prove effects == effects_of_one(each)
+    prove are_consistent([each])
   }
 }
 
@@ -126,8 +149,15 @@ pub spec fn is_forward(direction: Direction, before: Value, after: Value) -> Boo
   }
 }
 
+pub spec fn Rules.open_to(self, record: Record) -> [Edit] {
+  opaque
+  @edits.filter(each => @is_open(record, each))
+}
+
 pub spec fn Rules.is_open(self, record: Record, candidate: Edit) -> Bool {
   @edits.has(candidate)
+    and candidate.change != :add(0)
+    and not (candidate.change is :set(value) and record.values.get(candidate.field) == value)
     and @is_permitted(record, Effect { field: candidate.field, change: candidate.change })
     and every effect in candidate.side_effects { @is_permitted(record, effect) }
 }
