@@ -260,3 +260,15 @@ proof fn agreed_is_set(field: Str, before: Value, effects: [Effect]) {
     }
   }
 }
+
+pub spec fn are_fields_of(fields: [Str], set: [Edit]) -> Bool {
+  opaque
+  every field in fields {
+    any each in set { each.field == field }
+  }
+}
+
+pub spec fn are_within(set: [Edit], fields: [Str]) -> Bool {
+  opaque
+  every each in set { fields.has(each.field) }
+}

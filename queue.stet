@@ -5,14 +5,11 @@
 // and each set succeeds exactly one other, so a heap of successors yields each set once, in order.
 
 import ./edits {
-  Edit, Effort, are_among, are_compatible, edited_fields, effort_of, go_together, part_is_no_dearer,
-  total_effort,
+  Edit, Effort, are_among, are_compatible, are_fields_of, edited_fields, effort_of, go_together,
+  part_is_no_dearer, total_effort,
 }
 
 pub type Queue { pub readonly by_effort: List<Edit>, waiting: Heap<Entry> }
-  claim is_by_effort(@by_effort)
-  claim is_heap(@waiting.items(), comes_first)
-  claim every entry in @waiting.items() { entry.is_sound(@by_effort) }
 
 // picks holds positions in by_effort, in rising order, and is never empty.
 type Entry { effort: Effort, picks: List<Size>, edits: ProofOnly<List<Edit>> }
@@ -24,7 +21,7 @@ fn comes_first(a: Entry, b: Entry) -> Bool {
 
 // The edits' total effort has to fit in an Int.
 pub fn Queue.new(edits: [Edit]) -> Queue {
-  claim are_among(result.by_effort, edits)
+  claim result.is_valid() and are_among(result.by_effort, edits)
   claim every set: List<Edit> {
     if set.size > 0 and are_among(set, edits) and are_compatible(set) { result.is_ahead(set) }
   }
@@ -39,14 +36,16 @@ pub fn Queue.new(edits: [Edit]) -> Queue {
 // That lets a whole branch be skipped unseen.
 pub fn Queue.next(edit self, is_wanted: fn([Str]) -> Bool) -> List<Edit>? {
   claim @by_effort == old @by_effort
+  claim if (old self).is_valid() { @is_valid() }
   claim if result is some(next) {
-    are_among(next, @by_effort) and are_compatible(next) and is_wanted(edited_fields(next))
+    are_among(next, @by_effort) and is_wanted(edited_fields(next))
   }
 
+  claim if (old self).is_valid() and result is some(next) { next.size > 0 and are_compatible(next) }
+
   // No set is passed over for a dearer one, and none is lost.
-  claim if result is some(next) { next.size > 0 }
   claim every set: List<Edit> {
-    if (old self).is_ahead(set) and is_in_play(set, is_wanted) {
+    if (old self).is_valid() and (old self).is_ahead(set) and is_in_play(set, is_wanted) {
       result is some(next)
         and effort_of(next) <= effort_of(set)
         and (@is_ahead(set) or are_among(set, next) and are_among(next, set))
@@ -55,18 +54,20 @@ pub fn Queue.next(edit self, is_wanted: fn([Str]) -> Bool) -> List<Edit>? {
 
   while @pop_first() is some(entry) {
     invariant @by_effort == old @by_effort
+    invariant if (old self).is_valid() { @is_valid() }
     invariant every set: List<Edit> {
-      if (old self).is_ahead(set) and is_in_play(set, is_wanted) { @is_ahead(set) }
+      if (old self).is_valid() and (old self).is_ahead(set) and is_in_play(set, is_wanted) {
+        @is_ahead(set)
+      }
     }
 
     chosen = entry.picks.map(pick => @by_effort[pick])
     fields = edited_fields(chosen)
     last = chosen.size - 1
     from = entry.picks[last] + 1
-    prove every at in 0..chosen.size { chosen[at] == entry.edits[at] }
-    prove chosen == entry.edits
+    prove if entry.is_sound(@by_effort) { chosen == entry.edits }
     prove every set: List<Edit> {
-      if entry.leads_to(@by_effort, set) {
+      if entry.is_sound(@by_effort) and entry.leads_to(@by_effort, set) {
         are_fields_of(fields[..last], set)
           and (can_grow(@by_effort, chosen[..last], from, set)
             or are_fields_of(fields, set)
@@ -90,9 +91,10 @@ pub fn Queue.next(edit self, is_wanted: fn([Str]) -> Bool) -> List<Edit>? {
 
 fn Queue.pop_first(edit self) -> Entry? {
   claim @by_effort == old @by_effort
-  claim if result is some(entry) { entry.is_sound(@by_effort) }
+  claim if (old self).is_valid() { @is_valid() }
+  claim if (old self).is_valid() and result is some(entry) { entry.is_sound(@by_effort) }
   claim every set: List<Edit> {
-    if (old self).is_ahead(set) {
+    if (old self).is_valid() and (old self).is_ahead(set) {
       result is some(entry)
         and entry.effort <= effort_of(set)
         and (@is_ahead(set) or entry.leads_to(@by_effort, set))
@@ -102,7 +104,7 @@ fn Queue.pop_first(edit self) -> Entry? {
   proof comes_first_is_an_order(@waiting.items())
   prove every set: List<Edit> {
     every entry in @waiting.items() {
-      if entry.leads_to(@by_effort, set) { entry.effort <= effort_of(set) }
+      if @is_valid() and entry.leads_to(@by_effort, set) { entry.effort <= effort_of(set) }
     }
   } by {
     leads_to_dearer(@by_effort, entry, set)
@@ -119,7 +121,12 @@ fn Queue.push_extended(
   from: Size,
   is_wanted: fn([Str]) -> Bool,
 ) {
-  proved require are_picked(@by_effort, picks, chosen) and are_compatible(chosen)
+  claim if (old self).is_valid()
+      and are_picked(@by_effort, picks, chosen)
+      and are_compatible(chosen) {
+    @is_valid()
+  }
+
   claim @by_effort == old @by_effort
   claim every set: List<Edit> {
     if (old self).is_ahead(set) { @is_ahead(set) }
@@ -145,7 +152,10 @@ fn Queue.push_extended(
         edits: proof_only(chosen + [extra]),
       }
 
-      prove entry.is_sound(@by_effort)
+      prove if are_picked(@by_effort, picks, chosen) and are_compatible(chosen) {
+        entry.is_sound(@by_effort)
+      }
+
       prove every set: List<Edit> {
         if can_grow(@by_effort, chosen, pick, set) { entry.leads_to(@by_effort, set) }
       }
@@ -184,6 +194,14 @@ pub fn fits(chosen: [Edit], extra: Edit, is_wanted: fn([Str]) -> Bool) -> Bool {
 }
 
 // The claims are written in terms of these definitions, which are never compiled.
+
+// This isn't a claim on the type, since those can't be used in a proof that compares records by
+// their entries, as the proof of "cheapest" does.
+pub spec fn Queue.is_valid(self) -> Bool {
+  is_by_effort(@by_effort)
+    and is_heap(@waiting.items(), comes_first)
+    and every entry in @waiting.items() { entry.is_sound(@by_effort) }
+}
 
 spec fn are_picked(by_effort: [Edit], picks: [Size], chosen: [Edit]) -> Bool {
   picks.size == chosen.size and every at, pick in picks { by_effort.get(pick) == chosen[at] }
@@ -227,13 +245,6 @@ spec fn can_grow(by_effort: [Edit], stem: [Edit], from: Int, set: [Edit]) -> Boo
 pub spec fn is_in_play(set: [Edit], is_wanted: fn([Str]) -> Bool) -> Bool {
   are_compatible(set) and every fields: [Str] {
     if are_fields_of(fields, set) { is_wanted(fields) }
-  }
-}
-
-pub spec fn are_fields_of(fields: [Str], set: [Edit]) -> Bool {
-  opaque
-  every field in fields {
-    any each in set { each.field == field }
   }
 }
 

@@ -2,12 +2,16 @@
 
 pub module
 
-import ./edits { apply, are_among, are_compatible, effects_of, is_result_of }
+import ./cheapest { are_all_there_is, are_cheapest, refusal_stands, stay_cheapest, would_do }
+import ./edits {
+  apply, are_among, are_compatible, are_consistent, are_within, edited_fields, effects_of,
+  effort_of, is_result_of, part_is_no_dearer,
+}
 import ./guesses { guess }
-import ./queue { Queue }
+import ./queue { Queue, is_in_play }
 import ./records
 import ./rules { open_edits_obey }
-import ./suggestions
+import ./suggestions { stay_different }
 import ./trials {
   Budget, OutOfTests, has_verdict, is_just_enough, passes, run_test, strip, was_judged,
 }
@@ -66,6 +70,16 @@ pub fn suggest<E>(
     every suggestion in listed(result) { accepts(suggestion.record) }
   }
 
+  claim if succeeds and result is :found(list) {
+    are_cheapest(record, allowed.open_to(record), options.variety, list, accepts)
+  }
+
+  claim if succeeds
+      and (result is :impossible
+        or result is :found(list) and list.size < options.max_suggestions) {
+    are_all_there_is(record, allowed.open_to(record), options.variety, listed(result), accepts)
+  }
+
   open = allowed.open_edits(record)
   var budget = Budget { tests_left: options.max_tests }, found = List<Suggestion>()
   is_accepted = passes(record, [], edit budget, accepts) catch OutOfTests(_) {
@@ -119,17 +133,57 @@ fn add_cheapest<E>(
     all_just_enough(record, found, accepts)
   }
 
+  spec is_fresh =
+    (old found).size == 0 and has_verdict(record, [], accepts, false) and are_consistent(open)
+  claim if is_fresh { are_cheapest(record, open, options.variety, found, accepts) }
+  claim if is_fresh and succeeds and result and found.size < options.max_suggestions {
+    are_all_there_is(record, open, options.variety, found, accepts)
+  }
+
   var sets = Queue(open)
   while found.size < options.max_suggestions {
+    invariant sets.is_valid()
     invariant if options.variety.are_different(old found) { options.variety.are_different(found) }
+    invariant if is_fresh { are_cheapest(record, open, options.variety, found, accepts) }
+    invariant if is_fresh {
+      every set: List<Edit> {
+        if would_do(record, open, options.variety, found, set, accepts) { sets.is_ahead(set) }
+      }
+    }
+
+    prove every set: List<Edit> {
+      if are_compatible(set) and options.variety.may_follow(found, set) {
+        is_in_play(set, fields => options.variety.admits(found, fields))
+      }
+    }
 
     chosen = sets.next(fields => options.variety.admits(found, fields)) else break
     if budget.tests_left <= options.max_tests / 2 { return false }
     if passes(record, chosen, edit budget, accepts) {
+      spec accepted = chosen
+
       // Its subsets came earlier, so this seldom drops anything. But it keeps the promise that
       // every edit is needed from resting on the queue's order.
       needed = strip(record, chosen, edit budget, accepts)
-      found.push(Suggestion.of(record, needed, is_cheapest: true))
+      proof part_is_no_dearer(needed, accepted)
+      suggestion = Suggestion.of(record, needed, is_cheapest: true)
+      prove are_within(suggestion.edits, edited_fields(accepted))
+      prove options.variety.may_follow(found, suggestion.edits)
+      proof stay_different(options.variety, found, suggestion)
+      proof stay_cheapest(record, open, options.variety, found, suggestion, accepts)
+      prove every set: List<Edit> {
+        if are_among(accepted, set) { are_among(suggestion.edits, set) }
+      }
+
+      found.push(suggestion)
+    } else {
+      prove every set: List<Edit> {
+        if is_fresh and are_compatible(set) and are_among(chosen, set) and are_among(set, chosen) {
+          not has_verdict(record, set, accepts, true)
+        }
+      } by {
+        refusal_stands(record, chosen, set, accepts)
+      }
     }
   }
 

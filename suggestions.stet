@@ -1,6 +1,9 @@
 // What a search returns, and what makes two suggestions different.
 
-import ./edits { Edit, Effort, apply, edited_fields, effects_of, is_result_of, total_effort }
+import ./edits {
+  Edit, Effort, apply, are_fields_of, are_within, edited_fields, effects_of, is_result_of,
+  total_effort,
+}
 import ./records { FieldError, Record, Value }
 
 pub data Difference { field: Text, before: Value, after: Value }
@@ -35,6 +38,7 @@ internal fn Suggestion.of(record: Record, take edits: List<Edit>, is_cheapest: B
     is_result_of(record, effects_of(result.edits), result.record)
   }
 
+  claim if succeeds { result.is_cheapest == is_cheapest }
   claim if succeeds { result.effort == result.edits.sum(each => each.effort) }
 
   edited = apply(record, edits)
@@ -53,6 +57,14 @@ pub type Variety = separate | overlapping
 
 // Whether a suggestion that edits these fields may follow the earlier ones.
 internal fn Variety.admits(self, earlier: [Suggestion], fields: [Str]) -> Bool {
+  claim every set: List<Edit> {
+    if @may_follow(earlier, set) and are_fields_of(fields, set) { result }
+  }
+
+  claim every set: List<Edit> {
+    if result and are_within(set, fields) { @may_follow(earlier, set) }
+  }
+
   earlier.all(suggestion => match self {
     :separate => not suggestion.edits.any(each => fields.has(each.field))
     :overlapping => not suggestion.edits.all(each => fields.has(each.field))
@@ -93,6 +105,11 @@ pub spec fn Variety.are_different(self, suggestions: [Suggestion]) -> Bool {
   }
 }
 
+pub spec fn Variety.may_follow(self, earlier: [Suggestion], set: [Edit]) -> Bool {
+  opaque
+  every suggestion in earlier { @differs_from(set, suggestion.edits) }
+}
+
 pub spec fn Variety.differs_from(self, later: [Edit], earlier: [Edit]) -> Bool {
   match self {
     :separate => every a in earlier {
@@ -101,5 +118,11 @@ pub spec fn Variety.differs_from(self, later: [Edit], earlier: [Edit]) -> Bool {
     :overlapping => any a in earlier {
       every b in later { a.field != b.field }
     }
+  }
+}
+
+pub proof fn stay_different(variety: Variety, found: [Suggestion], next: Suggestion) {
+  claim if variety.are_different(found) and variety.may_follow(found, next.edits) {
+    variety.are_different(found + [next])
   }
 }

@@ -41,6 +41,7 @@ pub fn strip<E>(
   claim run_test.calls.size <= old budget.tests_left - budget.tests_left
   claim run_test.calls.size <= old budget.tests_left
   claim if succeeds { are_among(result, old chosen) }
+  claim if succeeds and (old chosen).size > 0 { result.size > 0 }
   claim if succeeds { result == old chosen or was_judged(record, result, true) }
   claim if succeeds and are_compatible(old chosen) { are_compatible(result) }
   claim if succeeds
