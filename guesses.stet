@@ -5,8 +5,8 @@
 // fields, and enough less on others to come out cheaper. A bad trade costs only one test.
 
 import random { Rng }
-import ./edits { Edit, Effort, are_among, are_compatible, total_effort }
-import ./queue { fits }
+import ./edits { Edit, Effort, are_among, are_compatible, are_within, total_effort }
+import ./queue { fits, is_among_wanted }
 import ./records { FieldError, Record }
 import ./trials {
   Budget, OutOfTests, has_verdict, is_just_enough, passes, run_test, strip, was_judged,
@@ -28,6 +28,8 @@ pub fn guess<E>(
   claim run_test.calls.size <= old budget.tests_left - budget.tests_left
   claim run_test.calls.size <= old budget.tests_left
   claim if succeeds and result is some(found) { was_judged(record, found, true) }
+  claim if succeeds and result is some(found) { is_among_wanted(found, is_wanted) }
+
   claim if succeeds and result is some(found) { are_among(found, open) and are_compatible(found) }
   claim if succeeds and result is some(found) and has_verdict(record, [], accepts, false) {
     is_just_enough(record, found, accepts)
@@ -36,6 +38,9 @@ pub fn guess<E>(
   ladders = ladders_of(open.filter(each => fits([], each, is_wanted)))
   if ladders.is_empty() { return none }
 
+  prove fits([], ladders[0][0], is_wanted)
+  proof stays_wanted([ladders[0][0]], [], is_wanted)
+
   stop_at = budget.tests_left - share
   var best: List<Edit>? = none
   var rng = random.new(0)  // A fixed seed, so that the same question gets the same answer.
@@ -43,6 +48,7 @@ pub fn guess<E>(
   {
     while best is none or budget.tests_left > stop_at {
       invariant are_on(trial, ladders) and are_on(best else [], ladders)
+      invariant is_among_wanted(trial, is_wanted) and is_among_wanted(best else [], is_wanted)
       invariant are_compatible(trial) and are_compatible(best else [])
       invariant if best is some(found) and has_verdict(record, [], accepts, false) {
         is_just_enough(record, found, accepts)
@@ -51,13 +57,18 @@ pub fn guess<E>(
       if passes(record, trial, edit budget, accepts) {
         // Easing takes more tests than stripping, so the first find is made safe before it.
         if best is none {
+          spec drastic = trial
           trial = strip(record, trial, edit budget, accepts)
+          proof stays_wanted(drastic, trial, is_wanted)
           best = copy trial
         }
 
+        spec accepted = trial
         eased = ease(record, ladders, trial, edit budget, accepts)
         if best is some(rival) and total_effort(eased) < total_effort(rival) {
           best = strip(record, eased, edit budget, accepts)
+          prove adds_no_field(accepted, best else [])
+          proof stays_wanted(accepted, best else [], is_wanted)
         }
       }
 
@@ -70,9 +81,14 @@ pub fn guess<E>(
 
 fn ladders_of(edits: [Edit]) -> List<Ladder> {
   claim every ladder in result { are_among(ladder, edits) }
+  claim have_one_field_each(result)
 
   var by_field = Map<Text, Ladder>()
   for each in edits.sorted_by(one => one.effort) {
+    invariant every field, ladder in by_field {
+      every rung in ladder { rung.field == field }
+    }
+
     if edit by_field.get(each.field) is some(ladder) {
       ladder.push(each)
     } else {
@@ -96,12 +112,16 @@ fn next_trial(
 ) -> List<Edit> {
   claim if are_on(best else [], ladders) { are_on(result, ladders) }
   claim if are_compatible(best else []) { are_compatible(result) }
+  claim if have_one_field_each(ladders) and is_among_wanted(best else [], is_wanted) {
+    is_among_wanted(result, is_wanted)
+  }
 
   boldness = rng.float()
   count = rng.between(1, if best is none { ladders.size } else { min(2, ladders.size) })
   some(rival) = best else return with_more([], ladders, count, boldness, is_wanted, edit rng)
   raised = with_more(rival, ladders, count, boldness, is_wanted, edit rng)
   traded = cut_down(raised, ladders, total_effort(rival))
+  proof stays_wanted(raised, traded, is_wanted)
   if traded.is_empty() { raised } else { traded }
 }
 
@@ -117,6 +137,7 @@ fn with_more(
 ) -> List<Edit> {
   claim if are_on(base, ladders) { are_on(result, ladders) }
   claim if are_compatible(base) { are_compatible(result) }
+  claim if is_among_wanted(base, is_wanted) { is_among_wanted(result, is_wanted) }
 
   var chosen = copy base, order = List.filled_by(ladders.size, at => at)
   rng.shuffle(edit chosen)
@@ -136,6 +157,7 @@ fn with_more(
 fn cut_down(take chosen: List<Edit>, ladders: [Ladder], limit: Effort) -> List<Edit> {
   claim if are_on(old chosen, ladders) { are_on(result, ladders) }
   claim if are_compatible(old chosen) { are_compatible(result) }
+  claim if have_one_field_each(ladders) { adds_no_field(old chosen, result) }
 
   while total_effort(chosen) >= limit and chosen.pop() is some(last) {
     ladder = ladder_for(ladders, last.field)
@@ -162,6 +184,7 @@ fn ease<E>(
   claim if succeeds { result == old chosen or was_judged(record, result, true) }
   claim if succeeds and are_on(old chosen, ladders) { are_on(result, ladders) }
   claim if succeeds and are_compatible(old chosen) { are_compatible(result) }
+  claim if succeeds and have_one_field_each(ladders) { adds_no_field(old chosen, result) }
   claim if succeeds and has_verdict(record, old chosen, accepts, true) {
     has_verdict(record, result, accepts, true)
   }
@@ -198,5 +221,27 @@ fn ease<E>(
 spec fn are_on(chosen: [Edit], ladders: [Ladder]) -> Bool {
   every each in chosen {
     any ladder in ladders { ladder.has(each) }
+  }
+}
+
+spec fn have_one_field_each(ladders: [Ladder]) -> Bool {
+  every ladder in ladders {
+    every rung in ladder { rung.field == ladder[0].field }
+  }
+}
+
+spec fn adds_no_field(before: [Edit], after: [Edit]) -> Bool {
+  every each in after {
+    any earlier in before { earlier.field == each.field }
+  }
+}
+
+proof fn stays_wanted(before: [Edit], after: [Edit], is_wanted: fn([Str]) -> Bool) {
+  claim if is_among_wanted(before, is_wanted) and adds_no_field(before, after) {
+    is_among_wanted(after, is_wanted)
+  }
+
+  prove every fields: [Str] {
+    if adds_no_field(before, after) and are_within(before, fields) { are_within(after, fields) }
   }
 }

@@ -5,8 +5,8 @@
 // and each set succeeds exactly one other, so a heap of successors yields each set once, in order.
 
 import ./edits {
-  Edit, Effort, are_among, are_compatible, are_fields_of, edited_fields, effort_of, go_together,
-  part_is_no_dearer, total_effort,
+  Edit, Effort, are_among, are_compatible, are_fields_of, are_within, edited_fields, effort_of,
+  go_together, part_is_no_dearer, total_effort,
 }
 
 pub type Queue { pub readonly by_effort: List<Edit>, waiting: Heap<Entry> }
@@ -182,10 +182,13 @@ pub fn fits(chosen: [Edit], extra: Edit, is_wanted: fn([Str]) -> Bool) -> Bool {
     }
   }
 
+  claim if result { is_among_wanted([extra] + chosen, is_wanted) }
+
   if chosen.any(each => each.clashes_with(extra)) { return false }
 
   var fields = edited_fields(chosen)
   fields.push(extra.field)
+  prove are_within([extra] + chosen, fields)
   prove every set: List<Edit> {
     if are_among(chosen, set) and set.has(extra) { are_fields_of(fields, set) }
   }
@@ -246,6 +249,12 @@ pub spec fn is_in_play(set: [Edit], is_wanted: fn([Str]) -> Bool) -> Bool {
   are_compatible(set) and every fields: [Str] {
     if are_fields_of(fields, set) { is_wanted(fields) }
   }
+}
+
+// Whether the set's fields are wanted, perhaps with more beside them.
+pub spec fn is_among_wanted(set: [Edit], is_wanted: fn([Str]) -> Bool) -> Bool {
+  opaque
+  any fields: [Str] { is_wanted(fields) and are_within(set, fields) }
 }
 
 proof fn leads_to_dearer(by_effort: [Edit], entry: Entry, set: [Edit]) {

@@ -199,6 +199,7 @@ fn add_guesses<E>(
   edit budget: Budget,
   accepts: fn(Record) -> Bool fails E | FieldError,
 ) fails E | FieldError {
+  claim if options.variety.are_different(old found) { options.variety.are_different(found) }
   claim run_test.calls.size <= old budget.tests_left - budget.tests_left
   claim run_test.calls.size <= old budget.tests_left
   claim every suggestion in found {
@@ -211,6 +212,8 @@ fn add_guesses<E>(
   }
 
   while found.size < options.max_suggestions {
+    invariant if options.variety.are_different(old found) { options.variety.are_different(found) }
+
     share = budget.tests_left / (options.max_suggestions - found.size)
     needed = guess(
       record,
@@ -220,7 +223,10 @@ fn add_guesses<E>(
       edit budget,
       accepts,
     ) else return
-    found.push(Suggestion.of(record, needed, is_cheapest: false))
+    suggestion = Suggestion.of(record, needed, is_cheapest: false)
+    prove options.variety.may_follow(found, suggestion.edits)
+    proof stay_different(options.variety, found, suggestion)
+    found.push(suggestion)
   }
 }
 
