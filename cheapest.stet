@@ -4,7 +4,7 @@ import ./edits {
   Edit, apply, are_among, are_compatible, are_consistent, effort_of, order_is_ignored,
 }
 import ./records { FieldError, Record }
-import ./suggestions { Suggestion, Variety }
+import ./suggestions { Suggestion, Variety, marked_come_first }
 import ./trials { has_verdict }
 
 // Whether the set could be suggested after the earlier ones, needless edits aside.
@@ -104,4 +104,29 @@ pub proof fn stay_cheapest<E>(
   }
 
   prove every at in 0..=found.size { identical((found + [next])[..at], found[..at]) }
+}
+
+// Whatever would do after some suggestions would have done in place of each, so it's no cheaper.
+pub proof fn marked_stay_first<E>(
+  record: Record,
+  open: [Edit],
+  variety: Variety,
+  found: [Suggestion],
+  next: Suggestion,
+  accepts: fn(Record) -> Bool fails E | FieldError,
+) {
+  spec is_tidy = are_cheapest(record, open, variety, found, accepts) and marked_come_first(found)
+  spec is_next = would_do(record, open, variety, found, next.edits, accepts)
+    and next.effort == effort_of(next.edits)
+  claim if is_tidy
+      and is_next
+      and (not next.is_cheapest or every each in found { each.is_cheapest }) {
+    marked_come_first(found + [next])
+  }
+
+  prove every at in 0..found.size {
+    if is_next {
+      would_do(record, open, variety, found[..at], next.edits, accepts)
+    }
+  }
 }

@@ -2,7 +2,9 @@
 
 pub module
 
-import ./cheapest { are_all_there_is, are_cheapest, refusal_stands, stay_cheapest, would_do }
+import ./cheapest {
+  are_all_there_is, are_cheapest, marked_stay_first, refusal_stands, stay_cheapest, would_do,
+}
 import ./edits {
   apply, are_among, are_compatible, are_consistent, are_within, edited_fields, effects_of,
   effort_of, is_result_of, part_is_no_dearer,
@@ -11,7 +13,7 @@ import ./guesses { guess }
 import ./queue { Queue, is_in_play }
 import ./records
 import ./rules { open_edits_obey }
-import ./suggestions { stay_different }
+import ./suggestions { are_in_order, marked_come_first, stay_different }
 import ./trials {
   Budget, OutOfTests, has_verdict, is_just_enough, passes, run_test, strip, was_judged,
 }
@@ -56,6 +58,11 @@ pub fn suggest<E>(
     every suggestion in listed(result) { was_accepted(suggestion.record) }
   }
 
+  claim if succeeds { listed(result).size <= options.max_suggestions }
+  claim if succeeds and result is :found(list) {
+    list.size > 0 and every suggestion in list { suggestion.is_cheapest }
+  }
+
   claim if succeeds { options.variety.are_different(listed(result)) }
   claim if succeeds {
     every suggestion in listed(result) { allowed.are_obeyed(record, suggestion.record) }
@@ -70,9 +77,11 @@ pub fn suggest<E>(
     every suggestion in listed(result) { accepts(suggestion.record) }
   }
 
-  claim if succeeds and result is :found(list) {
-    are_cheapest(record, allowed.open_to(record), options.variety, list, accepts)
+  claim if succeeds {
+    are_cheapest(record, allowed.open_to(record), options.variety, listed(result), accepts)
   }
+
+  claim if succeeds and not accepts(record) { are_in_order(listed(result)) }
 
   claim if succeeds
       and (result is :impossible
@@ -135,7 +144,15 @@ fn add_cheapest<E>(
 
   spec is_fresh =
     (old found).size == 0 and has_verdict(record, [], accepts, false) and are_consistent(open)
-  claim if is_fresh { are_cheapest(record, open, options.variety, found, accepts) }
+  claim found.size <= max(old found.size, options.max_suggestions)
+  claim if (old found).size == 0 {
+    every suggestion in found { suggestion.is_cheapest }
+  }
+
+  claim if is_fresh {
+    are_cheapest(record, open, options.variety, found, accepts) and marked_come_first(found)
+  }
+
   claim if is_fresh and succeeds and result and found.size < options.max_suggestions {
     are_all_there_is(record, open, options.variety, found, accepts)
   }
@@ -144,7 +161,14 @@ fn add_cheapest<E>(
   while found.size < options.max_suggestions {
     invariant sets.is_valid()
     invariant if options.variety.are_different(old found) { options.variety.are_different(found) }
-    invariant if is_fresh { are_cheapest(record, open, options.variety, found, accepts) }
+    invariant if (old found).size == 0 {
+      every suggestion in found { suggestion.is_cheapest }
+    }
+
+    invariant if is_fresh {
+      are_cheapest(record, open, options.variety, found, accepts) and marked_come_first(found)
+    }
+
     invariant if is_fresh {
       every set: List<Edit> {
         if would_do(record, open, options.variety, found, set, accepts) { sets.is_ahead(set) }
@@ -171,6 +195,11 @@ fn add_cheapest<E>(
       prove options.variety.may_follow(found, suggestion.edits)
       proof stay_different(options.variety, found, suggestion)
       proof stay_cheapest(record, open, options.variety, found, suggestion, accepts)
+      proof marked_stay_first(record, open, options.variety, found, suggestion, accepts)
+      prove if is_fresh {
+        would_do(record, open, options.variety, found, suggestion.edits, accepts)
+      }
+
       prove every set: List<Edit> {
         if are_among(accepted, set) { are_among(suggestion.edits, set) }
       }
@@ -211,7 +240,19 @@ fn add_guesses<E>(
     all_just_enough(record, found, accepts)
   }
 
+  claim found.size <= max(old found.size, options.max_suggestions)
+  spec is_tidy = has_verdict(record, [], accepts, false)
+    and are_cheapest(record, open, options.variety, old found, accepts)
+    and marked_come_first(old found)
+  claim if is_tidy {
+    are_cheapest(record, open, options.variety, found, accepts) and marked_come_first(found)
+  }
+
   while found.size < options.max_suggestions {
+    invariant if is_tidy {
+      are_cheapest(record, open, options.variety, found, accepts) and marked_come_first(found)
+    }
+
     invariant if options.variety.are_different(old found) { options.variety.are_different(found) }
 
     share = budget.tests_left / (options.max_suggestions - found.size)
@@ -225,7 +266,13 @@ fn add_guesses<E>(
     ) else return
     suggestion = Suggestion.of(record, needed, is_cheapest: false)
     prove options.variety.may_follow(found, suggestion.edits)
+    prove if is_tidy {
+      would_do(record, open, options.variety, found, suggestion.edits, accepts)
+    }
+
     proof stay_different(options.variety, found, suggestion)
+    proof stay_cheapest(record, open, options.variety, found, suggestion, accepts)
+    proof marked_stay_first(record, open, options.variety, found, suggestion, accepts)
     found.push(suggestion)
   }
 }

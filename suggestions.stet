@@ -77,16 +77,55 @@ internal fn Variety.cheapest_first(self, suggestions: [Suggestion]) -> List<Sugg
     any given in suggestions { identical(each, given) }
   }
 
-  claim @are_different(result)
+  claim @are_different(result) and are_in_order(result) and result.size <= suggestions.size
 
+  // Those that are marked as the cheapest stay where they are, so the marks stay true.
+  claim if @are_different(suggestions) and marked_come_first(suggestions) {
+    every at, each in result {
+      if each.is_cheapest {
+        at < suggestions.size and identical(result[..at + 1], suggestions[..at + 1])
+      }
+    }
+  }
+
+  sorted = by_effort(suggestions)
+  spec marked = marked_count(suggestions)
+  spec is_tidy = @are_different(suggestions) and marked_come_first(suggestions)
   var kept = List<Suggestion>()
-  for suggestion in suggestions.sorted_by(each => each.effort) {
-    invariant @are_different(kept)
+  for at, suggestion in sorted {
+    invariant @are_different(kept) and are_in_order(kept) and kept.size <= at
+    invariant every each in kept {
+      any done in sorted[..at] { identical(each, done) }
+    }
 
+    invariant if is_tidy and at <= marked { identical(kept, suggestions[..at]) }
+    invariant if is_tidy and at > marked {
+      kept.size >= marked
+        and identical(kept[..marked], suggestions[..marked])
+        and every each in kept[marked..] { not each.is_cheapest }
+    }
+
+    prove are_fields_of(edited_fields(suggestion.edits), suggestion.edits)
+    prove are_within(suggestion.edits, edited_fields(suggestion.edits))
+    prove if is_tidy and at < marked { @may_follow(kept, suggestion.edits) }
+    proof stay_different(self, kept, suggestion)
     if @admits(kept, edited_fields(suggestion.edits)) { kept.push(suggestion) }
   }
 
   kept
+}
+
+fn by_effort(suggestions: [Suggestion]) -> List<Suggestion> {
+  claim is_permutation(result, suggestions) and are_in_order(result)
+  spec marked = marked_count(suggestions)
+  claim if marked_come_first(suggestions) {
+    identical(result[..marked], suggestions[..marked])
+      and every each in result[marked..] { not each.is_cheapest }
+  }
+
+  sorted = suggestions.sorted_by(each => each.effort)
+  proof if marked_come_first(suggestions) { start_stays(suggestions, sorted, marked) }
+  sorted
 }
 
 pub type Outcome =
@@ -125,4 +164,44 @@ pub proof fn stay_different(variety: Variety, found: [Suggestion], next: Suggest
   claim if variety.are_different(found) and variety.may_follow(found, next.edits) {
     variety.are_different(found + [next])
   }
+}
+
+pub spec fn are_in_order(found: [Suggestion]) -> Bool {
+  every later in 0..found.size {
+    every earlier in 0..later { found[earlier].effort <= found[later].effort }
+  }
+}
+
+// Whether those that are marked as the cheapest come before the guesses, and nothing after one of
+// them is cheaper.
+pub spec fn marked_come_first(found: [Suggestion]) -> Bool {
+  every later in 0..found.size {
+    every earlier in 0..later {
+      if found[earlier].is_cheapest {
+        found[earlier].effort <= found[later].effort
+      } else {
+        not found[later].is_cheapest
+      }
+    }
+  }
+}
+
+spec fn marked_count(found: [Suggestion]) -> Int {
+  claim 0 <= result <= found.size
+
+  found.find_where(each => not each.is_cheapest) else found.size
+}
+
+spec fn is_cheaper(a: Suggestion, b: Suggestion) -> Bool { a.effort < b.effort }
+
+// A stable sort doesn't move the first items, if nothing after one of them is cheaper.
+proof fn start_stays(given: [Suggestion], sorted: [Suggestion], count: Int) {
+  require 0 <= count <= given.size
+  require are_in_order(sorted), keeps_ties(sorted, given, is_cheaper)
+  require every i in 0..count {
+    every j in i..given.size { given[i].effort <= given[j].effort }
+  }
+
+  claim sorted.size == given.size and identical(sorted[..count], given[..count])
+  claim is_permutation(sorted[count..], given[count..])
 }
