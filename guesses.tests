@@ -57,6 +57,24 @@ test "the unedited record is never tried again, though nothing else is cheaper" 
   expect best.map(chosen => total_effort(chosen)) == 1
 }
 
+test "more tests never make a guess dearer" {
+  var efforts = List<Int>()
+  for count in 10..60 {
+    var budget = Budget { tests_left: count }
+    best = guess(
+      zeros(3),
+      raises([2, 3, 4]),
+      _ => true,
+      count,
+      edit budget,
+      record => total(record) >= 1,
+    )
+    efforts.push(total_effort(best else panic("any edit is enough")))
+  }
+
+  expect efforts.reversed().is_sorted() and efforts.last() == 2
+}
+
 fn finishing(field: Str, amount: Size, finish: Str) -> Edit {
   side_effects: List<Effect> = [Effect { field: "finish", change: :set(:word(finish)) }]
   Edit { field, change: :add(amount), effort: amount, side_effects }

@@ -72,6 +72,15 @@ test "a mistake in a side effect is a failure" {
   expect study(raise, :up).open_edits(applicant()) fails :no_direction("income")
   undo = Effect { field: "degree", change: :set(:word("bachelor")) }
   expect study(undo, :up).open_edits(applicant()) fails :repeated("degree")
+  misfit = Effect { field: "age", change: :set(:flag(true)) }
+  expect study(misfit, each(Direction.free, Direction.locked))
+    .open_edits(applicant()) fails :wrong_kind("age")
+}
+
+test "two side effects of an edit can't name one field" {
+  var rules = study(Effect { field: "age", change: :set(:number(32)) }, :up)
+  rules.edits[0].side_effects.push(Effect { field: "age", change: :set(:number(33)) })
+  expect rules.open_edits(applicant()) fails :repeated("age")
 }
 
 test "efforts that can't be added up are a failure" {

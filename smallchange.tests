@@ -70,6 +70,35 @@ test "running out of tests is never taken to mean that nothing would help" {
   expect suggest(applicant(), loan_rules(), approves, Options { max_tests: 1 }) == :cut_short([])
 }
 
+expect Options {} == Options { max_suggestions: 3, variety: :separate, max_tests: 100_000 }
+
+// The record itself takes one test, and its five edits take five more.
+test "sets are tried in order for half of the tests, rounded up" {
+  record = Record.of([("debt", :number(20))])
+  allowed = Rules { directions: Map.of_pairs([("debt", :down)]), edits: steps("debt", -1, 5, 1) }
+  expect suggest(record, allowed, _ => false, Options { max_tests: 11 }) == :impossible
+  expect suggest(record, allowed, _ => false, Options { max_tests: 10 }) == :cut_short([])
+}
+
+test "the other half goes on making a guess cheaper" {
+  names = List.filled_by(20, i => "{i}")
+  record = Record.of(names.map(name => (name, :number(0))))
+  var allowed = Rules { directions: Map.of(names, name => (name, :up)), edits: [] }
+  for i, name in names {
+    allowed.edits += steps(name, 1, 5, if i % 2 == 0 { 10 } else { 1 })
+  }
+
+  outcome = suggest(
+    record,
+    allowed,
+    edited => { names.sum(name => edited.number(name)) >= 42 },
+    Options { max_suggestions: 1, max_tests: 6_000 },
+  )
+
+  // The ten cheap fields are enough by themselves.
+  expect outcome is :cut_short([only]) and only.effort == 42
+}
+
 // Forty switches that are all off. The test wants all of the first 15, or else all of the last 20,
 // and in either case those that are essential.
 fn switch_outcome(options: Options, essential: [Str] = []) -> Outcome {
@@ -142,3 +171,7 @@ test "a side effect that sets a value is the same for every step" {
 
 expect steps("debt", Int.max_value(), count: 2, effort: 1) fails :overflow("debt")
 expect steps("debt", 1, count: 2, effort: Int.max_value()) fails :too_much_effort("debt")
+
+expect steps("debt", 1, 2, 1, [
+  Effect { field: "savings", change: :add(Int.max_value()) },
+]) fails :overflow("savings")
