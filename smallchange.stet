@@ -13,7 +13,7 @@ import ./guesses { guess }
 import ./queue { Queue, is_in_play }
 import ./records
 import ./rules { open_edits_obey }
-import ./suggestions { are_in_order, marked_come_first, stay_different }
+import ./suggestions { are_differences, are_in_order, marked_come_first, stay_different }
 import ./trials {
   Budget, OutOfTests, has_verdict, is_just_enough, passes, run_test, strip, was_judged,
 }
@@ -286,13 +286,14 @@ pub spec fn listed(outcome: Outcome) -> [Suggestion] {
   }
 }
 
-// Each suggestion has edits that were offered and go together, the record that they make, and their
-// total.
+// Each suggestion has edits that were offered and go together, the record that they make, what that
+// changes, and their total.
 pub spec fn all_made_from(record: Record, offered: [Edit], found: [Suggestion]) -> Bool {
   every suggestion in found {
     are_among(suggestion.edits, offered)
       and are_compatible(suggestion.edits)
       and is_result_of(record, effects_of(suggestion.edits), suggestion.record)
+      and are_differences(record, suggestion.record, suggestion.differences)
       and suggestion.effort == suggestion.edits.sum(each => each.effort)
   }
 }

@@ -38,6 +38,7 @@ internal fn Suggestion.of(record: Record, take edits: List<Edit>, is_cheapest: B
     is_result_of(record, effects_of(result.edits), result.record)
   }
 
+  claim if succeeds { are_differences(record, result.record, result.differences) }
   claim if succeeds { result.is_cheapest == is_cheapest }
   claim if succeeds { result.effort == result.edits.sum(each => each.effort) }
 
@@ -135,6 +136,20 @@ pub type Outcome =
   | cut_short(List<Suggestion>)  // There were too many sets to try. The list may be empty.
 
 // The claims are written in terms of these definitions, which are never compiled.
+
+// Whether every field that has changed is listed with its two values, and no other field is.
+pub spec fn are_differences(record: Record, edited: Record, differences: [Difference]) -> Bool {
+  opaque
+  (every difference in differences {
+    record.values.get(difference.field) == difference.before
+      and edited.values.get(difference.field) == difference.after
+      and difference.before != difference.after
+  })
+    and every field, before in record.values {
+      edited.values.get(field) == before
+        or any difference in differences { difference.field == field }
+    }
+}
 
 pub spec fn Variety.are_different(self, suggestions: [Suggestion]) -> Bool {
   every later in 0..suggestions.size {
