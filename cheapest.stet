@@ -123,10 +123,4 @@ pub proof fn marked_stay_first<E>(
       and (not next.is_cheapest or every each in found { each.is_cheapest }) {
     marked_come_first(found + [next])
   }
-
-  prove every at in 0..found.size {
-    if is_next {
-      would_do(record, open, variety, found[..at], next.edits, accepts)
-    }
-  }
 }

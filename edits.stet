@@ -176,8 +176,6 @@ pub proof fn part_is_no_dearer(part: [Edit], whole: [Edit]) {
 
   if part.last() is some(last) and whole.find(last) is some(at) {
     spec rest = part[..part.size - 1]
-    prove every each in rest { each != last }
-    prove are_among(rest, whole.without(at))
     part_is_no_dearer(rest, whole.without(at))
   }
 }
@@ -219,6 +217,7 @@ proof fn same_is_added(field: Str, a: [Edit], b: [Edit]) {
   require are_compatible(a), are_compatible(b), are_among(a, b), are_among(b, a)
   claim total_added(field, effects_of(a)) == total_added(field, effects_of(b))
 
+  // Each total is a sum over the edits, and a sum doesn't depend on their order.
   added_by_each(field, a)
   added_by_each(field, b)
   same_set_is_permutation(a, b)

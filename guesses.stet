@@ -29,7 +29,6 @@ pub fn guess<E>(
   claim run_test.calls.size <= old budget.tests_left
   claim if succeeds and result is some(found) { was_judged(record, found, true) }
   claim if succeeds and result is some(found) { is_among_wanted(found, is_wanted) }
-
   claim if succeeds and result is some(found) { are_among(found, open) and are_compatible(found) }
   claim if succeeds and result is some(found) and has_verdict(record, [], accepts, false) {
     is_just_enough(record, found, accepts)
@@ -38,6 +37,7 @@ pub fn guess<E>(
   ladders = ladders_of(open.filter(each => fits([], each, is_wanted)))
   if ladders.is_empty() { return none }
 
+  // Some field is wanted, so the empty set that the first trial starts from is too.
   prove fits([], ladders[0][0], is_wanted)
   proof stays_wanted([ladders[0][0]], [], is_wanted)
 
@@ -50,9 +50,6 @@ pub fn guess<E>(
       invariant are_on(trial, ladders) and are_on(best else [], ladders)
       invariant is_among_wanted(trial, is_wanted) and is_among_wanted(best else [], is_wanted)
       invariant are_compatible(trial) and are_compatible(best else [])
-      invariant if best is some(found) and has_verdict(record, [], accepts, false) {
-        is_just_enough(record, found, accepts)
-      }
 
       if passes(record, trial, edit budget, accepts) {
         // Easing takes more tests than stripping, so the first find is made safe before it.
@@ -121,7 +118,6 @@ fn next_trial(
   some(rival) = best else return with_more([], ladders, count, boldness, is_wanted, edit rng)
   raised = with_more(rival, ladders, count, boldness, is_wanted, edit rng)
   traded = cut_down(raised, ladders, total_effort(rival))
-  proof stays_wanted(raised, traded, is_wanted)
   if traded.is_empty() { raised } else { traded }
 }
 
@@ -200,8 +196,6 @@ fn ease<E>(
     var low = if others.is_empty() { 0 } else { -1 }
     var high = ladder.partition_point(each => each.effort < chosen[at].effort), rung = high - 1
     while low < high {
-      invariant run_test.calls.size <= old budget.tests_left - budget.tests_left
-
       cheaper = if rung < 0 { others } else { others[..at] + [ladder[rung]] + others[at..] }
       if (rung < 0 or fits(others, ladder[rung], _ => true))
           and passes(record, cheaper, edit budget, accepts) {
@@ -239,9 +233,5 @@ spec fn adds_no_field(before: [Edit], after: [Edit]) -> Bool {
 proof fn stays_wanted(before: [Edit], after: [Edit], is_wanted: fn([Str]) -> Bool) {
   claim if is_among_wanted(before, is_wanted) and adds_no_field(before, after) {
     is_among_wanted(after, is_wanted)
-  }
-
-  prove every fields: [Str] {
-    if adds_no_field(before, after) and are_within(before, fields) { are_within(after, fields) }
   }
 }

@@ -53,7 +53,6 @@ pub fn Queue.next(edit self, is_wanted: fn([Str]) -> Bool) -> List<Edit>? {
   }
 
   while @pop_first() is some(entry) {
-    invariant @by_effort == old @by_effort
     invariant if (old self).is_valid() { @is_valid() }
     invariant every set: List<Edit> {
       if (old self).is_valid() and (old self).is_ahead(set) and is_in_play(set, is_wanted) {
@@ -66,6 +65,8 @@ pub fn Queue.next(edit self, is_wanted: fn([Str]) -> Bool) -> List<Edit>? {
     last = chosen.size - 1
     from = entry.picks[last] + 1
     prove if entry.is_sound(@by_effort) { chosen == entry.edits }
+
+    // A set that the entry leads to is the entry's own, or lies behind one of its two successors.
     prove every set: List<Edit> {
       if entry.is_sound(@by_effort) and entry.leads_to(@by_effort, set) {
         are_fields_of(fields[..last], set)
@@ -74,8 +75,6 @@ pub fn Queue.next(edit self, is_wanted: fn([Str]) -> Bool) -> List<Edit>? {
               and are_among(chosen, set)
               and (are_among(set, chosen) or can_grow(@by_effort, chosen, from, set)))
       }
-    } by {
-      branches(@by_effort, entry, set)
     }
 
     // These were wanted when the entry was pushed, but may not be now.
@@ -137,7 +136,6 @@ fn Queue.push_extended(
   }
 
   for pick in from..@by_effort.size {
-    invariant identical(self, old self)
     invariant every set: List<Edit> {
       if can_grow(@by_effort, chosen, from, set) and is_in_play(set, is_wanted) {
         can_grow(@by_effort, chosen, pick, set)
@@ -150,14 +148,6 @@ fn Queue.push_extended(
         effort: total_effort(chosen) + extra.effort,
         picks: picks + [pick],
         edits: proof_only(chosen + [extra]),
-      }
-
-      prove if are_picked(@by_effort, picks, chosen) and are_compatible(chosen) {
-        entry.is_sound(@by_effort)
-      }
-
-      prove every set: List<Edit> {
-        if can_grow(@by_effort, chosen, pick, set) { entry.leads_to(@by_effort, set) }
       }
 
       proof comes_first_is_an_order(@waiting.items() + [entry])
@@ -189,9 +179,6 @@ pub fn fits(chosen: [Edit], extra: Edit, is_wanted: fn([Str]) -> Bool) -> Bool {
   var fields = edited_fields(chosen)
   fields.push(extra.field)
   prove are_within([extra] + chosen, fields)
-  prove every set: List<Edit> {
-    if are_among(chosen, set) and set.has(extra) { are_fields_of(fields, set) }
-  }
 
   is_wanted(fields)
 }
@@ -264,22 +251,7 @@ proof fn leads_to_dearer(by_effort: [Edit], entry: Entry, set: [Edit]) {
   spec last = entry.edits.size - 1
   spec stem = entry.edits[..last]
   if set.find_where(each => not stem.has(each)) is some(at) {
-    prove set[at].effort >= entry.edits[last].effort
-    prove are_among(stem, set.without(at))
     part_is_no_dearer(stem, set.without(at))
-  }
-}
-
-proof fn branches(by_effort: [Edit], entry: Entry, set: [Edit]) {
-  require entry.is_sound(by_effort), entry.leads_to(by_effort, set)
-
-  spec last = entry.edits.size - 1
-  spec from = entry.picks[last] + 1
-  claim are_among(entry.edits[..last], set)
-  claim if not set.has(entry.edits[last]) { can_grow(by_effort, entry.edits[..last], from, set) }
-  claim if set.has(entry.edits[last]) {
-    are_among(entry.edits, set)
-      and (are_among(set, entry.edits) or can_grow(by_effort, entry.edits, from, set))
   }
 }
 

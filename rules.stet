@@ -80,9 +80,7 @@ fn Rules.check(self, record: Record) fails FieldError {
   for field, direction in @directions { direction.check(field, record.value(field)) }
 
   var total_effort = 0
-  for done, each in @edits {
-    invariant are_consistent(@edits[..done])
-
+  for each in @edits {
     total_effort = total_effort.checked_add(each.effort) else fail :too_much_effort(each.field)
     var named = Set<Text>()
     effects = each.effects()
@@ -96,9 +94,6 @@ fn Rules.check(self, record: Record) fails FieldError {
       named.add(effect.field)
       @check_change(record, effect.field, effect.change)
     }
-
-    prove effects == effects_of_one(each)
-    prove are_consistent([each])
   }
 }
 

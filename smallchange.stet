@@ -13,7 +13,7 @@ import ./guesses { guess }
 import ./queue { Queue, is_in_play }
 import ./records
 import ./rules { open_edits_obey }
-import ./suggestions { are_differences, are_in_order, marked_come_first, stay_different }
+import ./suggestions { are_differences, are_in_order, marked_come_first }
 import ./trials {
   Budget, OutOfTests, has_verdict, is_just_enough, passes, run_test, strip, was_judged,
 }
@@ -82,7 +82,6 @@ pub fn suggest<E>(
   }
 
   claim if succeeds and not accepts(record) { are_in_order(listed(result)) }
-
   claim if succeeds
       and (result is :impossible
         or result is :found(list) and list.size < options.max_suggestions) {
@@ -169,6 +168,7 @@ fn add_cheapest<E>(
       are_cheapest(record, open, options.variety, found, accepts) and marked_come_first(found)
     }
 
+    // Every set that would do is still in the queue, so the next that's accepted is the cheapest.
     invariant if is_fresh {
       every set: List<Edit> {
         if would_do(record, open, options.variety, found, set, accepts) { sets.is_ahead(set) }
@@ -193,7 +193,6 @@ fn add_cheapest<E>(
       suggestion = Suggestion.of(record, needed, is_cheapest: true)
       prove are_within(suggestion.edits, edited_fields(accepted))
       prove options.variety.may_follow(found, suggestion.edits)
-      proof stay_different(options.variety, found, suggestion)
       proof stay_cheapest(record, open, options.variety, found, suggestion, accepts)
       proof marked_stay_first(record, open, options.variety, found, suggestion, accepts)
       prove if is_fresh {
@@ -249,12 +248,6 @@ fn add_guesses<E>(
   }
 
   while found.size < options.max_suggestions {
-    invariant if is_tidy {
-      are_cheapest(record, open, options.variety, found, accepts) and marked_come_first(found)
-    }
-
-    invariant if options.variety.are_different(old found) { options.variety.are_different(found) }
-
     share = budget.tests_left / (options.max_suggestions - found.size)
     needed = guess(
       record,
@@ -266,11 +259,6 @@ fn add_guesses<E>(
     ) else return
     suggestion = Suggestion.of(record, needed, is_cheapest: false)
     prove options.variety.may_follow(found, suggestion.edits)
-    prove if is_tidy {
-      would_do(record, open, options.variety, found, suggestion.edits, accepts)
-    }
-
-    proof stay_different(options.variety, found, suggestion)
     proof stay_cheapest(record, open, options.variety, found, suggestion, accepts)
     proof marked_stay_first(record, open, options.variety, found, suggestion, accepts)
     found.push(suggestion)

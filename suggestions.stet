@@ -94,22 +94,11 @@ internal fn Variety.cheapest_first(self, suggestions: [Suggestion]) -> List<Sugg
   spec is_tidy = @are_different(suggestions) and marked_come_first(suggestions)
   var kept = List<Suggestion>()
   for at, suggestion in sorted {
-    invariant @are_different(kept) and are_in_order(kept) and kept.size <= at
-    invariant every each in kept {
-      any done in sorted[..at] { identical(each, done) }
-    }
-
     invariant if is_tidy and at <= marked { identical(kept, suggestions[..at]) }
-    invariant if is_tidy and at > marked {
-      kept.size >= marked
-        and identical(kept[..marked], suggestions[..marked])
-        and every each in kept[marked..] { not each.is_cheapest }
-    }
 
     prove are_fields_of(edited_fields(suggestion.edits), suggestion.edits)
     prove are_within(suggestion.edits, edited_fields(suggestion.edits))
     prove if is_tidy and at < marked { @may_follow(kept, suggestion.edits) }
-    proof stay_different(self, kept, suggestion)
     if @admits(kept, edited_fields(suggestion.edits)) { kept.push(suggestion) }
   }
 
@@ -172,12 +161,6 @@ pub spec fn Variety.differs_from(self, later: [Edit], earlier: [Edit]) -> Bool {
     :overlapping => any a in earlier {
       every b in later { a.field != b.field }
     }
-  }
-}
-
-pub proof fn stay_different(variety: Variety, found: [Suggestion], next: Suggestion) {
-  claim if variety.are_different(found) and variety.may_follow(found, next.edits) {
-    variety.are_different(found + [next])
   }
 }
 
