@@ -4,6 +4,8 @@
 // fits added, and it with its last edit swapped for the next that fits. Neither is cheaper than it,
 // and each set succeeds exactly one other, so a heap of successors yields each set once, in order.
 
+part proofs/queue
+
 import ./edits {
   Edit, Effort, are_among, are_compatible, are_fields_of, are_within, edited_fields, effort_of,
   go_together, part_is_no_dearer, total_effort,
@@ -242,19 +244,4 @@ pub spec fn is_in_play(set: [Edit], is_wanted: fn([Str]) -> Bool) -> Bool {
 pub spec fn is_among_wanted(set: [Edit], is_wanted: fn([Str]) -> Bool) -> Bool {
   opaque
   any fields: [Str] { is_wanted(fields) and are_within(set, fields) }
-}
-
-proof fn leads_to_dearer(by_effort: [Edit], entry: Entry, set: [Edit]) {
-  require is_by_effort(by_effort), entry.is_sound(by_effort), entry.leads_to(by_effort, set)
-  claim entry.effort <= effort_of(set)
-
-  spec last = entry.edits.size - 1
-  spec stem = entry.edits[..last]
-  if set.find_where(each => not stem.has(each)) is some(at) {
-    part_is_no_dearer(stem, set.without(at))
-  }
-}
-
-proof fn comes_first_is_an_order(entries: [Entry]) {
-  claim is_strict_weak_order(entries, comes_first)
 }

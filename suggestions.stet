@@ -1,5 +1,7 @@
 // What a search returns, and what makes two suggestions different.
 
+part proofs/suggestions
+
 import ./edits {
   Edit, Effort, apply, are_fields_of, are_within, edited_fields, effects_of, is_result_of,
   total_effort,
@@ -191,15 +193,3 @@ spec fn marked_count(found: [Suggestion]) -> Int {
 }
 
 spec fn is_cheaper(a: Suggestion, b: Suggestion) -> Bool { a.effort < b.effort }
-
-// A stable sort doesn't move the first items, if nothing after one of them is cheaper.
-proof fn start_stays(given: [Suggestion], sorted: [Suggestion], count: Int) {
-  require 0 <= count <= given.size
-  require are_in_order(sorted), keeps_ties(sorted, given, is_cheaper)
-  require every i in 0..count {
-    every j in i..given.size { given[i].effort <= given[j].effort }
-  }
-
-  claim sorted.size == given.size and identical(sorted[..count], given[..count])
-  claim is_permutation(sorted[count..], given[count..])
-}
