@@ -85,16 +85,34 @@ A misspelled field or a value of the wrong kind fails with a `FieldError`, wheth
 
 Suggestions come cheapest first. Each has its `edits`, their total `effort`, the `record` that was accepted, its `differences` from yours with side effects included, and `is_cheapest`, which is false for a guess.
 
-With a quick test and the default options, a search of 100 fields with 20 steps each takes under half a second and 10 MB. On a weighted sum of that size, the best guess was within 2% of the optimum, but with 1,000 fields it was three times the optimum. Memory grows with `max_tests`, to about 600 MB at ten million.
+With a quick test and the default options, a search of 100 fields with 20 steps each takes under a second and 10 MB. On a weighted sum of that size, the best guess was within 2% of the optimum, but with 1,000 fields it was three times the optimum. Memory grows with `max_tests`, to about 600 MB at ten million.
 
 ## What's proved
-These hold of every suggestion, guesses included, whatever your test does:
-- Its edits are ones that you allowed, its record is the one that they make, and its effort is their total.
+These hold whatever your test does, of guesses too:
+- Your test is run at most `max_tests` times, even in a search that fails.
+- It was really run on each suggestion's record, and accepted it.
+- A suggestion's edits are ones that you allowed, with one edit for a field and no field set to two values. Its record is the one that they make, its `differences` are just the fields that changed, and its effort is their total.
 - No locked field has changed, and no one-way field has moved backward, even by a side effect.
-- It differs from the suggestions before it, as `variety` says. In a search that's cut short, that's checked on every call.
+- There are at most `max_suggestions`, and each differs from those before it, as `variety` says. `:found` has at least one, and all of them are marked `is_cheapest`.
 
 These are proved for a test whose verdict depends only on the record, and which edits nothing and uses no ports:
-- The test accepts each suggestion's record, and refuses it with any one edit dropped.
 - The outcome is `:already_accepted` exactly when the test accepts the record as it is.
+- The test refuses each suggestion with any one edit dropped.
+- If a suggestion is marked `is_cheapest`, the test accepts no cheaper set of allowed edits that differs enough from the suggestions before it. That holds in a search that's cut short too.
+- `:impossible` means that it accepts no allowed set. If `:found` has fewer than you asked for, it accepts none that differs enough from them.
+- Suggestions come in order of effort.
 
-The proofs don't say that anything is found. That's only tested, as are these: that a suggestion marked cheapest is, that `:impossible` is true, that the test was really called on each suggestion and on each with an edit dropped, that a suggestion has one edit for a field and never sets a field to two values, that the list is in order of effort, and that `max_tests` is kept. tests/model.tests checks them against a model that tries every subset. `steps`, `differences` and the failures have example tests, and test/large.stet measures guesses against the true optimum.
+An allowed set is any of your edits, in any order, that each change their field and keep to the directions, and that don't clash. `open_edits` is proved to list exactly the edits that such a set can have.
+
+### Where the proofs stop
+- They don't say that a search finishes. One that always failed, or always returned `:cut_short([])`, would keep every rule above. Nor do they say that it ends or never panics. Indexes and sums that aren't proved safe are checked at run time.
+- The first two rules are about calls of `run_test`, in trials.stet. That nothing else calls your test is only tested.
+- Stet proves a function for the closures that it's given, so proved.stet gives `suggest` two that stand for all others. One accepts any list of records, and one answers at random.
+- The proofs take two records to be the same if they have the same fields and values in the same order, and they assume Stet's own library.
+
+### What's only tested
+tests/model.tests compares searches with a model that tries every subset, on drawn records of numbers, words and flags with every kind of direction. It checks the rules above for a test that keeps a list of its runs, and also that:
+- a small search with enough tests finishes, and sound rules aren't refused
+- the test is only run on records that an allowed set makes, and was really run on each suggestion with an edit dropped.
+
+Example tests cover `steps`, the defaults, how the tests are split between the ordered search and guesses, that guesses are found, may overlap and are repeatable, and the failures and how to catch them. The order of sets that tie is tested on drawn edits. test/large.stet measures guesses against the true optimum.
