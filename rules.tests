@@ -67,6 +67,11 @@ test "a mistake in a direction or an edit is a failure" {
   expect is_open("degree", :along(["master"]), :set(:word("master"))) fails :unlisted_word("degree")
 }
 
+test "a word that has two places in its direction is a failure" {
+  twice: Direction = :along(["school", "master", "bachelor", "master"])
+  expect is_open("degree", twice, :set(:word("master"))) fails _
+}
+
 test "a mistake in a side effect is a failure" {
   raise = Effect { field: "income", change: :add(2) }
   expect study(raise, :up).open_edits(applicant()) fails :no_direction("income")
