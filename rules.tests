@@ -72,6 +72,24 @@ test "a word that has two places in its direction is a failure" {
   expect is_open("degree", twice, :set(:word("master"))) fails _
 }
 
+type Word = school | bachelor | master | doctor
+type Words = List<Word> where it.size <= 6
+
+test "a word moves just to those that are later, wherever the list has them" (drawn: Words) {
+  words = drawn.map(word => Text(word.name))
+  for from, before in words {
+    for to, after in words {
+      if before != "bachelor" or after == before { continue }
+      verdict = is_open("degree", :along(words), :set(:word(after))) catch _ {
+        expect Set.of(words).size < words.size
+        continue
+      }
+
+      expect verdict == (from < to)
+    }
+  }
+}
+
 test "a mistake in a side effect is a failure" {
   raise = Effect { field: "income", change: :add(2) }
   expect study(raise, :up).open_edits(applicant()) fails :no_direction("income")
