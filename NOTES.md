@@ -19,5 +19,6 @@
 - Of two sets that take the same effort, the one with fewer edits is tried first.
 - The same question and the same verdicts always give the same suggestions, guesses included.
 - The rules are checked before the test is first run, even those edits that a direction leaves out. An edit can't name one field twice, and the efforts of all the edits have to add up to an Int.
+- For a field that moves `:along` a list, its word in the record and each word that it could be set to have to be listed exactly once.
 - If a set of edits that's tried would take a number past the range of an Int, the whole search fails with `:overflow`. That's so even if a later edit of the set would bring it back.
 - The ordered search gets half of `max_tests`, rounded up, and the run on the unedited record counts toward it.

@@ -28,6 +28,7 @@ pub type FieldError =
   | wrong_kind(Text)
   | no_direction(Text)
   | unlisted_word(Text)
+  | repeated_word(Text)
   | overflow(Text)
   | too_much_effort(Text)
 
@@ -39,6 +40,7 @@ FieldError is Shown {
       :wrong_kind(field) => "{field} holds another kind of value"
       :no_direction(field) => "an edit changes {field}, but the rules give it no direction"
       :unlisted_word(field) => "{field} has a word that its direction doesn't list"
+      :repeated_word(field) => "{field} has a word that its direction lists twice"
       :overflow(field) => "the edits make {field} too large for an Int"
       :too_much_effort(field) => "an edit of {field} makes the total effort too large for an Int"
     }

@@ -115,7 +115,9 @@ fn Direction.check(self, field: Str, value: Value) fails FieldError {
     :up | :down => if value is :word(_) { fail :wrong_kind(field) }
     :along(words) => {
       :word(word) = value else fail :wrong_kind(field)
-      if not words.has(word) { fail :unlisted_word(field) }
+      places = words.count(each => each == word)
+      if places == 0 { fail :unlisted_word(field) }
+      if places > 1 { fail :repeated_word(field) }
     }
     :locked | :free => {}
   }

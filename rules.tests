@@ -69,7 +69,7 @@ test "a mistake in a direction or an edit is a failure" {
 
 test "a word that has two places in its direction is a failure" {
   twice: Direction = :along(["school", "master", "bachelor", "master"])
-  expect is_open("degree", twice, :set(:word("master"))) fails _
+  expect is_open("degree", twice, :set(:word("master"))) fails :repeated_word("degree")
 }
 
 type Word = school | bachelor | master | doctor
@@ -80,7 +80,7 @@ test "a word moves just to those that are later, wherever the list has them" (dr
   for from, before in words {
     for to, after in words {
       if before != "bachelor" or after == before { continue }
-      verdict = is_open("degree", :along(words), :set(:word(after))) catch _ {
+      verdict = is_open("degree", :along(words), :set(:word(after))) catch :repeated_word(_) {
         expect Set.of(words).size < words.size
         continue
       }
