@@ -80,7 +80,9 @@ test "sets are tried in order for half of the tests, rounded up" {
   expect suggest(record, allowed, _ => false, Options { max_tests: 10 }) == :cut_short([])
 }
 
-test "the other half goes on making a guess cheaper" {
+// Twenty numbers that can each be raised five times, and have to reach a total. A step of every
+// other one takes 1 effort, and of the rest 10.
+fn total_outcome(target: Int, options: Options) -> Outcome {
   names = List.filled_by(20, i => "{i}")
   record = Record.of(names.map(name => (name, :number(0))))
   var allowed = Rules { directions: Map.of(names, name => (name, :up)), edits: [] }
@@ -88,15 +90,19 @@ test "the other half goes on making a guess cheaper" {
     allowed.edits += steps(name, 1, 5, if i % 2 == 0 { 10 } else { 1 })
   }
 
-  outcome = suggest(
-    record,
-    allowed,
-    edited => { names.sum(name => edited.number(name)) >= 42 },
-    Options { max_suggestions: 1, max_tests: 6_000 },
-  )
+  suggest(record, allowed, edited => names.sum(name => edited.number(name)) >= target, options)
+}
+
+test "the other half goes on making a guess cheaper" {
+  outcome = total_outcome(42, Options { max_suggestions: 1, max_tests: 6_000 })
 
   // The ten cheap fields are enough by themselves.
   expect outcome is :cut_short([only]) and only.effort == 42
+}
+
+test "asking for many suggestions doesn't starve the best one of tests" {
+  outcome = total_outcome(42, Options { max_suggestions: 1_000, max_tests: 18_000 })
+  expect outcome is :cut_short([best, ..]) and best.effort == 42
 }
 
 // Forty switches that are all off. The test wants all of the first 15, or else all of the last 20,
