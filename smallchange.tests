@@ -105,6 +105,28 @@ test "asking for many suggestions doesn't starve the best one of tests" {
   expect outcome is :cut_short([best, ..]) and best.effort == 42
 }
 
+type Target = Int where 1 <= it <= 100
+type FewTests = Int where 1 <= it <= 150
+
+fn best_effort(outcome: Outcome) -> Int? {
+  match outcome {
+    :found(found) | :cut_short(found) => found.first()?.effort
+    :already_accepted | :impossible => none
+  }
+}
+
+test "with three times the tests, the best of any number is as good as a lone suggestion" (
+  target: Target,
+  third: FewTests,
+  max_suggestions: Count,
+  variety: Variety,
+) {
+  lone = total_outcome(target, Options { max_suggestions: 1, max_tests: 2 * third })
+  limit = best_effort(lone) else return
+  many = total_outcome(target, Options { max_suggestions, variety, max_tests: 6 * third })
+  expect best_effort(many) is some(effort) and effort <= limit
+}
+
 // Forty switches that are all off. The test wants all of the first 15, or else all of the last 20,
 // and in either case those that are essential.
 fn switch_outcome(options: Options, essential: [Str] = []) -> Outcome {
