@@ -22,3 +22,4 @@
 - For a field that moves `:along` a list, its word in the record and each word that it could be set to have to be listed exactly once.
 - If a set of edits that's tried would take a number past the range of an Int, the whole search fails with `:overflow`. That's so even if a later edit of the set would bring it back.
 - The ordered search gets half of `max_tests`, rounded up, and the run on the unedited record counts toward it.
+- The other tests are shared evenly among the suggestions that are missing, except that the first gets at least a third of them, the second a sixth of the rest, the third a ninth, and so on.

@@ -248,7 +248,8 @@ fn add_guesses<E>(
   }
 
   while found.size < options.max_suggestions {
-    share = budget.tests_left / (options.max_suggestions - found.size)
+    // There may be far fewer than were asked for, so tests are only kept back for a few more.
+    share = budget.tests_left / min(options.max_suggestions - found.size, 3 * (found.size + 1))
     needed = guess(
       record,
       open,
