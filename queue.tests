@@ -39,3 +39,8 @@ test "each set of edits to different fields comes once, in order" (drawn: Drawn)
   expect sets.map(labels).sorted() == expected[1..].map(labels).sorted()
   expect sets.map(chosen => (chosen.sum(each => each.effort), chosen.size)).is_sorted()
 }
+
+test "the steps of a field that's already in the set are skipped, without visiting each" {
+  var queue = Queue(List.filled_by(200_000, i => labeled("cents", i, "")))
+  expect drain(edit queue, _ => true).size == 200_000
+}
