@@ -11,7 +11,11 @@ import ./edits {
   go_together, part_is_no_dearer, total_effort,
 }
 
-pub type Queue { pub readonly by_effort: List<Edit>, waiting: Heap<Entry> }
+pub type Queue {
+  pub readonly by_effort: List<Edit>,
+  picks_by_field: Map<Text, List<Size>>,  // Where each field's edits are in by_effort.
+  waiting: Heap<Entry>,
+}
 
 // picks holds positions in by_effort, in rising order, and is never empty.
 type Entry { effort: Effort, picks: List<Size>, edits: ProofOnly<List<Edit>> }
@@ -28,9 +32,23 @@ pub fn Queue.new(edits: [Edit]) -> Queue {
     if set.size > 0 and are_among(set, edits) and are_compatible(set) { result.is_ahead(set) }
   }
 
-  var queue = Queue { by_effort: edits.sorted_by(each => each.effort), waiting: Heap() }
+  by_effort = edits.sorted_by(each => each.effort)
+  var queue = Queue { picks_by_field: index_by_field(by_effort), by_effort, waiting: Heap() }
   queue.push_extended([], [], 0, _ => true)
   queue
+}
+
+fn index_by_field(edits: [Edit]) -> Map<Text, List<Size>> {
+  claim is_index_of(result, edits)
+
+  var picks_by_field = Map<Text, List<Size>>()
+  for pick, each in edits {
+    invariant is_index_of(picks_by_field, edits[..pick])
+
+    picks_by_field.get_or_insert(each.field, []).push(pick)
+  }
+
+  picks_by_field
 }
 
 // Returns the next set that has no clash, and whose edited fields are wanted. Once is_wanted has
@@ -134,29 +152,106 @@ fn Queue.push_extended(
   }
 
   claim every set: List<Edit> {
-    if can_grow(@by_effort, chosen, from, set) and is_in_play(set, is_wanted) { @is_ahead(set) }
+    if (old self).is_valid()
+        and can_grow(@by_effort, chosen, from, set)
+        and is_in_play(set, is_wanted) {
+      @is_ahead(set)
+    }
   }
 
-  for pick in from..@by_effort.size {
-    invariant every set: List<Edit> {
-      if can_grow(@by_effort, chosen, from, set) and is_in_play(set, is_wanted) {
-        can_grow(@by_effort, chosen, pick, set)
+  pick = @first_fit(chosen, from, is_wanted) else return
+  prove every set: List<Edit> {
+    if @is_valid() and can_grow(@by_effort, chosen, from, set) and is_in_play(set, is_wanted) {
+      can_grow(@by_effort, chosen, pick, set)
+    }
+  }
+
+  extra = @by_effort[pick]
+  entry = Entry {
+    effort: total_effort(chosen) + extra.effort,
+    picks: picks + [pick],
+    edits: proof_only(chosen + [extra]),
+  }
+
+  proof comes_first_is_an_order(@waiting.items() + [entry])
+  @waiting.push(entry, comes_first)
+}
+
+// Returns the position of the first edit, at or after `from`, that can join the chosen ones.
+fn Queue.first_fit(self, chosen: [Edit], from: Size, is_wanted: fn([Str]) -> Bool) -> Size? {
+  claim if result is some(pick) { can_join(@by_effort, chosen, pick) }
+  spec is_indexed = is_index_of(@picks_by_field, @by_effort)
+  claim if is_indexed {
+    every at in from..(result else @by_effort.size) {
+      is_ruled_out(chosen, @by_effort[at], is_wanted)
+    }
+  }
+
+  if fits(chosen, try @by_effort.get(from), is_wanted) { return from }
+
+  // A field may have a great many edits, so one that there's no room for is passed over whole.
+  var first = @by_effort.size
+  for field, picks in @picks_by_field {
+    invariant if is_indexed {
+      every at in from..first {
+        _rest.has(@by_effort[at].field) or is_ruled_out(chosen, @by_effort[at], is_wanted)
       }
     }
 
-    extra = @by_effort[pick]
-    if fits(chosen, extra, is_wanted) {
-      entry = Entry {
-        effort: total_effort(chosen) + extra.effort,
-        picks: picks + [pick],
-        edits: proof_only(chosen + [extra]),
+    sooner = between(picks, from, first)
+    prove if is_indexed {
+      sooner.is_sorted() and every at in from..first {
+        if @by_effort[at].field == field { sooner.has(at) }
       }
+    }
 
-      proof comes_first_is_an_order(@waiting.items() + [entry])
-      @waiting.push(entry, comes_first)
-      return
+    if sooner.is_empty() or not has_room(chosen, field, is_wanted) { continue }
+    first = @first_fit_among(sooner, chosen, is_wanted) else continue
+  }
+
+  if first < @by_effort.size { first } else { none }
+}
+
+fn Queue.first_fit_among(
+  self,
+  picks: [Size],
+  chosen: [Edit],
+  is_wanted: fn([Str]) -> Bool,
+) -> Size? {
+  claim if result is some(pick) { picks.has(pick) and can_join(@by_effort, chosen, pick) }
+  claim if picks.is_sorted() {
+    every pick in picks {
+      result is some(first) and first <= pick or is_ruled_out(chosen, @by_effort[pick], is_wanted)
     }
   }
+
+  for pick in picks {
+    if fits(chosen, @by_effort[pick], is_wanted) { return pick }
+  }
+
+  none
+}
+
+// Returns the part of a sorted list that's in from..to.
+fn between(picks: [Size], from: Size, to: Size) -> [Size] {
+  claim if picks.is_sorted() {
+    result.is_sorted()
+      and every pick: Size { result.has(pick) == (picks.has(pick) and from <= pick < to) }
+  }
+
+  later = picks[picks.partition_point(pick => pick < from)..]
+  later[..later.partition_point(pick => pick < to)]
+}
+
+fn has_room(chosen: [Edit], field: Str, is_wanted: fn([Str]) -> Bool) -> Bool {
+  claim every extra: Edit {
+    if not result and extra.field == field { is_ruled_out(chosen, extra, is_wanted) }
+  }
+
+  var fields = edited_fields(chosen)
+  if fields.has(field) { return false }
+  fields.push(field)
+  is_wanted(fields)
 }
 
 // Whether one more edit can join the chosen ones.
@@ -165,15 +260,7 @@ pub fn fits(chosen: [Edit], extra: Edit, is_wanted: fn([Str]) -> Bool) -> Bool {
     every each in chosen { go_together(each, extra) and go_together(extra, each) }
   }
 
-  claim every set: List<Edit> {
-    if is_in_play(set, is_wanted)
-        and are_among(chosen, set)
-        and set.has(extra)
-        and not chosen.has(extra) {
-      result
-    }
-  }
-
+  claim result or is_ruled_out(chosen, extra, is_wanted)
   claim if result { is_among_wanted([extra] + chosen, is_wanted) }
 
   if chosen.any(each => each.clashes_with(extra)) { return false }
@@ -191,6 +278,7 @@ pub fn fits(chosen: [Edit], extra: Edit, is_wanted: fn([Str]) -> Bool) -> Bool {
 // their entries, as the proof of "cheapest" does.
 pub spec fn Queue.is_valid(self) -> Bool {
   is_by_effort(@by_effort)
+    and is_index_of(@picks_by_field, @by_effort)
     and is_heap(@waiting.items(), comes_first)
     and every entry in @waiting.items() { entry.is_sound(@by_effort) }
 }
@@ -202,6 +290,30 @@ spec fn are_picked(by_effort: [Edit], picks: [Size], chosen: [Edit]) -> Bool {
 spec fn is_by_effort(edits: [Edit]) -> Bool {
   every later in 0..edits.size {
     every earlier in 0..later { edits[earlier].effort <= edits[later].effort }
+  }
+}
+
+// Whether each edit's position is listed under its field, and the lists are in order.
+spec fn is_index_of(picks_by_field: Map<Text, List<Size>>, edits: [Edit]) -> Bool {
+  opaque
+  (every at, each in edits {
+    picks_by_field.get(each.field) is some(picks) and picks.has(at)
+  })
+    and every field, picks in picks_by_field {
+      picks.is_sorted() and every pick in picks { pick < edits.size and edits[pick].field == field }
+    }
+}
+
+spec fn can_join(by_effort: [Edit], chosen: [Edit], pick: Int) -> Bool {
+  by_effort.get(pick) is some(extra)
+    and every each in chosen { go_together(each, extra) and go_together(extra, each) }
+}
+
+// Whether no set that's in play adds this edit to the chosen ones.
+spec fn is_ruled_out(chosen: [Edit], extra: Edit, is_wanted: fn([Str]) -> Bool) -> Bool {
+  opaque
+  chosen.has(extra) or every set: List<Edit> {
+    not (is_in_play(set, is_wanted) and are_among(chosen, set) and set.has(extra))
   }
 }
 
