@@ -100,3 +100,9 @@ test "an edit isn't eased off to one that contradicts the rest" {
 
   expect eased == [a, b]
 }
+
+test "a set of many fields is drawn without comparing each pair of them" {
+  var budget = Budget { tests_left: 10 }
+  open = raises(List.filled(20_000, 1))
+  expect guess(zeros(20_000), open, _ => true, 10, edit budget, _ => false) is none
+}
