@@ -15,20 +15,24 @@ fn Search.pace(self) -> F64 {
     edits: names.flat_map(name => steps(name, 1, @step_count, 1)),
   }
 
-  target = @field_count * @step_count * @percent / 100
+  target = (@field_count * @step_count * @percent).ceil_div(100)
   var least = F64.infinity()
   for _ in 0..3 {
     var calls = 0
     started = Clock.monotonic()
-    _ = suggest(
-      record,
-      rules,
-      edited => {
-        calls += 1
-        names.sum(name => edited.number(name)) >= target
-      },
-      Options { variety: @variety, max_tests: @max_tests },
-    )
+
+    // A short search is repeated, so that a busy machine slows it as much as a long one.
+    while Clock.monotonic() - started < 20ms {
+      _ = suggest(
+        record,
+        rules,
+        edited => {
+          calls += 1
+          names.sum(name => edited.number(name)) >= target
+        },
+        Options { variety: @variety, max_tests: @max_tests },
+      )
+    }
 
     least = min(least, (Clock.monotonic() - started).float_seconds() / F64(calls * @field_count))
   }
@@ -46,12 +50,15 @@ fn keeps_pace(small: Search, large: Search) -> Bool {
 fn main() -> u8 {
   var results = List<Bool>()
   for variety in Variety.all {
-    // Something passes early, late, or never.
-    for percent in [1, 40, 101] {
+    // Something passes early or late, with room for other suggestions or without, or nothing does.
+    for percent in [1, 40, 60, 101] {
       for field_count in 1..=3 {
         small = Search { field_count, step_count: 500, percent, variety, max_tests: 1_000 }
         results.push(keeps_pace(small, Search { ..small, step_count: 16_000, max_tests: 32_000 }))
       }
+
+      narrow = Search { field_count: 20, step_count: 2, percent, variety, max_tests: 4_000 }
+      results.push(keeps_pace(narrow, Search { ..narrow, field_count: 640 }))
     }
   }
 
