@@ -62,6 +62,37 @@ fn Edit.contradicts(self, field: Str, change: Change) -> Bool {
   })
 }
 
+// Returns edits that go together, without comparing each pair. The earlier one wins a clash.
+pub fn without_clashes(take edits: List<Edit>) -> List<Edit> {
+  claim are_among(result, old edits) and are_compatible(result)
+
+  var kept = List<Edit>(), fields = Set<Text>(), settled = Map<Text, Value>()
+  for each in take edits {
+    invariant every one in kept { fields.has(one.field) and keeps_to(one, settled) }
+    invariant are_compatible(kept)
+
+    if fields.has(each.field) or not each.settle(edit settled) { continue }
+    fields.add(each.field)
+    kept.push(each)
+  }
+
+  kept
+}
+
+// Notes the values that this edit sets, and returns false at one that was settled differently.
+fn Edit.settle(self, edit settled: Map<Text, Value>) -> Bool {
+  claim if result { keeps_to(self, settled) }
+  claim every field, value in old settled { settled.get(field) == value }
+
+  for effect in @effects() {
+    if effect.change is :set(value) and settled.get_or_insert(effect.field, value) != value {
+      return false
+    }
+  }
+
+  true
+}
+
 // Returns the record with these edits made. Every `set` comes before every `add`, so the order of
 // edits that don't clash makes no difference.
 pub fn apply(record: Record, edits: [Edit]) -> Record fails FieldError {
@@ -166,6 +197,12 @@ pub spec fn go_together(a: Edit, b: Edit) -> Bool {
 
 pub spec fn agree(a: Effect, b: Effect) -> Bool {
   if a.field == b.field and a.change is :set(x) and b.change is :set(y) { x == y } else { true }
+}
+
+spec fn keeps_to(each: Edit, settled: Map<Text, Value>) -> Bool {
+  every effect in effects_of_one(each) {
+    if effect.change is :set(value) { settled.get(effect.field) == value }
+  }
 }
 
 pub spec fn effort_of(chosen: [Edit]) -> Int { chosen.sum(each => each.effort) }

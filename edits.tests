@@ -34,6 +34,14 @@ test "edits clash if they edit one field, or set one to different values" {
   expect not quit.clashes_with(travel) and not travel.clashes_with(quit)
 }
 
+test "of edits that clash the first is kept, and so is each that clashes with none" {
+  (quit, save) = (plain("job", :set(:word("none"))), plain("savings", :add(1)))
+  work = with_effect("debt", :add(-1), "job", :set(:word("permanent")))
+  travel = with_effect("debt", :add(1), "job", :set(:word("none")))
+  expect without_clashes([quit, work, save, plain("savings", :add(2)), travel])
+    == [quit, save, travel]
+}
+
 test "an edit that makes no sense for the record is a failure" {
   record = applicant()
   expect apply(record, [plain("age", :set(:number(1)))]) fails :missing("age")

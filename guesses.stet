@@ -5,7 +5,9 @@
 // fields, and enough less on others to come out cheaper. A bad trade costs only one test.
 
 import random { Rng }
-import ./edits { Edit, Effort, are_among, are_compatible, are_within, total_effort }
+import ./edits {
+  Edit, Effort, are_among, are_compatible, are_within, edited_fields, total_effort, without_clashes,
+}
 import ./queue { fits, is_among_wanted }
 import ./records { FieldError, Record }
 import ./trials {
@@ -37,10 +39,6 @@ pub fn guess<E>(
   ladders = ladders_of(open.filter(each => fits([], each, is_wanted)))
   if ladders.is_empty() { return none }
 
-  // Some field is wanted, so the empty set that the first trial starts from is too.
-  prove fits([], ladders[0][0], is_wanted)
-  proof stays_wanted([ladders[0][0]], [], is_wanted)
-
   stop_at = budget.tests_left - share
   var best: List<Edit>? = none
   var rng = random.new(0)  // A fixed seed, so that the same question gets the same answer.
@@ -48,7 +46,8 @@ pub fn guess<E>(
   {
     while best is none or budget.tests_left > stop_at {
       invariant are_on(trial, ladders) and are_on(best else [], ladders)
-      invariant is_among_wanted(trial, is_wanted) and is_among_wanted(best else [], is_wanted)
+      invariant is_among_wanted(trial, is_wanted)
+      invariant if best is some(rival) { is_among_wanted(rival, is_wanted) }
       invariant are_compatible(trial) and are_compatible(best else [])
 
       if passes(record, trial, edit budget, accepts) {
@@ -108,10 +107,8 @@ fn next_trial(
   edit rng: Rng,
 ) -> List<Edit> {
   claim if are_on(best else [], ladders) { are_on(result, ladders) }
-  claim if are_compatible(best else []) { are_compatible(result) }
-  claim if have_one_field_each(ladders) and is_among_wanted(best else [], is_wanted) {
-    is_among_wanted(result, is_wanted)
-  }
+  claim are_compatible(result)
+  claim if have_one_field_each(ladders) { is_among_wanted(result, is_wanted) }
 
   boldness = rng.float()
   count = rng.between(1, if best is none { ladders.size } else { min(2, ladders.size) })
@@ -121,8 +118,8 @@ fn next_trial(
   if traded.is_empty() { raised } else { traded }
 }
 
-// Returns the base with new edits for `count` random fields, where they fit. Each is its field's
-// costliest with a chance of `boldness`. The new ones go first, so that they're cut down last.
+// Returns the base with new edits for `count` random fields. Each is its field's costliest with a
+// chance of `boldness`. The new ones go first, so that they win any clash and are cut down last.
 fn with_more(
   base: [Edit],
   ladders: [Ladder],
@@ -132,20 +129,31 @@ fn with_more(
   edit rng: Rng,
 ) -> List<Edit> {
   claim if are_on(base, ladders) { are_on(result, ladders) }
-  claim if are_compatible(base) { are_compatible(result) }
-  claim if is_among_wanted(base, is_wanted) { is_among_wanted(result, is_wanted) }
+  claim are_compatible(result) and is_among_wanted(result, is_wanted)
 
-  var chosen = copy base, order = List.filled_by(ladders.size, at => at)
-  rng.shuffle(edit chosen)
+  var shuffled = copy base, order = List.filled_by(ladders.size, at => at), drawn = List<Edit>()
+  rng.shuffle(edit shuffled)
   rng.shuffle(edit order)
   for at in order.first_items(count) {
     ladder = ladders[at]
-    extra = ladder[if rng.chance(boldness) { ladder.size - 1 } else { rng.below(ladder.size) }]
-    others = chosen.filter(each => each.field != extra.field)
-    if fits(others, extra, is_wanted) { chosen = [extra] + others }
+    drawn.push(ladder[if rng.chance(boldness) { ladder.size - 1 } else { rng.below(ladder.size) }])
   }
 
-  chosen
+  drawn.append(shuffled)
+  wanted_part(without_clashes(drawn), is_wanted)
+}
+
+// Drops each edit whose field isn't wanted together with those before it.
+fn wanted_part(take chosen: List<Edit>, is_wanted: fn([Str]) -> Bool) -> List<Edit> {
+  claim are_among(result, old chosen) and is_among_wanted(result, is_wanted)
+  claim if are_compatible(old chosen) { are_compatible(result) }
+
+  loop {
+    fields = edited_fields(chosen)
+    prove are_within(chosen, fields)
+    if is_wanted(fields) { return chosen }
+    _ = chosen.remove(fields.size.partition_point(last => is_wanted(fields[..last + 1])))
+  }
 }
 
 // Drops or lowers the last edits, just enough to bring the total effort below the limit. The result

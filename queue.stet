@@ -348,7 +348,7 @@ spec fn can_grow(by_effort: [Edit], stem: [Edit], from: Int, set: [Edit]) -> Boo
 // Whether the set has no clash, and any of its fields are wanted together.
 pub spec fn is_in_play(set: [Edit], is_wanted: fn([Str]) -> Bool) -> Bool {
   are_compatible(set) and every fields: [Str] {
-    if are_fields_of(fields, set) { is_wanted(fields) }
+    if are_fields_of(fields, set) and is_wanted(fields) returns answer { answer }
   }
 }
 

@@ -10,7 +10,7 @@ import ./edits {
   effort_of, is_result_of, part_is_no_dearer,
 }
 import ./guesses { guess }
-import ./queue { Queue, is_in_play }
+import ./queue { Queue }
 import ./records
 import ./rules { open_edits_obey }
 import ./suggestions { are_differences, are_in_order, marked_come_first }
@@ -172,12 +172,6 @@ fn add_cheapest<E>(
     invariant if is_fresh {
       every set: List<Edit> {
         if would_do(record, open, options.variety, found, set, accepts) { sets.is_ahead(set) }
-      }
-    }
-
-    prove every set: List<Edit> {
-      if are_compatible(set) and options.variety.may_follow(found, set) {
-        is_in_play(set, fields => options.variety.admits(found, fields))
       }
     }
 

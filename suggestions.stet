@@ -68,9 +68,10 @@ internal fn Variety.admits(self, earlier: [Suggestion], fields: [Str]) -> Bool {
     if result and are_within(set, fields) { @may_follow(earlier, set) }
   }
 
+  edited = Set.of(fields)
   earlier.all(suggestion => match self {
-    :separate => not suggestion.edits.any(each => fields.has(each.field))
-    :overlapping => not suggestion.edits.all(each => fields.has(each.field))
+    :separate => not suggestion.edits.any(each => edited.has(each.field))
+    :overlapping => not suggestion.edits.all(each => edited.has(each.field))
   })
 }
 
