@@ -45,6 +45,7 @@ pub fn guess<E>(
   var trial = with_more([], ladders, ladders.size, 1.0, is_wanted, edit rng)
   {
     while best is none or budget.tests_left > stop_at {
+      invariant run_test.calls.size <= old budget.tests_left - budget.tests_left
       invariant are_on(trial, ladders) and are_on(best else [], ladders)
       invariant is_among_wanted(trial, is_wanted)
       invariant if best is some(rival) { is_among_wanted(rival, is_wanted) }

@@ -242,6 +242,8 @@ fn add_guesses<E>(
   }
 
   while found.size < options.max_suggestions {
+    invariant run_test.calls.size <= old budget.tests_left - budget.tests_left
+
     // There may be far fewer than were asked for, so tests are only kept back for a few more.
     share = budget.tests_left / min(options.max_suggestions - found.size, 3 * (found.size + 1))
     needed = guess(
