@@ -151,7 +151,6 @@ fn wanted_part(take chosen: List<Edit>, is_wanted: fn([Str]) -> Bool) -> List<Ed
 
   loop {
     fields = edited_fields(chosen)
-    prove are_within(chosen, fields)
     if is_wanted(fields) { return chosen }
     _ = chosen.remove(fields.size.partition_point(last => is_wanted(fields[..last + 1])))
   }

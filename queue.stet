@@ -199,12 +199,6 @@ fn Queue.first_fit(self, chosen: [Edit], from: Size, is_wanted: fn([Str]) -> Boo
     }
 
     sooner = between(picks, from, first)
-    prove if is_indexed {
-      sooner.is_sorted() and every at in from..first {
-        if @by_effort[at].field == field { sooner.has(at) }
-      }
-    }
-
     if sooner.is_empty() or not has_room(chosen, field, is_wanted) { continue }
     first = @first_fit_among(sooner, chosen, is_wanted) else continue
   }

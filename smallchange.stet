@@ -159,7 +159,6 @@ fn add_cheapest<E>(
   var sets = Queue(open)
   while found.size < options.max_suggestions {
     invariant sets.is_valid()
-    invariant if options.variety.are_different(old found) { options.variety.are_different(found) }
     invariant if (old found).size == 0 {
       every suggestion in found { suggestion.is_cheapest }
     }

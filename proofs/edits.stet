@@ -42,9 +42,11 @@ proof fn same_is_added(field: Str, a: [Edit], b: [Edit]) {
   require are_compatible(a), are_compatible(b), are_among(a, b), are_among(b, a)
   claim total_added(field, effects_of(a)) == total_added(field, effects_of(b))
 
-  // Each total is a sum over the edits, and a sum doesn't depend on their order.
+  // Each total is a sum over the edits.
   added_by_each(field, a)
   added_by_each(field, b)
+
+  // A sum doesn't depend on their order.
   same_set_is_permutation(a, b)
   permutation_sum(a, b, each => total_added(field, effects_of_one(each)))
 }
