@@ -65,7 +65,7 @@ demo/main.stet does the same for a refused loan.
 - **A direction** for each field that an edit or a side effect names: `:locked`, `:up`, `:down`, `:free`, or for words that only move forward, `:along(["school", "bachelor", "master"])`. For a flag, `:up` means from false to true. An edit is left out if it or a side effect would go against a direction, or if its field already has that value. `rules.open_edits(record)` lists those that remain.
 - **A test,** which should always give the same verdict on the same record. It may use ports, and if it fails, `suggest` stops with its failure. If some records can't exist, such as one with negative savings, have it refuse them.
 
-A misspelled field or a value of the wrong kind fails with a `FieldError`, whether it's in your rules or your test reads it. Catch it as in `suggest(shelf, rules, passes) catch e { … }`, or by `catch FieldError(e)` if your test has failures of its own.
+A misspelled field or a value of the wrong kind fails with a `FieldError`, whether it's in your rules or your test reads it. So does the whole search, if a set of edits that's tried takes a number past the range of an Int. Catch it as in `suggest(shelf, rules, passes) catch e { … }`, or by `catch FieldError(e)` if your test has failures of its own.
 
 `suggest` takes `Options { … }` as a fourth argument:
 
@@ -85,7 +85,9 @@ A misspelled field or a value of the wrong kind fails with a `FieldError`, wheth
 
 Suggestions come cheapest first. Each has its `edits`, their total `effort`, the `record` that was accepted, its `differences` from yours with side effects included, and `is_cheapest`, which is false for a guess.
 
-With a quick test and the default options, a search of 100 fields with 20 steps each takes under a second and 10 MB. On a weighted sum of that size, the best guess was within 2% of the optimum, but with 1,000 fields it was three times the optimum. Memory grows with `max_tests`, to about 600 MB at ten million.
+With a quick test and the default options, a search of 100 fields with 20 steps each takes under a second and 10 MB. On a weighted sum of that size, the best guess was within 2% of the optimum, but with 1,000 fields it was three times the optimum. One suggestion and a million tests brought that within 1%, in half a minute.
+
+The time for each run of the test grows with the number of fields, and hardly at all with the number of steps. It does grow with the steps whose side effects contradict another edit's: two fields of 20,000 such steps took 7 seconds. So did finding 700 suggestions that overlap. Memory grows with `max_tests`, to about 600 MB at ten million.
 
 ## What's proved
 These hold whatever your test does, of guesses too:
@@ -106,7 +108,7 @@ An allowed set is any of your edits, in any order, that each change their field 
 
 ### Where the proofs stop
 - They don't say that a search finishes. One that always failed, or always returned `:cut_short([])`, would keep every rule above. Nor do they say that it ends or never panics. Indexes and sums that aren't proved safe are checked at run time.
-- The first two rules are about calls of `run_test`, in trials.stet. That nothing else calls your test is only tested.
+- The first two rules are about calls of `run_test`, in trials.stet. That it calls your test just once and hands back the verdict, and that nothing else calls your test, is only tested.
 - Stet proves a function for the closures that it's given, so proved.stet gives `suggest` two that stand for all others. One accepts any list of records, and one answers at random.
 - The proofs take two records to be the same if they have the same fields and values in the same order, and they assume Stet's own library.
 
@@ -115,4 +117,4 @@ tests/model.tests compares searches with a model that tries every subset, on dra
 - a small search with enough tests finishes, and sound rules aren't refused
 - the test is only run on records that an allowed set makes, and was really run on each suggestion with an edit dropped.
 
-Example tests cover `steps`, the defaults, how the tests are split between the ordered search and guesses, that guesses are found, may overlap and are repeatable, and the failures and how to catch them. The order of sets that tie is tested on drawn edits. test/large.stet measures guesses against the true optimum.
+Example tests cover `steps`, the defaults, how the tests are split between the ordered search and guesses, that guesses are found, may overlap and are repeatable, and the failures and how to catch them. The order of sets that tie is tested on drawn edits, a word listed twice on drawn directions, and the best guess's share of the tests on drawn searches. test/large.stet measures guesses against the true optimum, and test/growth.stet times large searches against small ones.
