@@ -29,6 +29,7 @@ pub type FieldError =
   | no_direction(Text)
   | unlisted_word(Text)
   | repeated_word(Text)
+  | floor_above_ceiling(Text)
   | overflow(Text)
   | too_much_effort(Text)
 
@@ -41,6 +42,7 @@ FieldError is Shown {
       :no_direction(field) => "an edit changes {field}, but the rules give it no direction"
       :unlisted_word(field) => "{field} has a word that its direction doesn't list"
       :repeated_word(field) => "{field} has a word that its direction lists twice"
+      :floor_above_ceiling(field) => "{field} has a floor that's above its ceiling"
       :overflow(field) => "the edits make {field} too large for an Int"
       :too_much_effort(field) => "an edit of {field} makes the total effort too large for an Int"
     }

@@ -1,6 +1,7 @@
 // Which way each field may move, and so which edits are open to a record.
 
 import ./edits { Change, Edit, Effect, are_consistent, effects_of, effects_of_one, is_result_of }
+import ./limits { Limits }
 import ./records { FieldError, Record, Value }
 
 // `up` and `down` are for numbers and flags, where false is below true. `along` is for words, and
@@ -8,7 +9,8 @@ import ./records { FieldError, Record, Value }
 pub type Direction = locked | up | down | along(List<Text>) | free
 
 // Every field that an edit or a side effect names needs a direction. The others never change.
-pub data Rules { directions: Map<Text, Direction>, edits: List<Edit> }
+// Limits bind the record that a whole set of edits makes, so they leave every edit open.
+pub data Rules { directions: Map<Text, Direction>, edits: List<Edit>, limits: Limits = Map() }
 
 // Returns the edits that change their own field, and move no field against its direction. The
 // others aren't mistakes, so that one set of rules can serve many records.
@@ -78,6 +80,7 @@ fn Rules.check(self, record: Record) fails FieldError {
   claim if succeeds { are_consistent(@edits) }
 
   for field, direction in @directions { direction.check(field, record.value(field)) }
+  for field, limit in @limits { limit.check(field, record) }
 
   var total_effort = 0
   for each in @edits {

@@ -10,6 +10,7 @@ import ./edits {
   effort_of, is_result_of, part_is_no_dearer,
 }
 import ./guesses { guess }
+import ./limits
 import ./queue { Queue }
 import ./records
 import ./rules { open_edits_obey }
@@ -26,6 +27,7 @@ pub type Effect = edits.Effect
 pub type Effort = edits.Effort
 pub type Edit = edits.Edit
 pub type Direction = rules.Direction
+pub type Limit = limits.Limit
 pub type Rules = rules.Rules
 pub type Suggestion = suggestions.Suggestion
 pub type Difference = suggestions.Difference

@@ -72,6 +72,7 @@ test "each failure's message names its field" {
     == "an edit changes age, but the rules give it no direction"
   expect "{FieldError.unlisted_word("job")}" == "job has a word that its direction doesn't list"
   expect "{FieldError.repeated_word("job")}" == "job has a word that its direction lists twice"
+  expect "{FieldError.floor_above_ceiling("age")}" == "age has a floor that's above its ceiling"
   expect "{FieldError.overflow("age")}" == "the edits make age too large for an Int"
   expect "{FieldError.too_much_effort("age")}"
     == "an edit of age makes the total effort too large for an Int"
