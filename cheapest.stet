@@ -5,6 +5,7 @@ part proofs/cheapest
 import ./edits {
   Edit, apply, are_among, are_compatible, are_consistent, effort_of, order_is_ignored,
 }
+import ./limits { Limits }
 import ./records { FieldError, Record }
 import ./suggestions { Suggestion, Variety, marked_come_first }
 import ./trials { has_verdict }
@@ -12,6 +13,7 @@ import ./trials { has_verdict }
 // Whether the set could be suggested after the earlier ones, needless edits aside.
 pub spec fn would_do<E>(
   record: Record,
+  limits: Limits,
   open: [Edit],
   variety: Variety,
   earlier: [Suggestion],
@@ -22,12 +24,13 @@ pub spec fn would_do<E>(
   are_among(set, open)
     and are_compatible(set)
     and variety.may_follow(earlier, set)
-    and has_verdict(record, set, accepts, true)
+    and has_verdict(record, limits, set, accepts, true)
 }
 
 // Whether nothing cheaper would do in place of any suggestion that's marked as the cheapest.
 pub spec fn are_cheapest<E>(
   record: Record,
+  limits: Limits,
   open: [Edit],
   variety: Variety,
   found: [Suggestion],
@@ -36,7 +39,8 @@ pub spec fn are_cheapest<E>(
   opaque
   every at, suggestion in found {
     every set: List<Edit> {
-      if suggestion.is_cheapest and would_do(record, open, variety, found[..at], set, accepts) {
+      if suggestion.is_cheapest
+          and would_do(record, limits, open, variety, found[..at], set, accepts) {
         suggestion.effort <= effort_of(set)
       }
     }
@@ -45,10 +49,13 @@ pub spec fn are_cheapest<E>(
 
 pub spec fn are_all_there_is<E>(
   record: Record,
+  limits: Limits,
   open: [Edit],
   variety: Variety,
   found: [Suggestion],
   accepts: fn(Record) -> Bool fails E | FieldError,
 ) -> Bool {
-  every set: List<Edit> { not would_do(record, open, variety, found, set, accepts) }
+  every set: List<Edit> {
+    not would_do(record, limits, open, variety, found, set, accepts)
+  }
 }

@@ -8,6 +8,7 @@ import random { Rng }
 import ./edits {
   Edit, Effort, are_among, are_compatible, are_within, edited_fields, total_effort, without_clashes,
 }
+import ./limits { Limits, keeps_limits }
 import ./queue { fits, is_among_wanted }
 import ./records { FieldError, Record }
 import ./trials {
@@ -17,10 +18,14 @@ import ./trials {
 // The edits of one field, cheapest first.
 type Ladder = List<Edit> where it.size > 0
 
+// How many sets a guess may pass over for a limit, besides those that its runs of the test earn.
+const patience = 5_000
+
 // Returns the cheapest accepted set that it comes across, stripped. It stops improving one after
-// about `share` tests, but spends the whole budget before it returns none.
+// about `share` tests, but spends the whole budget before it returns none, unless it stalls.
 pub fn guess<E>(
   record: Record,
+  limits: Limits,
   open: [Edit],
   is_wanted: fn([Str]) -> Bool,
   share: Size,
@@ -32,38 +37,40 @@ pub fn guess<E>(
   claim if succeeds and result is some(found) { was_judged(record, found, true) }
   claim if succeeds and result is some(found) { is_among_wanted(found, is_wanted) }
   claim if succeeds and result is some(found) { are_among(found, open) and are_compatible(found) }
-  claim if succeeds and result is some(found) and has_verdict(record, [], accepts, false) {
-    is_just_enough(record, found, accepts)
+  claim if succeeds and result is some(found) and has_verdict(record, limits, [], accepts, false) {
+    is_just_enough(record, limits, found, accepts)
   }
 
   ladders = ladders_of(open.filter(each => fits([], each, is_wanted)))
   if ladders.is_empty() { return none }
 
+  at_start = budget
   stop_at = budget.tests_left - share
   var best: List<Edit>? = none
   var rng = random.new(0)  // A fixed seed, so that the same question gets the same answer.
   var trial = with_more([], ladders, ladders.size, 1.0, is_wanted, edit rng)
   {
-    while best is none or budget.tests_left > stop_at {
+    while (best is none or budget.tests_left > stop_at)
+        and not budget.has_stalled(at_start, patience) {
       invariant run_test.calls.size <= old budget.tests_left - budget.tests_left
       invariant are_on(trial, ladders) and are_on(best else [], ladders)
       invariant is_among_wanted(trial, is_wanted)
       invariant if best is some(rival) { is_among_wanted(rival, is_wanted) }
       invariant are_compatible(trial) and are_compatible(best else [])
 
-      if passes(record, trial, edit budget, accepts) {
+      if passes(record, limits, trial, edit budget, accepts) {
         // Easing takes more tests than stripping, so the first find is made safe before it.
         if best is none {
           spec drastic = trial
-          trial = strip(record, trial, edit budget, accepts)
+          trial = strip(record, limits, trial, edit budget, accepts)
           proof stays_wanted(drastic, trial, is_wanted)
           best = copy trial
         }
 
         spec accepted = trial
-        eased = ease(record, ladders, trial, edit budget, accepts)
+        eased = ease(record, limits, ladders, trial, edit budget, accepts)
         if best is some(rival) and total_effort(eased) < total_effort(rival) {
-          best = strip(record, eased, edit budget, accepts)
+          best = strip(record, limits, eased, edit budget, accepts)
           prove adds_no_field(accepted, best else [])
           proof stays_wanted(accepted, best else [], is_wanted)
         }
@@ -178,6 +185,7 @@ fn cut_down(take chosen: List<Edit>, ladders: [Ladder], limit: Effort) -> List<E
 // since nothing is kept that the test hasn't accepted.
 fn ease<E>(
   record: Record,
+  limits: Limits,
   ladders: [Ladder],
   take chosen: List<Edit>,
   edit budget: Budget,
@@ -189,8 +197,8 @@ fn ease<E>(
   claim if succeeds and are_on(old chosen, ladders) { are_on(result, ladders) }
   claim if succeeds and are_compatible(old chosen) { are_compatible(result) }
   claim if succeeds and have_one_field_each(ladders) { adds_no_field(old chosen, result) }
-  claim if succeeds and has_verdict(record, old chosen, accepts, true) {
-    has_verdict(record, result, accepts, true)
+  claim if succeeds and has_verdict(record, limits, old chosen, accepts, true) {
+    has_verdict(record, limits, result, accepts, true)
   }
 
   for at in reverse 0..chosen.size {
@@ -206,7 +214,7 @@ fn ease<E>(
     while low < high {
       cheaper = if rung < 0 { others } else { others[..at] + [ladder[rung]] + others[at..] }
       if (rung < 0 or fits(others, ladder[rung], _ => true))
-          and passes(record, cheaper, edit budget, accepts) {
+          and passes(record, limits, cheaper, edit budget, accepts) {
         chosen = cheaper
         high = rung
       } else {

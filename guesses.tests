@@ -20,7 +20,7 @@ fn total(record: Record) -> Int { record.values.keys().sum(field => record.numbe
 test "it trades costly edits for cheap ones" {
   var budget = Budget { tests_left: 3_000 }
   open = raises(List.filled_by(20, i => if i % 2 == 0 { 10 } else { 1 }))
-  best = guess(zeros(20), open, _ => true, 3_000, edit budget, record => total(record) >= 42)
+  best = guess(zeros(20), Map(), open, _ => true, 3_000, edit budget, record => total(record) >= 42)
 
   // The ten cheap fields are enough by themselves.
   expect best.map(chosen => total_effort(chosen)) == 42
@@ -28,28 +28,35 @@ test "it trades costly edits for cheap ones" {
 
 test "it gets past an edit that spoils the most drastic set" {
   var budget = Budget { tests_left: 2_000 }
-  best = guess(zeros(12), raises(List.filled(12, 1)), _ => true, 100, edit budget, record => {
-    record.number("3") == 0 and total(record) >= 45
-  })
+  best = guess(
+    zeros(12),
+    Map(),
+    raises(List.filled(12, 1)),
+    _ => true,
+    100,
+    edit budget,
+    record => { record.number("3") == 0 and total(record) >= 45 },
+  )
 
   expect best.map(chosen => total_effort(chosen)) == 45
 }
 
 test "no test is run if no field is wanted" {
   var budget = Budget { tests_left: 10 }
-  expect guess(zeros(2), raises([1, 1]), _ => false, 10, edit budget, _ => true) is none
+  expect guess(zeros(2), Map(), raises([1, 1]), _ => false, 10, edit budget, _ => true) is none
   expect budget.tests_left == 10
 }
 
 test "a stripped set is returned even if no tests are left to ease it off" {
   var budget = Budget { tests_left: 3 }
-  best = guess(zeros(2), raises([1, 1]), _ => true, 3, edit budget, record => total(record) >= 7)
+  best =
+    guess(zeros(2), Map(), raises([1, 1]), _ => true, 3, edit budget, record => total(record) >= 7)
   expect best.map(chosen => total_effort(chosen)) == 10
 }
 
 test "the unedited record is never tried again, though nothing else is cheaper" {
   var budget = Budget { tests_left: 100 }
-  best = guess(zeros(3), raises([1, 1, 1]), _ => true, 100, edit budget, record => {
+  best = guess(zeros(3), Map(), raises([1, 1, 1]), _ => true, 100, edit budget, record => {
     expect total(record) > 0
     true
   })
@@ -63,6 +70,7 @@ test "more tests never make a guess dearer" {
     var budget = Budget { tests_left: count }
     best = guess(
       zeros(3),
+      Map(),
       raises([2, 3, 4]),
       _ => true,
       count,
@@ -94,7 +102,7 @@ test "an edit isn't eased off to one that contradicts the rest" {
   [a, _, b] = finishes() else panic("there are three")
   record = Record.of([("a", :number(0)), ("b", :number(0)), ("finish", :word("bare"))])
   var budget = Budget { tests_left: 100 }
-  eased = ease(record, ladders_of(finishes()), [a, b], edit budget, edited => {
+  eased = ease(record, Map(), ladders_of(finishes()), [a, b], edit budget, edited => {
     edited.number("a") > 0 and edited.number("b") > 0
   })
 
@@ -111,5 +119,5 @@ test "only the edits that would make a set unwanted are dropped from it" {
 test "a set of many fields is drawn without comparing each pair of them" {
   var budget = Budget { tests_left: 10 }
   open = raises(List.filled(20_000, 1))
-  expect guess(zeros(20_000), open, _ => true, 10, edit budget, _ => false) is none
+  expect guess(zeros(20_000), Map(), open, _ => true, 10, edit budget, _ => false) is none
 }

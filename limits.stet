@@ -1,6 +1,7 @@
-// Floors and ceilings on numbers.
+// Floors and ceilings on numbers, and which of them a set of edits breaks.
 
-import ./records { FieldError, Record }
+import ./edits { Change, Edit, Effect, effects_of, is_result_of, last_set, total_added }
+import ./records { FieldError, Record, Value }
 
 // A value equal to a limit keeps it. If the field starts outside one, its starting value takes that
 // one's place.
@@ -13,4 +14,96 @@ internal fn Limit.check(self, field: Str, record: Record) fails FieldError {
   if @floor is some(floor) and @ceiling is some(ceiling) and floor > ceiling {
     fail :floor_above_ceiling(field)
   }
+}
+
+// Returns how far the value is outside the limits of a field that began at `start`, or else 0.
+internal fn Limit.excess(self, start: Int, value: i128) -> i128 {
+  claim (result == 0) == @allows(start, value)
+
+  if @floor is some(floor) and value < min(floor, start) { return min(floor, start) - value }
+  if @ceiling is some(ceiling) and value > max(ceiling, start) {
+    return value - max(ceiling, start)
+  }
+
+  0
+}
+
+pub fn are_kept(record: Record, limits: Limits, chosen: [Edit]) -> Bool {
+  claim result == keeps_limits(record, limits, chosen)
+
+  broken_fields(record, limits, chosen).is_empty()
+}
+
+// Returns the fields that these edits would leave outside their limits, in the record's order. It
+// doesn't make the record, so a set that overflows can still be passed over.
+pub fn broken_fields(record: Record, limits: Limits, chosen: [Edit]) -> List<Text> {
+  claim result == record.values.keys().filter(field => breaks(record, limits, chosen, field))
+
+  var broken = List<Text>()
+  if limits.is_empty() { return broken }
+
+  totals = totals_of(limits, chosen)
+  for field, before in record.values {
+    total = totals.get(field) else continue
+    if before is :number(start) and not total.keeps(limits[field], start) { broken.push(field) }
+  }
+
+  broken
+}
+
+// What some edits do to one field.
+type Total { set_to: Value? = none, added: i128 = 0 }
+
+fn Total.keeps(self, limit: Limit, start: Int) -> Bool {
+  (@set_to else :number(start)) is :number(base) and limit.excess(start, base + @added) == 0
+}
+
+// Returns a total for each limited field that the edits name.
+fn totals_of(limits: Limits, chosen: [Edit]) -> Map<Text, Total> {
+  var totals = Map<Text, Total>()
+  for each in chosen {
+    add_to(edit totals, limits, each.field, each.change)
+    for effect in each.side_effects { add_to(edit totals, limits, effect.field, effect.change) }
+  }
+
+  totals
+}
+
+fn add_to(edit totals: Map<Text, Total>, limits: Limits, field: Str, change: Change) {
+  if not limits.has(field) { return }
+
+  edit total = totals.get_or_insert(field, Total {})
+  match change {
+    :set(value) => total.set_to = value
+    :add(amount) => total.added += amount
+  }
+}
+
+// The claims are written in terms of these definitions, which are never compiled.
+
+// Whether each limited number is inside its limits, or else no further out than it started.
+pub spec fn is_within_limits(record: Record, limits: Limits, edited: Record) -> Bool {
+  every field, limit in limits {
+    if record.values.get(field) is some(:number(start)) {
+      edited.values.get(field) is some(:number(value)) and limit.allows(start, value)
+    }
+  }
+}
+
+pub spec fn Limit.allows(self, start: Int, value: Int) -> Bool {
+  (if @floor is some(floor) { value >= floor or value >= start })
+    and if @ceiling is some(ceiling) { value <= ceiling or value <= start }
+}
+
+pub spec fn keeps_limits(record: Record, limits: Limits, set: [Edit]) -> Bool {
+  opaque
+  every field, _ in limits { not breaks(record, limits, set, field) }
+}
+
+pub spec fn breaks(record: Record, limits: Limits, set: [Edit], field: Str) -> Bool {
+  opaque
+  limits.get(field) is some(limit)
+    and record.values.get(field) is some(:number(start))
+    and not (last_set(field, :number(start), effects_of(set)) is :number(base)
+      and limit.allows(start, base + total_added(field, effects_of(set))))
 }

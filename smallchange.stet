@@ -10,7 +10,7 @@ import ./edits {
   effort_of, is_result_of, part_is_no_dearer,
 }
 import ./guesses { guess }
-import ./limits
+import ./limits as limiting { Limits, are_kept, is_within_limits, keeps_limits }
 import ./queue { Queue }
 import ./records
 import ./rules { open_edits_obey }
@@ -27,7 +27,7 @@ pub type Effect = edits.Effect
 pub type Effort = edits.Effort
 pub type Edit = edits.Edit
 pub type Direction = rules.Direction
-pub type Limit = limits.Limit
+pub type Limit = limiting.Limit
 pub type Rules = rules.Rules
 pub type Suggestion = suggestions.Suggestion
 pub type Difference = suggestions.Difference
@@ -44,15 +44,22 @@ pub data Options {
   max_tests: Count = 100_000,
 }
 
-// Looks for sets of edits that make `accepts` return true, and returns them cheapest first. If
-// `accepts` fails, the search stops with that failure. Its type lists FieldError beside E, or else
-// a caller couldn't catch one when its test reads fields.
+// How many sets the ordered search may pass over for a limit, besides those that its runs of the
+// test earn. It doesn't shrink with max_tests, since passing over is quick even if the test is
+// slow.
+const patience = 50_000
+
+// Looks for sets of edits that keep the limits and make `accepts` return true, and returns them
+// cheapest first. If `accepts` fails, the search stops with that failure. Its type lists FieldError
+// beside E, or else a caller couldn't catch one when its test reads fields.
 pub fn suggest<E>(
   record: Record,
   allowed: Rules,
   accepts: fn(Record) -> Bool fails E | FieldError,
   options: Options = Options {},
 ) -> Outcome fails E | FieldError {
+  spec limits = allowed.limits
+
   // These hold whatever the test does.
   claim run_test.calls.size <= options.max_tests
   claim if succeeds { all_made_from(record, allowed.edits, listed(result)) }
@@ -74,37 +81,44 @@ pub fn suggest<E>(
 
   // These are about a test whose verdict depends only on the record.
   claim if succeeds { (result is :already_accepted) == accepts(record) }
-  claim if succeeds { all_just_enough(record, listed(result), accepts) }
+  claim if succeeds { all_just_enough(record, limits, listed(result), accepts) }
   claim if succeeds {
     every suggestion in listed(result) { accepts(suggestion.record) }
   }
 
   claim if succeeds {
-    are_cheapest(record, allowed.open_to(record), options.variety, listed(result), accepts)
+    are_cheapest(record, limits, allowed.open_to(record), options.variety, listed(result), accepts)
   }
 
   claim if succeeds and not accepts(record) { are_in_order(listed(result)) }
   claim if succeeds
       and (result is :impossible
         or result is :found(list) and list.size < options.max_suggestions) {
-    are_all_there_is(record, allowed.open_to(record), options.variety, listed(result), accepts)
+    are_all_there_is(
+      record,
+      limits,
+      allowed.open_to(record),
+      options.variety,
+      listed(result),
+      accepts,
+    )
   }
 
   open = allowed.open_edits(record)
   var budget = Budget { tests_left: options.max_tests }, found = List<Suggestion>()
-  is_accepted = passes(record, [], edit budget, accepts) catch OutOfTests(_) {
+  is_accepted = passes(record, allowed.limits, [], edit budget, accepts) catch OutOfTests(_) {
     panic("max_tests is at least 1")
   }
 
   if is_accepted { return :already_accepted }
 
   {
-    if add_cheapest(record, open, options, edit found, edit budget, accepts) {
+    if add_cheapest(record, allowed.limits, open, options, edit found, edit budget, accepts) {
       return if found.is_empty() { :impossible } else { :found(found) }
     }
   } catch OutOfTests(_) {}
 
-  add_guesses(record, open, options, edit found, edit budget, accepts)
+  add_guesses(record, allowed.limits, open, options, edit found, edit budget, accepts)
   :cut_short(options.variety.cheapest_first(found))
 }
 
@@ -122,9 +136,11 @@ pub fn steps(
   List.filled_by(count, done => step.times(done + 1))
 }
 
-// Tries sets in order of effort. Returns false if half of the tests are gone before it's done.
+// Tries sets in order of effort. Returns false if half of the tests are gone before it's done, or
+// if it stalls.
 fn add_cheapest<E>(
   record: Record,
+  limits: Limits,
   open: [Edit],
   options: Options,
   edit found: List<Suggestion>,
@@ -139,25 +155,28 @@ fn add_cheapest<E>(
   }
 
   claim if all_made_from(record, open, old found) { all_made_from(record, open, found) }
-  claim if has_verdict(record, [], accepts, false) and all_just_enough(record, old found, accepts) {
-    all_just_enough(record, found, accepts)
+  claim if has_verdict(record, limits, [], accepts, false)
+      and all_just_enough(record, limits, old found, accepts) {
+    all_just_enough(record, limits, found, accepts)
   }
 
-  spec is_fresh =
-    (old found).size == 0 and has_verdict(record, [], accepts, false) and are_consistent(open)
+  spec is_fresh = (old found).size == 0
+    and has_verdict(record, limits, [], accepts, false)
+    and are_consistent(open)
   claim found.size <= max(old found.size, options.max_suggestions)
   claim if (old found).size == 0 {
     every suggestion in found { suggestion.is_cheapest }
   }
 
   claim if is_fresh {
-    are_cheapest(record, open, options.variety, found, accepts) and marked_come_first(found)
+    are_cheapest(record, limits, open, options.variety, found, accepts) and marked_come_first(found)
   }
 
   claim if is_fresh and succeeds and result and found.size < options.max_suggestions {
-    are_all_there_is(record, open, options.variety, found, accepts)
+    are_all_there_is(record, limits, open, options.variety, found, accepts)
   }
 
+  at_start = budget
   var sets = Queue(open)
   while found.size < options.max_suggestions {
     invariant sets.is_valid()
@@ -166,32 +185,41 @@ fn add_cheapest<E>(
     }
 
     invariant if is_fresh {
-      are_cheapest(record, open, options.variety, found, accepts) and marked_come_first(found)
+      are_cheapest(record, limits, open, options.variety, found, accepts)
+        and marked_come_first(found)
     }
 
     // Every set that would do is still in the queue, so the next that's accepted is the cheapest.
     invariant if is_fresh {
       every set: List<Edit> {
-        if would_do(record, open, options.variety, found, set, accepts) { sets.is_ahead(set) }
+        if would_do(record, limits, open, options.variety, found, set, accepts) {
+          sets.is_ahead(set)
+        }
       }
     }
 
     chosen = sets.next(fields => options.variety.admits(found, fields)) else break
-    if budget.tests_left <= options.max_tests / 2 { return false }
-    if passes(record, chosen, edit budget, accepts) {
+    must_stop = if are_kept(record, limits, chosen) {
+      budget.tests_left <= options.max_tests / 2
+    } else {
+      budget.has_stalled(at_start, patience)
+    }
+
+    if must_stop { return false }
+    if passes(record, limits, chosen, edit budget, accepts) {
       spec accepted = chosen
 
       // Its subsets came earlier, so this seldom drops anything. But it keeps the promise that
       // every edit is needed from resting on the queue's order.
-      needed = strip(record, chosen, edit budget, accepts)
+      needed = strip(record, limits, chosen, edit budget, accepts)
       proof part_is_no_dearer(needed, accepted)
       suggestion = Suggestion.of(record, needed, is_cheapest: true)
       prove are_within(suggestion.edits, edited_fields(accepted))
       prove options.variety.may_follow(found, suggestion.edits)
-      proof stay_cheapest(record, open, options.variety, found, suggestion, accepts)
-      proof marked_stay_first(record, open, options.variety, found, suggestion, accepts)
+      proof stay_cheapest(record, limits, open, options.variety, found, suggestion, accepts)
+      proof marked_stay_first(record, limits, open, options.variety, found, suggestion, accepts)
       prove if is_fresh {
-        would_do(record, open, options.variety, found, suggestion.edits, accepts)
+        would_do(record, limits, open, options.variety, found, suggestion.edits, accepts)
       }
 
       prove every set: List<Edit> {
@@ -202,10 +230,10 @@ fn add_cheapest<E>(
     } else {
       prove every set: List<Edit> {
         if is_fresh and are_compatible(set) and are_among(chosen, set) and are_among(set, chosen) {
-          not has_verdict(record, set, accepts, true)
+          not has_verdict(record, limits, set, accepts, true)
         }
       } by {
-        refusal_stands(record, chosen, set, accepts)
+        refusal_stands(record, limits, chosen, set, accepts)
       }
     }
   }
@@ -216,6 +244,7 @@ fn add_cheapest<E>(
 // Shares the tests that are left among the suggestions that are still missing.
 fn add_guesses<E>(
   record: Record,
+  limits: Limits,
   open: [Edit],
   options: Options,
   edit found: List<Suggestion>,
@@ -230,16 +259,17 @@ fn add_guesses<E>(
   }
 
   claim if all_made_from(record, open, old found) { all_made_from(record, open, found) }
-  claim if has_verdict(record, [], accepts, false) and all_just_enough(record, old found, accepts) {
-    all_just_enough(record, found, accepts)
+  claim if has_verdict(record, limits, [], accepts, false)
+      and all_just_enough(record, limits, old found, accepts) {
+    all_just_enough(record, limits, found, accepts)
   }
 
   claim found.size <= max(old found.size, options.max_suggestions)
-  spec is_tidy = has_verdict(record, [], accepts, false)
-    and are_cheapest(record, open, options.variety, old found, accepts)
+  spec is_tidy = has_verdict(record, limits, [], accepts, false)
+    and are_cheapest(record, limits, open, options.variety, old found, accepts)
     and marked_come_first(old found)
   claim if is_tidy {
-    are_cheapest(record, open, options.variety, found, accepts) and marked_come_first(found)
+    are_cheapest(record, limits, open, options.variety, found, accepts) and marked_come_first(found)
   }
 
   while found.size < options.max_suggestions {
@@ -249,6 +279,7 @@ fn add_guesses<E>(
     share = budget.tests_left / min(options.max_suggestions - found.size, 3 * (found.size + 1))
     needed = guess(
       record,
+      limits,
       open,
       fields => options.variety.admits(found, fields),
       share,
@@ -257,8 +288,8 @@ fn add_guesses<E>(
     ) else return
     suggestion = Suggestion.of(record, needed, is_cheapest: false)
     prove options.variety.may_follow(found, suggestion.edits)
-    proof stay_cheapest(record, open, options.variety, found, suggestion, accepts)
-    proof marked_stay_first(record, open, options.variety, found, suggestion, accepts)
+    proof stay_cheapest(record, limits, open, options.variety, found, suggestion, accepts)
+    proof marked_stay_first(record, limits, open, options.variety, found, suggestion, accepts)
     found.push(suggestion)
   }
 }
@@ -286,11 +317,12 @@ pub spec fn all_made_from(record: Record, offered: [Edit], found: [Suggestion]) 
 
 pub spec fn all_just_enough<E>(
   record: Record,
+  limits: Limits,
   found: [Suggestion],
   accepts: fn(Record) -> Bool fails E | FieldError,
 ) -> Bool {
   every suggestion in found {
-    is_just_enough(record, suggestion.edits, accepts)
+    is_just_enough(record, limits, suggestion.edits, accepts)
       and apply(record, suggestion.edits) returns edited
       and identical(suggestion.record, edited)
   }

@@ -124,7 +124,7 @@ fn by_effort(suggestions: [Suggestion]) -> List<Suggestion> {
 pub type Outcome =
   | already_accepted
   | found(List<Suggestion>)      // As many as were asked for, or else all that there are.
-  | impossible                   // Every allowed set of edits was refused.
+  | impossible                   // Every allowed set that keeps the limits was refused.
   | cut_short(List<Suggestion>)  // There were too many sets to try. The list may be empty.
 
 // The claims are written in terms of these definitions, which are never compiled.

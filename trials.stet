@@ -1,23 +1,38 @@
 // Runs the caller's test on edited records, within a budget, and strips needless edits by it.
 
 import ./edits { Edit, apply, are_among, are_compatible }
+import ./limits { Limits, are_kept, is_within_limits, keeps_limits }
 import ./records { FieldError, Record }
 
-pub data Budget { tests_left: Size }
+pub data Budget { tests_left: Size, passed_over: Size = 0 }
 pub data OutOfTests {}
 
+// Passing over a set uses no tests, so they can't be what ends a search where most sets break a
+// limit. It may pass over `patience` sets, and one more for each run, so that a long search that's
+// getting somewhere goes on.
+internal fn Budget.has_stalled(self, since: Budget, patience: Size) -> Bool {
+  @passed_over - since.passed_over >= patience + (since.tests_left - @tests_left)
+}
+
+// Whether the edits keep the limits, and the test then accepts them.
 pub fn passes<E>(
   record: Record,
+  limits: Limits,
   chosen: [Edit],
   edit budget: Budget,
   accepts: fn(Record) -> Bool fails E | FieldError,
 ) -> Bool fails E | FieldError | OutOfTests {
-  claim if succeeds { has_verdict(record, chosen, accepts, result) }
-  claim if succeeds { was_judged(record, chosen, result) }
+  claim if succeeds { has_verdict(record, limits, chosen, accepts, result) }
+  claim if succeeds and result { was_judged(record, chosen, true) }
 
   // Each run is paid for, and the budget holds at every run, even if the test then panics.
   claim run_test.calls.size <= old budget.tests_left - budget.tests_left
   claim run_test.calls.size <= old budget.tests_left
+
+  if not are_kept(record, limits, chosen) {
+    budget.passed_over += 1
+    return false
+  }
 
   if budget.tests_left == 0 { fail OutOfTests {} }
   budget.tests_left -= 1
@@ -34,6 +49,7 @@ pub fn run_test<E>(edited: Record, accepts: fn(Record) -> Bool fails E | FieldEr
 // The record itself has been refused, so a lone edit is needed without asking again.
 pub fn strip<E>(
   record: Record,
+  limits: Limits,
   take chosen: List<Edit>,
   edit budget: Budget,
   accepts: fn(Record) -> Bool fails E | FieldError,
@@ -45,9 +61,9 @@ pub fn strip<E>(
   claim if succeeds { result == old chosen or was_judged(record, result, true) }
   claim if succeeds and are_compatible(old chosen) { are_compatible(result) }
   claim if succeeds
-      and has_verdict(record, [], accepts, false)
-      and has_verdict(record, old chosen, accepts, true) {
-    is_just_enough(record, result, accepts)
+      and has_verdict(record, limits, [], accepts, false)
+      and has_verdict(record, limits, old chosen, accepts, true) {
+    is_just_enough(record, limits, result, accepts)
   }
 
   // An edit may only have been needed to make up for one that's since been dropped. So it takes a
@@ -56,32 +72,40 @@ pub fn strip<E>(
     size = chosen.size
     for at in reverse 0..size {
       invariant at <= chosen.size <= size
-      invariant if has_verdict(record, old chosen, accepts, true) {
-        has_verdict(record, chosen, accepts, true)
+      invariant if has_verdict(record, limits, old chosen, accepts, true) {
+        has_verdict(record, limits, chosen, accepts, true)
       }
 
       invariant if chosen.size == size {
-        every done in at..size { has_verdict(record, chosen.without(done), accepts, false) }
+        every done in at..size {
+          has_verdict(record, limits, chosen.without(done), accepts, false)
+        }
       }
 
       if chosen.size == 1 { return chosen }
       rest = chosen[..at] + chosen[at + 1..]
-      if passes(record, rest, edit budget, accepts) { chosen = rest }
+      if passes(record, limits, rest, edit budget, accepts) { chosen = rest }
     }
 
     if chosen.size == size { return chosen }
   }
 }
 
-// Whether the edits can be made, and the test then gives this verdict.
+// Whether the edits can be made, and the test then gives this verdict. Edits that break a limit
+// count as refused.
 pub spec fn has_verdict<E>(
   record: Record,
+  limits: Limits,
   chosen: [Edit],
   accepts: fn(Record) -> Bool fails E | FieldError,
   verdict: Bool,
 ) -> Bool {
   opaque
-  verdict_on(record, chosen, accepts) == verdict
+  if keeps_limits(record, limits, chosen) {
+    verdict_on(record, chosen, accepts) == verdict
+  } else {
+    not verdict
+  }
 }
 
 // Only claims call this. It's ordinary code so that they hold even for a test that could panic.
@@ -94,15 +118,17 @@ fn verdict_on<E>(
   answer
 }
 
-// Whether the test accepts these edits, and refuses them with any one left out.
+// Whether these edits pass, and with any one left out are refused or break a limit.
 pub spec fn is_just_enough<E>(
   record: Record,
+  limits: Limits,
   chosen: [Edit],
   accepts: fn(Record) -> Bool fails E | FieldError,
 ) -> Bool {
   opaque
-  has_verdict(record, chosen, accepts, true)
-    and every at in 0..chosen.size { has_verdict(record, chosen.without(at), accepts, false) }
+  has_verdict(record, limits, chosen, accepts, true) and every at in 0..chosen.size {
+    has_verdict(record, limits, chosen.without(at), accepts, false)
+  }
 }
 
 // Whether the test has really been run on the record that these edits make, and gave this verdict.

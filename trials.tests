@@ -1,3 +1,6 @@
+import ./edits { Effect }
+import ./limits { Limit }
+
 fn zeros() -> Record {
   Record.of([("a", :number(0)), ("b", :number(0)), ("c", :number(0))])
 }
@@ -6,15 +9,25 @@ fn raises(fields: [Str]) -> List<Edit> {
   fields.map(field => Edit { field, change: :add(1), effort: 1 })
 }
 
+fn raising_with(field: Str, change_in_c: Int) -> Edit {
+  Edit {
+    field,
+    change: :add(1),
+    effort: 1,
+    side_effects: [Effect { field: "c", change: :add(change_in_c) }],
+  }
+}
+
 test "edits that make no difference are dropped" {
   var budget = Budget { tests_left: 100 }
-  kept = strip(zeros(), raises(["a", "b", "c"]), edit budget, record => record.number("b") == 1)
+  kept =
+    strip(zeros(), Map(), raises(["a", "b", "c"]), edit budget, record => record.number("b") == 1)
   expect kept == raises(["b"])
 }
 
 test "an edit goes too if it only made up for one that's dropped after it" {
   var budget = Budget { tests_left: 100 }
-  kept = strip(zeros(), raises(["a", "b", "c"]), edit budget, record => {
+  kept = strip(zeros(), Map(), raises(["a", "b", "c"]), edit budget, record => {
     record.number("a") == 1 and record.number("c") >= record.number("b")
   })
 
@@ -23,10 +36,18 @@ test "an edit goes too if it only made up for one that's dropped after it" {
 
 test "a set that's only partly stripped when the tests run out isn't returned" {
   var budget = Budget { tests_left: 2 }, calls = 0
-  expect strip(zeros(), raises(["a", "b", "c"]), edit budget, _ => {
+  expect strip(zeros(), Map(), raises(["a", "b", "c"]), edit budget, _ => {
     calls += 1
     false
   }) fails OutOfTests {}
 
   expect calls == 2
+}
+
+test "an edit is kept if a limit needs it, and that takes no test" {
+  limits = Limits.of_pairs([("c", Limit { floor: 0 })])
+  (earn, spend) = (raising_with("a", 1), raising_with("b", -1))
+  var budget = Budget { tests_left: 1 }
+  kept = strip(zeros(), limits, [earn, spend], edit budget, record => record.number("b") == 1)
+  expect kept == [earn, spend] and budget == Budget { tests_left: 0, passed_over: 1 }
 }

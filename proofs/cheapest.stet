@@ -5,6 +5,7 @@ part of cheapest
 // A set that's refused in one order isn't accepted in another.
 pub proof fn refusal_stands<E>(
   record: Record,
+  limits: Limits,
   refused: [Edit],
   set: [Edit],
   accepts: fn(Record) -> Bool fails E | FieldError,
@@ -14,8 +15,8 @@ pub proof fn refusal_stands<E>(
       and are_consistent(refused)
       and are_among(refused, set)
       and are_among(set, refused)
-      and has_verdict(record, refused, accepts, false) {
-    not has_verdict(record, set, accepts, true)
+      and has_verdict(record, limits, refused, accepts, false) {
+    not has_verdict(record, limits, set, accepts, true)
   }
 
   if are_compatible(refused)
@@ -32,6 +33,7 @@ pub proof fn refusal_stands<E>(
 // What one more suggestion does to the sets that would do.
 pub proof fn stay_cheapest<E>(
   record: Record,
+  limits: Limits,
   open: [Edit],
   variety: Variety,
   found: [Suggestion],
@@ -39,17 +41,19 @@ pub proof fn stay_cheapest<E>(
   accepts: fn(Record) -> Bool fails E | FieldError,
 ) {
   spec is_unbeaten = every set: List<Edit> {
-    if would_do(record, open, variety, found, set, accepts) { next.effort <= effort_of(set) }
+    if would_do(record, limits, open, variety, found, set, accepts) {
+      next.effort <= effort_of(set)
+    }
   }
 
-  claim if are_cheapest(record, open, variety, found, accepts)
+  claim if are_cheapest(record, limits, open, variety, found, accepts)
       and (is_unbeaten or not next.is_cheapest) {
-    are_cheapest(record, open, variety, found + [next], accepts)
+    are_cheapest(record, limits, open, variety, found + [next], accepts)
   }
 
   claim every set: List<Edit> {
-    if would_do(record, open, variety, found + [next], set, accepts) {
-      would_do(record, open, variety, found, set, accepts)
+    if would_do(record, limits, open, variety, found + [next], set, accepts) {
+      would_do(record, limits, open, variety, found, set, accepts)
         and (next.edits.size == 0 or not are_among(next.edits, set))
     }
   }
@@ -60,14 +64,16 @@ pub proof fn stay_cheapest<E>(
 // Whatever would do after some suggestions would have done in place of each, so it's no cheaper.
 pub proof fn marked_stay_first<E>(
   record: Record,
+  limits: Limits,
   open: [Edit],
   variety: Variety,
   found: [Suggestion],
   next: Suggestion,
   accepts: fn(Record) -> Bool fails E | FieldError,
 ) {
-  spec is_tidy = are_cheapest(record, open, variety, found, accepts) and marked_come_first(found)
-  spec is_next = would_do(record, open, variety, found, next.edits, accepts)
+  spec is_tidy =
+    are_cheapest(record, limits, open, variety, found, accepts) and marked_come_first(found)
+  spec is_next = would_do(record, limits, open, variety, found, next.edits, accepts)
     and next.effort == effort_of(next.edits)
   claim if is_tidy
       and is_next

@@ -1,6 +1,8 @@
 // Searches under floors and ceilings, as a caller would.
 
-import smallchange { Edit, Effect, Limit, Record, Rules, steps, suggest }
+import smallchange {
+  Edit, Effect, Limit, Options, Outcome, Record, Suggestion, Rules, steps, suggest,
+}
 
 fn applicant(savings: Int = 2_500) -> Record {
   Record.of([
@@ -62,4 +64,118 @@ test "a field that no edit names needs no direction, and its floor may be its ce
 
 test "an edit that breaks a limit by itself is still open" {
   expect loan_rules().open_edits(applicant()) == loan_rules().edits
+}
+
+fn without_the_sale() -> Rules {
+  Rules { ..loan_rules(), edits: loan_rules().edits.filter(each => each.field != "car") }
+}
+
+// Returns the outcome, and the savings of each record that the test saw.
+fn search_loan(
+  record: Record,
+  rules: Rules,
+  options: Options = Options {},
+) -> (Outcome, List<Int>) {
+  var seen = List<Int>()
+  outcome = suggest(record, rules, edited => {
+    seen.push(edited.number("savings"))
+    approves(edited)
+  }, options)
+
+  (outcome, seen)
+}
+
+fn texts(found: [Suggestion]) -> List<Text> { found.map(each => "{each}") }
+
+test "selling the car pays for a repayment that savings alone can't" {
+  (outcome, seen) = search_loan(applicant(), loan_rules())
+  expect outcome is :found(found)
+    and texts(found) == [
+      "debt from 9000 to 5000, savings from 2500 to 1500, car from yes to no (effort 12)",
+      "income from 38000 to 46000 (effort 24)",
+    ]
+
+  expect seen.min() == 0
+}
+
+test "a value that's equal to its limit keeps it" {
+  expect search_loan(applicant(), without_the_sale()).0 is :found(found)
+    and texts(found)
+      == ["income from 38000 to 41000, debt from 9000 to 6500, savings from 2500 to 0 (effort 14)"]
+}
+
+test "an overdrawn applicant may stay as overdrawn, but no more" {
+  (outcome, seen) = search_loan(applicant(savings: -1_000), loan_rules())
+  expect outcome is :found(found)
+    and texts(found)
+      == ["income from 38000 to 40000, debt from 9000 to 6000, car from yes to no (effort 16)"]
+
+  expect seen.min() == -1_000
+}
+
+test "a field that starts outside one limit still has the other" {
+  var rules = loan_rules()
+  rules.limits["savings"] = Limit { floor: 0, ceiling: 500 }
+  (_, overdrawn) = search_loan(applicant(savings: -1_000), rules)
+  expect overdrawn.min() == -1_000 and overdrawn.max() == 500
+  (_, rich) = search_loan(applicant(savings: 2_500), rules)
+  expect rich.min() == 0 and rich.max() == 2_500
+}
+
+// 18 sets keep the limits, counting the empty one. The ordered search gets half of the tests.
+test "it's impossible if only sets that break a limit would pass, and those use no tests" {
+  var rules = without_the_sale()
+  rules.limits["income"] = Limit { ceiling: 40_000 }
+  (outcome, seen) = search_loan(applicant(), rules, each(Options {}, Options { max_tests: 35 }))
+  expect outcome == :impossible and seen.size == 18
+}
+
+test "a set that overflows is passed over if it breaks a limit, and otherwise fails the search" {
+  record = Record.of([("a", :number(Int.max_value() - 2))])
+  var rules = Rules { directions: Map.of_pairs([("a", :up)]), edits: steps("a", 1, 5, 1) }
+  rules.limits["a"] = Limit { ceiling: Int.max_value() }
+  expect suggest(record, rules, _ => false) == :impossible
+  rules.limits["a"] = Limit { floor: 0 }
+  expect suggest(record, rules, _ => false) fails :overflow("a")
+}
+
+fn numbered(count: Size) -> List<Text> { List.filled_by(count, i => "{i}") }
+
+// The fields start at 0, and draw on a balance. They may all move either way.
+fn search_balance(
+  fields: [Text],
+  balance: Int,
+  limit: Limit,
+  edits: [Edit],
+  accepts: fn(Record) -> Bool fails smallchange.FieldError,
+  options: Options = Options {},
+) -> (Outcome, Int) {
+  record = Record.of(fields.map(field => (field, :number(0))) + [("balance", :number(balance))])
+  rules = Rules {
+    directions: Map.of(record.values.keys(), field => (field, :free)),
+    edits,
+    limits: Map.of_pairs([("balance", limit)]),
+  }
+
+  var runs = 0
+  outcome = suggest(record, rules, edited => {
+    runs += 1
+    accepts(edited)
+  }, options)
+
+  (outcome, runs)
+}
+
+test "a search ends though no set keeps the limits, however many tests it may use" {
+  var edits = List<Edit>()
+  for i, field in numbered(100) {
+    for k in 1..=20 {
+      side_effects: List<Effect> = [adding("balance", 1 + k * if i < 50 { 1_000 } else { -1_000 })]
+      edits.push(Edit { field, change: :add(k), effort: k, side_effects })
+    }
+  }
+
+  options = each(Options {}, Options { max_tests: 1_000_000_000 })
+  exact = Limit { floor: 0, ceiling: 0 }
+  expect search_balance(numbered(100), 0, exact, edits, _ => false, options) == (:cut_short([]), 1)
 }
