@@ -4,7 +4,7 @@
 
 import random
 import smallchange {
-  Change, Direction, Edit, Effect, Options, Record, Rules, Suggestion, Value, suggest,
+  Change, Direction, Edit, Effect, Limit, Options, Record, Rules, Suggestion, Value, suggest,
 }
 
 const field_count = 5
@@ -27,15 +27,20 @@ type World {
   ways: List<Way>,
   moves: List<Move>,
   rule: Rule,
+  floors: List<Int?> = List.filled(field_count, none),
+  ceilings: List<Int?> = List.filled(field_count, none),
 }
 
-type Shape = numbers | mixed | ladders
+type Shape = numbers | mixed | ladders | limited_numbers | limited_mixed | budget
 
 fn draw_world(shape: Shape, seed: u32) -> World {
   match shape {
     :numbers => draw_scattered(seed, [:number])
     :mixed => draw_scattered(seed, [:number, :flag, :word])
     :ladders => draw_ladders(seed)
+    :limited_numbers => with_limits(draw_scattered(seed, [:number]))
+    :limited_mixed => with_limits(draw_scattered(seed, [:number, :number, :flag, :word]))
+    :budget => draw_budget(seed)
   }
 }
 
@@ -87,6 +92,54 @@ fn draw_ladders(seed: u32) -> World {
   }
 }
 
+// Any number may have a floor and a ceiling, and may start outside them.
+fn with_limits(take world: World) -> World {
+  var rng = random.stream(world.seed, -1)
+  for field, kind in world.kinds {
+    if kind is not :number { continue }
+    floor = rng.between(-2, 1)
+    if rng.chance(0.5) { world.floors[field] = floor }
+    if rng.chance(0.4) { world.ceilings[field] = floor + rng.below(4) }
+  }
+
+  world
+}
+
+// Three numbers have three steps each, which draw on one balance, pay into it or set it. Some also
+// set a word, so the edit that would pay for another may contradict it.
+fn draw_budget(seed: u32) -> World {
+  var rng = random.new(seed), moves = List<Move>()
+  (balance, word_field) = (3, 4)
+  for field in 0..balance {
+    (price, yield) = (rng.below(4), rng.between(-3, 2))
+    for amount in 1..=3 {
+      var steps: List<Step> = [
+        Step { field, is_set: false, amount },
+        Step { field: balance, is_set: rng.chance(0.15), amount: yield * amount },
+      ]
+
+      if rng.chance(0.3) {
+        steps.push(Step { field: word_field, is_set: true, amount: rng.below(2) })
+      }
+
+      moves.push(Move { steps, effort: price * amount })
+    }
+  }
+
+  var world = World {
+    seed,
+    kinds: List.filled(word_field, Kind.number) + [Kind.word],
+    start: [0, 0, 0, rng.between(-2, 4), 0],
+    ways: List.filled(field_count, Way.free),
+    moves,
+    rule: :total_of(rng.between(2, 6)),
+  }
+
+  world.floors[balance] = 0
+  if rng.chance(0.4) { world.ceilings[balance] = rng.below(3) }
+  world
+}
+
 fn draw_number(kind: Kind, reach: Size, edit rng: random.Rng) -> Int {
   match kind {
     :number => rng.between(-reach, reach)
@@ -115,6 +168,14 @@ fn World.is_forward(self, field: Size, distance: Int) -> Bool {
     :down => distance <= 0
     :free => true
   }
+}
+
+// The fields that are past a limit, and further out than they started.
+fn World.broken(self, numbers: Numbers) -> List<Int> {
+  List.filled_by(field_count, i => i).filter(i => {
+    (@floors[i] is some(floor) and numbers[i] < floor and numbers[i] < @start[i])
+      or (@ceilings[i] is some(ceiling) and numbers[i] > ceiling and numbers[i] > @start[i])
+  })
 }
 
 fn World.distance(self, step: Step) -> Int {
@@ -152,7 +213,7 @@ fn World.allowed_sets(self) -> List<List<Move>> {
 }
 
 fn World.accepted_sets(self) -> List<List<Move>> {
-  @allowed_sets().filter(set => @accepts(@after(set)))
+  @allowed_sets().filter(set => @broken(@after(set)).is_empty() and @accepts(@after(set)))
 }
 
 fn fields_of(moves: [Move]) -> List<Int> { moves.map(move => Int(move.steps[0].field)) }
@@ -210,6 +271,12 @@ fn World.rules(self) -> Rules {
     rules.directions["{field}"] = direction_of(way, @kinds[field])
   }
 
+  // These go in backward, so that their order isn't the record's.
+  for field in reverse 0..field_count {
+    limit = Limit { floor: @floors[field], ceiling: @ceilings[field] }
+    if limit != Limit {} { rules.limits["{field}"] = limit }
+  }
+
   for i, move in @moves {
     rules.edits.push(Edit {
       field: "{move.steps[0].field}",
@@ -246,7 +313,8 @@ fn check_suggestion(world: World, suggestion: Suggestion, seen: [Numbers]) {
 
   for at in 0..moves.size {
     dropped = world.after(moves[..at] + moves[at + 1..])
-    expect seen.has(dropped) and not world.accepts(dropped)
+    broken = world.broken(dropped)
+    expect not broken.is_empty() or seen.has(dropped) and not world.accepts(dropped)
   }
 }
 
@@ -260,7 +328,7 @@ fn check_search(world: World, options: Options) {
   expect seen.size <= options.max_tests
   reachable = Set.of(world.allowed_sets().map(set => world.after(set)))
   for numbers in seen {
-    expect reachable.has(numbers)
+    expect reachable.has(numbers) and world.broken(numbers).is_empty()
     for field, number in numbers { expect world.is_forward(field, number - world.start[field]) }
   }
 
@@ -332,8 +400,20 @@ test "the drawn worlds often need several edits at once" {
   expect count >= 10
 }
 
+test "in the budget worlds, the cheapest set often has one edit pay for another" {
+  var count = 0
+  for seed in 0..100 {
+    world = draw_budget(u32(seed))
+    sets = world.accepted_sets()
+    cheapest = sets.min_by(set => effort_of(set)) else continue
+    if cheapest.any(move => not world.broken(world.after([move])).is_empty()) { count += 1 }
+  }
+
+  expect count >= 10
+}
+
 test "the open edits are those that the model allows by themselves" (seed: u32) {
-  world = draw_world(:mixed, seed)
+  world = draw_world(each(Shape.mixed, Shape.limited_mixed), seed)
   open = world.rules().open_edits(world.record_of(world.start))
   expect world.moves_of(open) == world.moves.filter(move => world.is_allowed([move]))
 }
