@@ -14,7 +14,7 @@ import ./limits as limiting { Limits, are_kept, is_within_limits, keeps_limits }
 import ./queue { Queue }
 import ./records
 import ./rules { open_edits_obey }
-import ./suggestions { are_differences, are_in_order, marked_come_first }
+import ./suggestions { are_differences, are_in_order, are_needed_for, marked_come_first }
 import ./trials {
   Budget, OutOfTests, has_verdict, is_just_enough, passes, run_test, strip, was_judged,
 }
@@ -62,7 +62,7 @@ pub fn suggest<E>(
 
   // These hold whatever the test does.
   claim run_test.calls.size <= options.max_tests
-  claim if succeeds { all_made_from(record, allowed.edits, listed(result)) }
+  claim if succeeds { all_made_from(record, limits, allowed.edits, listed(result)) }
   claim if succeeds {
     every suggestion in listed(result) { was_accepted(suggestion.record) }
   }
@@ -154,7 +154,10 @@ fn add_cheapest<E>(
     was_accepted(suggestion.record) or any earlier in old found { identical(earlier, suggestion) }
   }
 
-  claim if all_made_from(record, open, old found) { all_made_from(record, open, found) }
+  claim if all_made_from(record, limits, open, old found) {
+    all_made_from(record, limits, open, found)
+  }
+
   claim if has_verdict(record, limits, [], accepts, false)
       and all_just_enough(record, limits, old found, accepts) {
     all_just_enough(record, limits, found, accepts)
@@ -213,7 +216,7 @@ fn add_cheapest<E>(
       // every edit is needed from resting on the queue's order.
       needed = strip(record, limits, chosen, edit budget, accepts)
       proof part_is_no_dearer(needed, accepted)
-      suggestion = Suggestion.of(record, needed, is_cheapest: true)
+      suggestion = Suggestion.of(record, limits, needed, is_cheapest: true)
       prove are_within(suggestion.edits, edited_fields(accepted))
       prove options.variety.may_follow(found, suggestion.edits)
       proof stay_cheapest(record, limits, open, options.variety, found, suggestion, accepts)
@@ -258,7 +261,10 @@ fn add_guesses<E>(
     was_accepted(suggestion.record) or any earlier in old found { identical(earlier, suggestion) }
   }
 
-  claim if all_made_from(record, open, old found) { all_made_from(record, open, found) }
+  claim if all_made_from(record, limits, open, old found) {
+    all_made_from(record, limits, open, found)
+  }
+
   claim if has_verdict(record, limits, [], accepts, false)
       and all_just_enough(record, limits, old found, accepts) {
     all_just_enough(record, limits, found, accepts)
@@ -286,7 +292,7 @@ fn add_guesses<E>(
       edit budget,
       accepts,
     ) else return
-    suggestion = Suggestion.of(record, needed, is_cheapest: false)
+    suggestion = Suggestion.of(record, limits, needed, is_cheapest: false)
     prove options.variety.may_follow(found, suggestion.edits)
     proof stay_cheapest(record, limits, open, options.variety, found, suggestion, accepts)
     proof marked_stay_first(record, limits, open, options.variety, found, suggestion, accepts)
@@ -304,13 +310,19 @@ pub spec fn listed(outcome: Outcome) -> [Suggestion] {
 }
 
 // Each suggestion has edits that were offered and go together, the record that they make, what that
-// changes, and their total.
-pub spec fn all_made_from(record: Record, offered: [Edit], found: [Suggestion]) -> Bool {
+// changes, the limits that need each edit, and their total.
+pub spec fn all_made_from(
+  record: Record,
+  limits: Limits,
+  offered: [Edit],
+  found: [Suggestion],
+) -> Bool {
   every suggestion in found {
     are_among(suggestion.edits, offered)
       and are_compatible(suggestion.edits)
       and is_result_of(record, effects_of(suggestion.edits), suggestion.record)
       and are_differences(record, suggestion.record, suggestion.differences)
+      and are_needed_for(record, limits, suggestion.edits, suggestion.needed_for)
       and suggestion.effort == suggestion.edits.sum(each => each.effort)
   }
 }

@@ -6,6 +6,7 @@ import ./edits {
   Edit, Effort, apply, are_fields_of, are_within, edited_fields, effects_of, is_result_of,
   total_effort,
 }
+import ./limits { Limits, breaks, broken_fields }
 import ./records { FieldError, Record, Value }
 
 pub data Difference { field: Text, before: Value, after: Value }
@@ -21,6 +22,8 @@ pub data Suggestion {
   differences: List<Difference>,  // Each field that ends up changed, by a side effect too.
   // Whether every cheaper set was ruled out, apart from those too like an earlier suggestion.
   is_cheapest: Bool,
+  // For each of the edits, the fields that would break a limit without it, in the record's order.
+  needed_for: List<List<Text>> = [],
 }
 
 Suggestion is Shown {
@@ -30,8 +33,12 @@ Suggestion is Shown {
   }
 }
 
-internal fn Suggestion.of(record: Record, take edits: List<Edit>, is_cheapest: Bool) -> Suggestion
-    fails FieldError {
+internal fn Suggestion.of(
+  record: Record,
+  limits: Limits,
+  take edits: List<Edit>,
+  is_cheapest: Bool,
+) -> Suggestion fails FieldError {
   claim if succeeds {
     result.edits == old edits and identical(result.record, apply(record, old edits))
   }
@@ -41,6 +48,10 @@ internal fn Suggestion.of(record: Record, take edits: List<Edit>, is_cheapest: B
   }
 
   claim if succeeds { are_differences(record, result.record, result.differences) }
+  claim if succeeds {
+    are_needed_for(record, limits, result.edits, result.needed_for)
+  }
+
   claim if succeeds { result.is_cheapest == is_cheapest }
   claim if succeeds { result.effort == result.edits.sum(each => each.effort) }
 
@@ -51,7 +62,18 @@ internal fn Suggestion.of(record: Record, take edits: List<Edit>, is_cheapest: B
     if after != before { differences.push(Difference { field, before, after }) }
   }
 
-  Suggestion { effort: total_effort(edits), edits, record: edited, differences, is_cheapest }
+  needed_for = List.filled_by(edits.size, at => {
+    broken_fields(record, limits, edits[..at] + edits[at + 1..])
+  })
+
+  Suggestion {
+    effort: total_effort(edits),
+    edits,
+    record: edited,
+    differences,
+    is_cheapest,
+    needed_for,
+  }
 }
 
 // How a suggestion has to differ from each one before it. With `separate` it edits none of that
@@ -141,6 +163,20 @@ pub spec fn are_differences(record: Record, edited: Record, differences: [Differ
       edited.values.get(field) == before
         or any difference in differences { difference.field == field }
     }
+}
+
+// Whether each edit has just the fields that break a limit without it, in the record's order.
+pub spec fn are_needed_for(
+  record: Record,
+  limits: Limits,
+  edits: [Edit],
+  fields: [List<Text>],
+) -> Bool {
+  opaque
+  fields.size == edits.size and every at in 0..edits.size {
+    fields[at]
+      == record.values.keys().filter(field => breaks(record, limits, edits.without(at), field))
+  }
 }
 
 pub spec fn Variety.are_different(self, suggestions: [Suggestion]) -> Bool {

@@ -1,7 +1,7 @@
 // A suggestion that raises these fields, each at the same effort.
 fn raising(fields: [Str], effort: Effort) -> Suggestion {
   record = Record.of([("a", :number(0)), ("b", :number(0)), ("c", :number(0))])
-  Suggestion.of(record, fields.map(field => Edit { field, change: :add(1), effort }), false)
+  Suggestion.of(record, Map(), fields.map(field => Edit { field, change: :add(1), effort }), false)
 }
 
 test "a guess is dropped if a cheaper one turns up that edits only some of its fields" {

@@ -98,6 +98,25 @@ test "selling the car pays for a repayment that savings alone can't" {
   expect seen.min() == 0
 }
 
+test "a suggestion names the fields that would break a limit without each edit" {
+  :found([sale, raise]) = search_loan(applicant(), loan_rules()).0 else panic("there are two")
+  expect sale.edits.map(each => each.field) == ["car", "debt"]
+  expect sale.needed_for == [["savings"], []] and raise.needed_for == [[]]
+}
+
+test "those fields are in the record's order, and not that of the limits or the side effects" {
+  record = Record.of([("a", :number(0)), ("z", :number(0)), ("b", :number(0)), ("y", :number(0))])
+  rules = Rules {
+    directions: Map.of(record.values.keys(), field => (field, :free)),
+    edits: steps("a", 1, 1, 1, [adding("y", -1), adding("z", 1)])
+      + steps("b", 1, 1, 2, [adding("y", 1), adding("z", -1)]),
+    limits: Map.of_pairs([("y", Limit { floor: 0 }), ("z", Limit { ceiling: 0 })]),
+  }
+
+  outcome = suggest(record, rules, edited => edited.number("a") == 1)
+  expect outcome is :found([only]) and only.needed_for == [[], ["z", "y"]]
+}
+
 test "a value that's equal to its limit keeps it" {
   expect search_loan(applicant(), without_the_sale()).0 is :found(found)
     and texts(found)

@@ -311,9 +311,11 @@ fn check_suggestion(world: World, suggestion: Suggestion, seen: [Numbers]) {
     after: world.value_of(i, numbers[i]),
   })
 
+  expect suggestion.needed_for.size == moves.size
   for at in 0..moves.size {
     dropped = world.after(moves[..at] + moves[at + 1..])
     broken = world.broken(dropped)
+    expect suggestion.needed_for[at] == broken.map(i => "{i}")
     expect not broken.is_empty() or seen.has(dropped) and not world.accepts(dropped)
   }
 }
