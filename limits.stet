@@ -52,7 +52,14 @@ pub fn broken_fields(record: Record, limits: Limits, chosen: [Edit]) -> List<Tex
 }
 
 // What some edits do to one field.
-type Total { set_to: Value? = none, added: i128 = 0 }
+pub data Total { set_to: Value? = none, added: i128 = 0 }
+
+fn Total.add(edit self, change: Change) {
+  match change {
+    :set(value) => @set_to = value
+    :add(amount) => @added += amount
+  }
+}
 
 fn Total.keeps(self, limit: Limit, start: Int) -> Bool {
   (@set_to else :number(start)) is :number(base) and limit.excess(start, base + @added) == 0
@@ -70,13 +77,19 @@ fn totals_of(limits: Limits, chosen: [Edit]) -> Map<Text, Total> {
 }
 
 fn add_to(edit totals: Map<Text, Total>, limits: Limits, field: Str, change: Change) {
-  if not limits.has(field) { return }
+  if limits.has(field) { totals.get_or_insert(field, Total {}).add(change) }
+}
 
-  edit total = totals.get_or_insert(field, Total {})
-  match change {
-    :set(value) => total.set_to = value
-    :add(amount) => total.added += amount
+pub fn total_of(field: Str, chosen: [Edit]) -> Total {
+  var total = Total {}
+  for each in chosen {
+    if each.field == field { total.add(each.change) }
+    for effect in each.side_effects {
+      if effect.field == field { total.add(effect.change) }
+    }
   }
+
+  total
 }
 
 // The claims are written in terms of these definitions, which are never compiled.

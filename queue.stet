@@ -3,6 +3,9 @@
 // With the edits sorted by effort, a set has at most two successors: it with the next edit that
 // fits added, and it with its last edit swapped for the next that fits. Neither is cheaper than it,
 // and each set succeeds exactly one other, so a heap of successors yields each set once, in order.
+//
+// Sets that have overshot a limit for good are left out. Others that break one are still listed,
+// since the sets that mend them are their successors.
 
 part proofs/queue
 
@@ -10,10 +13,14 @@ import ./edits {
   Edit, Effort, are_among, are_compatible, are_fields_of, are_within, edited_fields, effort_of,
   go_together, part_is_no_dearer, total_effort,
 }
+import ./leeway { Leeway, Spare }
+import ./limits { Limits, keeps_limits }
+import ./records { Record }
 
 pub type Queue {
   pub readonly by_effort: List<Edit>,
   picks_by_field: Map<Text, List<Size>>,  // Where each field's edits are in by_effort.
+  pub readonly leeway: Leeway,
   waiting: Heap<Entry>,
 }
 
@@ -26,15 +33,24 @@ fn comes_first(a: Entry, b: Entry) -> Bool {
 }
 
 // The edits' total effort has to fit in an Int.
-pub fn Queue.new(edits: [Edit]) -> Queue {
+pub fn Queue.new(record: Record, limits: Limits, edits: [Edit]) -> Queue {
   claim result.is_valid() and are_among(result.by_effort, edits)
   claim every set: List<Edit> {
     if set.size > 0 and are_among(set, edits) and are_compatible(set) { result.is_ahead(set) }
   }
 
-  by_effort = edits.sorted_by(each => each.effort)
-  var queue = Queue { picks_by_field: index_by_field(by_effort), by_effort, waiting: Heap() }
-  queue.push_extended([], [], 0, _ => true)
+  // Edits that overshoot for good by themselves go now, so that no set has to look at them again.
+  with_all = Leeway(record, limits, edits)
+  var by_effort = edits.filter(each => with_all.after([each], _ => true) is not none)
+  by_effort.sort_by(each => each.effort)
+  var queue = Queue {
+    picks_by_field: index_by_field(by_effort),
+    leeway: Leeway(record, limits, by_effort),
+    by_effort,
+    waiting: Heap(),
+  }
+
+  _ = queue.push_extended([], [], 0, _ => true)
   queue
 }
 
@@ -99,10 +115,9 @@ pub fn Queue.next(edit self, is_wanted: fn([Str]) -> Bool) -> List<Edit>? {
 
     // These were wanted when the entry was pushed, but may not be now.
     if not is_wanted(fields[..last]) { continue }
-    @push_extended(entry.picks[..last], chosen[..last], from, is_wanted)
+    _ = @push_extended(entry.picks[..last], chosen[..last], from, is_wanted)
     if not is_wanted(fields) { continue }
-    @push_extended(entry.picks, chosen, from, is_wanted)
-    return chosen
+    if @push_extended(entry.picks, chosen, from, is_wanted) { return chosen }
   }
 
   none
@@ -132,14 +147,15 @@ fn Queue.pop_first(edit self) -> Entry? {
   @waiting.pop(comes_first)
 }
 
-// Pushes the chosen edits together with the first one that fits, at or after `from`.
+// Pushes the chosen edits together with the first one that fits, at or after `from`. Returns false
+// if they've overshot for good.
 fn Queue.push_extended(
   edit self,
   picks: [Size],
   chosen: [Edit],
   from: Size,
   is_wanted: fn([Str]) -> Bool,
-) {
+) -> Bool {
   claim if (old self).is_valid()
       and are_picked(@by_effort, picks, chosen)
       and are_compatible(chosen) {
@@ -159,7 +175,8 @@ fn Queue.push_extended(
     }
   }
 
-  pick = @first_fit(chosen, from, is_wanted) else return
+  spare = @leeway.after(chosen, is_wanted) else return false
+  pick = @first_fit(chosen, spare, from, is_wanted) else return true
   prove every set: List<Edit> {
     if @is_valid() and can_grow(@by_effort, chosen, from, set) and is_in_play(set, is_wanted) {
       can_grow(@by_effort, chosen, pick, set)
@@ -175,10 +192,17 @@ fn Queue.push_extended(
 
   proof comes_first_is_an_order(@waiting.items() + [entry])
   @waiting.push(entry, comes_first)
+  true
 }
 
 // Returns the position of the first edit, at or after `from`, that can join the chosen ones.
-fn Queue.first_fit(self, chosen: [Edit], from: Size, is_wanted: fn([Str]) -> Bool) -> Size? {
+fn Queue.first_fit(
+  self,
+  chosen: [Edit],
+  spare: Spare,
+  from: Size,
+  is_wanted: fn([Str]) -> Bool,
+) -> Size? {
   claim if result is some(pick) { can_join(@by_effort, chosen, pick) }
   spec is_indexed = is_index_of(@picks_by_field, @by_effort)
   claim if is_indexed {
@@ -187,7 +211,9 @@ fn Queue.first_fit(self, chosen: [Edit], from: Size, is_wanted: fn([Str]) -> Boo
     }
   }
 
-  if fits(chosen, try @by_effort.get(from), is_wanted) { return from }
+  if fits(chosen, try @by_effort.get(from), is_wanted) and @leeway.affords(spare, from) {
+    return from
+  }
 
   // A field may have a great many edits, so one that there's no room for is passed over whole.
   var first = @by_effort.size
@@ -200,7 +226,7 @@ fn Queue.first_fit(self, chosen: [Edit], from: Size, is_wanted: fn([Str]) -> Boo
 
     sooner = between(picks, from, first)
     if sooner.is_empty() or not has_room(chosen, field, is_wanted) { continue }
-    first = @first_fit_among(sooner, chosen, is_wanted) else continue
+    first = @first_fit_among(sooner, chosen, spare, is_wanted) else continue
   }
 
   if first < @by_effort.size { first } else { none }
@@ -210,6 +236,7 @@ fn Queue.first_fit_among(
   self,
   picks: [Size],
   chosen: [Edit],
+  spare: Spare,
   is_wanted: fn([Str]) -> Bool,
 ) -> Size? {
   claim if result is some(pick) { picks.has(pick) and can_join(@by_effort, chosen, pick) }
@@ -220,7 +247,7 @@ fn Queue.first_fit_among(
   }
 
   for pick in picks {
-    if fits(chosen, @by_effort[pick], is_wanted) { return pick }
+    if @leeway.affords(spare, pick) and fits(chosen, @by_effort[pick], is_wanted) { return pick }
   }
 
   none
@@ -237,7 +264,7 @@ fn between(picks: [Size], from: Size, to: Size) -> [Size] {
   later[..later.partition_point(pick => pick < to)]
 }
 
-fn has_room(chosen: [Edit], field: Str, is_wanted: fn([Str]) -> Bool) -> Bool {
+pub fn has_room(chosen: [Edit], field: Str, is_wanted: fn([Str]) -> Bool) -> Bool {
   claim every extra: Edit {
     if not result and extra.field == field { is_ruled_out(chosen, extra, is_wanted) }
   }

@@ -180,7 +180,7 @@ fn add_cheapest<E>(
   }
 
   at_start = budget
-  var sets = Queue(open)
+  var sets = Queue(record, limits, open)
   while found.size < options.max_suggestions {
     invariant sets.is_valid()
     invariant if (old found).size == 0 {

@@ -198,3 +198,65 @@ test "a search ends though no set keeps the limits, however many tests it may us
   exact = Limit { floor: 0, ceiling: 0 }
   expect search_balance(numbered(100), 0, exact, edits, _ => false, options) == (:cut_short([]), 1)
 }
+
+// Each of the fields can rise by 1 up to ten times. A step takes 1 effort, and has these effects.
+fn spending(fields: [Text], side_effects: [Effect] = [adding("balance", -1)]) -> List<Edit> {
+  fields.flat_map(field => steps(field, 1, count: 10, effort: 1, side_effects))
+}
+
+// 496 sets take at most two steps of thirty fields, out of 11^30.
+test "sets that overshoot a floor or a ceiling don't keep a search from finishing" {
+  (sign, limit) = each((1, Limit { floor: 0 }), (-1, Limit { ceiling: 0 }))
+  edits = spending(numbered(30), [adding("balance", -sign)])
+  options = each(Options {}, Options { max_tests: 991 })
+  expect search_balance(numbered(30), 2 * sign, limit, edits, _ => false, options)
+    == (:impossible, 496)
+}
+
+test "nor do more of them than a search would ever pass over" {
+  edits = steps("a", 1, 100_000, 1, [adding("balance", -1)])
+    + steps("b", 1, 100_000, 1, [adding("balance", -1)])
+  expect search_balance(["a", "b"], 2, Limit { floor: 0 }, edits, _ => false) == (:impossible, 6)
+}
+
+fn setting(field: Str, number: Int) -> Effect { Effect { field, change: :set(:number(number)) } }
+
+fn rescue(field: Str, side_effects: [Effect]) -> Edit {
+  Edit { field, change: :add(1), effort: 50, side_effects }
+}
+
+// Thirty fields draw on a balance of 1, and set the mode to 1. Three others are left for rescues.
+fn search_rescued(
+  rescues: [Edit],
+  accepts: fn(Record) -> Bool fails smallchange.FieldError,
+  options: Options = Options {},
+) -> (Outcome, Int) {
+  edits = spending(numbered(30), [adding("balance", -1), setting("mode", 1)]) + rescues
+  fields = numbered(30) + ["mode", "car", "boat", "house"]
+  search_balance(fields, 1, Limit { floor: 0 }, edits, accepts, options)
+}
+
+test "nor do those that an edit could only bring part of the way back" {
+  expect search_rescued([rescue("car", [adding("balance", 1)])], _ => false)
+    == (:impossible, 31 + 496)
+}
+
+test "nor those that only two edits of one field could, or two that set it to one value" {
+  sales = List.filled(20, rescue("car", [adding("balance", 1)]))
+  expect search_rescued(sales, _ => false) == (:impossible, 31 + 20 * 496)
+  resets = ["car", "boat", "house"].map(field => rescue(Text(field), [setting("balance", 3)]))
+  expect search_rescued(resets, _ => false) == (:impossible, 31 + 7 * 5_456)
+}
+
+test "nor those that contradict the edit that would bring them back" {
+  sale =
+    rescue("car", [each(adding("balance", 1_000), setting("balance", 1_000)), setting("mode", 2)])
+  expect search_rescued([sale], _ => false) == (:impossible, 31 + 1)
+}
+
+test "nor those whose rescue an earlier suggestion has taken" {
+  sale = Edit { ..rescue("car", [adding("balance", 1_000)]), effort: 2 }
+  options = Options { variety: each(smallchange.Variety.all) }
+  (outcome, _) = search_rescued([sale], edited => edited.number("car") == 1, options)
+  expect outcome is :found([only]) and only.edits == [sale]
+}
