@@ -3,12 +3,15 @@
 // It starts from drastic sets, since those are the likeliest to pass, and eases off an accepted
 // one as far as the test allows. Then it tries trades on the best so far: more effort on some
 // fields, and enough less on others to come out cheaper. A bad trade costs only one test.
+// A set that breaks a limit is fitted to the limits before it's tried.
 
 import random { Rng }
 import ./edits {
   Edit, Effort, are_among, are_compatible, are_within, edited_fields, total_effort, without_clashes,
 }
-import ./limits { Limits, keeps_limits }
+import ./fitting { Fitter }
+import ./leeway { within_reach }
+import ./limits { Limits, are_kept, keeps_limits }
 import ./queue { fits, is_among_wanted }
 import ./records { FieldError, Record }
 import ./trials {
@@ -16,10 +19,13 @@ import ./trials {
 }
 
 // The edits of one field, cheapest first.
-type Ladder = List<Edit> where it.size > 0
+pub type Ladder = List<Edit> where it.size > 0
 
 // How many sets a guess may pass over for a limit, besides those that its runs of the test earn.
 const patience = 5_000
+
+// For how many tests it favors drastic sets that are fitted to the limits, which are slow to draw.
+const early_tests = 1_000
 
 // Returns the cheapest accepted set that it comes across, stripped. It stops improving one after
 // about `share` tests, but spends the whole budget before it returns none, unless it stalls.
@@ -41,7 +47,7 @@ pub fn guess<E>(
     is_just_enough(record, limits, found, accepts)
   }
 
-  ladders = ladders_of(open.filter(each => fits([], each, is_wanted)))
+  ladders = ladders_of(within_reach(record, limits, open.filter(each => fits([], each, is_wanted))))
   if ladders.is_empty() { return none }
 
   at_start = budget
@@ -49,6 +55,8 @@ pub fn guess<E>(
   var best: List<Edit>? = none
   var rng = random.new(0)  // A fixed seed, so that the same question gets the same answer.
   var trial = with_more([], ladders, ladders.size, 1.0, is_wanted, edit rng)
+  fitter = Fitter(record, limits, ladders)
+  is_tight = not are_kept(record, limits, trial)
   {
     while (best is none or budget.tests_left > stop_at)
         and not budget.has_stalled(at_start, patience) {
@@ -58,7 +66,10 @@ pub fn guess<E>(
       invariant if best is some(rival) { is_among_wanted(rival, is_wanted) }
       invariant are_compatible(trial) and are_compatible(best else [])
 
-      if passes(record, limits, trial, edit budget, accepts) {
+      if not are_kept(record, limits, trial) { trial = fitted(trial, fitter, ladders, is_wanted) }
+      if trial.is_empty() {
+        budget.passed_over += 1
+      } else if passes(record, limits, trial, edit budget, accepts) {
         // Easing takes more tests than stripping, so the first find is made safe before it.
         if best is none {
           spec drastic = trial
@@ -76,7 +87,13 @@ pub fn guess<E>(
         }
       }
 
-      trial = next_trial(best, ladders, is_wanted, edit rng)
+      // If there's no room for every drastic edit, there are many drastic sets to try, and not one.
+      is_early = best is none and at_start.tests_left - budget.tests_left < early_tests
+      trial = if is_tight and is_early and rng.chance(0.7) {
+        another_drastic(fitter, ladders, is_wanted, edit rng)
+      } else {
+        next_trial(best, ladders, is_wanted, edit rng)
+      }
     }
   } catch OutOfTests(_) {}
 
@@ -149,6 +166,38 @@ fn with_more(
 
   drawn.append(shuffled)
   wanted_part(without_clashes(drawn), is_wanted)
+}
+
+// Returns a set that does all it can within the limits. Edits that draw little on them tend to go
+// furthest, so those usually get the first share.
+fn another_drastic(
+  fitter: Fitter,
+  ladders: [Ladder],
+  is_wanted: fn([Str]) -> Bool,
+  edit rng: Rng,
+) -> List<Edit> {
+  claim are_on(result, ladders) and are_compatible(result) and is_among_wanted(result, is_wanted)
+
+  var drawn = with_more([], ladders, ladders.size, 1.0, is_wanted, edit rng)
+  if rng.chance(0.7) {
+    prices = Map.of(drawn, each => (each.field, fitter.step_size(each.field) * rng.float()))
+    drawn.sort_by(each => prices[each.field])
+  }
+
+  fitted(drawn, fitter, ladders, is_wanted)
+}
+
+// Returns the set lowered to keep the limits, which may leave it empty.
+fn fitted(
+  drawn: [Edit],
+  fitter: Fitter,
+  ladders: [Ladder],
+  is_wanted: fn([Str]) -> Bool,
+) -> List<Edit> {
+  claim are_on(result, ladders) and are_compatible(result) and is_among_wanted(result, is_wanted)
+
+  lowered = fitter.fit(drawn, ladders).map(((at, rung)) => ladders[at][rung])
+  wanted_part(without_clashes(lowered), is_wanted)
 }
 
 // Drops each edit whose field isn't wanted together with those before it.

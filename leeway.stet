@@ -37,6 +37,12 @@ type Harm { bound: Size, amount: i128 }
 // What a set could have to spare at each bound, which is none where no edit could use it up.
 pub type Spare { amounts: List<i128?> }
 
+// Leaves out the edits that overshoot for good by themselves, so that nothing looks at them again.
+pub fn within_reach(record: Record, limits: Limits, edits: [Edit]) -> List<Edit> {
+  leeway = Leeway(record, limits, edits)
+  edits.filter(each => leeway.after([each], _ => true) is not none)
+}
+
 pub fn Leeway.new(record: Record, limits: Limits, edits: [Edit]) -> Leeway {
   var bounds = List<Bound>()
   for field, limit in limits {
@@ -50,13 +56,13 @@ pub fn Leeway.new(record: Record, limits: Limits, edits: [Edit]) -> Leeway {
     }
   }
 
-  Leeway { harms: edits.map(each => harms_of(bounds, each)), bounds }
+  Leeway { harms: edits.map(each => harms_of(bounds, [each])), bounds }
 }
 
 fn Bound.new(take axis: Axis, limit: Int, edits: [Edit]) -> Bound {
   var worst_harm: i128 = 0, adds = List<Help>(), sets = List<Help>()
-  for each in edits {
-    (lift, gain) = axis.shift([each])
+  for at, each in edits {
+    (lift, gain) = axis.shift(edits[at..at + 1])
     worst_harm = max(worst_harm, -gain)
     if gain > 0 { adds.push(Help { by: each, amount: gain }) }
     if lift is some(amount) and amount > 0 { sets.push(Help { by: each, amount }) }
@@ -71,10 +77,10 @@ fn helpers_of(helps: [Help]) -> List<Helper> {
   by_field.map((field, group) => Helper { field, helps: group })
 }
 
-fn harms_of(bounds: [Bound], each: Edit) -> List<Harm> {
+fn harms_of(bounds: [Bound], alone: [Edit]) -> List<Harm> {
   var harms = List<Harm>()
   for at, bound in bounds {
-    (_, gain) = bound.axis.shift([each])
+    (_, gain) = bound.axis.shift(alone)
     if gain < 0 { harms.push(Harm { bound: at, amount: -gain }) }
   }
 

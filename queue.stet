@@ -13,7 +13,7 @@ import ./edits {
   Edit, Effort, are_among, are_compatible, are_fields_of, are_within, edited_fields, effort_of,
   go_together, part_is_no_dearer, total_effort,
 }
-import ./leeway { Leeway, Spare }
+import ./leeway { Leeway, Spare, within_reach }
 import ./limits { Limits, keeps_limits }
 import ./records { Record }
 
@@ -39,10 +39,7 @@ pub fn Queue.new(record: Record, limits: Limits, edits: [Edit]) -> Queue {
     if set.size > 0 and are_among(set, edits) and are_compatible(set) { result.is_ahead(set) }
   }
 
-  // Edits that overshoot for good by themselves go now, so that no set has to look at them again.
-  with_all = Leeway(record, limits, edits)
-  var by_effort = edits.filter(each => with_all.after([each], _ => true) is not none)
-  by_effort.sort_by(each => each.effort)
+  by_effort = within_reach(record, limits, edits).sorted_by(each => each.effort)
   var queue = Queue {
     picks_by_field: index_by_field(by_effort),
     leeway: Leeway(record, limits, by_effort),

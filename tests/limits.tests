@@ -1,5 +1,6 @@
 // Searches under floors and ceilings, as a caller would.
 
+import random
 import smallchange {
   Edit, Effect, Limit, Options, Outcome, Record, Suggestion, Rules, steps, suggest,
 }
@@ -259,4 +260,102 @@ test "nor those whose rescue an earlier suggestion has taken" {
   options = Options { variety: each(smallchange.Variety.all) }
   (outcome, _) = search_rescued([sale], edited => edited.number("car") == 1, options)
   expect outcome is :found([only]) and only.edits == [sale]
+}
+
+fn total(record: Record, fields: [Text]) -> Int { fields.sum(field => record.number(field)) }
+
+test "a guess spends just what there is" {
+  (outcome, _) = search_balance(
+    numbered(30),
+    25,
+    Limit { floor: 0 },
+    spending(numbered(30)),
+    edited => total(edited, numbered(30)) >= 25,
+    Options { max_tests: 100 },
+  )
+  expect outcome is :cut_short([first, ..])
+    and first.effort == 25
+    and first.record.number("balance") == 0
+}
+
+test "a guess has one edit pay for the others" {
+  (outcome, _) = search_rescued(
+    [rescue("car", [adding("balance", 24)])],
+    edited => total(edited, numbered(30)) >= 25,
+    Options { max_tests: 100 },
+  )
+  expect outcome is :cut_short([only])
+    and only.effort == 75
+    and only.needed_for.flat_map(fields => fields) == ["balance"]
+}
+
+test "a guess finds edits that can only be made together" {
+  edits = spending(numbered(30)[..20]) + spending(numbered(30)[20..], [adding("balance", 1)])
+  exact = Limit { floor: 0, ceiling: 0 }
+  (outcome, _) = search_balance(
+    numbered(30),
+    0,
+    exact,
+    edits,
+    edited => total(edited, numbered(30)) >= 200,
+    Options { max_tests: 100 },
+  )
+  expect outcome is :cut_short([only]) and only.effort == 200
+}
+
+test "the guesses aren't spent on one set, where each field has a ceiling of its own" {
+  fields = numbered(10)
+  rules = Rules {
+    directions: Map.of(fields, field => (field, :up)),
+    edits: spending(fields, []),
+    limits: Map.of(fields, field => (field, Limit { ceiling: 8 })),
+  }
+
+  var totals = List<Int>()
+  _ = suggest(
+    Record.of(fields.map(field => (field, :number(0)))),
+    rules,
+    edited => {
+      totals.push(total(edited, fields))
+      false
+    },
+    Options { max_tests: 100 },
+  )
+
+  expect totals[50] == 80 and totals.count(each => each == 80) < 10
+}
+
+// Ten fields each have their own gain, and all draw on savings that cover a fifth of their steps.
+// The test wants four fifths of the best score that those savings can buy.
+fn is_advised(seed: Int) -> Bool {
+  var rng = random.new(seed), edits = List<Edit>()
+  fields = numbered(10)
+  (gains, costs) = (fields.map(_ => rng.between(1, 9)), fields.map(_ => rng.between(1, 9)))
+  savings = 2 * costs.sum()
+  var best = List.filled(savings + 1, 0)
+  for i, field in fields {
+    edits += steps(field, 1, 10, rng.between(1, 9), [adding("balance", -costs[i])])
+    for _ in 0..10 {
+      for spent in reverse costs[i]..best.size {
+        best[spent] = max(best[spent], best[spent - costs[i]] + gains[i])
+      }
+    }
+  }
+
+  (outcome, _) = search_balance(
+    fields,
+    savings,
+    Limit { floor: 0 },
+    edits,
+    edited => {
+      List.filled_by(10, i => gains[i] * edited.number(fields[i])).sum() >= best[savings] * 4 / 5
+    },
+    Options { max_tests: 100 },
+  )
+
+  outcome is :found(_) | :cut_short([_, ..])
+}
+
+test "with tight savings and 100 runs, nearly every applicant who has an answer is given one" {
+  expect List.filled_by(100, is_advised).count(is_given => is_given) >= 95
 }

@@ -1,0 +1,154 @@
+// Lowers or drops some of a guess's edits, so that it keeps the limits and still does all that it
+// can. This only proposes a set, and one that breaks a limit is passed over like any other.
+
+import ./edits { Change, Edit }
+import ./guesses { Ladder }
+import ./limits { Limit, Limits }
+import ./records { Record }
+
+pub type Fitter {
+  blank: Ledger,
+  postings: Map<Text, List<Postings>>,  // For each rung of each ladder, in the ladders' order.
+}
+
+// What one edit does to the limited fields.
+type Postings = List<Posting>
+type Posting { account: Size, change: Change }
+
+// A ladder that an edit was drawn from, up to that edit, and the rung that's now picked, if any.
+type Slot { ladder: Size, rungs: [Postings], pick: Size? }
+
+pub fn Fitter.new(record: Record, limits: Limits, ladders: [Ladder]) -> Fitter {
+  accounts = limits.map((field, limit) => {
+    start = record.number(field) catch _ { panic("only numbers have limits") }
+    Account { limit, start, base: start }
+  })
+
+  postings =
+    Map.of(ladders, ladder => (ladder[0].field, ladder.map(each => postings_of(each, limits))))
+  Fitter { blank: Ledger { accounts }, postings }
+}
+
+fn postings_of(each: Edit, limits: Limits) -> Postings {
+  each.effects().filter_map(effect => Posting {
+    account: try limits.position(effect.field),
+    change: effect.change,
+  })
+}
+
+// Returns how far the cheapest edit of a field moves the limited fields, by what it adds.
+pub fn Fitter.step_size(self, field: Str) -> F64 {
+  var size = 0.0
+  for posting in @postings[field][0] {
+    if posting.change is :add(amount) { size += F64(amount).abs() }
+  }
+
+  size
+}
+
+// Returns the ladder and the rung of each edit that's left. The last edits are cut first, and the
+// first ones get whatever that leaves over. No edit gets dearer.
+pub fn Fitter.fit(self, drawn: [Edit], ladders: [Ladder]) -> List<(Size, Size)> {
+  var slots = drawn.map(each => @slot_for(each, ladders)), ledger = copy @blank
+  for slot in slots { ledger.enter(slot, 1) }
+
+  // Cutting down can keep edits that each need the other.
+  for at in reverse 0..slots.size {
+    if ledger.excess > 0 { ledger.refit(edit slots[at]) }
+  }
+
+  for edit slot in slots { ledger.refit(edit slot) }
+
+  // It can get stuck between two limits, but building up from nothing never breaks one. The second
+  // round spends what later edits have paid in.
+  if ledger.excess > 0 {
+    ledger = @blank
+    for edit slot in slots { slot.pick = none }
+    for _ in 0..2 {
+      for edit slot in slots { ledger.refit(edit slot) }
+    }
+  }
+
+  slots.filter_map(slot => (slot.ladder, try slot.pick))
+}
+
+fn Fitter.slot_for(self, drawn: Edit, ladders: [Ladder]) -> Slot {
+  at = @postings.position(drawn.field) else panic("every edit is on a ladder")
+  var rung = ladders[at].partition_point(each => each.effort < drawn.effort)
+  while ladders[at][rung] != drawn { rung += 1 }
+  Slot { ladder: at, rungs: @postings.value_at(at)[..rung + 1], pick: rung }
+}
+
+// Where the limited fields stand as edits come and go, and how far out they are in all.
+type Ledger { accounts: List<Account>, excess: i128 = 0 }
+
+type Account {
+  limit: Limit,
+  start: Int,
+  base: Int,
+  set_count: Int = 0,
+  added: i128 = 0,
+  excess: i128 = 0,
+}
+
+// Makes a change if `sign` is 1, and takes it back if it's -1.
+fn Account.post(edit self, change: Change, sign: Int) {
+  match change {
+    :add(amount) => @added += i128(amount) * sign
+    :set(:number(value)) => {
+      @set_count += sign
+      @base = if @set_count > 0 { value } else { @start }
+    }
+    :set(_) => panic("a limited field is only set to numbers")
+  }
+
+  @excess = @limit.excess(@start, @base + @added)
+}
+
+fn Ledger.enter(edit self, slot: Slot, sign: Int) {
+  for posting in slot.rungs[slot.pick else return] {
+    edit account = @accounts[posting.account]
+    @excess -= account.excess
+    account.post(posting.change, sign)
+    @excess += account.excess
+  }
+}
+
+fn Ledger.excess_with(self, postings: Postings) -> i128 {
+  @excess + postings.sum(posting => {
+    account = @accounts[posting.account]
+    value = match posting.change {
+      :add(amount) => account.base + account.added + amount
+      :set(:number(value)) => value + account.added
+      :set(_) => panic("a limited field is only set to numbers")
+    }
+
+    account.limit.excess(account.start, value) - account.excess
+  })
+}
+
+// Changes one slot's pick to whichever leaves the fields least far out.
+fn Ledger.refit(edit self, edit slot: Slot) {
+  if @excess == 0 and slot.pick == slot.rungs.size - 1 { return }
+
+  @enter(slot, -1)
+  slot.pick = @best_rung(slot.rungs)
+  @enter(slot, 1)
+}
+
+// The higher rung wins a tie. The bisection supposes that a field's edits are steps of one thing,
+// and where that's wrong it may only miss a better rung.
+fn Ledger.best_rung(self, rungs: [Postings]) -> Size? {
+  top = rungs.size - 1
+  at_top = @excess_with(rungs[top])
+  if at_top == 0 { return top }
+
+  // Once a limit is reached, most slots have no room for even their first rung.
+  if @excess_with(rungs[0]) > @excess {
+    return if at_top <= @excess { top } else { none }
+  }
+
+  rung = top.partition_point(at => @excess_with(rungs[at + 1]) <= @excess_with(rungs[at]))
+  at_rung = @excess_with(rungs[rung])
+  if at_top <= min(at_rung, @excess) { top } else if at_rung <= @excess { rung } else { none }
+}
