@@ -19,6 +19,10 @@ type Posting { account: Size, change: Change }
 type Slot { ladder: Size, rungs: [Postings], pick: Size? }
 
 pub fn Fitter.new(record: Record, limits: Limits, ladders: [Ladder]) -> Fitter {
+  if limits.is_empty() {
+    return Fitter { blank: Ledger { accounts: [] }, postings: Map() }
+  }
+
   accounts = limits.map((field, limit) => {
     start = record.number(field) catch _ { panic("only numbers have limits") }
     Account { limit, start, base: start }

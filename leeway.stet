@@ -38,7 +38,9 @@ type Harm { bound: Size, amount: i128 }
 pub type Spare { amounts: List<i128?> }
 
 // Leaves out the edits that overshoot for good by themselves, so that nothing looks at them again.
-pub fn within_reach(record: Record, limits: Limits, edits: [Edit]) -> List<Edit> {
+pub fn within_reach(record: Record, limits: Limits, take edits: List<Edit>) -> List<Edit> {
+  if limits.is_empty() { return edits }
+
   leeway = Leeway(record, limits, edits)
   edits.filter(each => leeway.after([each], _ => true) is not none)
 }
@@ -56,7 +58,7 @@ pub fn Leeway.new(record: Record, limits: Limits, edits: [Edit]) -> Leeway {
     }
   }
 
-  Leeway { harms: edits.map(each => harms_of(bounds, [each])), bounds }
+  Leeway { harms: List.filled_by(edits.size, at => harms_of(bounds, edits[at..at + 1])), bounds }
 }
 
 fn Bound.new(take axis: Axis, limit: Int, edits: [Edit]) -> Bound {

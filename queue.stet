@@ -39,7 +39,7 @@ pub fn Queue.new(record: Record, limits: Limits, edits: [Edit]) -> Queue {
     if set.size > 0 and are_among(set, edits) and are_compatible(set) { result.is_ahead(set) }
   }
 
-  by_effort = within_reach(record, limits, edits).sorted_by(each => each.effort)
+  by_effort = within_reach(record, limits, edits.sorted_by(each => each.effort))
   var queue = Queue {
     picks_by_field: index_by_field(by_effort),
     leeway: Leeway(record, limits, by_effort),
