@@ -1,6 +1,6 @@
 // Tells a refused applicant what would have got them the loan.
 
-import smallchange { Edit, Effect, Record, Rules, steps, suggest }
+import smallchange { Edit, Effect, Limit, Record, Rules, steps, suggest }
 
 // The lender's decision, which the package only ever calls.
 fn approves(applicant: Record) -> Bool {
@@ -41,6 +41,8 @@ fn loan_rules() -> Rules {
       ("cosigner", :up),
     ]),
     edits,
+    // The lender doesn't look at savings, but nobody can spend more than they have.
+    limits: Map.of_pairs([("savings", Limit { floor: 0 })]),
   }
 }
 
@@ -54,11 +56,7 @@ fn main() {
     ("cosigner", :flag(false)),
   ])
 
-  // The lender doesn't look at savings, but nobody can spend more than they have.
-  outcome =
-    suggest(applicant, loan_rules(), edited => edited.number("savings") >= 0 and approves(edited))
-
-  match outcome {
+  match suggest(applicant, loan_rules(), approves) {
     :already_accepted => Console.print("The loan is approved as it is.")
     :impossible => Console.print("None of the allowed edits would help.")
     :cut_short([]) => Console.print("There were too many edits to try, and none so far helped.")
