@@ -1,0 +1,99 @@
+// Runs large searches in which most sets break a limit. Each is timed against a search of 100
+// fields that has no limits, which takes under a second, so that the machine's speed doesn't
+// matter.
+
+import smallchange { Edit, Effect, Limit, Outcome, Record, Rules, suggest }
+
+// Edit k of field i adds k for effort k, and adds `yield(i, k)` to a balance.
+fn edits_of(field_count: Size, step_count: Size, yield: fn(Int, Int) -> Int) -> List<Edit> {
+  var edits = List<Edit>()
+  for i in 0..field_count {
+    for k in 1..=step_count {
+      side_effects: List<Effect> = [Effect { field: "balance", change: :add(yield(i, k)) }]
+      edits.push(Edit { field: "{i}", change: :add(k), effort: k, side_effects })
+    }
+  }
+
+  edits
+}
+
+data Run { outcome: Outcome, calls: Int, seconds: F64 }
+
+// The test refuses everything, so the search goes on for as long as it can.
+fn search(edits: [Edit], balance: Int, limit: Limit?) -> Run {
+  fields = Set.of(edits.map(each => each.field)).keys()
+  record = Record.of(fields.map(field => (field, :number(0))) + [("balance", :number(balance))])
+  var rules = Rules { directions: Map.of(record.values.keys(), field => (field, :free)), edits }
+  if limit is some(given) { rules.limits["balance"] = given }
+
+  var calls = 0
+  started = Clock.monotonic()
+  outcome = suggest(record, rules, _ => {
+    calls += 1
+    false
+  })
+
+  Run { outcome, calls, seconds: (Clock.monotonic() - started).float_seconds() }
+}
+
+fn main() -> u8 {
+  (floor, exact) = (Limit { floor: 0 }, Limit { floor: 0, ceiling: 0 })
+  usual = search(edits_of(100, 20, (_, k) => -k), 0, none).seconds
+  cut_short: Outcome = :cut_short([])
+
+  // Each has its outcome and its number of runs, and may take so many times as long as usual.
+  var is_good = true
+  for (name, run, outcome, calls, allowance) in [
+    (
+      "savings for two steps",
+      search(edits_of(30, 10, (_, k) => -k), 2, floor),
+      Outcome.impossible,
+      496,
+      1.0,
+    ),
+    (
+      "savings for three steps",
+      search(edits_of(100, 20, (_, k) => -k), 3, floor),
+      cut_short,
+      100_000,
+      15.0,
+    ),
+    (
+      "more effort spends less",
+      search(edits_of(100, 20, (_, k) => k - 21), 3, floor),
+      cut_short,
+      100_000,
+      15.0,
+    ),
+    (
+      "many edits pay in a little",
+      search(edits_of(100, 20, (i, k) => if i < 50 { k } else { -45 * k }), 0, floor),
+      cut_short,
+      100_000,
+      15.0,
+    ),
+    (
+      "no set balances",
+      search(edits_of(100, 20, (i, k) => 1 + k * if i < 50 { 1_000 } else { -1_000 }), 0, exact),
+      cut_short,
+      1,
+      15.0,
+    ),
+    (
+      "many steps",
+      search(edits_of(2, 100_000, (_, k) => -k), 50_000, floor),
+      cut_short,
+      100_000,
+      15.0,
+    ),
+  ] {
+    Console.print(
+      "{name}: {run.calls} runs in {run.seconds.to_fixed(2)} s, against {usual.to_fixed(2)} s"
+    )
+    if run.outcome != outcome or run.calls != calls or run.seconds > allowance * usual {
+      is_good = false
+    }
+  }
+
+  if is_good { 0 } else { 1 }
+}
