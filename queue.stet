@@ -13,7 +13,7 @@ import ./edits {
   Edit, Effort, are_among, are_compatible, are_fields_of, are_within, edited_fields, effort_of,
   go_together, part_is_no_dearer, total_effort,
 }
-import ./leeway { Leeway, Spare, within_reach }
+import ./leeway { Leeway, Outlook, within_reach }
 import ./limits { Limits, keeps_limits }
 import ./records { Record }
 
@@ -172,8 +172,8 @@ fn Queue.push_extended(
     }
   }
 
-  spare = @leeway.after(chosen, is_wanted) else return false
-  pick = @first_fit(chosen, spare, from, is_wanted) else return true
+  outlook = @leeway.after(chosen, is_wanted) else return false
+  pick = @first_fit(chosen, outlook, from, is_wanted) else return true
   prove every set: List<Edit> {
     if @is_valid() and can_grow(@by_effort, chosen, from, set) and is_in_play(set, is_wanted) {
       can_grow(@by_effort, chosen, pick, set)
@@ -196,7 +196,7 @@ fn Queue.push_extended(
 fn Queue.first_fit(
   self,
   chosen: [Edit],
-  spare: Spare,
+  outlook: Outlook,
   from: Size,
   is_wanted: fn([Str]) -> Bool,
 ) -> Size? {
@@ -208,7 +208,7 @@ fn Queue.first_fit(
     }
   }
 
-  if fits(chosen, try @by_effort.get(from), is_wanted) and @leeway.affords(spare, from) {
+  if fits(chosen, try @by_effort.get(from), is_wanted) and @leeway.affords(outlook, from) {
     return from
   }
 
@@ -223,7 +223,7 @@ fn Queue.first_fit(
 
     sooner = between(picks, from, first)
     if sooner.is_empty() or not has_room(chosen, field, is_wanted) { continue }
-    first = @first_fit_among(sooner, chosen, spare, is_wanted) else continue
+    first = @first_fit_among(sooner, chosen, outlook, is_wanted) else continue
   }
 
   if first < @by_effort.size { first } else { none }
@@ -233,7 +233,7 @@ fn Queue.first_fit_among(
   self,
   picks: [Size],
   chosen: [Edit],
-  spare: Spare,
+  outlook: Outlook,
   is_wanted: fn([Str]) -> Bool,
 ) -> Size? {
   claim if result is some(pick) { picks.has(pick) and can_join(@by_effort, chosen, pick) }
@@ -244,7 +244,7 @@ fn Queue.first_fit_among(
   }
 
   for pick in picks {
-    if @leeway.affords(spare, pick) and fits(chosen, @by_effort[pick], is_wanted) { return pick }
+    if @leeway.affords(outlook, pick) and fits(chosen, @by_effort[pick], is_wanted) { return pick }
   }
 
   none

@@ -90,6 +90,8 @@ internal fn Variety.admits(self, earlier: [Suggestion], fields: [Str]) -> Bool {
     if result and are_within(set, fields) { @may_follow(earlier, set) }
   }
 
+  if earlier.is_empty() { return true }
+
   edited = Set.of(fields)
   earlier.all(suggestion => match self {
     :separate => not suggestion.edits.any(each => edited.has(each.field))

@@ -73,6 +73,13 @@ fn main() -> u8 {
       15.0,
     ),
     (
+      "all the help is needed",
+      search(edits_of(100, 20, (i, k) => if i < 50 { k } else { -1_000 }), 0, floor),
+      cut_short,
+      100_000,
+      15.0,
+    ),
+    (
       "no set balances",
       search(edits_of(100, 20, (i, k) => 1 + k * if i < 50 { 1_000 } else { -1_000 }), 0, exact),
       cut_short,
