@@ -165,6 +165,20 @@ pub spec fn last_set(field: Str, before: Value, effects: [Effect]) -> Value {
   last_set(field, before, effects[..effects.size - 1])
 }
 
+// The value that the field was last set to, if it was.
+pub spec fn set_by(field: Str, effects: [Effect]) -> Value? {
+  claim every before: Value { last_set(field, before, effects) == (result else before) }
+  claim if result is some(value) {
+    any effect in effects { effect.field == field and effect.change == :set(value) }
+  } else {
+    every effect in effects { effect.field != field or effect.change is not :set(_) }
+  }
+
+  last = try effects.last()
+  if last.field == field and last.change is :set(value) { return value }
+  set_by(field, effects[..effects.size - 1])
+}
+
 pub spec fn total_added(field: Str, effects: [Effect]) -> Int {
   effects.sum(effect => if effect.field == field and effect.change is :add(amount) {
     amount

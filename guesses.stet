@@ -11,11 +11,11 @@ import ./edits {
 }
 import ./fitting { Fitter }
 import ./leeway { within_reach }
-import ./limits { Limits, are_kept, keeps_limits }
+import ./limits { Limits, are_kept, is_within_limits }
 import ./queue { fits, is_among_wanted }
 import ./records { FieldError, Record }
 import ./trials {
-  Budget, OutOfTests, has_verdict, is_just_enough, passes, run_test, strip, was_judged,
+  Budget, OutOfTests, has_verdict, is_just_enough, passes, run_test, strip, has_passed,
 }
 
 // The edits of one field, cheapest first.
@@ -40,7 +40,8 @@ pub fn guess<E>(
 ) -> List<Edit>? fails E | FieldError {
   claim run_test.calls.size <= old budget.tests_left - budget.tests_left
   claim run_test.calls.size <= old budget.tests_left
-  claim if succeeds and result is some(found) { was_judged(record, found, true) }
+  claim before run_test(edited, _) { is_within_limits(record, limits, edited) }
+  claim if succeeds and result is some(found) { has_passed(record, limits, found) }
   claim if succeeds and result is some(found) { is_among_wanted(found, is_wanted) }
   claim if succeeds and result is some(found) { are_among(found, open) and are_compatible(found) }
   claim if succeeds and result is some(found) and has_verdict(record, limits, [], accepts, false) {
@@ -48,6 +49,7 @@ pub fn guess<E>(
   }
 
   ladders = ladders_of(within_reach(record, limits, open.filter(each => fits([], each, is_wanted))))
+  prove every ladder in ladders { are_among(ladder, open) }
   if ladders.is_empty() { return none }
 
   at_start = budget
@@ -242,7 +244,8 @@ fn ease<E>(
 ) -> List<Edit> fails E | FieldError | OutOfTests {
   claim run_test.calls.size <= old budget.tests_left - budget.tests_left
   claim run_test.calls.size <= old budget.tests_left
-  claim if succeeds { result == old chosen or was_judged(record, result, true) }
+  claim before run_test(edited, _) { is_within_limits(record, limits, edited) }
+  claim if succeeds { result == old chosen or has_passed(record, limits, result) }
   claim if succeeds and are_on(old chosen, ladders) { are_on(result, ladders) }
   claim if succeeds and are_compatible(old chosen) { are_compatible(result) }
   claim if succeeds and have_one_field_each(ladders) { adds_no_field(old chosen, result) }

@@ -2,12 +2,18 @@
 // it and would help were made. A set that's out even then has overshot for good, and so has every
 // set that includes it.
 
-import ./edits { Edit }
-import ./limits { Limits, total_of }
-import ./queue { has_room }
+part proofs/leeway
+
+import ./edits {
+  Edit, added_by_each, agree, are_among, are_compatible, are_consistent, effects_of, effects_of_one,
+  set_by, total_added,
+}
+import ./limits { Limits, breaks, keeps_limits, total_of }
+import ./queue { has_room, is_in_play }
 import ./records { Record }
 
 pub type Leeway {
+  pub readonly edits: ProofOnly<List<Edit>>,
   bounds: List<Bound>,
   sways: List<List<Sway>>,  // For each edit, by its position.
 }
@@ -29,7 +35,7 @@ type Shift { lift: i128?, gain: i128 }
 
 // The edits of one field that move another the safe way, with the most helpful first.
 type Helper { field: Text, helps: List<Help> }
-type Help { by: Edit, amount: i128 }
+type Help { by: Edit, amount: i128 } where amount > 0
 
 // What one edit does at a bound. It takes the place of its own field's adder, if there's one.
 type Sway { bound: Size, shift: Shift, adder: Size? }
@@ -42,15 +48,44 @@ type Spare { total: i128, lift: i128, gains: List<i128> }
 
 // Leaves out the edits that overshoot for good by themselves, so that nothing looks at them again.
 pub fn within_reach(record: Record, limits: Limits, take edits: List<Edit>) -> List<Edit> {
+  claim are_among(result, old edits)
+  claim every set: List<Edit> {
+    if is_sought(record, limits, old edits, set) { are_among(set, result) }
+  }
+
   if limits.is_empty() { return edits }
 
   leeway = Leeway(record, limits, edits)
-  edits.filter(each => leeway.after([each], _ => true) is not none)
+  edits.filter(each => leeway.reaches(each))
+}
+
+fn Leeway.reaches(self, each: Edit) -> Bool {
+  claim every set: List<Edit> {
+    if @covers(set) and set.has(each) { result }
+  }
+
+  @after([each], _ => true) is not none
 }
 
 pub fn Leeway.new(record: Record, limits: Limits, edits: [Edit]) -> Leeway {
+  claim result.edits == edits
+  claim every set: List<Edit> {
+    if is_sought(record, limits, edits, set) { result.covers(set) }
+  }
+
+  bounds = bounds_of(record, limits, edits)
+  sways = edits.map(each => sways_of(bounds, each))
+  prove every pick, each in edits { are_sways_of(bounds, each, sways[pick]) }
+  Leeway { edits: proof_only(edits), sways, bounds }
+}
+
+fn bounds_of(record: Record, limits: Limits, edits: [Edit]) -> List<Bound> {
+  claim every bound in result { bound.knows(edits) and bound.follows_from(record, limits) }
+
   var bounds = List<Bound>()
   for field, limit in limits {
+    invariant every bound in bounds { bound.knows(edits) and bound.follows_from(record, limits) }
+
     some(:number(start)) = record.values.get(field) else continue
     if limit.floor is some(floor) {
       bounds.push(Bound(Axis { field, start, is_floor: true }, floor, edits))
@@ -61,12 +96,19 @@ pub fn Leeway.new(record: Record, limits: Limits, edits: [Edit]) -> Leeway {
     }
   }
 
-  Leeway { sways: edits.map(each => sways_of(bounds, each)), bounds }
+  bounds
 }
 
 fn Bound.new(take axis: Axis, limit: Int, edits: [Edit]) -> Bound {
+  claim result.axis == old axis and result.knows(edits)
+  claim result.slack == max(0, result.axis.toward(result.axis.start - limit))
+
   shifts = edits.map(each => axis.shift([each]))
   (gains, lifts) = (shifts.map(shift => shift.gain), shifts.map(shift => shift.lift else 0))
+  prove every at, each in edits {
+    gains[at] == axis.gain_of([each]) and lifts[at] == (axis.lift_of([each]) else 0)
+  }
+
   Bound {
     slack: max(0, axis.inward(i128(axis.start) - limit)),
     ample: spread(gains) + spread(lifts),
@@ -80,21 +122,51 @@ fn Bound.new(take axis: Axis, limit: Int, edits: [Edit]) -> Bound {
 fn spread(amounts: [i128]) -> i128 { max(0, amounts.max() else 0) - min(0, amounts.min() else 0) }
 
 fn helpers_of(edits: [Edit], amounts: [i128]) -> List<Helper> {
-  var helps = List<Help>()
-  for at, amount in amounts {
-    if amount > 0 { helps.push(Help { by: edits[at], amount }) }
+  require edits.size == amounts.size
+  claim every helper in result { helper.is_ranked() }
+  claim every at, each in edits { has_help(result, each, amounts[at]) }
+
+  var by_field = Map<Text, List<Help>>()
+  for at, each in edits {
+    invariant every done in 0..at {
+      amounts[done] <= 0
+        or by_field.get(edits[done].field) is some(helps)
+          and helps.has(Help { by: edits[done], amount: amounts[done] })
+    }
+
+    if amounts[at] > 0 {
+      by_field.get_or_insert(each.field, []).push(Help { by: each, amount: amounts[at] })
+    }
   }
 
-  by_field = helps.sorted_by(help => -help.amount).group_by(help => help.by.field)
-  by_field.map((field, group) => Helper { field, helps: group })
+  helpers = by_field.keys().map(field => Helper(field, by_field[field]))
+  prove every field, helps in by_field {
+    any helper in helpers {
+      helper.field == field and every help in helps { helper.helps.has(help) }
+    }
+  }
+
+  helpers
+}
+
+fn Helper.new(field: Str, helps: [Help]) -> Helper {
+  claim result.field == field
+    and result.is_ranked()
+    and every help in helps { result.helps.has(help) }
+
+  Helper { field, helps: helps.sorted_by(help => -help.amount) }
 }
 
 fn sways_of(bounds: [Bound], each: Edit) -> List<Sway> {
+  claim are_sways_of(bounds, each, result)
+
   var sways = List<Sway>()
   if bounds.is_empty() { return sways }
 
   alone = [each]
   for at, bound in bounds {
+    invariant are_sways_of(bounds, each, sways)
+
     shift = bound.axis.shift(alone)
     adder = bound.adders.find_where(helper => helper.field == each.field)
     if shift.gain != 0 or shift.lift is not none or adder is not none {
@@ -110,6 +182,8 @@ fn Axis.inward(self, amount: i128) -> i128 {
 }
 
 fn Axis.shift(self, edits: [Edit]) -> Shift {
+  claim result.lift == @lift_of(edits) and result.gain == @gain_of(edits)
+
   total = total_of(@field, edits)
   gain = @inward(total.added)
   some(:number(value)) = total.set_to else return Shift { lift: none, gain }
@@ -118,7 +192,21 @@ fn Axis.shift(self, edits: [Edit]) -> Shift {
 
 // Returns none if the chosen edits have overshot for good.
 pub fn Leeway.after(self, chosen: [Edit], is_wanted: fn([Str]) -> Bool) -> Outlook? {
+  claim every set: List<Edit> {
+    if @covers(set) and is_grown_from(set, chosen, is_wanted) {
+      result is some(outlook) and @affords_the_rest(outlook, chosen, set)
+    }
+  }
+
   spares = @bounds.map(bound => bound.spare(chosen, is_wanted))
+  prove every set: List<Edit> {
+    every at, bound in @bounds {
+      if @covers(set) and is_grown_from(set, chosen, is_wanted) and spares[at] is some(spare) {
+        spare.suffices(bound, chosen, set)
+      }
+    }
+  }
+
   if spares.any(each => each is some(spare) and spare.total < 0) { return none }
   Outlook { spares }
 }
@@ -126,37 +214,231 @@ pub fn Leeway.after(self, chosen: [Edit], is_wanted: fn([Str]) -> Bool) -> Outlo
 // Whether the edit at this position might join a set that has this outlook. It's a quick look, and
 // `after` may still rule the two out, if the edit stands in the way of another field's help.
 pub fn Leeway.affords(self, outlook: Outlook, pick: Size) -> Bool {
+  claim result == @is_afforded(outlook, pick)
+
   @sways[pick].all(sway => outlook.spares[sway.bound] is not some(spare) or spare.affords(sway))
 }
 
 fn Spare.affords(self, sway: Sway) -> Bool {
+  claim result == (@left_after(sway) >= 0)
+
   forgone = if sway.adder is some(at) { @gains[at] } else { 0 }
   @total - forgone + sway.shift.gain - @lift + (sway.shift.lift else @lift) >= 0
 }
 
 fn Bound.spare(self, chosen: [Edit], is_wanted: fn([Str]) -> Bool) -> Spare? {
+  claim every set: List<Edit> {
+    if @covers(set) and is_grown_from(set, chosen, is_wanted) and result is some(spare) {
+      spare.suffices(self, chosen, set)
+    }
+  }
+
   shift = @axis.shift(chosen)
   lift = shift.lift else @best_lift(chosen, is_wanted)
   var total = @slack + shift.gain + lift, gains = List<i128>()
-  for helper in @adders {
+  for at, helper in @adders {
+    invariant gains.size == at and total == @slack + shift.gain + lift + gains.sum()
+    invariant every gain in gains { gain >= 0 }
+    invariant every set: List<Edit> {
+      every done in 0..at {
+        if is_grown_from(set, chosen, is_wanted) and @adders[done].is_ranked() {
+          @adders[done].gives_at_most(gains[done], chosen, set)
+        }
+      }
+    }
+
     if total >= @ample { return none }
     gain = helper.best(chosen, is_wanted)
     total += gain
     gains.push(gain)
   }
 
-  Spare { total, lift, gains }
+  spare = Spare { total, lift, gains }
+  prove every set: List<Edit> {
+    if @covers(set) and is_grown_from(set, chosen, is_wanted) {
+      (@axis.lift_of(set) else 0) <= lift
+    }
+  } by {
+    lift_is_at_most(self, chosen, set, lift)
+  }
+
+  prove every set: List<Edit> {
+    if @covers(set) and is_grown_from(set, chosen, is_wanted) { spare.suffices(self, chosen, set) }
+  } by {
+    best_case_suffices(self, spare, chosen, set)
+  }
+
+  spare
 }
 
 // A field is only set to one value, so these helps don't add up.
 fn Bound.best_lift(self, chosen: [Edit], is_wanted: fn([Str]) -> Bool) -> i128 {
+  claim result >= 0
+  claim every set: List<Edit> {
+    every helper in @setters {
+      if is_grown_from(set, chosen, is_wanted) and helper.is_ranked() {
+        helper.gives_at_most(result, chosen, set)
+      }
+    }
+  }
+
   var best: i128 = 0
-  for helper in @setters { best = max(best, helper.best(chosen, is_wanted)) }
+  for at, helper in @setters {
+    invariant best >= 0
+    invariant every set: List<Edit> {
+      every done in 0..at {
+        if is_grown_from(set, chosen, is_wanted) and @setters[done].is_ranked() {
+          @setters[done].gives_at_most(best, chosen, set)
+        }
+      }
+    }
+
+    best = max(best, helper.best(chosen, is_wanted))
+  }
+
   best
 }
 
 // Returns the most that one of these edits could help, of those that can join the chosen ones.
 fn Helper.best(self, chosen: [Edit], is_wanted: fn([Str]) -> Bool) -> i128 {
+  claim result >= 0
+  claim every set: List<Edit> {
+    if is_grown_from(set, chosen, is_wanted) and @is_ranked() {
+      @gives_at_most(result, chosen, set)
+    }
+  }
+
   if not has_room(chosen, @field, is_wanted) { return 0 }
   @helps.first_where(help => not chosen.any(each => each.clashes_with(help.by)))?.amount else 0
+}
+
+// The claims are written in terms of these definitions, which are never compiled.
+
+// Whether the set is made of these edits, can be made, and keeps the limits.
+pub spec fn is_sought(record: Record, limits: Limits, edits: [Edit], set: [Edit]) -> Bool {
+  are_among(set, edits)
+    and are_compatible(set)
+    and are_consistent(set)
+    and keeps_limits(record, limits, set)
+}
+
+// Whether the set is one that this must never rule out.
+pub spec fn Leeway.covers(self, set: [Edit]) -> Bool {
+  opaque
+  are_compatible(set)
+    and @sways.size == @edits.size
+    and (every pick, each in @edits { are_sways_of(@bounds, each, @sways[pick]) })
+    and every bound in @bounds { bound.covers(set) }
+}
+
+pub spec fn Leeway.affords_the_rest(self, outlook: Outlook, chosen: [Edit], set: [Edit]) -> Bool {
+  every pick, each in @edits {
+    if set.has(each) and not chosen.has(each) { @is_afforded(outlook, pick) }
+  }
+}
+
+pub spec fn Leeway.is_afforded(self, outlook: Outlook, pick: Int) -> Bool {
+  opaque
+  @sways.get(pick) is some(sways) and every sway in sways {
+    if outlook.spares.get(sway.bound) is some(some(spare)) { spare.left_after(sway) >= 0 }
+  }
+}
+
+pub spec fn is_grown_from(set: [Edit], chosen: [Edit], is_wanted: fn([Str]) -> Bool) -> Bool {
+  are_compatible(chosen) and are_among(chosen, set) and is_in_play(set, is_wanted)
+}
+
+spec fn Bound.covers(self, set: [Edit]) -> Bool {
+  opaque
+  are_consistent(set) and @knows(set) and @is_kept_by(set)
+}
+
+spec fn Bound.is_kept_by(self, set: [Edit]) -> Bool {
+  @slack + (@axis.lift_of(set) else 0) + @axis.gain_of(set) >= 0
+}
+
+spec fn Bound.follows_from(self, record: Record, limits: Limits) -> Bool {
+  opaque
+  every set: List<Edit> {
+    if keeps_limits(record, limits, set) { @is_kept_by(set) }
+  }
+}
+
+// Whether each of these edits that helps is listed.
+spec fn Bound.knows(self, edits: [Edit]) -> Bool {
+  (every helper in @adders { helper.is_ranked() })
+    and (every helper in @setters { helper.is_ranked() })
+    and every each in edits {
+      has_help(@adders, each, @axis.gain_of([each]))
+        and has_help(@setters, each, @axis.lift_of([each]) else 0)
+    }
+}
+
+spec fn has_help(helpers: [Helper], each: Edit, amount: Int) -> Bool {
+  opaque
+  amount <= 0 or any helper in helpers { helper.lists(each, amount) }
+}
+
+spec fn Helper.lists(self, each: Edit, amount: Int) -> Bool {
+  @field == each.field and any help in @helps { help.by == each and help.amount == amount }
+}
+
+spec fn Helper.is_ranked(self) -> Bool {
+  opaque
+  every later in 0..@helps.size {
+    every earlier in 0..later { @helps[earlier].amount >= @helps[later].amount }
+  }
+}
+
+// Whether none of these helps that the set adds to the chosen edits is more than the amount.
+spec fn Helper.gives_at_most(self, amount: Int, chosen: [Edit], set: [Edit]) -> Bool {
+  every help in @helps {
+    if help.by.field == @field and set.has(help.by) and not chosen.has(help.by) {
+      help.amount <= amount
+    }
+  }
+}
+
+spec fn are_sways_of(bounds: [Bound], each: Edit, sways: [Sway]) -> Bool {
+  opaque
+  every sway in sways {
+    bounds.get(sway.bound) is some(bound) and sway.is_of(bound, each)
+  }
+}
+
+spec fn Sway.is_of(self, bound: Bound, each: Edit) -> Bool {
+  @shift.lift == bound.axis.lift_of([each])
+    and @shift.gain == bound.axis.gain_of([each])
+    and if @adder is some(at) {
+      bound.adders.get(at) is some(helper) and helper.field == each.field
+    }
+}
+
+// Whether this rules out neither the set, nor any of the edits that it adds to the chosen ones.
+spec fn Spare.suffices(self, bound: Bound, chosen: [Edit], set: [Edit]) -> Bool {
+  opaque
+  @total >= 0 and every each in set {
+    every sway: Sway {
+      if not chosen.has(each) and sway.is_of(bound, each) { @left_after(sway) >= 0 }
+    }
+  }
+}
+
+spec fn Spare.left_after(self, sway: Sway) -> Int {
+  forgone = if sway.adder is some(at) { @gains.get(at) else 0 } else { 0 }
+  @total - forgone + sway.shift.gain - @lift + (sway.shift.lift else @lift)
+}
+
+spec fn Axis.toward(self, amount: Int) -> Int {
+  if @is_floor { amount } else { -amount }
+}
+
+spec fn Axis.gain_of(self, set: [Edit]) -> Int { @toward(total_added(@field, effects_of(set))) }
+
+spec fn Axis.lift_of(self, set: [Edit]) -> Int? {
+  if set_by(@field, effects_of(set)) is some(:number(value)) {
+    @toward(value - @start)
+  } else {
+    none
+  }
 }

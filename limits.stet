@@ -1,6 +1,6 @@
 // Floors and ceilings on numbers, and which of them a set of edits breaks.
 
-import ./edits { Change, Edit, Effect, effects_of, is_result_of, last_set, total_added }
+import ./edits { Change, Edit, Effect, effects_of, is_result_of, last_set, set_by, total_added }
 import ./records { FieldError, Record, Value }
 
 // A value equal to a limit keeps it. If the field starts outside one, its starting value takes that
@@ -37,15 +37,22 @@ pub fn are_kept(record: Record, limits: Limits, chosen: [Edit]) -> Bool {
 // Returns the fields that these edits would leave outside their limits, in the record's order. It
 // doesn't make the record, so a set that overflows can still be passed over.
 pub fn broken_fields(record: Record, limits: Limits, chosen: [Edit]) -> List<Text> {
-  claim result == record.values.keys().filter(field => breaks(record, limits, chosen, field))
+  claim result == broken_by(record, limits, chosen)
 
   var broken = List<Text>()
   if limits.is_empty() { return broken }
 
   totals = totals_of(limits, chosen)
-  for field, before in record.values {
-    total = totals.get(field) else continue
-    if before is :number(start) and not total.keeps(limits[field], start) { broken.push(field) }
+  for at in 0..record.values.size {
+    invariant broken
+      == record.values.keys()[..at].filter(field => breaks(record, limits, chosen, field))
+
+    field = record.values.key_at(at)
+    is_broken = totals.get(field) is some(total)
+      and record.values.value_at(at) is :number(start)
+      and not total.keeps(limits[field], start)
+    prove is_broken == breaks(record, limits, chosen, field)
+    if is_broken { broken.push(field) }
   }
 
   broken
@@ -67,26 +74,56 @@ fn Total.keeps(self, limit: Limit, start: Int) -> Bool {
 
 // Returns a total for each limited field that the edits name.
 fn totals_of(limits: Limits, chosen: [Edit]) -> Map<Text, Total> {
+  claim are_totals_of(result, limits, effects_of(chosen))
+
   var totals = Map<Text, Total>()
-  for each in chosen {
+  for at, each in chosen {
+    invariant are_totals_of(totals, limits, effects_of(chosen[..at]))
+
+    spec done = effects_of(chosen[..at]) + [Effect { field: each.field, change: each.change }]
     add_to(edit totals, limits, each.field, each.change)
-    for effect in each.side_effects { add_to(edit totals, limits, effect.field, effect.change) }
+    for next, effect in each.side_effects {
+      invariant are_totals_of(totals, limits, done + each.side_effects[..next])
+
+      add_to(edit totals, limits, effect.field, effect.change)
+      prove done + each.side_effects[..next + 1]
+        == (done + each.side_effects[..next])
+          + [Effect { field: effect.field, change: effect.change }]
+    }
+
+    prove effects_of(chosen[..at + 1]) == done + each.side_effects
   }
 
   totals
 }
 
 fn add_to(edit totals: Map<Text, Total>, limits: Limits, field: Str, change: Change) {
+  claim every done: [Effect] {
+    if are_totals_of(old totals, limits, done) {
+      are_totals_of(totals, limits, done + [Effect { field, change }])
+    }
+  }
+
   if limits.has(field) { totals.get_or_insert(field, Total {}).add(change) }
 }
 
 pub fn total_of(field: Str, chosen: [Edit]) -> Total {
+  claim result.is_of(field, effects_of(chosen))
+
   var total = Total {}
-  for each in chosen {
+  for at, each in chosen {
+    invariant total.is_of(field, effects_of(chosen[..at]))
+
+    spec done = effects_of(chosen[..at]) + [Effect { field: each.field, change: each.change }]
     if each.field == field { total.add(each.change) }
-    for effect in each.side_effects {
+    for next, effect in each.side_effects {
+      invariant total.is_of(field, done + each.side_effects[..next])
+
       if effect.field == field { total.add(effect.change) }
+      prove done + each.side_effects[..next + 1] == (done + each.side_effects[..next]) + [effect]
     }
+
+    prove effects_of(chosen[..at + 1]) == done + each.side_effects
   }
 
   total
@@ -119,4 +156,37 @@ pub spec fn breaks(record: Record, limits: Limits, set: [Edit], field: Str) -> B
     and record.values.get(field) is some(:number(start))
     and not (last_set(field, :number(start), effects_of(set)) is :number(base)
       and limit.allows(start, base + total_added(field, effects_of(set))))
+}
+
+pub spec fn broken_by(record: Record, limits: Limits, set: [Edit]) -> [Text] {
+  record.values.keys().filter(field => breaks(record, limits, set, field))
+}
+
+pub spec fn Total.is_of(self, field: Str, effects: [Effect]) -> Bool {
+  @set_to == set_by(field, effects) and @added == total_added(field, effects)
+}
+
+spec fn are_totals_of(totals: Map<Text, Total>, limits: Limits, effects: [Effect]) -> Bool {
+  opaque
+  every field: Text {
+    match totals.get(field) {
+      some(total) => limits.has(field) and total.is_of(field, effects)
+      none => not limits.has(field) or Total {}.is_of(field, effects)
+    }
+  }
+}
+
+// A set keeps the limits just if the record that it makes is within them.
+pub proof fn result_is_within(record: Record, limits: Limits, set: [Edit], edited: Record) {
+  claim if is_result_of(record, effects_of(set), edited) {
+    keeps_limits(record, limits, set) == is_within_limits(record, limits, edited)
+  }
+
+  prove every field, limit in limits {
+    if is_result_of(record, effects_of(set), edited)
+        and record.values.get(field) is some(:number(start)) {
+      breaks(record, limits, set, field)
+        != (edited.values.get(field) is some(:number(value)) and limit.allows(start, value))
+    }
+  }
 }

@@ -13,8 +13,8 @@ import ./edits {
   Edit, Effort, are_among, are_compatible, are_fields_of, are_within, edited_fields, effort_of,
   go_together, part_is_no_dearer, total_effort,
 }
-import ./leeway { Leeway, Outlook, within_reach }
-import ./limits { Limits, keeps_limits }
+import ./leeway { Leeway, Outlook, is_sought, within_reach }
+import ./limits { Limits }
 import ./records { Record }
 
 pub type Queue {
@@ -36,10 +36,17 @@ fn comes_first(a: Entry, b: Entry) -> Bool {
 pub fn Queue.new(record: Record, limits: Limits, edits: [Edit]) -> Queue {
   claim result.is_valid() and are_among(result.by_effort, edits)
   claim every set: List<Edit> {
-    if set.size > 0 and are_among(set, edits) and are_compatible(set) { result.is_ahead(set) }
+    if set.size > 0 and is_sought(record, limits, edits, set) {
+      result.is_ahead(set) and result.leeway.covers(set)
+    }
   }
 
-  by_effort = within_reach(record, limits, edits.sorted_by(each => each.effort))
+  var by_effort = within_reach(record, limits, edits)
+  by_effort.sort_by(each => each.effort)
+  prove every set: List<Edit> {
+    if is_sought(record, limits, edits, set) { is_sought(record, limits, by_effort, set) }
+  }
+
   var queue = Queue {
     picks_by_field: index_by_field(by_effort),
     leeway: Leeway(record, limits, by_effort),
@@ -68,7 +75,7 @@ fn index_by_field(edits: [Edit]) -> Map<Text, List<Size>> {
 // turned some fields down, it has to turn down every list that includes them, in later calls too.
 // That lets a whole branch be skipped unseen.
 pub fn Queue.next(edit self, is_wanted: fn([Str]) -> Bool) -> List<Edit>? {
-  claim @by_effort == old @by_effort
+  claim @by_effort == old @by_effort and identical(@leeway, old @leeway)
   claim if (old self).is_valid() { @is_valid() }
   claim if result is some(next) {
     are_among(next, @by_effort) and is_wanted(edited_fields(next))
@@ -78,7 +85,10 @@ pub fn Queue.next(edit self, is_wanted: fn([Str]) -> Bool) -> List<Edit>? {
 
   // No set is passed over for a dearer one, and none is lost.
   claim every set: List<Edit> {
-    if (old self).is_valid() and (old self).is_ahead(set) and is_in_play(set, is_wanted) {
+    if (old self).is_valid()
+        and (old self).is_ahead(set)
+        and is_in_play(set, is_wanted)
+        and @leeway.covers(set) {
       result is some(next)
         and effort_of(next) <= effort_of(set)
         and (@is_ahead(set) or are_among(set, next) and are_among(next, set))
@@ -88,7 +98,10 @@ pub fn Queue.next(edit self, is_wanted: fn([Str]) -> Bool) -> List<Edit>? {
   while @pop_first() is some(entry) {
     invariant if (old self).is_valid() { @is_valid() }
     invariant every set: List<Edit> {
-      if (old self).is_valid() and (old self).is_ahead(set) and is_in_play(set, is_wanted) {
+      if (old self).is_valid()
+          and (old self).is_ahead(set)
+          and is_in_play(set, is_wanted)
+          and @leeway.covers(set) {
         @is_ahead(set)
       }
     }
@@ -121,7 +134,7 @@ pub fn Queue.next(edit self, is_wanted: fn([Str]) -> Bool) -> List<Edit>? {
 }
 
 fn Queue.pop_first(edit self) -> Entry? {
-  claim @by_effort == old @by_effort
+  claim @by_effort == old @by_effort and identical(@leeway, old @leeway)
   claim if (old self).is_valid() { @is_valid() }
   claim if (old self).is_valid() and result is some(entry) { entry.is_sound(@by_effort) }
   claim every set: List<Edit> {
@@ -159,23 +172,38 @@ fn Queue.push_extended(
     @is_valid()
   }
 
-  claim @by_effort == old @by_effort
+  claim @by_effort == old @by_effort and identical(@leeway, old @leeway)
   claim every set: List<Edit> {
     if (old self).is_ahead(set) { @is_ahead(set) }
   }
 
   claim every set: List<Edit> {
     if (old self).is_valid()
+        and are_compatible(chosen)
         and can_grow(@by_effort, chosen, from, set)
-        and is_in_play(set, is_wanted) {
+        and is_in_play(set, is_wanted)
+        and @leeway.covers(set) {
       @is_ahead(set)
+    }
+  }
+
+  claim every set: List<Edit> {
+    if are_compatible(chosen)
+        and are_among(chosen, set)
+        and is_in_play(set, is_wanted)
+        and @leeway.covers(set) {
+      result
     }
   }
 
   outlook = @leeway.after(chosen, is_wanted) else return false
   pick = @first_fit(chosen, outlook, from, is_wanted) else return true
   prove every set: List<Edit> {
-    if @is_valid() and can_grow(@by_effort, chosen, from, set) and is_in_play(set, is_wanted) {
+    if @is_valid()
+        and are_compatible(chosen)
+        and can_grow(@by_effort, chosen, from, set)
+        and is_in_play(set, is_wanted)
+        and @leeway.covers(set) {
       can_grow(@by_effort, chosen, pick, set)
     }
   }
@@ -204,7 +232,7 @@ fn Queue.first_fit(
   spec is_indexed = is_index_of(@picks_by_field, @by_effort)
   claim if is_indexed {
     every at in from..(result else @by_effort.size) {
-      is_ruled_out(chosen, @by_effort[at], is_wanted)
+      @is_passed_over(chosen, outlook, at, is_wanted)
     }
   }
 
@@ -217,7 +245,7 @@ fn Queue.first_fit(
   for field, picks in @picks_by_field {
     invariant if is_indexed {
       every at in from..first {
-        _rest.has(@by_effort[at].field) or is_ruled_out(chosen, @by_effort[at], is_wanted)
+        _rest.has(@by_effort[at].field) or @is_passed_over(chosen, outlook, at, is_wanted)
       }
     }
 
@@ -239,7 +267,7 @@ fn Queue.first_fit_among(
   claim if result is some(pick) { picks.has(pick) and can_join(@by_effort, chosen, pick) }
   claim if picks.is_sorted() {
     every pick in picks {
-      result is some(first) and first <= pick or is_ruled_out(chosen, @by_effort[pick], is_wanted)
+      result is some(first) and first <= pick or @is_passed_over(chosen, outlook, pick, is_wanted)
     }
   }
 
@@ -296,6 +324,7 @@ pub fn fits(chosen: [Edit], extra: Edit, is_wanted: fn([Str]) -> Bool) -> Bool {
 // their entries, as the proof of "cheapest" does.
 pub spec fn Queue.is_valid(self) -> Bool {
   is_by_effort(@by_effort)
+    and @leeway.edits == @by_effort
     and is_index_of(@picks_by_field, @by_effort)
     and is_heap(@waiting.items(), comes_first)
     and every entry in @waiting.items() { entry.is_sound(@by_effort) }
@@ -333,6 +362,17 @@ spec fn is_ruled_out(chosen: [Edit], extra: Edit, is_wanted: fn([Str]) -> Bool) 
   chosen.has(extra) or every set: List<Edit> {
     not (is_in_play(set, is_wanted) and are_among(chosen, set) and set.has(extra))
   }
+}
+
+spec fn Queue.is_passed_over(
+  self,
+  chosen: [Edit],
+  outlook: Outlook,
+  pick: Int,
+  is_wanted: fn([Str]) -> Bool,
+) -> Bool {
+  @by_effort.get(pick) is some(extra) and is_ruled_out(chosen, extra, is_wanted)
+    or not @leeway.is_afforded(outlook, pick)
 }
 
 spec fn Entry.is_sound(self, by_effort: [Edit]) -> Bool {

@@ -10,13 +10,13 @@ import ./edits {
   effort_of, is_result_of, part_is_no_dearer,
 }
 import ./guesses { guess }
-import ./limits as limiting { Limits, are_kept, is_within_limits, keeps_limits }
+import ./limits as limiting { Limits, are_kept, is_within_limits, keeps_limits, result_is_within }
 import ./queue { Queue }
 import ./records
 import ./rules { open_edits_obey }
 import ./suggestions { are_differences, are_in_order, are_needed_for, marked_come_first }
 import ./trials {
-  Budget, OutOfTests, has_verdict, is_just_enough, passes, run_test, strip, was_judged,
+  Budget, OutOfTests, has_verdict, is_just_enough, passes, run_test, strip, has_passed,
 }
 
 pub type Record = records.Record
@@ -62,6 +62,13 @@ pub fn suggest<E>(
 
   // These hold whatever the test does.
   claim run_test.calls.size <= options.max_tests
+  claim before run_test(edited, _) { is_within_limits(record, limits, edited) }
+  claim if succeeds {
+    every suggestion in listed(result) { is_within_limits(record, limits, suggestion.record) }
+  } by {
+    result_is_within(record, limits, suggestion.edits, suggestion.record)
+  }
+
   claim if succeeds { all_made_from(record, limits, allowed.edits, listed(result)) }
   claim if succeeds {
     every suggestion in listed(result) { was_accepted(suggestion.record) }
@@ -149,6 +156,7 @@ fn add_cheapest<E>(
 ) -> Bool fails E | FieldError | OutOfTests {
   claim run_test.calls.size <= old budget.tests_left - budget.tests_left
   claim run_test.calls.size <= old budget.tests_left
+  claim before run_test(edited, _) { is_within_limits(record, limits, edited) }
   claim if options.variety.are_different(old found) { options.variety.are_different(found) }
   claim every suggestion in found {
     was_accepted(suggestion.record) or any earlier in old found { identical(earlier, suggestion) }
@@ -196,7 +204,7 @@ fn add_cheapest<E>(
     invariant if is_fresh {
       every set: List<Edit> {
         if would_do(record, limits, open, options.variety, found, set, accepts) {
-          sets.is_ahead(set)
+          sets.is_ahead(set) and sets.leeway.covers(set)
         }
       }
     }
@@ -257,6 +265,7 @@ fn add_guesses<E>(
   claim if options.variety.are_different(old found) { options.variety.are_different(found) }
   claim run_test.calls.size <= old budget.tests_left - budget.tests_left
   claim run_test.calls.size <= old budget.tests_left
+  claim before run_test(edited, _) { is_within_limits(record, limits, edited) }
   claim every suggestion in found {
     was_accepted(suggestion.record) or any earlier in old found { identical(earlier, suggestion) }
   }
@@ -309,8 +318,8 @@ pub spec fn listed(outcome: Outcome) -> [Suggestion] {
   }
 }
 
-// Each suggestion has edits that were offered and go together, the record that they make, what that
-// changes, the limits that need each edit, and their total.
+// Each suggestion has edits that were offered, go together and keep the limits, the record that
+// they make, what that changes, the limits that need each edit, and their total.
 pub spec fn all_made_from(
   record: Record,
   limits: Limits,
@@ -320,6 +329,7 @@ pub spec fn all_made_from(
   every suggestion in found {
     are_among(suggestion.edits, offered)
       and are_compatible(suggestion.edits)
+      and keeps_limits(record, limits, suggestion.edits)
       and is_result_of(record, effects_of(suggestion.edits), suggestion.record)
       and are_differences(record, suggestion.record, suggestion.differences)
       and are_needed_for(record, limits, suggestion.edits, suggestion.needed_for)

@@ -6,7 +6,7 @@ import ./edits {
   Edit, Effort, apply, are_fields_of, are_within, edited_fields, effects_of, is_result_of,
   total_effort,
 }
-import ./limits { Limits, breaks, broken_fields }
+import ./limits { Limits, broken_by, broken_fields }
 import ./records { FieldError, Record, Value }
 
 pub data Difference { field: Text, before: Value, after: Value }
@@ -175,10 +175,8 @@ pub spec fn are_needed_for(
   fields: [List<Text>],
 ) -> Bool {
   opaque
-  fields.size == edits.size and every at in 0..edits.size {
-    fields[at]
-      == record.values.keys().filter(field => breaks(record, limits, edits.without(at), field))
-  }
+  fields.size == edits.size
+    and every at in 0..edits.size { fields[at] == broken_by(record, limits, edits.without(at)) }
 }
 
 pub spec fn Variety.are_different(self, suggestions: [Suggestion]) -> Bool {

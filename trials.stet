@@ -1,7 +1,7 @@
 // Runs the caller's test on edited records, within a budget, and strips needless edits by it.
 
 import ./edits { Edit, apply, are_among, are_compatible }
-import ./limits { Limits, are_kept, is_within_limits, keeps_limits }
+import ./limits { Limits, are_kept, is_within_limits, keeps_limits, result_is_within }
 import ./records { FieldError, Record }
 
 pub data Budget { tests_left: Size, passed_over: Size = 0 }
@@ -23,11 +23,13 @@ pub fn passes<E>(
   accepts: fn(Record) -> Bool fails E | FieldError,
 ) -> Bool fails E | FieldError | OutOfTests {
   claim if succeeds { has_verdict(record, limits, chosen, accepts, result) }
-  claim if succeeds and result { was_judged(record, chosen, true) }
+  claim if succeeds and keeps_limits(record, limits, chosen) { was_judged(record, chosen, result) }
+  claim if succeeds and result { has_passed(record, limits, chosen) }
 
   // Each run is paid for, and the budget holds at every run, even if the test then panics.
   claim run_test.calls.size <= old budget.tests_left - budget.tests_left
   claim run_test.calls.size <= old budget.tests_left
+  claim before run_test(edited, _) { is_within_limits(record, limits, edited) }
 
   if not are_kept(record, limits, chosen) {
     budget.passed_over += 1
@@ -36,7 +38,9 @@ pub fn passes<E>(
 
   if budget.tests_left == 0 { fail OutOfTests {} }
   budget.tests_left -= 1
-  run_test(apply(record, chosen), accepts)
+  edited = apply(record, chosen)
+  proof result_is_within(record, limits, chosen, edited)
+  run_test(edited, accepts)
 }
 
 // This is the only place where the caller's test is run, so that claims can count the runs.
@@ -56,9 +60,10 @@ pub fn strip<E>(
 ) -> List<Edit> fails E | FieldError | OutOfTests {
   claim run_test.calls.size <= old budget.tests_left - budget.tests_left
   claim run_test.calls.size <= old budget.tests_left
+  claim before run_test(edited, _) { is_within_limits(record, limits, edited) }
   claim if succeeds { are_among(result, old chosen) }
   claim if succeeds and (old chosen).size > 0 { result.size > 0 }
-  claim if succeeds { result == old chosen or was_judged(record, result, true) }
+  claim if succeeds { result == old chosen or has_passed(record, limits, result) }
   claim if succeeds and are_compatible(old chosen) { are_compatible(result) }
   claim if succeeds
       and has_verdict(record, limits, [], accepts, false)
@@ -69,8 +74,11 @@ pub fn strip<E>(
   // An edit may only have been needed to make up for one that's since been dropped. So it takes a
   // whole pass that drops nothing to show that all of them are needed.
   loop {
+    invariant run_test.calls.size <= old budget.tests_left - budget.tests_left
+
     size = chosen.size
     for at in reverse 0..size {
+      invariant run_test.calls.size <= old budget.tests_left - budget.tests_left
       invariant at <= chosen.size <= size
       invariant if has_verdict(record, limits, old chosen, accepts, true) {
         has_verdict(record, limits, chosen, accepts, true)
@@ -136,4 +144,8 @@ pub spec fn was_judged(record: Record, chosen: [Edit], verdict: Bool) -> Bool {
   any run_test(edited, _) returned answer {
     answer == verdict and apply(record, chosen) returns made and identical(edited, made)
   }
+}
+
+pub spec fn has_passed(record: Record, limits: Limits, chosen: [Edit]) -> Bool {
+  keeps_limits(record, limits, chosen) and was_judged(record, chosen, true)
 }
