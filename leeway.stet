@@ -5,8 +5,8 @@
 part proofs/leeway
 
 import ./edits {
-  Edit, added_by_each, agree, are_among, are_compatible, are_consistent, effects_of, effects_of_one,
-  set_by, total_added,
+  Edit, agree, are_among, are_compatible, are_consistent, effects_of, effects_of_one, set_by,
+  total_added,
 }
 import ./limits { Limits, breaks, keeps_limits, total_of }
 import ./queue { has_room, is_in_play }
@@ -105,10 +105,6 @@ fn Bound.new(take axis: Axis, limit: Int, edits: [Edit]) -> Bound {
 
   shifts = edits.map(each => axis.shift([each]))
   (gains, lifts) = (shifts.map(shift => shift.gain), shifts.map(shift => shift.lift else 0))
-  prove every at, each in edits {
-    gains[at] == axis.gain_of([each]) and lifts[at] == (axis.lift_of([each]) else 0)
-  }
-
   Bound {
     slack: max(0, axis.inward(i128(axis.start) - limit)),
     ample: spread(gains) + spread(lifts),
@@ -139,14 +135,7 @@ fn helpers_of(edits: [Edit], amounts: [i128]) -> List<Helper> {
     }
   }
 
-  helpers = by_field.keys().map(field => Helper(field, by_field[field]))
-  prove every field, helps in by_field {
-    any helper in helpers {
-      helper.field == field and every help in helps { helper.helps.has(help) }
-    }
-  }
-
-  helpers
+  by_field.keys().map(field => Helper(field, by_field[field]))
 }
 
 fn Helper.new(field: Str, helps: [Help]) -> Helper {
@@ -165,8 +154,6 @@ fn sways_of(bounds: [Bound], each: Edit) -> List<Sway> {
 
   alone = [each]
   for at, bound in bounds {
-    invariant are_sways_of(bounds, each, sways)
-
     shift = bound.axis.shift(alone)
     adder = bound.adders.find_where(helper => helper.field == each.field)
     if shift.gain != 0 or shift.lift is not none or adder is not none {
@@ -199,14 +186,6 @@ pub fn Leeway.after(self, chosen: [Edit], is_wanted: fn([Str]) -> Bool) -> Outlo
   }
 
   spares = @bounds.map(bound => bound.spare(chosen, is_wanted))
-  prove every set: List<Edit> {
-    every at, bound in @bounds {
-      if @covers(set) and is_grown_from(set, chosen, is_wanted) and spares[at] is some(spare) {
-        spare.suffices(bound, chosen, set)
-      }
-    }
-  }
-
   if spares.any(each => each is some(spare) and spare.total < 0) { return none }
   Outlook { spares }
 }
@@ -238,7 +217,6 @@ fn Bound.spare(self, chosen: [Edit], is_wanted: fn([Str]) -> Bool) -> Spare? {
   var total = @slack + shift.gain + lift, gains = List<i128>()
   for at, helper in @adders {
     invariant gains.size == at and total == @slack + shift.gain + lift + gains.sum()
-    invariant every gain in gains { gain >= 0 }
     invariant every set: List<Edit> {
       every done in 0..at {
         if is_grown_from(set, chosen, is_wanted) and @adders[done].is_ranked() {
@@ -283,18 +261,7 @@ fn Bound.best_lift(self, chosen: [Edit], is_wanted: fn([Str]) -> Bool) -> i128 {
   }
 
   var best: i128 = 0
-  for at, helper in @setters {
-    invariant best >= 0
-    invariant every set: List<Edit> {
-      every done in 0..at {
-        if is_grown_from(set, chosen, is_wanted) and @setters[done].is_ranked() {
-          @setters[done].gives_at_most(best, chosen, set)
-        }
-      }
-    }
-
-    best = max(best, helper.best(chosen, is_wanted))
-  }
+  for helper in @setters { best = max(best, helper.best(chosen, is_wanted)) }
 
   best
 }

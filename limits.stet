@@ -120,10 +120,7 @@ pub fn total_of(field: Str, chosen: [Edit]) -> Total {
       invariant total.is_of(field, done + each.side_effects[..next])
 
       if effect.field == field { total.add(effect.change) }
-      prove done + each.side_effects[..next + 1] == (done + each.side_effects[..next]) + [effect]
     }
-
-    prove effects_of(chosen[..at + 1]) == done + each.side_effects
   }
 
   total

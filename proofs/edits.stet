@@ -51,7 +51,7 @@ proof fn same_is_added(field: Str, a: [Edit], b: [Edit]) {
   permutation_sum(a, b, each => total_added(field, effects_of_one(each)))
 }
 
-pub proof fn added_by_each(field: Str, chosen: [Edit]) {
+proof fn added_by_each(field: Str, chosen: [Edit]) {
   claim total_added(field, effects_of(chosen))
     == chosen.sum(each => total_added(field, effects_of_one(each)))
 }

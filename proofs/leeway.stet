@@ -12,7 +12,6 @@ proof fn best_case_suffices(bound: Bound, spare: Spare, chosen: [Edit], set: [Ed
   require every at, helper in bound.adders { helper.gives_at_most(spare.gains[at], chosen, set) }
   claim spare.suffices(bound, chosen, set)
 
-  prove bound.knows(set)
   prove every each in set {
     if not chosen.has(each) { is_matched(bound, spare.gains, each) }
   } by {
@@ -49,12 +48,7 @@ proof fn one_more_is_afforded(
   claim spare.left_after(sway) >= 0
 
   lift_stands(bound.axis, [each], set)
-  prove bound.axis.gain_of(chosen + [each])
-      == bound.axis.gain_of(chosen) + bound.axis.gain_of([each]) by {
-    gain_of_joined(bound.axis, chosen, [each])
-  }
 
-  prove are_compatible(chosen + [each])
   prove every other in set { other == each or other.field != each.field }
   if sway.adder is some(at) {
     gain_is_at_most(bound, spare.gains.with_item_at(at, 0), chosen + [each], set)
@@ -84,12 +78,6 @@ proof fn help_is_matched(bound: Bound, gains: [i128], chosen: [Edit], set: [Edit
     not chosen.has(each),
     has_help(bound.adders, each, bound.axis.gain_of([each]))
   claim is_matched(bound, gains, each)
-
-  spec gain = bound.axis.gain_of([each])
-  if bound.adders.find_where(helper => helper.lists(each, gain)) is some(at) {
-    prove bound.adders[at].gives_at_most(gains[at], chosen, set)
-    prove bound.adders[at].field == each.field and gain <= gains[at]
-  }
 }
 
 // A set has one edit for a field, so each of the gains is used up at most once.
@@ -102,8 +90,6 @@ proof fn gain_is_at_most(bound: Bound, gains: [i128], chosen: [Edit], set: [Edit
   if set.last() is some(last) {
     spec rest = set[..set.size - 1]
     spec gain = bound.axis.gain_of([last])
-    gain_of_joined(bound.axis, rest, [last])
-    prove set == rest + [last]
     prove every each in rest { each.field != last.field }
     if chosen.find(last) is some(at) {
       gain_without(bound.axis, chosen, at)
@@ -117,27 +103,12 @@ proof fn gain_is_at_most(bound: Bound, gains: [i128], chosen: [Edit], set: [Edit
       prove gain <= 0
       gain_is_at_most(bound, gains, chosen, rest)
     }
-  } else {
-    prove chosen.size == 0
-    prove gains.sum() >= 0
   }
-}
-
-proof fn gain_of_joined(axis: Axis, a: [Edit], b: [Edit]) {
-  claim axis.gain_of(a + b) == axis.gain_of(a) + axis.gain_of(b)
-
-  added_by_each(axis.field, a)
-  added_by_each(axis.field, b)
-  added_by_each(axis.field, a + b)
 }
 
 proof fn gain_without(axis: Axis, set: [Edit], at: Int) {
   require 0 <= at < set.size
   claim axis.gain_of(set) == axis.gain_of(set.without(at)) + axis.gain_of([set[at]])
-
-  added_by_each(axis.field, set)
-  added_by_each(axis.field, set.without(at))
-  added_by_each(axis.field, [set[at]])
 }
 
 // Once some of a set's edits set the field, the others can only agree.
@@ -159,9 +130,6 @@ proof fn lift_has_a_setter(axis: Axis, set: [Edit]) {
     prove any each in set {
       any x in effects_of_one(each) { x.field == axis.field and x.change == :set(value) }
     }
-
-    prove every each in set { effects_of([each]) == effects_of_one(each) }
-    prove any each in set { set_by(axis.field, effects_of([each])) == value }
   }
 }
 
@@ -177,7 +145,6 @@ proof fn lift_is_at_most(bound: Bound, chosen: [Edit], set: [Edit], lift: Int) {
 
   lift_stands(bound.axis, chosen, set)
   lift_has_a_setter(bound.axis, set)
-  prove bound.knows(set)
   prove every each in set {
     if bound.axis.lift_of(chosen) is none and not chosen.has(each) {
       (bound.axis.lift_of([each]) else 0) <= lift
