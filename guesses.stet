@@ -15,7 +15,7 @@ import ./limits { Limits, are_kept, is_within_limits }
 import ./queue { fits, is_among_wanted }
 import ./records { FieldError, Record }
 import ./trials {
-  Budget, OutOfTests, has_verdict, is_just_enough, passes, run_test, strip, has_passed,
+  Budget, OutOfTests, has_passed, has_verdict, is_just_enough, passes, run_test, strip,
 }
 
 // The edits of one field, cheapest first.

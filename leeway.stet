@@ -8,7 +8,7 @@ import ./edits {
   Edit, agree, are_among, are_compatible, are_consistent, effects_of, effects_of_one, set_by,
   total_added,
 }
-import ./limits { Limits, breaks, keeps_limits, total_of }
+import ./limits { Limits, keeps_limits, total_of }
 import ./queue { has_room, is_in_play }
 import ./records { Record }
 

@@ -16,7 +16,7 @@ import ./records
 import ./rules { open_edits_obey }
 import ./suggestions { are_differences, are_in_order, are_needed_for, marked_come_first }
 import ./trials {
-  Budget, OutOfTests, has_verdict, is_just_enough, passes, run_test, strip, has_passed,
+  Budget, OutOfTests, has_passed, has_verdict, is_just_enough, passes, run_test, strip,
 }
 
 pub type Record = records.Record

@@ -359,3 +359,32 @@ fn is_advised(seed: Int) -> Bool {
 test "with tight savings and 100 runs, nearly every applicant who has an answer is given one" {
   expect List.filled_by(100, is_advised).count(is_given => is_given) >= 95
 }
+
+type FewChanges = List<(Bool, Int)> where it.size <= 5
+
+test "limits hold for numbers of any size, and the worst that can happen is an overflow" (
+  start: Int,
+  a: Int,
+  b: Int,
+  changes: FewChanges,
+) {
+  fields = numbered(changes.size)
+  edits = List.filled_by(changes.size, i => {
+    (is_set, amount) = changes[i]
+    rescue(fields[i], [if is_set { setting("balance", amount) } else { adding("balance", amount) }])
+  })
+
+  _ = search_balance(
+    fields,
+    start,
+    Limit { floor: min(a, b), ceiling: max(a, b) },
+    edits,
+    edited => {
+      expect min(start, min(a, b)) <= edited.number("balance") <= max(start, max(a, b))
+      false
+    },
+    Options { max_tests: each(2, 100) },
+  ) catch :overflow(field) {
+    expect field == "balance"
+  }
+}
