@@ -21,7 +21,8 @@ None.
 - A limit has to be on a number that the record has, with its floor no higher than its ceiling. It needs no direction unless an edit names the field.
 - For each of its edits, a suggestion names the fields that would break a limit without that edit, in the record's order. They aren't printed.
 - Passing over a set that breaks a limit uses no run of the test. A search that has passed over too many gives up, and is cut short, but sets that overshoot where no edit could bring the field back never count toward that.
-- Guesses are fitted to the limits before they're tried.
+- An edit only counts as able to bring a field back if it could join the set: it's open, it's of a field that the set doesn't edit, it contradicts none of the set's edits, and the earlier suggestions leave room for it.
+- Guesses are fitted to the limits before they're tried. If the ordered search gives up, they get all the runs that it left.
 - A guess's effort has no bound. With fewer than about two tests for each field there may be no guess at all, since an accepted set is dropped if the tests run out while it's being stripped.
 - When edits change the same field, a `set` comes first, and what the others add goes on top of it.
 - Two edits that would set one field to different values are never suggested together.

@@ -57,13 +57,14 @@ It prints:
     Change thickness from 17 to 19, grams from 3000 to 3360 (effort 4)
     Change wood from pine to oak, grams from 3000 to 3900 (effort 7)
 
-demo/main.stet does the same for a refused loan.
+demo/main.stet does the same for a refused loan, with a floor on savings.
 
 ## What you give it
 - **A record** of `:number`, `:word` and `:flag` values. Numbers are whole, so count cents or millimeters. Your test reads them with `number(field)`, `word(field)` and `flag(field)`.
 - **Edits.** Each one will `:set` its field or `:add` to it, and has an effort of 0 or more, any side effects on other fields, and a `label` of your own if you like. A suggestion has at most one edit for each field. `steps` makes the edits for an amount that can be added several times.
 - **A direction** for each field that an edit or a side effect names: `:locked`, `:up`, `:down`, `:free`, or for words that only move forward, `:along(["school", "bachelor", "master"])`. For a flag, `:up` means from false to true. An edit is left out if it or a side effect would go against a direction, or if its field already has that value. `rules.open_edits(record)` lists those that remain.
-- **A test,** which should always give the same verdict on the same record. It may use ports, and if it fails, `suggest` stops with its failure. If some records can't exist, such as one with negative savings, have it refuse them.
+- **Limits,** if some records can't exist, such as one with negative savings. See below.
+- **A test,** which should always give the same verdict on the same record. It may use ports, and if it fails, `suggest` stops with its failure.
 
 A misspelled field or a value of the wrong kind fails with a `FieldError`, whether it's in your rules or your test reads it. So does the whole search, if a set of edits that's tried takes a number past the range of an Int. Catch it as in `suggest(shelf, rules, passes) catch e { … }`, or by `catch FieldError(e)` if your test has failures of its own.
 
@@ -75,46 +76,70 @@ A misspelled field or a value of the wrong kind fails with a `FieldError`, wheth
 | `variety` | `:separate` | With `:separate`, no two suggestions edit the same field. With `:overlapping`, each leaves alone at least one field of each one before it, which suits a test that always needs some field changed. Side effects may overlap in both. |
 | `max_tests` | 100,000 | How many times your test may be run. Lower it for a slow test. |
 
+## Limits
+Any number can have a floor, a ceiling or both. Import `Limit`, and give them in the rules:
+
+```stet
+rules = Rules {
+  directions,
+  edits,
+  limits: Map.of_pairs([
+    ("savings", Limit { floor: 0 }),
+    ("hours", Limit { floor: 10, ceiling: 48 }),
+  ]),
+}
+```
+
+- Your test is never run on a record that breaks a limit, and passing over one uses none of `max_tests`. A value equal to a limit keeps it.
+- Limits bind the record that a whole set of edits makes, side effects included, so selling a car can pay for a repayment that savings alone can't. `open_edits` still lists an edit that breaks a limit by itself.
+- If a field starts outside a limit, its starting value takes that limit's place: it may stay or improve, but never end further out. Its other limit still applies.
+- A limit on a field that the record lacks fails with `:missing`, one on a word or a flag with `:wrong_kind`, and a floor above its ceiling with `:floor_above_ceiling`, all before your test is run. A field that no edit names needs no direction.
+
+Sets that overshoot, where no edit that could join them would bring the field back, never keep a search from finishing. Other sets that break a limit have to be passed over one by one. The ordered search gives up after 50,000 of those, and each guess after 5,000, plus one for each run of your test that it has made. The outcome is then `:cut_short`, perhaps with runs to spare.
+
+Guesses are lowered to fit the limits before they're tried. On ten fields that all draw on tight savings, with 100 runs and a test that wants 85% of the best score that's affordable, 198 of 200 applicants got a suggestion. At 95%, 156 did. A balance that has to come out exactly makes guesses hard to improve, and one was five times the optimum.
+
 ## What you get
 | Outcome | What it means |
 |-|-|
 | `:already_accepted` | The record passes as it is. |
-| `:found(suggestions)` | As many as you asked for, or else until no other differs enough from them. The first is the cheapest there is, and each later one is the cheapest that differs enough from those before it. |
-| `:impossible` | Every allowed set of edits was refused. |
-| `:cut_short(suggestions)` | Half of `max_tests` wasn't enough to try the sets in order, so the rest went on guesses. The list may be empty. A guess is accepted and has no needless edit, but something cheaper may exist. |
+| `:found(suggestions)` | As many as you asked for, or else until no other differs enough from them. The first is the cheapest that keeps the limits, and each later one is the cheapest that differs enough from those before it. |
+| `:impossible` | Every allowed set of edits was refused, or breaks a limit. |
+| `:cut_short(suggestions)` | Half of `max_tests` wasn't enough to try the sets in order, or too many of them broke a limit, so the rest went on guesses. The list may be empty. A guess is accepted and has no needless edit, but something cheaper may exist. |
 
-Suggestions come cheapest first. Each has its `edits`, their total `effort`, the `record` that was accepted, its `differences` from yours with side effects included, and `is_cheapest`, which is false for a guess.
+Suggestions come cheapest first. Each has its `edits`, their total `effort`, the `record` that was accepted, its `differences` from yours with side effects included, and `is_cheapest`, which is false for a guess. Without any one of its edits, the test refuses or a limit is broken. `needed_for[i]` lists the fields that would break a limit without `edits[i]`, in the record's order, so that you can explain why the car must go.
 
-With a quick test and the default options, a search of 100 fields with 20 steps each takes under a second and 10 MB. On a weighted sum of that size, the best guess was within 2% of the optimum, but with 1,000 fields it was three times the optimum. One suggestion and a million tests brought that within 1%, in half a minute.
+With a quick test and the default options, a search of 100 fields with 20 steps each takes under a second and 10 MB. On a weighted sum of that size, the best guess was within 2% of the optimum, but with 1,000 fields it was three times the optimum. One suggestion and a million tests brought that within 1%, in half a minute. With limits that most sets break, the 100 fields take up to about 4 seconds, or 7 if every edit draws on ten limited fields.
 
-The time for each run of the test grows with the number of fields, and hardly at all with the number of steps. It does grow with the steps whose side effects contradict another edit's: two fields of 20,000 such steps took 7 seconds. So did finding 700 suggestions that overlap. Memory grows with `max_tests`, to about 600 MB at ten million.
+The time for each run of the test grows with the number of fields, and hardly at all with the number of steps. It does grow with the steps whose side effects contradict another edit's: two fields of 20,000 such steps took 7 seconds. So did finding 700 suggestions that overlap. It also grows with the steps that are too small to pay for another edit: 20,000 steps of borrowing for as many of spending took up to 6 seconds, and 100,000 up to two minutes. Memory grows with `max_tests`, to about 600 MB at ten million.
 
 ## What's proved
 These hold whatever your test does, of guesses too:
 - Your test is run at most `max_tests` times, even in a search that fails.
 - It was really run on each suggestion's record, and accepted it.
-- A suggestion's edits are ones that you allowed, with one edit for a field and no field set to two values. Its record is the one that they make, its `differences` are just the fields that changed, and its effort is their total.
+- It's never run on a record that breaks a limit, and no suggestion's record breaks one.
+- A suggestion's edits are ones that you allowed, with one edit for a field and no field set to two values. Its record is the one that they make, its `differences` are just the fields that changed, and its effort is their total. Its `needed_for` has just the fields that would break a limit without each edit, in the record's order.
 - No locked field has changed, and no one-way field has moved backward, even by a side effect.
 - There are at most `max_suggestions`, and each differs from those before it, as `variety` says. `:found` has at least one, and all of them are marked `is_cheapest`.
 
 These are proved for a test whose verdict depends only on the record, and which edits nothing and uses no ports:
 - The outcome is `:already_accepted` exactly when the test accepts the record as it is.
-- The test refuses each suggestion with any one edit dropped.
+- With any one edit dropped, a suggestion is refused or breaks a limit.
 - If a suggestion is marked `is_cheapest`, the test accepts no cheaper set of allowed edits that differs enough from the suggestions before it. That holds in a search that's cut short too.
 - `:impossible` means that it accepts no allowed set. If `:found` has fewer than you asked for, it accepts none that differs enough from them.
 - Suggestions come in order of effort.
 
-An allowed set is any of your edits, in any order, that each change their field and keep to the directions, and that don't clash. `open_edits` is proved to list exactly the edits that such a set can have.
+An allowed set is any of your edits, in any order, that each change their field and keep to the directions, that don't clash, and that together keep the limits. `open_edits` is proved to list exactly the edits that change their field and keep to the directions.
 
 ### Where the proofs stop
 - They don't say that a search finishes. One that always failed, or always returned `:cut_short([])`, would keep every rule above. Nor do they say that it ends or never panics. Indexes and sums that aren't proved safe are checked at run time.
-- The first two rules are about calls of `run_test`, in trials.stet. That it calls your test just once and hands back the verdict, and that nothing else calls your test, is only tested.
+- The first three rules are about calls of `run_test`, in trials.stet. That it calls your test just once and hands back the verdict, and that nothing else calls your test, is only tested.
 - Stet proves a function for the closures that it's given, so proved.stet gives `suggest` two that stand for all others. One accepts any list of records, and one answers at random.
 - The proofs take two records to be the same if they have the same fields and values in the same order, and they assume Stet's own library.
 
 ### What's only tested
-tests/model.tests compares searches with a model that tries every subset, on drawn records of numbers, words and flags with every kind of direction. It checks the rules above for a test that keeps a list of its runs, and also that:
+tests/model.tests compares searches with a model that tries every subset, on drawn records of numbers, words and flags with every kind of direction, and with and without limits. It checks the rules above for a test that keeps a list of its runs, and also that:
 - a small search with enough tests finishes, and sound rules aren't refused
-- the test is only run on records that an allowed set makes, and was really run on each suggestion with an edit dropped.
+- the test is only run on records that an allowed set makes, and was really run on each suggestion with an edit dropped, unless that breaks a limit.
 
-Example tests cover `steps`, the defaults, how the tests are split between the ordered search and guesses, that guesses are found, may overlap and are repeatable, and the failures and how to catch them. The order of sets that tie is tested on drawn edits, a word listed twice on drawn directions, and the best guess's share of the tests on drawn searches. test/large.stet measures guesses against the true optimum, and test/growth.stet times large searches against small ones.
+Example tests cover `steps`, the defaults, how the tests are split between the ordered search and guesses, that guesses are found, may overlap and are repeatable, and the failures and how to catch them. The order of sets that tie is tested on drawn edits, a word listed twice on drawn directions, and the best guess's share of the tests on drawn searches. tests/limits.tests covers mistakes in limits, that passing over a set uses no run, that sets which overshoot don't keep a search from finishing, that a search gives up, and that guesses make use of the limits. test/large.stet measures guesses against the true optimum, test/growth.stet times large searches against small ones, and test/tight.stet times those where most sets break a limit.
