@@ -388,3 +388,11 @@ test "limits hold for numbers of any size, and the worst that can happen is an o
     expect field == "balance"
   }
 }
+
+test "a set that keeps its limits but overflows on the way fails the search" {
+  edits = [rescue("in", [adding("balance", 5)]), rescue("out", [adding("balance", -5)])]
+  full = Limit { floor: Int.max_value(), ceiling: Int.max_value() }
+  expect search_balance(["in", "out"], Int.max_value(), full, edits, _ => false) fails :overflow(
+    "balance"
+  )
+}
