@@ -1,17 +1,20 @@
 # Notes
 
 ## Open questions about the spec
-None.
+1. Should a plan that works come back whole, even if some of its edits are needless? The ticket on plans hands the plan back as a suggestion, but SPEC.md and rule 4 say that no suggestion has a needless edit, and the ticket doesn't lift that. So for now such a plan still works, and its suggestion has only the edits that are needed. That takes more runs of the test, all on parts of the plan.
+2. If the record passes as it is, should a plan that overflows still fail? For now it's already accepted, as in a search, since the plan's record is never made.
 
 ## Rules that must always hold
 1. If I make a suggestion's edits, I get a record that the test was really run on, and accepted.
 2. A field that I locked never changes, even as a side effect.
 3. A one-way field never moves the wrong way, even as a side effect.
-4. I'm never told to do something needless: without any one of a suggestion's edits, the test refuses or a limit is broken.
+4. I'm never told to do something needless: without any one of a suggestion's edits, the test refuses or a limit is broken. That goes for a plan's suggestion too.
 5. The suggestions edit different fields, and each one's effort is the total of its edits.
 6. I'm only told that a suggestion is the cheapest, or that nothing would help, if that's so among the sets that keep my limits.
 7. My test is never run more often than I allowed.
 8. My test never sees a record that breaks a limit, and no suggestion breaks one.
+9. I'm only told that a plan works if my test really accepted it, and that it's refused if my test really refused it.
+10. My test is never run for a plan that isn't allowed or that breaks a limit.
 
 ## Other rules
 - By default no two suggestions edit the same field, even if that leaves just one. Side effects never count toward that.
@@ -33,3 +36,8 @@ None.
 - If a set of edits that's tried would take a number past the range of an Int, the whole search fails with `:overflow`, and the suggestions found so far are lost. That's so even if a later edit of the set would bring it back. A set that's passed over for a limit doesn't fail it.
 - The ordered search gets half of `max_tests`, rounded up, and the run on the unedited record counts toward it. Stripping the last set that it finds may take a few more.
 - The other tests are shared evenly among the suggestions that are missing, except that the first gets at least a third of them, the second a sixth of the rest, the third a ninth, and so on.
+- A plan's answer is the first of these that applies: not allowed, breaks limits, already accepted, refused, works. Mistakes in the rules fail before any of them. No edit outside the plan is tried.
+- A plan's edit has to equal one of the open edits in every part, including its effort, side effects and label. Giving one edit twice edits its field twice, so it isn't allowed.
+- A plan's order only decides which edit is the first that isn't allowed. Its edits are made and listed cheapest first, with ties in the rules' order, and needless ones are dropped from the end of that list first.
+- A plan has no `max_tests`. The test is run on the record as it is, then on the whole plan unless that's empty, and then on parts of a plan that works.
+- If a part of a plan overflows or makes the test fail while needless edits are being dropped, the plan fails in the same way.
