@@ -10,7 +10,10 @@ import ./edits {
   effort_of, is_result_of, part_is_no_dearer,
 }
 import ./guesses { guess }
-import ./limits as limiting { Limits, are_kept, is_within_limits, keeps_limits, result_is_within }
+import ./limits as limiting {
+  Limits, are_kept, broken_fields, is_within_limits, keeps_limits, result_is_within,
+}
+import ./plans { first_not_allowed, in_search_order }
 import ./queue { Queue }
 import ./records
 import ./rules { open_edits_obey }
@@ -33,6 +36,7 @@ pub type Suggestion = suggestions.Suggestion
 pub type Difference = suggestions.Difference
 pub type Variety = suggestions.Variety
 pub type Outcome = suggestions.Outcome
+pub type PlanOutcome = plans.PlanOutcome
 
 pub type Count = Size where it >= 1
 
@@ -127,6 +131,36 @@ pub fn suggest<E>(
 
   add_guesses(record, allowed.limits, open, options, edit found, edit budget, accepts)
   :cut_short(options.variety.cheapest_first(found))
+}
+
+// Says what would come of a plan, which is some of the rules' edits in any order. No other edit is
+// tried. If `accepts` fails, this stops with that failure.
+pub fn try_plan<E>(
+  record: Record,
+  allowed: Rules,
+  accepts: fn(Record) -> Bool fails E | FieldError,
+  plan: [Edit],
+) -> PlanOutcome fails E | FieldError {
+  open = allowed.open_edits(record)
+  if first_not_allowed(open, plan) is some(at) { return :not_allowed(plan[at].field) }
+
+  broken = broken_fields(record, allowed.limits, plan)
+  if not broken.is_empty() { return :breaks_limits(broken) }
+
+  chosen = in_search_order(open, plan)
+  var budget = Budget { tests_left: Size.largest() }
+  {
+    if passes(record, allowed.limits, [], edit budget, accepts) { return :already_accepted }
+    if chosen.is_empty() or not passes(record, allowed.limits, chosen, edit budget, accepts) {
+      return :refused
+    }
+
+    // No suggestion has a needless edit, even one that the applicant thought of.
+    needed = strip(record, allowed.limits, chosen, edit budget, accepts)
+    :works(Suggestion.of(record, allowed.limits, needed, is_cheapest: false))
+  } catch OutOfTests(_) {
+    panic("no plan takes 2^56 tests")
+  }
 }
 
 // Returns the edits that add `amount` to a field once, twice, and so on up to `count` times. The
