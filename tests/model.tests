@@ -5,6 +5,7 @@
 import random
 import smallchange {
   Change, Direction, Edit, Effect, Limit, Options, Record, Rules, Suggestion, Value, suggest,
+  try_plan,
 }
 
 const field_count = 5
@@ -437,4 +438,104 @@ test "the mixed worlds often suggest moving a one-way word, and a one-way flag" 
   }
 
   expect count >= 10
+}
+
+// Tries the moves at these positions as a plan, and returns the name of the answer.
+fn check_plan(world: World, picks: [Int]) -> Str {
+  (rules, moves) = (world.rules(), picks.map(pick => world.moves[pick]))
+  var seen = List<Numbers>()
+  outcome = try_plan(world.record_of(world.start), rules, record => {
+    seen.push(world.numbers_of(record))
+    world.accepts(world.numbers_of(record))
+  }, picks.map(pick => rules.edits[pick]))
+
+  for at in 0..moves.size {
+    if not world.is_allowed(moves[..at + 1]) {
+      expect outcome == :not_allowed("{moves[at].steps[0].field}") and seen.is_empty()
+      return "not allowed"
+    }
+  }
+
+  broken = world.broken(world.after(moves))
+  if not broken.is_empty() {
+    expect outcome == :breaks_limits(broken.map(i => "{i}")) and seen.is_empty()
+    return "breaks limits"
+  }
+
+  if world.accepts(world.start) {
+    expect outcome == :already_accepted and seen == [world.start]
+    return "already accepted"
+  }
+
+  if not world.accepts(world.after(moves)) {
+    expect outcome == :refused
+    expect seen == if moves.is_empty() { [world.start] } else { [world.start, world.after(moves)] }
+    return "refused"
+  }
+
+  parts = World { ..world, moves }.allowed_sets().map(set => world.after(set))
+  expect seen.all(numbers => parts.has(numbers) and world.broken(numbers).is_empty())
+  expect seen.has(world.after(moves)) and seen.size <= 1 + moves.size * (moves.size + 1) / 2
+
+  :works(suggestion) = outcome else panic("the model says that it works")
+  check_suggestion(world, suggestion, seen)
+  expect not suggestion.is_cheapest
+  expect suggestion.edits.all(each => picks.any(pick => rules.edits[pick] == each))
+
+  // It comes back whole unless it passes without one of its edits.
+  has_needless_edit = List
+    .filled_by(moves.size, at => world.after(moves[..at] + moves[at + 1..]))
+    .any(numbers => world.broken(numbers).is_empty() and world.accepts(numbers))
+  expect (suggestion.edits.size < moves.size) == has_needless_edit
+  if has_needless_edit { "works in part" } else { "works whole" }
+}
+
+// Most of these have one edit for a field, since a plan that doesn't is turned away at once.
+fn draw_plan(world: World, edit rng: random.Rng) -> List<Int> {
+  var picks = List<Int>()
+  for _ in 0..rng.below(7) {
+    pick = rng.below(world.moves.size)
+    if rng.chance(0.15) or world.is_allowed((picks + [pick]).map(at => world.moves[at])) {
+      picks.push(pick)
+    }
+  }
+
+  picks
+}
+
+test "a plan's answer agrees with the model" (seed: u32) {
+  var rng = random.stream(seed, -2)
+  for shape in Shape.all {
+    world = draw_world(shape, seed)
+    for _ in 0..5 { _ = check_plan(world, draw_plan(world, edit rng)) }
+  }
+}
+
+test "a plan that's allowed gets the same answer in any order" (seed: u32) {
+  var rng = random.stream(seed, -2)
+  world = draw_world(each(Shape.all), seed)
+  var picks = draw_plan(world, edit rng)
+  if not world.is_allowed(picks.map(pick => world.moves[pick])) { return }
+
+  (record, rules) = (world.record_of(world.start), world.rules())
+  var outcomes = List<smallchange.PlanOutcome>()
+  for _ in 0..3 {
+    rng.shuffle(edit picks)
+    plan = picks.map(pick => rules.edits[pick])
+    outcomes.push(try_plan(record, rules, edited => world.accepts(world.numbers_of(edited)), plan))
+  }
+
+  expect outcomes.all(outcome => outcome == outcomes[0])
+}
+
+test "the drawn plans often get each answer" {
+  var rng = random.new(0), counts = Map<Text, Int>()
+  for seed in 0..100 {
+    for shape in Shape.all {
+      world = draw_world(shape, u32(seed))
+      counts.increment(check_plan(world, draw_plan(world, edit rng)))
+    }
+  }
+
+  expect counts.size == 6 and counts.all((_, count) => count >= 10)
 }
