@@ -11,9 +11,11 @@ import ./edits {
 }
 import ./guesses { guess }
 import ./limits as limiting {
-  Limits, are_kept, broken_fields, is_within_limits, keeps_limits, result_is_within,
+  Limits, are_kept, broken_by, broken_fields, is_within_limits, keeps_limits, result_is_within,
 }
-import ./plans { first_not_allowed, in_search_order }
+import ./plans {
+  first_not_allowed, in_search_order, is_allowed_plan, is_first_not_allowed, order_changes_nothing,
+}
 import ./queue { Queue }
 import ./records
 import ./rules { open_edits_obey }
@@ -141,6 +143,44 @@ pub fn try_plan<E>(
   accepts: fn(Record) -> Bool fails E | FieldError,
   plan: [Edit],
 ) -> PlanOutcome fails E | FieldError {
+  spec limits = allowed.limits
+  spec is_allowed = is_allowed_plan(allowed.open_to(record), plan)
+  spec is_sound = is_allowed and keeps_limits(record, limits, plan)
+
+  // These hold whatever the test does.
+  claim before run_test(edited, _) { is_sound and is_within_limits(record, limits, edited) }
+  claim if succeeds {
+    match result {
+      :not_allowed(field) => not is_allowed and any at, each in plan {
+        each.field == field and is_first_not_allowed(allowed.open_to(record), plan, at)
+      }
+      :breaks_limits(fields) =>
+        is_allowed and not is_sound and fields == broken_by(record, limits, plan)
+      :already_accepted | :refused | :works(_) => is_sound
+    }
+  }
+
+  claim if succeeds and result is :already_accepted { was_accepted(record) }
+  claim if succeeds and result is :refused { was_plan_judged(record, plan, false) }
+  claim if succeeds and result is :works(_) { was_plan_judged(record, plan, true) }
+
+  claim if succeeds and result is :works(suggestion) {
+    all_made_from(record, limits, plan, [suggestion])
+      and was_accepted(suggestion.record)
+      and not suggestion.is_cheapest
+  }
+
+  claim if succeeds and result is :works(suggestion) {
+    allowed.are_obeyed(record, suggestion.record)
+      and is_within_limits(record, limits, suggestion.record)
+  }
+
+  // These are about a test whose verdict depends only on the record.
+  claim if succeeds and is_sound { (result is :already_accepted) == accepts(record) }
+  claim if succeeds and result is :works(suggestion) {
+    all_just_enough(record, limits, [suggestion], accepts)
+  }
+
   open = allowed.open_edits(record)
   if first_not_allowed(open, plan) is some(at) { return :not_allowed(plan[at].field) }
 
@@ -148,6 +188,8 @@ pub fn try_plan<E>(
   if not broken.is_empty() { return :breaks_limits(broken) }
 
   chosen = in_search_order(open, plan)
+  proof order_changes_nothing(record, limits, plan, chosen)
+  prove is_sound and keeps_limits(record, limits, chosen)
   var budget = Budget { tests_left: Size.largest() }
   {
     if passes(record, allowed.limits, [], edit budget, accepts) { return :already_accepted }
@@ -157,7 +199,10 @@ pub fn try_plan<E>(
 
     // No suggestion has a needless edit, even one that the applicant thought of.
     needed = strip(record, allowed.limits, chosen, edit budget, accepts)
-    :works(Suggestion.of(record, allowed.limits, needed, is_cheapest: false))
+    suggestion = Suggestion.of(record, allowed.limits, needed, is_cheapest: false)
+    proof open_edits_obey(allowed, record, suggestion.edits, suggestion.record)
+    proof result_is_within(record, limits, suggestion.edits, suggestion.record)
+    :works(suggestion)
   } catch OutOfTests(_) {
     panic("no plan takes 2^56 tests")
   }
@@ -386,4 +431,11 @@ pub spec fn all_just_enough<E>(
 
 pub spec fn was_accepted(record: Record) -> Bool {
   any run_test(edited, _) returned answer { answer and identical(edited, record) }
+}
+
+// Whether the test has really been run on the record that the whole plan makes, with this verdict.
+pub spec fn was_plan_judged(record: Record, plan: [Edit], verdict: Bool) -> Bool {
+  any run_test(edited, _) returned answer {
+    answer == verdict and is_result_of(record, effects_of(plan), edited)
+  }
 }

@@ -38,7 +38,7 @@ pub proof fn order_is_ignored(
   }
 }
 
-proof fn same_is_added(field: Str, a: [Edit], b: [Edit]) {
+pub proof fn same_is_added(field: Str, a: [Edit], b: [Edit]) {
   require are_compatible(a), are_compatible(b), are_among(a, b), are_among(b, a)
   claim total_added(field, effects_of(a)) == total_added(field, effects_of(b))
 
@@ -61,7 +61,7 @@ proof fn same_set_is_permutation(a: [Edit], b: [Edit]) {
   claim is_permutation(a, b)
 }
 
-proof fn same_is_set(field: Str, before: Value, a: [Edit], b: [Edit]) {
+pub proof fn same_is_set(field: Str, before: Value, a: [Edit], b: [Edit]) {
   require are_compatible(a), are_consistent(a), are_among(a, b), are_among(b, a)
   claim last_set(field, before, effects_of(a)) == last_set(field, before, effects_of(b))
 
