@@ -188,8 +188,11 @@ pub fn try_plan<E>(
   if not broken.is_empty() { return :breaks_limits(broken) }
 
   chosen = in_search_order(open, plan)
+
+  // The limits were checked in the caller's order, and `passes` won't pass over it in this one.
   proof order_changes_nothing(record, limits, plan, chosen)
   prove is_sound and keeps_limits(record, limits, chosen)
+
   var budget = Budget { tests_left: Size.largest() }
   {
     if passes(record, allowed.limits, [], edit budget, accepts) { return :already_accepted }
@@ -367,6 +370,7 @@ fn add_guesses<E>(
   }
 
   while found.size < options.max_suggestions {
+    // Every run so far has been paid for.
     invariant run_test.calls.size <= old budget.tests_left - budget.tests_left
 
     // There may be far fewer than were asked for, so tests are only kept back for a few more.

@@ -46,8 +46,10 @@ pub proof fn same_is_added(field: Str, a: [Edit], b: [Edit]) {
   added_by_each(field, a)
   added_by_each(field, b)
 
-  // A sum doesn't depend on their order.
+  // The two sets only differ in their order.
   same_set_is_permutation(a, b)
+
+  // A sum doesn't depend on that.
   permutation_sum(a, b, each => total_added(field, effects_of_one(each)))
 }
 
