@@ -1,5 +1,5 @@
 # smallchange
-Finds low-effort edits to a record that would turn a refusal into an acceptance, so that you can tell an applicant or a designer what would have made the difference. You give it a record, the edits that are allowed, and your test, which it treats as a black box. It tries sets of edits in order of effort, strips out the needless ones, and returns several suggestions that edit different fields.
+Finds low-effort edits to a record that would turn a refusal into an acceptance, so that you can tell an applicant or a designer what would have made the difference. You give it a record, the edits that are allowed, and your test, which it treats as a black box. It tries sets of edits in order of effort, strips out the needless ones, and returns several suggestions that edit different fields. It can also [try a plan](#trying-a-plan) that someone brings you.
 
 Add it to a Stet program with `stet add PATH/TO/THIS/FOLDER me/smallchange`, and then:
 
@@ -113,8 +113,45 @@ With a quick test and the default options, a search of 100 fields with 20 steps 
 
 The time for each run of the test grows with the number of fields, and hardly at all with the number of steps. It does grow with the steps whose side effects contradict another edit's: two fields of 20,000 such steps took 7 seconds. So did finding 700 suggestions that overlap. It also grows with the steps that are too small to pay for another edit: 20,000 steps of borrowing for as many of spending took up to 6 seconds, and 100,000 up to two minutes. Memory grows with `max_tests`, to about 600 MB at ten million.
 
+## Trying a plan
+When someone asks "What if I sell the car and repay 5,000?", import `try_plan`. Give it the record, the rules, your test and a plan, which is a list of the rules' edits in any order. No other edit is tried.
+
+```stet
+plan = rules.edits.filter(each => {
+  each.field == "car" or each.field == "debt" and each.change == :add(-5_000)
+})
+
+Console.print(match try_plan(applicant, rules, approves, plan) {
+  :not_allowed(field) => "You can't change {field} like that."
+  :breaks_limits(fields) => "That would take {fields.join(" and ")} too far."
+  :already_accepted => "The loan is approved as it is."
+  :refused => "That wouldn't be enough."
+  :works(suggestion) => "Change {suggestion}"
+})
+```
+
+For the applicant in tests/plans.tests, it prints:
+
+    Change debt from 9000 to 4000, savings from 2500 to 500, car from yes to no (effort 14, and less may do)
+
+The answer is a `PlanOutcome`, the first of these that applies:
+
+| Outcome | What it means |
+|-|-|
+| `:not_allowed(field)` | An edit isn't one of `rules.open_edits(record)`, down to its effort, side effects and label. Or it edits the same field as an earlier one of the plan, or the two would set one field to different values. You get the field that the first such edit edits. Your test isn't run. |
+| `:breaks_limits(fields)` | The whole plan would leave these fields outside their limits. They're in the record's order. Your test isn't run. |
+| `:already_accepted` | The record passes as it is. |
+| `:refused` | Your test refuses the record that the plan makes. An empty plan leaves the record as it is. |
+| `:works(suggestion)` | Your test accepts that record. The suggestion is like one from a search, with its edits cheapest first, but `is_cheapest` is false. |
+
+**A suggestion never has a needless edit, even if the plan did.** If that applicant also offers to earn 1,000 more, the plan works, and they get the same suggestion as above. Edits are dropped dearest first, and never swapped for smaller ones. If `suggestion.edits.size < plan.size`, you can tell them that part of their plan is enough.
+
+Mistakes in the rules fail as they do in a search, before any of these answers. A plan that keeps the limits but overflows fails with `:overflow` when its record is made, which is after your test has refused the record as it is. If your test fails, you get its failure. While needless edits are being dropped, a part of the plan can fail in those two ways too.
+
+There's no `max_tests`. Your test is run at most twice, unless the plan works. Then n edits take about n more runs if all are needed, and at worst about n²/2. With a quick test, a plan of 100 edits takes 3 ms, one of 1,000 under half a second, and one of 5,000 about 12 seconds.
+
 ## What's proved
-These hold whatever your test does, of guesses too:
+These hold of a search whatever your test does, of guesses too:
 - Your test is run at most `max_tests` times, even in a search that fails.
 - It was really run on each suggestion's record, and accepted it.
 - It's never run on a record that breaks a limit, and no suggestion's record breaks one.
@@ -131,15 +168,25 @@ These are proved for a test whose verdict depends only on the record, and which 
 
 An allowed set is any of your edits, in any order, that each change their field and keep to the directions, that don't clash, and that together keep the limits. `open_edits` is proved to list exactly the edits that change their field and keep to the directions.
 
+These hold of a plan whatever your test does:
+- Your test is never run for a plan that isn't allowed or that breaks a limit, nor on any record that breaks one.
+- Unless the call fails, the answer is `:not_allowed` or `:breaks_limits` exactly when the table says so, with the fields that it says.
+- `:works` means that your test was really run on the record that the whole plan makes, and accepted it, and `:refused` that it was run on that record and refused it. `:already_accepted` means that it accepted the record as it is.
+- The suggestion has only edits of the plan, and isn't marked `is_cheapest`. Your test really accepted its record, which keeps the limits, the locks and the directions. Its record, `differences`, effort and `needed_for` are right for its edits, as in a search.
+
+For a test that depends only on the record, it's also proved that an allowed plan that keeps the limits gets `:already_accepted` exactly when the record passes as it is, and that with any one edit dropped, its suggestion is refused or breaks a limit.
+
 ### Where the proofs stop
-- They don't say that a search finishes. One that always failed, or always returned `:cut_short([])`, would keep every rule above. Nor do they say that it ends or never panics. Indexes and sums that aren't proved safe are checked at run time.
-- The first three rules are about calls of `run_test`, in trials.stet. That it calls your test just once and hands back the verdict, and that nothing else calls your test, is only tested.
-- Stet proves a function for the closures that it's given, so proved.stet gives `suggest` two that stand for all others. One accepts any list of records, and one answers at random.
+- They don't say that a search finishes. One that always failed, or always returned `:cut_short([])`, would keep every rule above. So would a `try_plan` that always failed. Nor do they say that either ends or never panics. Indexes and sums that aren't proved safe are checked at run time.
+- The rules on when your test is run, and what it really said, are about calls of `run_test`, in trials.stet. That it calls your test just once and hands back the verdict, and that nothing else calls your test, is only tested.
+- Stet proves a function for the closures that it's given, so proved.stet gives `suggest` and `try_plan` two that stand for all others. One accepts any list of records, and one answers at random.
 - The proofs take two records to be the same if they have the same fields and values in the same order, and they assume Stet's own library.
 
 ### What's only tested
 tests/model.tests compares searches with a model that tries every subset, on drawn records of numbers, words and flags with every kind of direction, and with and without limits. It checks the rules above for a test that keeps a list of its runs, and also that:
 - a small search with enough tests finishes, and sound rules aren't refused
 - the test is only run on records that an allowed set makes, and was really run on each suggestion with an edit dropped, unless that breaks a limit.
+
+It compares drawn plans with the model too. That checks that a plan with no needless edit comes back whole, that only parts of the plan are tried, how often the test is run, and that the order of an allowed plan doesn't change its answer. tests/plans.tests covers which edits are dropped, the order of the rest, and when a plan fails.
 
 Example tests cover `steps`, the defaults, how the tests are split between the ordered search and guesses, that guesses are found, may overlap and are repeatable, and the failures and how to catch them. The order of sets that tie is tested on drawn edits, a word listed twice on drawn directions, and the best guess's share of the tests on drawn searches. tests/limits.tests covers mistakes in limits, that passing over a set uses no run, that sets which overshoot don't keep a search from finishing, that a search gives up, and that guesses make use of the limits. test/large.stet measures guesses against the true optimum, test/growth.stet times large searches against small ones, and test/tight.stet times those where most sets break a limit.
