@@ -151,36 +151,39 @@ Mistakes in the rules fail as they do in a search, before any of these answers. 
 There's no `max_tests`. Your test is run at most twice, unless the plan works. Then n edits take about n more runs if all are needed, and at worst about n²/2. With a quick test, a plan of 100 edits takes 3 ms, one of 1,000 under half a second, and one of 5,000 about 12 seconds.
 
 ## What's proved
-These hold of a search whatever your test does, of guesses too:
+An *allowed set* is any of the edits in `open_edits`, in any order, that don't clash and that together keep the limits. `open_edits` is proved to list exactly the edits that change their field and keep to the directions.
+
+Of a search, guesses included, whatever your test does:
 - Your test is run at most `max_tests` times, even in a search that fails.
-- It was really run on each suggestion's record, and accepted it.
-- It's never run on a record that breaks a limit, and no suggestion's record breaks one.
-- A suggestion's edits are ones that you allowed, with one edit for a field and no field set to two values. Its record is the one that they make, its `differences` are just the fields that changed, and its effort is their total. Its `needed_for` has just the fields that would break a limit without each edit, in the record's order.
-- No locked field has changed, and no one-way field has moved backward, even by a side effect.
+- It's never run on a record that breaks a limit.
 - There are at most `max_suggestions`, and each differs from those before it, as `variety` says. `:found` has at least one, and all of them are marked `is_cheapest`.
 
-These are proved for a test whose verdict depends only on the record, and which edits nothing and uses no ports:
-- The outcome is `:already_accepted` exactly when the test accepts the record as it is.
-- With any one edit dropped, a suggestion is refused or breaks a limit.
-- If a suggestion is marked `is_cheapest`, the test accepts no cheaper set of allowed edits that differs enough from the suggestions before it. That holds in a search that's cut short too.
-- `:impossible` means that it accepts no allowed set. If `:found` has fewer than you asked for, it accepts none that differs enough from them.
-- Suggestions come in order of effort.
-
-An allowed set is any of your edits, in any order, that each change their field and keep to the directions, that don't clash, and that together keep the limits. `open_edits` is proved to list exactly the edits that change their field and keep to the directions.
-
-These hold of a plan whatever your test does:
+Of a plan, whatever your test does:
 - Your test is never run for a plan that isn't allowed or that breaks a limit, nor on any record that breaks one.
-- Unless the call fails, the answer is `:not_allowed` or `:breaks_limits` exactly when the table says so, with the fields that it says.
-- `:works` means that your test was really run on the record that the whole plan makes, and accepted it, and `:refused` that it was run on that record and refused it. `:already_accepted` means that it accepted the record as it is.
-- The suggestion has only edits of the plan, and isn't marked `is_cheapest`. Your test really accepted its record, which keeps the limits, the locks and the directions. Its record, `differences`, effort and `needed_for` are right for its edits, as in a search.
+- Unless the call fails, the answer is `:not_allowed` or `:breaks_limits` exactly when the table of a plan's outcomes says so, and names the right fields.
+- `:works` and `:refused` are what your test really said of the record that the whole plan makes. `:already_accepted` means that it accepted the record as it is.
+- The suggestion has only edits of the plan, though perhaps not all of them, and isn't marked `is_cheapest`.
 
-For a test that depends only on the record, it's also proved that an allowed plan that keeps the limits gets `:already_accepted` exactly when the record passes as it is, and that with any one edit dropped, its suggestion is refused or breaks a limit.
+Of every suggestion, from a search or a plan, whatever your test does:
+- Your test was really run on its record, and accepted it.
+- Its record keeps the limits. No locked field has changed, and no one-way field has moved backward, even by a side effect.
+- Its edits come from your rules, with at most one for each field, and no field set to two values.
+- Its record is the one that those edits make, its `differences` are just the fields that changed, and its effort is the edits' total.
+- Its `needed_for` has just the fields that would break a limit without each edit, in the record's order.
+
+The rest is only proved for a test whose verdict depends on the record alone, and which edits nothing and uses no ports:
+- The answer is `:already_accepted` exactly when the test accepts the record as it is. For a plan, `:not_allowed` and `:breaks_limits` come first.
+- With any one edit dropped, a suggestion is refused or breaks a limit. A guess or a plan may still have two edits that could be dropped together.
+- If a suggestion is marked `is_cheapest`, the test accepts no cheaper allowed set that differs enough from the suggestions before it. That holds in a search that's cut short too.
+- `:impossible` means that the test accepts no allowed set. If `:found` has fewer than you asked for, it accepts none that differs enough from them.
+- A search's suggestions come in order of effort.
 
 ### Where the proofs stop
-- They don't say that a search finishes. One that always failed, or always returned `:cut_short([])`, would keep every rule above. So would a `try_plan` that always failed. Nor do they say that either ends or never panics. Indexes and sums that aren't proved safe are checked at run time.
+- They don't say that you get any advice. A search that gave `:cut_short([])` for every refused record would keep every rule above, and so would a search or a plan that always failed. So `:cut_short([])` doesn't mean that your test accepted nothing.
+- They don't say that a call ends, how long it takes, or that it never panics. Indexes and sums that aren't proved safe are checked at run time.
 - The rules on when your test is run, and what it really said, are about calls of `run_test`, in trials.stet. That it calls your test just once and hands back the verdict, and that nothing else calls your test, is only tested.
-- Stet proves a function for the closures that it's given, so proved.stet gives `suggest` and `try_plan` two that stand for all others. One accepts any list of records, and one answers at random.
-- The proofs take two records to be the same if they have the same fields and values in the same order, and they assume Stet's own library.
+- Stet proves a function only for the closures that it's given. So proved.stet gives `suggest` and `try_plan` two tests that stand in for yours: one looks the record up in a list, which may be any list, and one answers at random.
+- The proofs take two records to be the same if they have the same fields and values in the same order, and they assume that Stet's own library is right.
 
 ### What's only tested
 tests/model.tests compares searches with a model that tries every subset, on drawn records of numbers, words and flags with every kind of direction, and with and without limits. It checks the rules above for a test that keeps a list of its runs, and also that:
