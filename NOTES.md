@@ -1,8 +1,7 @@
 # Notes
 
 ## Open questions about the spec
-1. Should a plan that works come back whole, even if some of its edits are needless? The ticket on plans hands the plan back as a suggestion, but SPEC.md and rule 4 say that no suggestion has a needless edit, and the ticket doesn't lift that. So for now such a plan still works, and its suggestion has only the edits that are needed. That takes more runs of the test, all on parts of the plan.
-2. If the record passes as it is, should a plan that overflows still fail? For now it's already accepted, as in a search, since the plan's record is never made.
+None.
 
 ## Rules that must always hold
 1. If I make a suggestion's edits, I get a record that the test was really run on, and accepted.
@@ -37,6 +36,8 @@
 - The ordered search gets half of `max_tests`, rounded up, and the run on the unedited record counts toward it. Stripping the last set that it finds may take a few more.
 - The other tests are shared evenly among the suggestions that are missing, except that the first gets at least a third of them, the second a sixth of the rest, the third a ninth, and so on.
 - A plan's answer is the first of these that applies: not allowed, breaks limits, already accepted, refused, works. Mistakes in the rules fail before any of them. No edit outside the plan is tried.
+- A plan that works comes back without its needless edits. That takes more runs of the test, all on parts of the plan.
+- If the record passes as it is, a plan that would overflow is already accepted, since its record is never made.
 - A plan's edit has to equal one of the open edits in every part, including its effort, side effects and label. Giving one edit twice edits its field twice, so it isn't allowed.
 - A plan's order only decides which edit is the first that isn't allowed. Its edits are made and listed cheapest first, with ties in the rules' order, and needless ones are dropped from the end of that list first.
 - A plan has no `max_tests`. The test is run on the record as it is, then on the whole plan unless that's empty, and then on parts of a plan that works.
