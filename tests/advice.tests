@@ -1,0 +1,47 @@
+// Searches that are too large to finish, and the advice that they still have to give.
+
+import smallchange { Edit, FieldError, Options, Outcome, Record, Rules, Suggestion, steps, suggest }
+
+fn numbered(count: Size) -> List<Text> { List.filled_by(count, i => "{i}") }
+
+fn total(record: Record, fields: [Text]) -> Int { fields.sum(field => record.number(field)) }
+
+// Each field that's edited is a number that starts at 0, and may move either way.
+fn search(edits: [Edit], max_tests: Int, accepts: fn(Record) -> Bool fails FieldError) -> Outcome {
+  fields = Set.of(edits.map(each => each.field)).keys()
+  rules = Rules { directions: Map.of(fields, field => (field, :free)), edits }
+  suggest(Record.of(fields.map(field => (field, :number(0)))), rules, accepts, Options {
+    max_tests,
+  })
+}
+
+fn first_of(outcome: Outcome) -> Suggestion? {
+  match outcome {
+    :found(found) | :cut_short(found) => found.first()
+    :already_accepted | :impossible => none
+  }
+}
+
+// Ten fields each have 20 steps up and 20 steps down.
+fn both_ways(are_rises_first: Bool, effort_to_fall: Int = 1) -> List<Edit> {
+  numbered(10).flat_map(field => {
+    (rises, falls) = (steps(field, 1, 20, 1), steps(field, -1, 20, effort_to_fall))
+    if are_rises_first { rises + falls } else { falls + rises }
+  })
+}
+
+test "fields that may move both ways are tried both ways, whichever is listed first or is dearer" {
+  sign = each(1, -1)
+  edits = both_ways(each(true, false), each(1, 2))
+  expect first_of(search(edits, 100, edited => sign * total(edited, numbered(10)) >= 150))
+    is not none
+}
+
+test "a mixture of rises and falls is found too" {
+  (rising, falling) = (numbered(10)[..5], numbered(10)[5..])
+  outcome = search(both_ways(each(true, false)), 100_000, edited => {
+    total(edited, rising) - total(edited, falling) >= 150
+  })
+
+  expect first_of(outcome) is some(first) and first.effort <= 160
+}
