@@ -1,6 +1,9 @@
 // Searches that are too large to finish, and the advice that they still have to give.
 
-import smallchange { Edit, FieldError, Options, Outcome, Record, Rules, Suggestion, steps, suggest }
+import random
+import smallchange {
+  Change, Edit, FieldError, Options, Outcome, Record, Rules, Suggestion, steps, suggest,
+}
 
 fn numbered(count: Size) -> List<Text> { List.filled_by(count, i => "{i}") }
 
@@ -44,4 +47,39 @@ test "a mixture of rises and falls is found too" {
   })
 
   expect first_of(outcome) is some(first) and first.effort <= 160
+}
+
+type FieldCount = Int where 5 <= it <= 12
+
+// Any edit may add or set, and its effort says nothing of how far it goes. The guesses get half of
+// the runs, which leaves four to find the set and one to show that each edit is needed.
+test "there's advice if only the highest record passes, or only the lowest, whatever the edits" (
+  seed: u32,
+  field_count: FieldCount,
+) {
+  var rng = random.new(seed), edits = List<Edit>(), starts = Map<Text, Int>()
+  var wanted = Map<Text, Int>()
+  sign = each(1, -1)
+  for field in numbered(field_count) {
+    start = rng.between(-20, 20)
+    (starts[field], wanted[field]) = (start, start)
+    for _ in 0..rng.between(1, 6) {
+      amount = rng.between(1, 9) * if rng.chance(0.5) { 1 } else { -1 }
+      change: Change = if rng.chance(0.5) { :add(amount) } else { :set(:number(start + amount)) }
+      edits.push(Edit { field, change, effort: rng.below(5) })
+      if sign * (start + amount) > sign * wanted[field] { wanted[field] = start + amount }
+    }
+  }
+
+  if wanted == starts { return }
+
+  rng.shuffle(edit edits)
+  outcome = suggest(
+    Record.of(starts.map((field, start) => (field, :number(start)))),
+    Rules { directions: Map.of(starts.keys(), field => (field, :free)), edits },
+    edited => wanted.all((field, value) => edited.number(field) == value),
+    Options { max_tests: 2 * (4 + field_count) },
+  )
+
+  expect first_of(outcome) is not none
 }
