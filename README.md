@@ -109,6 +109,10 @@ Guesses are lowered to fit the limits before they're tried. On ten fields that a
 
 Suggestions come cheapest first. Each has its `edits`, their total `effort`, the `record` that was accepted, its `differences` from yours with side effects included, and `is_cheapest`, which is false for a guess. Without any one of its edits, the test refuses or a limit is broken. `needed_for[i]` lists the fields that would break a limit without `edits[i]`, in the record's order, so that you can explain why the car must go.
 
+### What guesses find
+- **Numbers are tried both ways,** whichever is listed first or is dearer. If there are only numbers, with no limits or side effects, you get a suggestion if your test accepts every field at its highest, or at its lowest. That takes runs enough to strip the set: guesses get half of `max_tests`, and need up to four runs to find it and usually up to two for each field. Mixtures of rises and falls are tried too, but aren't always found. Runs are shared between the two ways, so if you know which way helps, say so in the field's direction.
+
+### Time and memory
 With a quick test and the default options, a search of 100 fields with 20 steps each takes under a second and 10 MB. On a weighted sum of that size, the best guess was within 2% of the optimum, but with 1,000 fields it was three times the optimum. One suggestion and a million tests brought that within 1%, in half a minute. With limits that most sets break, the 100 fields take up to about 4 seconds, or 7 if every edit draws on ten limited fields.
 
 The time for each run of the test grows with the number of fields, and hardly at all with the number of steps. It does grow with the steps whose side effects contradict another edit's: two fields of 20,000 such steps took 7 seconds. So did finding 700 suggestions that overlap. It also grows with the steps that are too small to pay for another edit: 20,000 steps of borrowing for as many of spending took up to 6 seconds, and 100,000 up to two minutes. Memory grows with `max_tests`, to about 600 MB at ten million.

@@ -2,13 +2,14 @@
 // can. This only proposes a set, and one that breaks a limit is passed over like any other.
 
 import ./edits { Change, Edit }
-import ./guesses { Ladder }
+import ./guesses { Ladder, Way }
 import ./limits { Limit, Limits }
 import ./records { Record }
 
 pub type Fitter {
+  record: Record,
   blank: Ledger,
-  postings: Map<Text, List<Postings>>,  // For each rung of each ladder, in the ladders' order.
+  postings: Map<Way, List<Postings>>,  // For each rung of each ladder, in the ladders' order.
 }
 
 // What one edit does to the limited fields.
@@ -20,7 +21,7 @@ type Slot { ladder: Size, rungs: [Postings], pick: Size? }
 
 pub fn Fitter.new(record: Record, limits: Limits, ladders: [Ladder]) -> Fitter {
   if limits.is_empty() {
-    return Fitter { blank: Ledger { accounts: [] }, postings: Map() }
+    return Fitter { record, blank: Ledger { accounts: [] }, postings: Map() }
   }
 
   accounts = limits.map((field, limit) => {
@@ -28,9 +29,11 @@ pub fn Fitter.new(record: Record, limits: Limits, ladders: [Ladder]) -> Fitter {
     Account { limit, start, base: start }
   })
 
-  postings =
-    Map.of(ladders, ladder => (ladder[0].field, ladder.map(each => postings_of(each, limits))))
-  Fitter { blank: Ledger { accounts }, postings }
+  postings = Map.of(ladders, ladder => {
+    (Way.of(record, ladder[0]), ladder.map(each => postings_of(each, limits)))
+  })
+
+  Fitter { record, blank: Ledger { accounts }, postings }
 }
 
 fn postings_of(each: Edit, limits: Limits) -> Postings {
@@ -40,10 +43,10 @@ fn postings_of(each: Edit, limits: Limits) -> Postings {
   })
 }
 
-// Returns how far the cheapest edit of a field moves the limited fields, by what it adds.
-pub fn Fitter.step_size(self, field: Str) -> F64 {
+// Returns how far the cheapest edit on this one's ladder moves the limited fields, by what it adds.
+pub fn Fitter.step_size(self, each: Edit) -> F64 {
   var size = 0.0
-  for posting in @postings[field][0] {
+  for posting in @postings[Way.of(@record, each)][0] {
     if posting.change is :add(amount) { size += F64(amount).abs() }
   }
 
@@ -77,7 +80,7 @@ pub fn Fitter.fit(self, drawn: [Edit], ladders: [Ladder]) -> List<(Size, Size)> 
 }
 
 fn Fitter.slot_for(self, drawn: Edit, ladders: [Ladder]) -> Slot {
-  at = @postings.position(drawn.field) else panic("every edit is on a ladder")
+  at = @postings.position(Way.of(@record, drawn)) else panic("every edit is on a ladder")
   var rung = ladders[at].partition_point(each => each.effort < drawn.effort)
   while ladders[at][rung] != drawn { rung += 1 }
   Slot { ladder: at, rungs: @postings.value_at(at)[..rung + 1], pick: rung }

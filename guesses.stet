@@ -3,7 +3,8 @@
 // It starts from drastic sets, since those are the likeliest to pass, and eases off an accepted
 // one as far as the test allows. Then it tries trades on the best so far: more effort on some
 // fields, and enough less on others to come out cheaper. A bad trade costs only one test.
-// A set that breaks a limit is fitted to the limits before it's tried.
+// A set that breaks a limit is fitted to the limits before it's tried. Nothing says whether a
+// number should rise or fall, so each way has a ladder of its own, and both are tried.
 
 import random { Rng }
 import ./edits {
@@ -18,8 +19,15 @@ import ./trials {
   Budget, OutOfTests, has_passed, has_verdict, is_just_enough, passes, run_test, strip,
 }
 
-// The edits of one field, cheapest first.
+// The edits that move one field one way, cheapest first, and then shortest first.
 pub type Ladder = List<Edit> where it.size > 0
+
+// The positions of the ladders that a set is drawn from.
+type Pool = List<Size>
+
+// An unmixed pool has one ladder for each field. There's a rising one and then a falling one, if
+// any field can go both ways. In the mixed pool, a field goes the way that's drawn first.
+type Pools { unmixed: List<Pool>, mixed: Pool }
 
 // How many sets a guess may pass over for a limit, besides those that its runs of the test earn.
 const patience = 5_000
@@ -48,7 +56,8 @@ pub fn guess<E>(
     is_just_enough(record, limits, found, accepts)
   }
 
-  ladders = ladders_of(within_reach(record, limits, open.filter(each => fits([], each, is_wanted))))
+  usable = within_reach(record, limits, open.filter(each => fits([], each, is_wanted)))
+  ladders = ladders_of(record, usable)
   prove every ladder in ladders { are_among(ladder, open) }
   if ladders.is_empty() { return none }
 
@@ -56,18 +65,33 @@ pub fn guess<E>(
   stop_at = budget.tests_left - share
   var best: List<Edit>? = none
   var rng = random.new(0)  // A fixed seed, so that the same question gets the same answer.
-  var trial = with_more([], ladders, ladders.size, 1.0, is_wanted, edit rng)
+  pools = Pools(record, ladders)
+  openings = openings_of(record, limits, ladders, pools, is_wanted, edit rng)
   fitter = Fitter(record, limits, ladders)
-  is_tight = not are_kept(record, limits, trial)
+  tight_pools = pools.unmixed.filter(pool => {
+    not are_kept(record, limits, without_clashes(dearest_of(ladders, pool)))
+  })
+
+  var turn: Size = 0
   {
     while (best is none or budget.tests_left > stop_at)
         and not budget.has_stalled(at_start, patience) {
       invariant run_test.calls.size <= old budget.tests_left - budget.tests_left
-      invariant are_on(trial, ladders) and are_on(best else [], ladders)
-      invariant is_among_wanted(trial, is_wanted)
+      invariant are_on(best else [], ladders) and are_compatible(best else [])
       invariant if best is some(rival) { is_among_wanted(rival, is_wanted) }
-      invariant are_compatible(trial) and are_compatible(best else [])
 
+      // If there's no room for every drastic edit, there are many drastic sets to try, and not one.
+      is_early = best is none and at_start.tests_left - budget.tests_left < early_tests
+      var trial = if turn < openings.size {
+        openings[turn]
+      } else if not tight_pools.is_empty() and is_early and rng.chance(0.7) {
+        another_drastic(fitter, ladders, tight_pools[turn % tight_pools.size], is_wanted, edit rng)
+      } else {
+        pool = pools.draw(record, best else [], turn, edit rng)
+        next_trial(record, best, ladders, pool, is_wanted, edit rng)
+      }
+
+      turn += 1
       if not are_kept(record, limits, trial) { trial = fitted(trial, fitter, ladders, is_wanted) }
       if trial.is_empty() {
         budget.passed_over += 1
@@ -88,48 +112,118 @@ pub fn guess<E>(
           proof stays_wanted(accepted, best else [], is_wanted)
         }
       }
-
-      // If there's no room for every drastic edit, there are many drastic sets to try, and not one.
-      is_early = best is none and at_start.tests_left - budget.tests_left < early_tests
-      trial = if is_tight and is_early and rng.chance(0.7) {
-        another_drastic(fitter, ladders, is_wanted, edit rng)
-      } else {
-        next_trial(best, ladders, is_wanted, edit rng)
-      }
     }
   } catch OutOfTests(_) {}
 
   best
 }
 
-fn ladders_of(edits: [Edit]) -> List<Ladder> {
+fn ladders_of(record: Record, edits: [Edit]) -> List<Ladder> {
   claim every ladder in result { are_among(ladder, edits) }
   claim have_one_field_each(result)
 
-  var by_field = Map<Text, Ladder>()
-  for each in edits.sorted_by(one => one.effort) {
-    invariant every field, ladder in by_field {
-      every rung in ladder { rung.field == field }
+  var by_way = Map<Way, Ladder>()
+  for each in edits.sorted_by(one => (one.effort, distance(record, one).abs())) {
+    invariant every way, ladder in by_way {
+      every rung in ladder { rung.field == way.field }
     }
 
-    if edit by_field.get(each.field) is some(ladder) {
-      ladder.push(each)
-    } else {
-      by_field[each.field] = [each]
+    way = Way.of(record, each)
+    if edit by_way.get(way) is some(ladder) { ladder.push(each) } else { by_way[way] = [each] }
+  }
+
+  by_way.values()
+}
+
+// Which ladder an edit is on.
+pub data Way { field: Text, is_down: Bool }
+
+pub fn Way.of(record: Record, each: Edit) -> Way {
+  Way { field: each.field, is_down: falls(record, each) }
+}
+
+fn falls(record: Record, each: Edit) -> Bool { distance(record, each) < 0 }
+
+// Returns how far an edit raises its own field, which is 0 for a word or a flag.
+fn distance(record: Record, each: Edit) -> i128 {
+  match each.change {
+    :add(amount) => amount
+    :set(:number(to)) if record.values.get(each.field) is some(:number(from)) => i128(to) - from
+    :set(_) => 0
+  }
+}
+
+fn ladder_for(record: Record, ladders: [Ladder], each: Edit) -> read Ladder {
+  from ladders
+
+  ladders.first_where(ladder => {
+    ladder[0].field == each.field and falls(record, ladder[0]) == falls(record, each)
+  }) else panic("every edit is on a ladder")
+}
+
+fn Pools.new(record: Record, ladders: [Ladder]) -> Pools {
+  ways = ladders.map(ladder => Way.of(record, ladder[0]))
+  (known, mixed) = (Set.of(ways), List.filled_by(ladders.size, at => Size(at)))
+  var unmixed = [false, true].map(is_down => mixed.filter(at => {
+    ways[at].is_down == is_down or not known.has(Way { ..ways[at], is_down })
+  }))
+
+  unmixed.dedup()
+  Pools { unmixed, mixed }
+}
+
+// The two ways take turns until a set is accepted, and then the way that its edits go is favored.
+fn Pools.draw(self, record: Record, accepted: [Edit], turn: Size, edit rng: Rng) -> [Size] {
+  if @unmixed.size == 1 or rng.chance(0.25) { return @mixed }
+  each = rng.choice(accepted) else return @unmixed[turn % 2]
+  @unmixed[if falls(record, each) { 1 } else { 0 }]
+}
+
+fn dearest_of(ladders: [Ladder], pool: [Size]) -> List<Edit> {
+  pool.map(at => ladders[at][ladders[at].size - 1])
+}
+
+// Returns the sets to try first: the dearest edits of each unmixed pool, and then every number at
+// its highest and at its lowest, if that's different and keeps the limits.
+fn openings_of(
+  record: Record,
+  limits: Limits,
+  ladders: [Ladder],
+  pools: Pools,
+  is_wanted: fn([Str]) -> Bool,
+  edit rng: Rng,
+) -> List<List<Edit>> {
+  claim every set in result {
+    are_on(set, ladders) and are_compatible(set) and is_among_wanted(set, is_wanted)
+  }
+
+  var openings = List<List<Edit>>()
+  for pool in pools.unmixed {
+    openings.push(with_more([], ladders, pool, pool.size, 1.0, is_wanted, edit rng))
+  }
+
+  for is_down in [false, true] {
+    extreme = ladders.filter_map(ladder => {
+      if falls(record, ladder[0]) != is_down { return none }
+      ladder[try ladder.find_max_by(each => (distance(record, each).abs(), each.effort))]
+    })
+
+    is_new =
+      not extreme.is_empty() and pools.unmixed.all(pool => extreme != dearest_of(ladders, pool))
+    if is_new and are_kept(record, limits, extreme) {
+      openings.push(wanted_part(without_clashes(extreme), is_wanted))
     }
   }
 
-  by_field.values()
-}
-
-fn ladder_for(ladders: [Ladder], field: Str) -> read Ladder {
-  ladders.first_where(ladder => ladder[0].field == field) else panic("every edit is on a ladder")
+  openings
 }
 
 // Returns a trade on the best set, or a random set if there's none yet. It's never empty.
 fn next_trial(
+  record: Record,
   best: List<Edit>?,
   ladders: [Ladder],
+  pool: [Size],
   is_wanted: fn([Str]) -> Bool,
   edit rng: Rng,
 ) -> List<Edit> {
@@ -138,18 +232,20 @@ fn next_trial(
   claim if have_one_field_each(ladders) { is_among_wanted(result, is_wanted) }
 
   boldness = rng.float()
-  count = rng.between(1, if best is none { ladders.size } else { min(2, ladders.size) })
-  some(rival) = best else return with_more([], ladders, count, boldness, is_wanted, edit rng)
-  raised = with_more(rival, ladders, count, boldness, is_wanted, edit rng)
-  traded = cut_down(raised, ladders, total_effort(rival))
+  count = rng.between(1, if best is none { pool.size } else { min(2, pool.size) })
+  some(rival) = best else return with_more([], ladders, pool, count, boldness, is_wanted, edit rng)
+  raised = with_more(rival, ladders, pool, count, boldness, is_wanted, edit rng)
+  traded = cut_down(record, raised, ladders, total_effort(rival))
   if traded.is_empty() { raised } else { traded }
 }
 
-// Returns the base with new edits for `count` random fields. Each is its field's costliest with a
-// chance of `boldness`. The new ones go first, so that they win any clash and are cut down last.
+// Returns the base with new edits from `count` of the pool's ladders. Each is its ladder's
+// costliest with a chance of `boldness`. The new ones go first, so that they win any clash and are
+// cut down last.
 fn with_more(
   base: [Edit],
   ladders: [Ladder],
+  pool: [Size],
   count: Size,
   boldness: F64,
   is_wanted: fn([Str]) -> Bool,
@@ -158,7 +254,7 @@ fn with_more(
   claim if are_on(base, ladders) { are_on(result, ladders) }
   claim are_compatible(result) and is_among_wanted(result, is_wanted)
 
-  var shuffled = copy base, order = List.filled_by(ladders.size, at => at), drawn = List<Edit>()
+  var shuffled = copy base, order = copy pool, drawn = List<Edit>()
   rng.shuffle(edit shuffled)
   rng.shuffle(edit order)
   for at in order.first_items(count) {
@@ -175,14 +271,15 @@ fn with_more(
 fn another_drastic(
   fitter: Fitter,
   ladders: [Ladder],
+  pool: [Size],
   is_wanted: fn([Str]) -> Bool,
   edit rng: Rng,
 ) -> List<Edit> {
   claim are_on(result, ladders) and are_compatible(result) and is_among_wanted(result, is_wanted)
 
-  var drawn = with_more([], ladders, ladders.size, 1.0, is_wanted, edit rng)
+  var drawn = with_more([], ladders, pool, pool.size, 1.0, is_wanted, edit rng)
   if rng.chance(0.7) {
-    prices = Map.of(drawn, each => (each.field, fitter.step_size(each.field) * rng.float()))
+    prices = Map.of(drawn, each => (each.field, fitter.step_size(each) * rng.float()))
     drawn.sort_by(each => prices[each.field])
   }
 
@@ -216,13 +313,18 @@ fn wanted_part(take chosen: List<Edit>, is_wanted: fn([Str]) -> Bool) -> List<Ed
 
 // Drops or lowers the last edits, just enough to bring the total effort below the limit. The result
 // is empty if that takes them all.
-fn cut_down(take chosen: List<Edit>, ladders: [Ladder], limit: Effort) -> List<Edit> {
+fn cut_down(
+  record: Record,
+  take chosen: List<Edit>,
+  ladders: [Ladder],
+  limit: Effort,
+) -> List<Edit> {
   claim if are_on(old chosen, ladders) { are_on(result, ladders) }
   claim if are_compatible(old chosen) { are_compatible(result) }
   claim if have_one_field_each(ladders) { adds_no_field(old chosen, result) }
 
   while total_effort(chosen) >= limit and chosen.pop() is some(last) {
-    ladder = ladder_for(ladders, last.field)
+    ladder = ladder_for(record, ladders, last)
     room = limit - total_effort(chosen)
     rung = ladder.partition_point(each => each.effort < room) - 1
     if rung >= 0 and fits(chosen, ladder[rung], _ => true) { chosen.push(ladder[rung]) }
@@ -231,7 +333,7 @@ fn cut_down(take chosen: List<Edit>, ladders: [Ladder], limit: Effort) -> List<E
   chosen
 }
 
-// Drops each edit of an accepted set, last first, or else swaps it for a cheaper one of its field.
+// Drops each edit of an accepted set, last first, or else swaps it for a cheaper one on its ladder.
 // The bisection supposes that more effort helps more. Where that's wrong it only misses a saving,
 // since nothing is kept that the test hasn't accepted.
 fn ease<E>(
@@ -257,7 +359,7 @@ fn ease<E>(
     invariant run_test.calls.size <= old budget.tests_left - budget.tests_left
 
     others = chosen[..at] + chosen[at + 1..]
-    ladder = ladder_for(ladders, chosen[at].field)
+    ladder = ladder_for(record, ladders, chosen[at])
 
     // Rung -1 stands for no edit. Most edits have no slack at all, so the next rung down goes
     // first.

@@ -83,6 +83,10 @@ test "more tests never make a guess dearer" {
   expect efforts.reversed().is_sorted() and efforts.last() == 2
 }
 
+fn unfinished() -> Record {
+  Record.of([("a", :number(0)), ("b", :number(0)), ("finish", :word("bare"))])
+}
+
 fn finishing(field: Str, amount: Size, finish: Str) -> Edit {
   side_effects: List<Effect> = [Effect { field: "finish", change: :set(:word(finish)) }]
   Edit { field, change: :add(amount), effort: amount, side_effects }
@@ -95,14 +99,14 @@ fn finishes() -> List<Edit> {
 
 test "an edit isn't cut down to one that contradicts the rest" {
   [a, _, b] = finishes() else panic("there are three")
-  expect cut_down([a, b], ladders_of(finishes()), 3) == [a]
+  expect cut_down(unfinished(), [a, b], ladders_of(unfinished(), finishes()), 3) == [a]
 }
 
 test "an edit isn't eased off to one that contradicts the rest" {
   [a, _, b] = finishes() else panic("there are three")
-  record = Record.of([("a", :number(0)), ("b", :number(0)), ("finish", :word("bare"))])
+  record = unfinished()
   var budget = Budget { tests_left: 100 }
-  eased = ease(record, Map(), ladders_of(finishes()), [a, b], edit budget, edited => {
+  eased = ease(record, Map(), ladders_of(record, finishes()), [a, b], edit budget, edited => {
     edited.number("a") > 0 and edited.number("b") > 0
   })
 
