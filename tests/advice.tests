@@ -83,3 +83,24 @@ test "there's advice if only the highest record passes, or only the lowest, what
 
   expect first_of(outcome) is not none
 }
+
+fn rises(field_count: Size, step_count: Size) -> List<Edit> {
+  numbered(field_count).flat_map(field => steps(field, 1, step_count, 1))
+}
+
+test "the suggestion is the least that the test accepted, though the runs end while it's eased" {
+  (field_count, wanted, max_tests) = each((1, 20, 20), (10, 100, 40))
+  var accepted = List<Int>()
+  outcome = search(rises(field_count, 1_000), max_tests, edited => {
+    sum = total(edited, numbered(field_count))
+    if sum >= wanted { accepted.push(sum) }
+    sum >= wanted
+  })
+
+  expect first_of(outcome) is some(first) and first.effort == wanted and accepted.min() == wanted
+}
+
+test "two edits keep their saving, though the runs end while they're eased" {
+  outcome = search(rises(2, 1_000), 50, edited => min(edited.number("0"), edited.number("1")) >= 20)
+  expect first_of(outcome) is some(first) and first.effort <= 1_020
+}
