@@ -104,3 +104,60 @@ test "two edits keep their saving, though the runs end while they're eased" {
   outcome = search(rises(2, 1_000), 50, edited => min(edited.number("0"), edited.number("1")) >= 20)
   expect first_of(outcome) is some(first) and first.effort <= 1_020
 }
+
+type FewFields = Int where 1 <= it <= 4
+type FewTests = Int where 1 <= it <= 120
+
+// The test accepts any total that's large enough, apart from some that it refuses at random.
+test "the first suggestion is no dearer than any lone edit that was accepted" (
+  seed: u32,
+  field_count: FewFields,
+  max_tests: FewTests,
+) {
+  var rng = random.new(seed), lone_efforts = List<Int>()
+  (fields, wanted, doubt) = (numbered(field_count), rng.between(1, 100), rng.float() / 2.0)
+  prices = Map.of(fields, field => (field, rng.between(1, 5)))
+  edits = fields.flat_map(field => steps(field, 1, 100, prices[field]))
+  outcome = search(edits, max_tests, edited => {
+    is_accepted = total(edited, fields) >= wanted and not rng.chance(doubt)
+    if is_accepted and fields.filter(field => edited.number(field) != 0) is [only] {
+      lone_efforts.push(prices[only] * edited.number(only))
+    }
+
+    is_accepted
+  })
+
+  least = lone_efforts.min() else return
+  expect first_of(outcome) is some(first) and first.effort <= least
+}
+
+// Every field has to rise. But the last may only be there to prop up another's largest rise, and
+// then easing makes it needless. It takes eight runs for each field to be sure of stripping that.
+test "a set that's accepted with less effort never comes back with all of it" (
+  seed: u32,
+  field_count: FewFields,
+  is_propped: Bool,
+) {
+  var rng = random.new(seed)
+  fields = numbered(field_count + 1)
+  needs = Map.of(fields, field => (field, rng.between(30, 90)))
+  (prop, load) = (fields[field_count], fields[rng.below(field_count)])
+  for max_tests in (if is_propped { 8 * fields.size } else { 1 })..80 {
+    var accepted = List<Int>()
+    outcome = search(rises(fields.size, 100), max_tests, edited => {
+      is_accepted = fields.all(field => if is_propped and field == prop {
+        edited.number(prop) == 100 or edited.number(load) < 100
+      } else {
+        edited.number(field) >= needs[field]
+      })
+
+      if is_accepted { accepted.push(total(edited, fields)) }
+      is_accepted
+    })
+
+    most = 100 * fields.size
+    if accepted.any(effort => effort < most) {
+      expect first_of(outcome) is some(first) and first.effort < most
+    }
+  }
+}
