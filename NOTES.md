@@ -14,6 +14,7 @@ None.
 8. My test never sees a record that breaks a limit, and no suggestion breaks one.
 9. I'm only told that a plan works if my test really accepted it, and that it's refused if my test really refused it.
 10. My test is never run for a plan that isn't allowed or that breaks a limit.
+11. My first suggestion never takes more effort than a lone edit that my test accepted in that search.
 
 ## Other rules
 - By default no two suggestions edit the same field, even if that leaves just one. Side effects never count toward that.
@@ -25,7 +26,8 @@ None.
 - Passing over a set that breaks a limit uses no run of the test. A search that has passed over too many gives up, and is cut short, but sets that overshoot where no edit could bring the field back never count toward that.
 - An edit only counts as able to bring a field back if it could join the set: it's open, it's of a field that the set doesn't edit, it contradicts none of the set's edits, and the earlier suggestions leave room for it.
 - Guesses are fitted to the limits before they're tried. If the ordered search gives up, they get all the runs that it left.
-- A guess's effort has no bound. With fewer than about two tests for each field there may be no guess at all, since an accepted set is dropped if the tests run out while it's being stripped.
+- A lone edit counts as accepted if the test was run for that edit by itself, and not if some other set happened to make the same record.
+- Apart from rule 11, a guess's effort has no bound. With fewer than about two tests for each field there may be no guess at all, since an accepted set is dropped if the tests run out while it's being stripped.
 - When edits change the same field, a `set` comes first, and what the others add goes on top of it.
 - Two edits that would set one field to different values are never suggested together.
 - Of two sets that take the same effort, the one with fewer edits is tried first.

@@ -111,6 +111,7 @@ Suggestions come cheapest first. Each has its `edits`, their total `effort`, the
 
 ### What guesses find
 - **Numbers are tried both ways,** whichever is listed first or is dearer. If there are only numbers, with no limits or side effects, you get a suggestion if your test accepts every field at its highest, or at its lowest. That takes runs enough to strip the set: guesses get half of `max_tests`, and need up to four runs to find it and usually up to two for each field. Mixtures of rises and falls are tried too, but aren't always found. Runs are shared between the two ways, so if you know which way helps, say so in the field's direction.
+- **Savings are kept when the runs end.** The first suggestion never takes more effort than a lone edit that your test accepted. A set of several edits stops being made cheaper while there are still runs to show that each is needed: one for each edit, and up to as many again in case one has become needless. Only if stripping takes more than that do you get the dearer set from before.
 
 ### Time and memory
 With a quick test and the default options, a search of 100 fields with 20 steps each takes under a second and 10 MB. On a weighted sum of that size, the best guess was within 2% of the optimum, but with 1,000 fields it was three times the optimum. One suggestion and a million tests brought that within 1%, in half a minute. With limits that most sets break, the 100 fields take up to about 4 seconds, or 7 if every edit draws on ten limited fields.

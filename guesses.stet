@@ -93,6 +93,9 @@ pub fn guess<E>(
 
       turn += 1
       if not are_kept(record, limits, trial) { trial = fitted(trial, fitter, ladders, is_wanted) }
+
+      // There's no use in finding a cheaper set that can't be stripped.
+      if best is not none and trial.size > 1 and budget.tests_left <= trial.size { break }
       if trial.is_empty() {
         budget.passed_over += 1
       } else if passes(record, limits, trial, edit budget, accepts) {
@@ -335,7 +338,8 @@ fn cut_down(
 
 // Drops each edit of an accepted set, last first, or else swaps it for a cheaper one on its ladder.
 // The bisection supposes that more effort helps more. Where that's wrong it only misses a saving,
-// since nothing is kept that the test hasn't accepted.
+// since nothing is kept that the test hasn't accepted. It stops while there are still tests enough
+// to strip the set, or the whole saving would be lost.
 fn ease<E>(
   record: Record,
   limits: Limits,
@@ -355,6 +359,9 @@ fn ease<E>(
     has_verdict(record, limits, result, accepts, true)
   }
 
+  // If an edit has become needless, stripping takes a second pass. Tests are kept for that too, but
+  // never more than half of those that could be spared.
+  second_pass = min(chosen.size - 1, max(0, budget.tests_left - chosen.size) / 2)
   for at in reverse 0..chosen.size {
     invariant run_test.calls.size <= old budget.tests_left - budget.tests_left
 
@@ -366,6 +373,10 @@ fn ease<E>(
     var low = if others.is_empty() { 0 } else { -1 }
     var high = ladder.partition_point(each => each.effort < chosen[at].effort), rung = high - 1
     while low < high {
+      if budget.tests_left <= (if chosen.size > 1 { chosen.size + second_pass } else { 0 }) {
+        return chosen
+      }
+
       cheaper = if rung < 0 { others } else { others[..at] + [ladder[rung]] + others[at..] }
       if (rung < 0 or fits(others, ladder[rung], _ => true))
           and passes(record, limits, cheaper, edit budget, accepts) {
