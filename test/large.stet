@@ -1,5 +1,6 @@
 // Runs searches that are far too large to finish, and holds each best guess against the true
-// optimum. The test is a weighted sum here, so that the optimum can be worked out.
+// optimum. The test is a weighted sum here, so that the optimum can be worked out. Others have
+// just one edit that would do, which has to be found.
 
 import random
 import smallchange { Options, Record, Rules, steps, suggest }
@@ -56,13 +57,34 @@ fn is_near_optimum(field_count: Size, step_count: Size, options: Options) -> Boo
     and optimum <= best <= optimum + optimum / 10
 }
 
+// Returns whether the one edit that would mend a design of 100 measures is found.
+fn is_mended(faulty: Size) -> Bool {
+  names = List.filled_by(100, i => "measure {i}")
+  rules = Rules {
+    directions: Map.of(names, name => (name, :free)),
+    edits: names.flat_map(name => steps(name, 1, 20, 1)),
+  }
+
+  outcome = suggest(Record.of(names.map(name => (name, :number(0)))), rules, edited => {
+    9 <= edited.number(names[faulty]) <= 11
+      and names.all(name => name == names[faulty] or edited.number(name) <= 1)
+  })
+
+  :cut_short(found) = outcome else panic("the search was meant to be too large")
+  Console.print("measure {faulty} is out of tolerance: {found}")
+  found is [only] and only.edits is [one] and one.field == names[faulty] and 9 <= one.effort <= 11
+}
+
 fn main() -> u8 {
   results = [
     is_near_optimum(20, 10, Options {}),
     is_near_optimum(20, 10, Options { variety: :overlapping, max_suggestions: 10 }),
     is_near_optimum(100, 20, Options {}),
     is_near_optimum(5, 1_000, Options {}),
+    is_mended(0),
+    is_mended(50),
+    is_mended(99),
   ]
 
-  if results.all(is_near => is_near) { 0 } else { 1 }
+  if results.all(is_good => is_good) { 0 } else { 1 }
 }

@@ -161,3 +161,16 @@ test "a set that's accepted with less effort never comes back with all of it" (
     }
   }
 }
+
+// test/large.stet has the same design with 100 measures.
+test "the one edit that would mend a design is found, whichever measure is out of tolerance" {
+  faulty = "{each(0..10)}"
+  outcome = search(rises(10, 20), 800, edited => numbered(10).all(field => {
+    if field == faulty { 9 <= edited.number(field) <= 11 } else { edited.number(field) <= 1 }
+  }))
+
+  expect outcome is :cut_short([only])
+    and only.edits is [one]
+    and one.field == faulty
+    and 9 <= only.effort <= 11
+}
