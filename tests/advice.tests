@@ -2,7 +2,8 @@
 
 import random
 import smallchange {
-  Change, Edit, FieldError, Options, Outcome, Record, Rules, Suggestion, steps, suggest,
+  Change, Edit, Effect, Limit, FieldError, Options, Outcome, Record, Rules, Suggestion, steps,
+  suggest,
 }
 
 fn numbered(count: Size) -> List<Text> { List.filled_by(count, i => "{i}") }
@@ -173,4 +174,44 @@ test "the one edit that would mend a design is found, whichever measure is out o
     and only.edits is [one]
     and one.field == faulty
     and 9 <= only.effort <= 11
+}
+
+type ManyFields = Int where 1 <= it <= 30
+
+// One edit passes, and only by itself. Most large sets may pass too, as decoys that take many runs
+// to strip. Other edits draw on a balance, which may have to come out exactly.
+test "with four runs for each open edit, there's advice if one edit alone would do" (
+  seed: u32,
+  field_count: ManyFields,
+  has_decoys: Bool,
+) {
+  var rng = random.new(seed), edits = List<Edit>()
+  (fields, most_edits) = (numbered(field_count), rng.between(1, 4))
+  for field in fields {
+    for amount in 1..=rng.between(1, most_edits) {
+      side_effects: List<Effect> = [Effect { field: "balance", change: :add(rng.between(-9, 9)) }]
+      edits.push(Edit { field, change: :add(amount), effort: rng.below(30), side_effects })
+    }
+  }
+
+  edit mend = edits[rng.below(edits.size)]
+  mend.side_effects = []
+  (mended, amount) = (copy mend.field, mend.change)
+  record = Record.of((fields + ["balance"]).map(field => (field, :number(0))))
+  var rules = Rules { directions: Map.of(record.values.keys(), field => (field, :free)), edits }
+  rules.limits["balance"] = each(Limit {}, Limit { floor: 0 }, Limit { floor: 0, ceiling: 0 })
+
+  outcome = suggest(
+    record,
+    rules,
+    edited => {
+      changed = fields.filter(field => edited.number(field) != 0)
+      var whim = random.stream(seed, fields.sum(field => edited.number(field)) * 31 + changed.size)
+      changed == [mended] and amount == :add(edited.number(mended))
+        or has_decoys and changed.size > max(1, field_count / 3) and whim.chance(0.6)
+    },
+    Options { max_tests: 4 * edits.size },
+  )
+
+  expect first_of(outcome) is not none
 }
