@@ -15,6 +15,7 @@ None.
 9. I'm only told that a plan works if my test really accepted it, and that it's refused if my test really refused it.
 10. My test is never run for a plan that isn't allowed or that breaks a limit.
 11. My first suggestion never takes more effort than a lone edit that my test accepted in that search.
+12. If one edit alone would do, and I allow four runs for each open edit, I get a suggestion.
 
 ## Other rules
 - By default no two suggestions edit the same field, even if that leaves just one. Side effects never count toward that.
@@ -25,7 +26,7 @@ None.
 - For each of its edits, a suggestion names the fields that would break a limit without that edit, in the record's order. They aren't printed.
 - Passing over a set that breaks a limit uses no run of the test. A search that has passed over too many gives up, and is cut short, but sets that overshoot where no edit could bring the field back never count toward that.
 - An edit only counts as able to bring a field back if it could join the set: it's open, it's of a field that the set doesn't edit, it contradicts none of the set's edits, and the earlier suggestions leave room for it.
-- Guesses are fitted to the limits before they're tried. If the ordered search gives up, they get all the runs that it left.
+- Guesses are fitted to the limits before they're tried. If the ordered search gives up, they get all the runs that it left, apart from any that are held back.
 - A lone edit counts as accepted if the test was run for that edit by itself, and not if some other set happened to make the same record.
 - Apart from rule 11, a guess's effort has no bound. With fewer than about two tests for each field there may be no guess at all, since an accepted set is dropped if the tests run out while it's being stripped.
 - When edits change the same field, a `set` comes first, and what the others add goes on top of it.
@@ -36,6 +37,7 @@ None.
 - For a field that moves `:along` a list, its word in the record and each word that it could be set to have to be listed exactly once.
 - If a set of edits that's tried would take a number past the range of an Int, the whole search fails with `:overflow`, and the suggestions found so far are lost. That's so even if a later edit of the set would bring it back. A set that's passed over for a limit doesn't fail it.
 - The ordered search gets half of `max_tests`, rounded up, and the run on the unedited record counts toward it. Stripping the last set that it finds may take a few more.
+- If `max_tests` is at least four for each open edit, and there's no suggestion yet, a run is held back for each edit that keeps the limits by itself and that the ordered search didn't reach. If guesses find nothing with the rest, those edits are tried alone, cheapest first. With fewer runs, nothing is held back.
 - The other tests are shared evenly among the suggestions that are missing, except that the first gets at least a third of them, the second a sixth of the rest, the third a ninth, and so on.
 - A plan's answer is the first of these that applies: not allowed, breaks limits, already accepted, refused, works. Mistakes in the rules fail before any of them. No edit outside the plan is tried.
 - A plan that works comes back without its needless edits. That takes more runs of the test, all on parts of the plan.

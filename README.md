@@ -111,6 +111,7 @@ Suggestions come cheapest first. Each has its `edits`, their total `effort`, the
 
 ### What guesses find
 - **Numbers are tried both ways,** whichever is listed first or is dearer. If there are only numbers, with no limits or side effects, you get a suggestion if your test accepts every field at its highest, or at its lowest. That takes runs enough to strip the set: guesses get half of `max_tests`, and need up to four runs to find it and usually up to two for each field. Mixtures of rises and falls are tried too, but aren't always found. Runs are shared between the two ways, so if you know which way helps, say so in the field's direction.
+- **If one edit alone would do, you get a suggestion,** so long as `max_tests` is at least four times the number of open edits. It needn't be that edit, or the cheapest. Up to one run for each open edit is held back until there's a suggestion, and if guesses find nothing without those, each edit is tried by itself.
 - **Savings are kept when the runs end.** The first suggestion never takes more effort than a lone edit that your test accepted. A set of several edits stops being made cheaper while there are still runs to show that each is needed: one for each edit, and up to as many again in case one has become needless. Only if stripping takes more than that do you get the dearer set from before.
 
 ### Time and memory

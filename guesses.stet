@@ -36,7 +36,8 @@ const patience = 5_000
 const early_tests = 1_000
 
 // Returns the cheapest accepted set that it comes across, stripped. It stops improving one after
-// about `share` tests, but spends the whole budget before it returns none, unless it stalls.
+// about `share` tests, but spends the whole budget before it returns none, unless it stalls. Tests
+// that are held back are released once it has a set to return.
 pub fn guess<E>(
   record: Record,
   limits: Limits,
@@ -105,6 +106,7 @@ pub fn guess<E>(
           trial = strip(record, limits, trial, edit budget, accepts)
           proof stays_wanted(drastic, trial, is_wanted)
           best = copy trial
+          budget.held_back = 0
         }
 
         spec accepted = trial
@@ -119,6 +121,37 @@ pub fn guess<E>(
   } catch OutOfTests(_) {}
 
   best
+}
+
+// Tries each edit by itself, cheapest first, and returns the first that passes as a set of one.
+pub fn cheapest_alone<E>(
+  record: Record,
+  limits: Limits,
+  edits: [Edit],
+  edit budget: Budget,
+  accepts: fn(Record) -> Bool fails E | FieldError,
+) -> List<Edit>? fails E | FieldError {
+  claim run_test.calls.size <= old budget.tests_left - budget.tests_left
+  claim run_test.calls.size <= old budget.tests_left
+  claim before run_test(edited, _) { is_within_limits(record, limits, edited) }
+  claim if succeeds and result is some(found) { has_passed(record, limits, found) }
+  claim if succeeds and result is some(found) { found.size == 1 and are_among(found, edits) }
+  claim if succeeds and result is some(found) and has_verdict(record, limits, [], accepts, false) {
+    is_just_enough(record, limits, found, accepts)
+  }
+
+  for each in edits.sorted_by(one => one.effort) {
+    invariant run_test.calls.size <= old budget.tests_left - budget.tests_left
+
+    alone: List<Edit> = [each]
+    is_accepted = passes(record, limits, alone, edit budget, accepts) catch OutOfTests(_) {
+      panic("a test was held back for each edit")
+    }
+
+    if is_accepted { return alone }
+  }
+
+  none
 }
 
 fn ladders_of(record: Record, edits: [Edit]) -> List<Ladder> {

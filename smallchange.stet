@@ -7,9 +7,9 @@ import ./cheapest {
 }
 import ./edits {
   apply, are_among, are_compatible, are_consistent, are_within, edited_fields, effects_of,
-  effort_of, is_result_of, part_is_no_dearer,
+  effort_of, is_result_of, part_is_no_dearer, total_effort,
 }
-import ./guesses { guess }
+import ./guesses { cheapest_alone, guess }
 import ./limits as limiting {
   Limits, are_kept, broken_by, broken_fields, is_within_limits, keeps_limits, result_is_within,
 }
@@ -118,20 +118,24 @@ pub fn suggest<E>(
   }
 
   open = allowed.open_edits(record)
-  var budget = Budget { tests_left: options.max_tests }, found = List<Suggestion>()
+
+  // If there are tests enough, one is held back for each edit, in case nothing else is found.
+  var last_resorts = if open.size <= options.max_tests / 4 { copy open } else { List<Edit>() }
+  var budget = Budget { tests_left: options.max_tests, held_back: last_resorts.size }
   is_accepted = passes(record, allowed.limits, [], edit budget, accepts) catch OutOfTests(_) {
     panic("max_tests is at least 1")
   }
 
   if is_accepted { return :already_accepted }
 
+  var found = List<Suggestion>()
   {
-    if add_cheapest(record, allowed.limits, open, options, edit found, edit budget, accepts) {
-      return if found.is_empty() { :impossible } else { :found(found) }
-    }
+    reached = add_cheapest(record, allowed.limits, open, options, edit found, edit budget, accepts)
+      else return if found.is_empty() { :impossible } else { :found(found) }
+    last_resorts.retain(each => each.effort >= reached and are_kept(record, allowed.limits, [each]))
   } catch OutOfTests(_) {}
 
-  add_guesses(record, allowed.limits, open, options, edit found, edit budget, accepts)
+  add_guesses(record, allowed.limits, open, last_resorts, options, edit found, edit budget, accepts)
   :cut_short(options.variety.cheapest_first(found))
 }
 
@@ -225,8 +229,8 @@ pub fn steps(
   List.filled_by(count, done => step.times(done + 1))
 }
 
-// Tries sets in order of effort. Returns false if half of the tests are gone before it's done, or
-// if it stalls.
+// Tries sets in order of effort, and returns none when it's done. If half of the tests are gone
+// before that, or it stalls, it returns the effort that it has reached.
 fn add_cheapest<E>(
   record: Record,
   limits: Limits,
@@ -235,7 +239,7 @@ fn add_cheapest<E>(
   edit found: List<Suggestion>,
   edit budget: Budget,
   accepts: fn(Record) -> Bool fails E | FieldError,
-) -> Bool fails E | FieldError | OutOfTests {
+) -> Effort? fails E | FieldError | OutOfTests {
   claim run_test.calls.size <= old budget.tests_left - budget.tests_left
   claim run_test.calls.size <= old budget.tests_left
   claim before run_test(edited, _) { is_within_limits(record, limits, edited) }
@@ -265,7 +269,7 @@ fn add_cheapest<E>(
     are_cheapest(record, limits, open, options.variety, found, accepts) and marked_come_first(found)
   }
 
-  claim if is_fresh and succeeds and result and found.size < options.max_suggestions {
+  claim if is_fresh and succeeds and result is none and found.size < options.max_suggestions {
     are_all_there_is(record, limits, open, options.variety, found, accepts)
   }
 
@@ -298,7 +302,7 @@ fn add_cheapest<E>(
       budget.has_stalled(at_start, patience)
     }
 
-    if must_stop { return false }
+    if must_stop { return total_effort(chosen) }
     if passes(record, limits, chosen, edit budget, accepts) {
       spec accepted = chosen
 
@@ -331,14 +335,16 @@ fn add_cheapest<E>(
     }
   }
 
-  true
+  none
 }
 
-// Shares the tests that are left among the suggestions that are still missing.
+// Shares the tests that are left among the suggestions that are still missing. If there would
+// be no suggestion at all, the last tests go on trying each of the last resorts by itself.
 fn add_guesses<E>(
   record: Record,
   limits: Limits,
   open: [Edit],
+  last_resorts: [Edit],
   options: Options,
   edit found: List<Suggestion>,
   edit budget: Budget,
@@ -369,13 +375,14 @@ fn add_guesses<E>(
     are_cheapest(record, limits, open, options.variety, found, accepts) and marked_come_first(found)
   }
 
+  budget.held_back = if found.is_empty() { last_resorts.size } else { 0 }
   while found.size < options.max_suggestions {
     // Every run so far has been paid for.
     invariant run_test.calls.size <= old budget.tests_left - budget.tests_left
 
     // There may be far fewer than were asked for, so tests are only kept back for a few more.
     share = budget.tests_left / min(options.max_suggestions - found.size, 3 * (found.size + 1))
-    needed = guess(
+    var guessed = guess(
       record,
       limits,
       open,
@@ -383,7 +390,14 @@ fn add_guesses<E>(
       share,
       edit budget,
       accepts,
-    ) else return
+    )
+
+    budget.held_back = 0
+    if guessed is none and found.is_empty() {
+      guessed = cheapest_alone(record, limits, last_resorts, edit budget, accepts)
+    }
+
+    needed = guessed else return
     suggestion = Suggestion.of(record, limits, needed, is_cheapest: false)
     prove options.variety.may_follow(found, suggestion.edits)
     proof stay_cheapest(record, limits, open, options.variety, found, suggestion, accepts)

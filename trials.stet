@@ -4,7 +4,8 @@ import ./edits { Edit, apply, are_among, are_compatible }
 import ./limits { Limits, are_kept, is_within_limits, keeps_limits, result_is_within }
 import ./records { FieldError, Record }
 
-pub data Budget { tests_left: Size, passed_over: Size = 0 }
+// The tests that are held back are among those left, but can't be run until they're released.
+pub data Budget { tests_left: Size, held_back: Size = 0, passed_over: Size = 0 }
 pub data OutOfTests {}
 
 // Passing over a set uses no tests, so they can't be what ends a search where most sets break a
@@ -36,7 +37,7 @@ pub fn passes<E>(
     return false
   }
 
-  if budget.tests_left == 0 { fail OutOfTests {} }
+  if budget.tests_left <= budget.held_back { fail OutOfTests {} }
   budget.tests_left -= 1
   edited = apply(record, chosen)
   proof result_is_within(record, limits, chosen, edited)
