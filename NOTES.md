@@ -28,7 +28,7 @@ None.
 - An edit only counts as able to bring a field back if it could join the set: it's open, it's of a field that the set doesn't edit, it contradicts none of the set's edits, and the earlier suggestions leave room for it.
 - Guesses are fitted to the limits before they're tried. If the ordered search gives up, they get all the runs that it left, apart from any that are held back.
 - A lone edit counts as accepted if the test was run for that edit by itself, and not if some other set happened to make the same record.
-- Apart from rule 11, a guess's effort has no bound. With fewer than about two tests for each field there may be no guess at all, since an accepted set is dropped if the tests run out while it's being stripped.
+- Apart from rule 11, a guess's effort has no bound. If guesses get fewer than one or two runs for each field, besides those that are held back, there may be no guess at all, since an accepted set is dropped if the tests run out while it's being stripped.
 - When edits change the same field, a `set` comes first, and what the others add goes on top of it.
 - Two edits that would set one field to different values are never suggested together.
 - Of two sets that take the same effort, the one with fewer edits is tried first.

@@ -110,7 +110,7 @@ Guesses are lowered to fit the limits before they're tried. On ten fields that a
 Suggestions come cheapest first. Each has its `edits`, their total `effort`, the `record` that was accepted, its `differences` from yours with side effects included, and `is_cheapest`, which is false for a guess. Without any one of its edits, the test refuses or a limit is broken. `needed_for[i]` lists the fields that would break a limit without `edits[i]`, in the record's order, so that you can explain why the car must go.
 
 ### What guesses find
-- **Numbers are tried both ways,** whichever is listed first or is dearer. If there are only numbers, with no limits or side effects, you get a suggestion if your test accepts every field at its highest, or at its lowest. That takes runs enough to strip the set: guesses get half of `max_tests`, and need up to four runs to find it and usually up to two for each field. Mixtures of rises and falls are tried too, but aren't always found. Runs are shared between the two ways, so if you know which way helps, say so in the field's direction.
+- **Numbers are tried both ways,** whichever is listed first or is dearer. If there are only numbers, with no limits or side effects, you get a suggestion if your test accepts every field at its highest, or at its lowest. That takes runs enough to strip the set: guesses get half of `max_tests`, and need up to four runs to find it and usually one or two for each field, besides any that are held back (see below). Mixtures of rises and falls are tried too, but aren't always found. Runs are shared between the two ways, so if you know which way helps, say so in the field's direction.
 - **If one edit alone would do, you get a suggestion,** so long as `max_tests` is at least four times the number of open edits. It needn't be that edit, or the cheapest. Up to one run for each open edit is held back until there's a suggestion, and if guesses find nothing without those, each edit is tried by itself.
 - **Savings are kept when the runs end.** The first suggestion never takes more effort than a lone edit that your test accepted. A set of several edits stops being made cheaper while there are still runs to show that each is needed: one for each edit, and up to as many again in case one has become needless. Only if stripping takes more than that do you get the dearer set from before.
 

@@ -72,10 +72,15 @@ pub fn strip<E>(
     is_just_enough(record, limits, result, accepts)
   }
 
-  // An edit may only have been needed to make up for one that's since been dropped. So it takes a
-  // whole pass that drops nothing to show that all of them are needed.
+  // An edit may only have been needed to make up for one that's since been dropped. So each has to
+  // be tried again after the last drop. Those before that one's place were tried in the same pass.
+  var last_drop: Size = 0
   loop {
     invariant run_test.calls.size <= old budget.tests_left - budget.tests_left
+    invariant last_drop <= chosen.size
+    invariant every done in 0..last_drop {
+      has_verdict(record, limits, chosen.without(done), accepts, false)
+    }
 
     size = chosen.size
     for at in reverse 0..size {
@@ -85,15 +90,20 @@ pub fn strip<E>(
         has_verdict(record, limits, chosen, accepts, true)
       }
 
-      invariant if chosen.size == size {
-        every done in at..size {
+      invariant last_drop <= chosen.size
+      invariant every done in 0..chosen.size {
+        if (if chosen.size == size {
+          done < last_drop or done >= at
+        } else {
+          at <= done < last_drop
+        }) {
           has_verdict(record, limits, chosen.without(done), accepts, false)
         }
       }
 
-      if chosen.size == 1 { return chosen }
+      if chosen.size == 1 or chosen.size == size and at < last_drop { return chosen }
       rest = chosen[..at] + chosen[at + 1..]
-      if passes(record, limits, rest, edit budget, accepts) { chosen = rest }
+      if passes(record, limits, rest, edit budget, accepts) { (chosen, last_drop) = (rest, at) }
     }
 
     if chosen.size == size { return chosen }

@@ -34,6 +34,15 @@ test "an edit goes too if it only made up for one that's dropped after it" {
   expect kept == raises(["a"])
 }
 
+test "an edit isn't tried again unless another has been dropped since" {
+  var budget = Budget { tests_left: 3 }
+  kept = strip(zeros(), Map(), raises(["a", "b", "c"]), edit budget, record => {
+    record.number("a") == 1 and record.number("b") == 1
+  })
+
+  expect kept == raises(["a", "b"])
+}
+
 test "a set that's only partly stripped when the tests run out isn't returned" {
   var budget = Budget { tests_left: 2 }, calls = 0
   expect strip(zeros(), Map(), raises(["a", "b", "c"]), edit budget, _ => {

@@ -215,3 +215,9 @@ test "with four runs for each open edit, there's advice if one edit alone would 
 
   expect first_of(outcome) is not none
 }
+
+test "the runs that are held back leave enough to strip a set of every field" {
+  edits = List.filled_by(20, i => Edit { field: "{i}", change: :add(1), effort: 1 + i / 3 })
+  outcome = search(edits, each(79, 80), edited => total(edited, numbered(20)) >= 18)
+  expect first_of(outcome) is some(first) and first.edits.size == 18
+}
