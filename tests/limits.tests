@@ -262,6 +262,31 @@ test "nor those whose rescue an earlier suggestion has taken" {
   expect outcome is :found([only]) and only.edits == [sale]
 }
 
+// Thirty fields each take 1 of an empty balance. The car can be sold, leased or pawned for 2.
+fn search_car(
+  others: [Edit],
+  accepts: fn(Record) -> Bool fails smallchange.FieldError,
+) -> (Outcome, Int) {
+  ways: List<Text> = ["sell", "lease", "pawn"]
+  var edits = numbered(30).flat_map(field => steps(field, 1, 1, 1, [adding("balance", -1)]))
+  for i, way in ways {
+    edits += steps(way, 1, 1, 5, [adding("balance", 2), setting("car", i + 1)])
+  }
+
+  fields = numbered(30) + ways + ["car", "cosigner"]
+  search_balance(fields, 0, Limit { floor: 0 }, edits + others, accepts)
+}
+
+test "nor those that only edits which set one field to different values could bring back" {
+  expect search_car([], _ => false) == (:impossible, 1_399)
+}
+
+test "a dear edit is known to be the cheapest, once those sets are out of the way" {
+  cosign = steps("cosigner", 1, 1, 100)
+  (outcome, runs) = search_car(cosign, edited => edited.number("cosigner") == 1)
+  expect outcome is :found([only]) and only.edits == cosign and only.is_cheapest and runs < 1_500
+}
+
 fn total(record: Record, fields: [Text]) -> Int { fields.sum(field => record.number(field)) }
 
 test "a guess spends just what there is" {
