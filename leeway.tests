@@ -1,5 +1,6 @@
+import random { Rng }
 import ./edits { Effect }
-import ./limits { Limit }
+import ./limits { Limit, are_kept }
 
 fn changing(field: Str, change: edits.Change) -> Edit {
   Edit { field, change: :add(1), effort: 1, side_effects: [Effect { field: "cash", change }] }
@@ -22,4 +23,65 @@ test "an edit takes the place of its field's most helpful one" {
 test "a value that's set takes the place of the best that could be" {
   resets = [changing("a", :set(:number(9))), changing("b", :set(:number(5)))]
   expect afforded(6, resets) == [true, false]
+}
+
+fn setting(field: Str, number: Int) -> Effect { Effect { field, change: :set(:number(number)) } }
+
+fn compatible_sets(edits: [Edit]) -> List<List<Edit>> {
+  var sets: List<List<Edit>> = [[]]
+  for extra in edits {
+    open = sets.filter(set => not set.any(each => each.clashes_with(extra)))
+    sets.append(open.map(set => set + [extra]))
+  }
+
+  sets
+}
+
+// Cash starts at its floor, or at its ceiling if the sign is -1.
+type Purse { sign: Int, edits: List<Edit> }
+
+fn Purse.record(self) -> Record { Record.of([("cash", :number(0))]) }
+
+fn Purse.limits(self) -> Limits {
+  Map.of_pairs([("cash", if @sign > 0 { Limit { floor: 0 } } else { Limit { ceiling: 0 } })])
+}
+
+fn Purse.leeway(self) -> Leeway { Leeway(@record(), @limits(), @edits) }
+
+fn Purse.sets_that_keep_it(self) -> List<List<Edit>> {
+  compatible_sets(@edits).filter(set => are_kept(@record(), @limits(), set))
+}
+
+fn is_part_of_any(chosen: [Edit], sets: [List<Edit>]) -> Bool {
+  sets.any(set => chosen.all(each => set.has(each)))
+}
+
+// Four fields raise money, and the first may do so by setting the cash. Each has to do with the car
+// or the boat, and most of its edits set that. So may the two purchases.
+fn draw_rivals(sign: Int, edit rng: Rng) -> Purse {
+  var edits = List<Edit>()
+  for field in 0..6 {
+    asset = if rng.chance(0.7) { "car" } else { "boat" }
+    is_set = field == 0 and rng.chance(0.5)
+    for _ in 0..rng.between(1, 2) {
+      amount = sign * if field < 4 { rng.between(1, 4) } else { -rng.between(1, 8) }
+      var each = changing("{field}", if is_set { :set(:number(amount)) } else { :add(amount) })
+      if rng.chance(if field < 4 { 0.8 } else { 0.2 }) {
+        each.side_effects.push(setting(asset, rng.below(3)))
+      }
+
+      edits.push(each)
+    }
+  }
+
+  Purse { sign, edits }
+}
+
+test "a set is ruled out just if no edits that go together could bring it back" (seed: u32) {
+  var rng = random.new(seed)
+  purse = draw_rivals(each(1, -1), edit rng)
+  (leeway, kept) = (purse.leeway(), purse.sets_that_keep_it())
+  for chosen in compatible_sets(purse.edits) {
+    expect (leeway.after(chosen, _ => true) is not none) == is_part_of_any(chosen, kept)
+  }
 }
