@@ -25,7 +25,7 @@ None.
 - A limit has to be on a number that the record has, with its floor no higher than its ceiling. It needs no direction unless an edit names the field.
 - For each of its edits, a suggestion names the fields that would break a limit without that edit, in the record's order. They aren't printed.
 - Passing over a set that breaks a limit uses no run of the test. A search that has passed over too many gives up, and is cut short, but sets that overshoot where no edit could bring the field back never count toward that.
-- An edit only counts as able to bring a field back if it could join the set: it's open, it's of a field that the set doesn't edit, it contradicts none of the set's edits, and the earlier suggestions leave room for it.
+- An edit only counts as able to bring a field back if it could join the set: it's open, it's of a field that the set doesn't edit, it contradicts none of the set's edits, and the earlier suggestions leave room for it. Edits that set one field to different values don't count as able to do it together.
 - Guesses are fitted to the limits before they're tried. If the ordered search gives up, they get all the runs that it left, apart from any that are held back.
 - A lone edit counts as accepted if the test was run for that edit by itself, and not if some other set happened to make the same record.
 - Apart from rule 11, a guess's effort has no bound. If guesses get fewer than one or two runs for each field, besides those that are held back, there may be no guess at all, since an accepted set is dropped if the tests run out while it's being stripped.

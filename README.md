@@ -95,7 +95,12 @@ rules = Rules {
 - If a field starts outside a limit, its starting value takes that limit's place: it may stay or improve, but never end further out. Its other limit still applies.
 - A limit on a field that the record lacks fails with `:missing`, one on a word or a flag with `:wrong_kind`, and a floor above its ceiling with `:floor_above_ceiling`, all before your test is run. A field that no edit names needs no direction.
 
-Sets that overshoot, where no edit that could join them would bring the field back, never keep a search from finishing. Other sets that break a limit have to be passed over one by one. The ordered search gives up after 50,000 of those, and each guess after 5,000, plus one for each run of your test that it has made. The outcome is then `:cut_short`, perhaps with runs to spare.
+Sets that overshoot, where no edit that could join them would bring the field back, never keep a search from finishing. Nor do those that could only be brought back by edits that set one field to different values, such as selling the car and also leasing it. Other sets that break a limit have to be passed over one by one. The ordered search gives up after 50,000 of those, and each guess after 5,000, plus one for each run of your test that it has made. The outcome is then `:cut_short`, perhaps with runs to spare.
+
+Sets that nothing could rescue still have to be passed over, and can cut a search short, if it takes a more tangled contradiction to see that:
+- The rescues of one field dispute several fields. Selling may contradict leasing over the car, and borrowing over the bank, but an edit is only held to the value that most rescues have a say in.
+- The set breaks two limits, and the edit that mends one can't be made with the edit that mends the other.
+- Several fields have edits that `:set` the limited field itself, as well as there being rescues that contradict each other.
 
 Guesses are lowered to fit the limits before they're tried. On ten fields that all draw on tight savings, with 100 runs and a test that wants 85% of the best score that's affordable, 198 of 200 applicants got a suggestion. At 95%, 156 did. A balance that has to come out exactly makes guesses hard to improve, and one was five times the optimum.
 

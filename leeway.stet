@@ -2,7 +2,7 @@
 // it and would help were made. A set that's out even then has overshot for good, and so has every
 // set that includes it.
 
-part proofs/leeway
+part rivals, proofs/leeway
 
 import ./edits {
   Edit, agree, are_among, are_compatible, are_consistent, effects_of, effects_of_one, set_by,
@@ -10,12 +10,13 @@ import ./edits {
 }
 import ./limits { Limits, keeps_limits, total_of }
 import ./queue { has_room, is_in_play }
-import ./records { Record }
+import ./records { Record, Value }
 
 pub type Leeway {
   pub readonly edits: ProofOnly<List<Edit>>,
   bounds: List<Bound>,
   sways: List<List<Sway>>,  // For each edit, by its position.
+  rivalries: List<Rivalry>,
 }
 
 // One floor or ceiling, as it applies to one record.
@@ -41,7 +42,7 @@ type Help { by: Edit, amount: i128 } where amount > 0
 type Sway { bound: Size, shift: Shift, adder: Size? }
 
 // How a set could stand at each bound, which is none where it has ample to spare.
-pub type Outlook { spares: List<Spare?> }
+pub type Outlook { spares: List<Spare?>, prospects: List<Prospect?> }
 
 // The total counts on the lift, and on what each of the bound's adders could give.
 type Spare { total: i128, lift: i128, gains: List<i128> }
@@ -55,16 +56,16 @@ pub fn within_reach(record: Record, limits: Limits, take edits: List<Edit>) -> L
 
   if limits.is_empty() { return edits }
 
-  leeway = Leeway(record, limits, edits)
-  edits.filter(each => leeway.reaches(each))
+  bounds = bounds_of(record, limits, edits)
+  edits.filter(each => bounds.all(bound => bound.reaches(each)))
 }
 
-fn Leeway.reaches(self, each: Edit) -> Bool {
+fn Bound.reaches(self, each: Edit) -> Bool {
   claim every set: List<Edit> {
-    if @covers(set) and set.has(each) { result }
+    if @covers(set) and are_compatible(set) and set.has(each) { result }
   }
 
-  @after([each], _ => true) is not none
+  @spare([each], _ => true) is not some(spare) or spare.total >= 0
 }
 
 pub fn Leeway.new(record: Record, limits: Limits, edits: [Edit]) -> Leeway {
@@ -76,7 +77,8 @@ pub fn Leeway.new(record: Record, limits: Limits, edits: [Edit]) -> Leeway {
   bounds = bounds_of(record, limits, edits)
   sways = edits.map(each => sways_of(bounds, each))
   prove every pick, each in edits { are_sways_of(bounds, each, sways[pick]) }
-  Leeway { edits: proof_only(edits), sways, bounds }
+  rivalries = bounds.filter_map(bound => Rivalry.of(bound, edits))
+  Leeway { edits: proof_only(edits), sways, bounds, rivalries }
 }
 
 fn bounds_of(record: Record, limits: Limits, edits: [Edit]) -> List<Bound> {
@@ -187,13 +189,21 @@ pub fn Leeway.after(self, chosen: [Edit], is_wanted: fn([Str]) -> Bool) -> Outlo
 
   spares = @bounds.map(bound => bound.spare(chosen, is_wanted))
   if spares.any(each => each is some(spare) and spare.total < 0) { return none }
-  Outlook { spares }
+  prospects = @rivalries.map(rivalry => rivalry.prospect(chosen, is_wanted))
+  if prospects.any(each => each is some(prospect) and prospect.total < 0) { return none }
+  Outlook { spares, prospects }
 }
 
 // Whether the edit at this position might join a set that has this outlook. It's a quick look, and
 // `after` may still rule the two out, if the edit stands in the way of another field's help.
 pub fn Leeway.affords(self, outlook: Outlook, pick: Size) -> Bool {
   claim result == @is_afforded(outlook, pick)
+
+  for at, rivalry in @rivalries {
+    if outlook.prospects[at] is some(prospect) and not prospect.affords(rivalry.shifts[pick]) {
+      return false
+    }
+  }
 
   @sways[pick].all(sway => outlook.spares[sway.bound] is not some(spare) or spare.affords(sway))
 }
