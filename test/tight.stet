@@ -19,10 +19,32 @@ fn edits_of(field_count: Size, step_count: Size, yield: fn(Int, Int) -> Int) -> 
 
 data Run { outcome: Outcome, calls: Int, seconds: F64 }
 
+// Fifteen fields each spend 1. Another 85 have 20 dear edits each, which set the job to a word that
+// the one loan contradicts.
+fn freelancing(job_for: fn(Int, Int) -> Text) -> List<Edit> {
+  var edits = edits_of(15, 1, (_, _) => -1)
+  for i in 15..100 {
+    for k in 1..=20 {
+      side_effects: List<Effect> = [Effect { field: "job", change: :set(:word(job_for(i, k))) }]
+      edits.push(Edit { field: "{i}", change: :add(k), effort: 100 + k, side_effects })
+    }
+  }
+
+  side_effects: List<Effect> = [
+    Effect { field: "balance", change: :add(1_000) },
+    Effect { field: "job", change: :set(:word("permanent")) },
+  ]
+
+  edits + [Edit { field: "loan", change: :add(1), effort: 500, side_effects }]
+}
+
 // The test refuses everything, so the search goes on for as long as it can.
 fn search(edits: [Edit], balance: Int, limit: Limit?) -> Run {
   fields = Set.of(edits.map(each => each.field)).keys()
-  record = Record.of(fields.map(field => (field, :number(0))) + [("balance", :number(balance))])
+  record = Record.of(
+    fields.map(field => (field, :number(0)))
+      + [("balance", :number(balance)), ("job", :word("temporary"))]
+  )
   var rules = Rules { directions: Map.of(record.values.keys(), field => (field, :free)), edits }
   if limit is some(given) { rules.limits["balance"] = given }
 
@@ -89,6 +111,13 @@ fn main() -> u8 {
     (
       "many steps",
       search(edits_of(2, 100_000, (_, k) => -k), 50_000, floor),
+      cut_short,
+      100_000,
+      15.0,
+    ),
+    (
+      "most edits contradict the one that pays",
+      search(freelancing((_, _) => "freelance"), 0, floor),
       cut_short,
       100_000,
       15.0,
