@@ -85,3 +85,54 @@ test "a set is ruled out just if no edits that go together could bring it back" 
     expect (leeway.after(chosen, _ => true) is not none) == is_part_of_any(chosen, kept)
   }
 }
+
+// Two loans each need some terms to be 1, perhaps only for a larger amount, and the car can be sold
+// or leased. The other edits spend, and may set the terms or the car to anything.
+fn draw_spoilers(sign: Int, edit rng: Rng) -> (List<Edit>, List<Edit>) {
+  var payers = List<Edit>(), spenders = List<Edit>()
+  terms: List<Text> = ["job", "home", "car"]
+  for loan in ["loan", "advance"] {
+    is_set = loan == "loan" and rng.chance(0.3)
+    amount = sign * rng.between(2, 6)
+    var large = changing(loan, if is_set { :set(:number(amount)) } else { :add(amount) })
+    for term in terms[..2] {
+      if rng.chance(0.6) { large.side_effects.push(setting(term, 1)) }
+    }
+
+    payers.push(large)
+    if rng.chance(0.3) { payers.push(changing(loan, :add(sign))) }
+  }
+
+  for value in 0..rng.below(3) {
+    payers.push(changing("car {value}", :add(sign * rng.between(1, 3))))
+    payers[payers.size - 1].side_effects.push(setting("car", value))
+  }
+
+  for field in 0..4 {
+    var spender = changing("{field}", :add(-sign * rng.below(6)))
+    for term in terms {
+      if rng.chance(0.3) { spender.side_effects.push(setting(term, rng.below(3))) }
+    }
+
+    spenders.push(spender)
+  }
+
+  (payers, spenders)
+}
+
+// A set that's queued and then ruled out takes time, and nothing bounds how many of those there
+// are.
+test "an edit may join a set just if the help that it leaves could pay for both" (seed: u32) {
+  var rng = random.new(seed)
+  sign = each(1, -1)
+  (payers, spenders) = draw_spoilers(sign, edit rng)
+  purse = Purse { sign, edits: spenders + payers }
+  (leeway, kept) = (purse.leeway(), purse.sets_that_keep_it())
+  for chosen in compatible_sets(spenders) {
+    outlook = leeway.after(chosen, _ => true) else continue
+    for pick, extra in spenders {
+      if chosen.any(each => each.clashes_with(extra)) { continue }
+      expect leeway.affords(outlook, pick) == is_part_of_any(chosen + [extra], kept)
+    }
+  }
+}
