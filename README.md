@@ -98,7 +98,7 @@ rules = Rules {
 Sets that overshoot, where no edit that could join them would bring the field back, never keep a search from finishing. Nor do those that could only be brought back by edits that set one field to different values, such as selling the car and also leasing it. Other sets that break a limit have to be passed over one by one. The ordered search gives up after 50,000 of those, and each guess after 5,000, plus one for each run of your test that it has made. The outcome is then `:cut_short`, perhaps with runs to spare.
 
 Sets that nothing could rescue still have to be passed over, and can cut a search short, if it takes a more tangled contradiction to see that:
-- The rescues of one field dispute several fields. Selling may contradict leasing over the car, and borrowing over the bank, but an edit is only held to the value that most rescues have a say in.
+- One field's rescues set more than one field that's in dispute, as when selling contradicts leasing over the car, and borrowing over the bank. Each edit is only held to one of its values.
 - The set breaks two limits, and the edit that mends one can't be made with the edit that mends the other.
 - Several fields have edits that `:set` the limited field itself, as well as there being rescues that contradict each other.
 
@@ -120,7 +120,7 @@ Suggestions come cheapest first. Each has its `edits`, their total `effort`, the
 - **Savings are kept when the runs end.** The first suggestion never takes more effort than a lone edit that your test accepted. A set of several edits stops being made cheaper while there are still runs to show that each is needed: one for each edit, and up to as many again in case one has become needless. Only if stripping takes more than that do you get the dearer set from before.
 
 ### Time and memory
-With a quick test and the default options, a search of 100 fields with 20 steps each takes under a second and 10 MB. On a weighted sum of that size, the best guess was within 2% of the optimum, but with 1,000 fields it was three times the optimum. One suggestion and a million tests brought that within 1%, in half a minute. With limits that most sets break, the 100 fields take up to about 4 seconds, or 7 if every edit draws on ten limited fields.
+With a quick test and the default options, a search of 100 fields with 20 steps each takes under a second and 10 MB. On a weighted sum of that size, the best guess was within 2% of the optimum, but with 1,000 fields it was three times the optimum. One suggestion and a million tests brought that within 1%, in half a minute. With limits that most sets break, the 100 fields take up to about 4 seconds, even if most edits contradict the one that pays. They take about 7 if every edit draws on ten limited fields, and 8 if half of them contradict 40 fields that pay.
 
 The time for each run of the test grows with the number of fields, and hardly at all with the number of steps. It does grow with the steps whose side effects contradict another edit's: two fields of 20,000 such steps took 7 seconds. So did finding 700 suggestions that overlap. It also grows with the steps that are too small to pay for another edit: 20,000 steps of borrowing for as many of spending took up to 6 seconds, and 100,000 up to two minutes. Memory grows with `max_tests`, to about 600 MB at ten million.
 

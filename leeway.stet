@@ -77,7 +77,8 @@ pub fn Leeway.new(record: Record, limits: Limits, edits: [Edit]) -> Leeway {
   bounds = bounds_of(record, limits, edits)
   sways = edits.map(each => sways_of(bounds, each))
   prove every pick, each in edits { are_sways_of(bounds, each, sways[pick]) }
-  rivalries = bounds.filter_map(bound => Rivalry.of(bound, edits))
+  disputes = if bounds.is_empty() { Disputes() } else { disputes_in(edits) }
+  rivalries = bounds.filter_map(bound => Rivalry.of(bound, edits, disputes))
   Leeway { edits: proof_only(edits), sways, bounds, rivalries }
 }
 
@@ -200,7 +201,7 @@ pub fn Leeway.affords(self, outlook: Outlook, pick: Size) -> Bool {
   claim result == @is_afforded(outlook, pick)
 
   for at, rivalry in @rivalries {
-    if outlook.prospects[at] is some(prospect) and not prospect.affords(rivalry.shifts[pick]) {
+    if outlook.prospects[at] is some(prospect) and not prospect.affords(rivalry.tolls[pick]) {
       return false
     }
   }

@@ -1,5 +1,6 @@
-// A bound counts on the best help of every field at once, which is too hopeful if some of those
-// contradict each other. This is a second estimate for such a bound, and a set has to pass both.
+// A bound counts on the best help of every field at once, which is too hopeful if those contradict
+// each other, or the edit that's about to join. This is a second estimate for such a bound, and a
+// set has to pass both.
 //
 // The most that any edits could give together is too slow to work out. So each help only counts as
 // needing one of the values that it sets, which is exact unless contradictions are tangled.
@@ -11,7 +12,7 @@ type Rivalry {
   slack: i128,
   ample: i128,  // The most that one more edit could take off what a set has to spare.
   sources: List<Source>,
-  shifts: List<Shift>,  // For each edit, by its position.
+  tolls: List<Toll>,  // For each edit, by its position.
 }
 
 // What the sources give adds up. A help that needs a value is split between two of them: its own
@@ -19,24 +20,56 @@ type Rivalry {
 type Source = alone(Helper) | one_of(Choice)
 
 // The help that needs each value of one field. A set can only take up one offer.
-type Choice { field: Text, offers: Map<Value, Offer> }
+type Choice { field: Text, offers: Map<Value, Offer>, most: i128 }
 type Offer { helpers: List<Helper>, most: i128 }
 
-// How a set could stand at a rivalry's bound.
-type Prospect { total: i128, is_lifted: Bool }
+// What one edit does at a rivalry's bound. It has a cap for each source that it stands in the way
+// of.
+type Toll { shift: Shift, caps: List<Cap> }
+type Cap { source: Size, most: i128 }
+
+// How a set could stand at a rivalry's bound. The total counts on what each source could give.
+type Prospect { total: i128, is_lifted: Bool, gains: List<i128> }
 
 // A value that a field is set to.
 type Setting { field: Text, value: Value }
 
-// Returns none if no two helps contradict each other.
-fn Rivalry.of(bound: Bound, edits: [Edit]) -> Rivalry? {
-  shifts = edits.map(each => bound.axis.shift([each]))
-  amounts = shifts.map(shift => shift.reach())
-  needs = needs_of(edits, amounts)
-  if needs.all(need => need is none) { return none }
+// The fields that edits of different fields set to different values, each with the number of fields
+// whose edits set it.
+type Disputes = Map<Text, Size>
 
-  sources = sources_of(edits, amounts, needs)
-  Rivalry { axis: bound.axis, slack: bound.slack, ample: spread(amounts), sources, shifts }
+// Returns none if no help sets a field that's in dispute.
+fn Rivalry.of(bound: Bound, edits: [Edit], disputes: Disputes) -> Rivalry? {
+  helps = (bound.adders + bound.setters).flat_map(helper => helper.helps.map(help => help.by))
+  if not helps.any(help => settings_of(help).any(setting => disputes.has(setting.field))) {
+    return none
+  }
+
+  shifts = edits.map(each => bound.axis.shift([each]))
+  sources = sources_of(edits, shifts.map(shift => shift.reach()), disputes, disputes_in(helps))
+  gains = sources.map(source => source.best([], _ => true))
+  tolls = List.filled_by(edits.size, at => Toll {
+    shift: shifts[at],
+    caps: caps_of(sources, gains, edits[at]),
+  })
+
+  ample = tolls.map(toll => toll.forgone(gains) - min(toll.shift.gain, toll.shift.reach())).max()
+  Rivalry { axis: bound.axis, slack: bound.slack, ample: max(0, ample else 0), sources, tolls }
+}
+
+fn caps_of(sources: [Source], gains: [i128], each: Edit) -> List<Cap> {
+  var caps = List<Cap>()
+  alone = [each]
+  for at, source in sources {
+    most = source.best(alone, _ => true)
+    if most < gains[at] { caps.push(Cap { source: at, most }) }
+  }
+
+  caps
+}
+
+fn Toll.forgone(self, gains: [i128]) -> i128 {
+  @caps.sum(cap => max(0, gains[cap.source] - cap.most))
 }
 
 fn Shift.reach(self) -> i128 { (@lift else 0) + @gain }
@@ -48,9 +81,7 @@ fn settings_of(each: Edit) -> List<Setting> {
   })
 }
 
-// Returns the fields that edits of different fields set to different values, each with the number
-// of fields whose edits set it.
-fn disputes_in(edits: [Edit]) -> Map<Text, Size> {
+fn disputes_in(edits: [Edit]) -> Disputes {
   var values = Map<Text, Set<Value>>(), parties = Map<Text, Set<Text>>()
   for each in edits {
     for setting in settings_of(each) {
@@ -63,22 +94,19 @@ fn disputes_in(edits: [Edit]) -> Map<Text, Size> {
   Map.of(disputed, field => (field, parties[field].size))
 }
 
-// Returns the value that each help counts as needing, which is the most widely disputed one.
-fn needs_of(edits: [Edit], amounts: [i128]) -> List<Setting?> {
-  var helps = List<Edit>()
-  for at, each in edits {
-    if amounts[at] > 0 { helps.push(each) }
-  }
-
-  disputes = disputes_in(helps)
-  List.filled_by(edits.size, at => {
-    if amounts[at] <= 0 { return none }
-    disputed = settings_of(edits[at]).filter(setting => disputes.has(setting.field))
-    disputed.max_by(setting => (disputes[setting.field], setting.field[..]))
-  })
+// Returns the value that a help counts as needing. It's the one that most helps have a say in.
+fn need_of(help: Edit, disputes: Disputes, among_helps: Disputes) -> Setting? {
+  disputed = settings_of(help).filter(setting => disputes.has(setting.field))
+  disputed.max_by(setting => (among_helps.get(setting.field) else 0, setting.field[..]))
 }
 
-fn sources_of(edits: [Edit], amounts: [i128], needs: [Setting?]) -> List<Source> {
+fn sources_of(
+  edits: [Edit],
+  amounts: [i128],
+  disputes: Disputes,
+  among_helps: Disputes,
+) -> List<Source> {
+  needs = edits.map(each => need_of(each, disputes, among_helps))
   var anyway = Map<Text, i128>()
   for at, each in edits {
     edit most = anyway.get_or_insert(each.field, 0)
@@ -87,20 +115,27 @@ fn sources_of(edits: [Edit], amounts: [i128], needs: [Setting?]) -> List<Source>
 
   plain = List.filled_by(edits.size, at => min(amounts[at], anyway[edits[at].field]))
   extra = List.filled_by(edits.size, at => amounts[at] - plain[at])
-  var picks = Map<Text, Map<Value, List<Size>>>()
+
+  // Helps that don't dispute the field among themselves are kept apart, which gives closer caps.
+  var picks = Map<(Text, Text?), Map<Value, List<Size>>>()
   for at in range(edits.size).sorted_by(at => -extra[at]) {
     if extra[at] > 0 and needs[at] is some(need) {
-      picks.get_or_insert(need.field, Map()).get_or_insert(need.value, []).push(at)
+      owner: Text? = if among_helps.has(need.field) { none } else { edits[at].field }
+      picks.get_or_insert((need.field, owner), Map()).get_or_insert(need.value, []).push(at)
     }
   }
 
-  helpers_of(edits, plain).map(helper => Source.alone(helper)) + picks.map((field, by_value) => {
+  helpers_of(edits, plain).map(helper => Source.alone(helper)) + picks.map((key, by_value) => {
     offers = Map.of(by_value.keys(), value => {
       own = by_value[value]
       (value, Offer(helpers_of(own.map(at => edits[at]), own.map(at => extra[at]))))
     })
 
-    Source.one_of(Choice { field, offers })
+    Source.one_of(Choice {
+      field: key.0,
+      most: offers.map((_, offer) => offer.most).max() else 0,
+      offers,
+    })
   })
 }
 
@@ -121,6 +156,7 @@ fn Choice.best(self, chosen: [Edit], is_wanted: fn([Str]) -> Bool) -> i128 {
 
   var best: i128 = 0
   for _, offer in @offers {
+    if best >= @most { break }
     if offer.most > best { best = max(best, offer.best(chosen, is_wanted)) }
   }
 
@@ -137,15 +173,18 @@ fn Source.best(self, chosen: [Edit], is_wanted: fn([Str]) -> Bool) -> i128 {
 // Returns none if the chosen edits have ample to spare.
 fn Rivalry.prospect(self, chosen: [Edit], is_wanted: fn([Str]) -> Bool) -> Prospect? {
   shift = @axis.shift(chosen)
-  var total = @slack + shift.reach()
+  var total = @slack + shift.reach(), gains = List<i128>()
   for source in @sources {
     if total >= @ample { return none }
-    total += source.best(chosen, is_wanted)
+    gain = source.best(chosen, is_wanted)
+    total += gain
+    gains.push(gain)
   }
 
-  Prospect { total, is_lifted: shift.lift is not none }
+  Prospect { total, is_lifted: shift.lift is not none, gains }
 }
 
-fn Prospect.affords(self, shift: Shift) -> Bool {
-  @total + (if @is_lifted { shift.gain } else { shift.reach() }) >= 0
+fn Prospect.affords(self, toll: Toll) -> Bool {
+  @total - toll.forgone(@gains) + (if @is_lifted { toll.shift.gain } else { toll.shift.reach() })
+    >= 0
 }

@@ -122,6 +122,13 @@ fn main() -> u8 {
       100_000,
       15.0,
     ),
+    (
+      "they contradict each other too",
+      search(freelancing((_, k) => "job {k}"), 0, floor),
+      cut_short,
+      100_000,
+      15.0,
+    ),
   ] {
     Console.print(
       "{name}: {run.calls} runs in {run.seconds.to_fixed(2)} s, against {usual.to_fixed(2)} s"
