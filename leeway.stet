@@ -2,11 +2,11 @@
 // it and would help were made. A set that's out even then has overshot for good, and so has every
 // set that includes it.
 
-part rivals, proofs/leeway
+part rivals, proofs/leeway, proofs/rivals
 
 import ./edits {
-  Edit, agree, are_among, are_compatible, are_consistent, effects_of, effects_of_one, set_by,
-  total_added,
+  Edit, agree, are_among, are_compatible, are_consistent, effects_of, effects_of_one, same_is_added,
+  set_by, total_added,
 }
 import ./limits { Limits, keeps_limits, total_of }
 import ./queue { has_room, is_in_play }
@@ -196,7 +196,7 @@ pub fn Leeway.after(self, chosen: [Edit], is_wanted: fn([Str]) -> Bool) -> Outlo
 }
 
 // Whether the edit at this position might join a set that has this outlook. It's a quick look, and
-// `after` may still rule the two out, if the edit stands in the way of another field's help.
+// `after` may still rule the two out, if each stands in the way of a different part of some help.
 pub fn Leeway.affords(self, outlook: Outlook, pick: Size) -> Bool {
   claim result == @is_afforded(outlook, pick)
 
@@ -306,7 +306,8 @@ pub spec fn Leeway.covers(self, set: [Edit]) -> Bool {
   are_compatible(set)
     and @sways.size == @edits.size
     and (every pick, each in @edits { are_sways_of(@bounds, each, @sways[pick]) })
-    and every bound in @bounds { bound.covers(set) }
+    and (every bound in @bounds { bound.covers(set) })
+    and every rivalry in @rivalries { rivalry.covers(set) and rivalry.has_tolls(@edits, set) }
 }
 
 pub spec fn Leeway.affords_the_rest(self, outlook: Outlook, chosen: [Edit], set: [Edit]) -> Bool {
@@ -317,9 +318,15 @@ pub spec fn Leeway.affords_the_rest(self, outlook: Outlook, chosen: [Edit], set:
 
 pub spec fn Leeway.is_afforded(self, outlook: Outlook, pick: Int) -> Bool {
   opaque
-  @sways.get(pick) is some(sways) and every sway in sways {
+  (@sways.get(pick) is some(sways) and every sway in sways {
     if outlook.spares.get(sway.bound) is some(some(spare)) { spare.left_after(sway) >= 0 }
-  }
+  })
+    and every at, rivalry in @rivalries {
+      if outlook.prospects.get(at) is some(some(prospect))
+          and rivalry.tolls.get(pick) is some(toll) {
+        prospect.left_after(toll) >= 0
+      }
+    }
 }
 
 pub spec fn is_grown_from(set: [Edit], chosen: [Edit], is_wanted: fn([Str]) -> Bool) -> Bool {

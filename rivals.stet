@@ -38,15 +38,29 @@ type Setting { field: Text, value: Value }
 // whose edits set it.
 type Disputes = Map<Text, Size>
 
+// The part of a help that can only be had with a value.
+type Stake { need: Setting, help: Help }
+
 // Returns none if no help sets a field that's in dispute.
 fn Rivalry.of(bound: Bound, edits: [Edit], disputes: Disputes) -> Rivalry? {
+  claim every set: List<Edit> {
+    if result is some(rivalry)
+        and bound.covers(set)
+        and are_compatible(set)
+        and are_among(set, edits) {
+      rivalry.covers(set) and rivalry.has_tolls(edits, set)
+    }
+  }
+
   helps = (bound.adders + bound.setters).flat_map(helper => helper.helps.map(help => help.by))
   if not helps.any(help => settings_of(help).any(setting => disputes.has(setting.field))) {
     return none
   }
 
   shifts = edits.map(each => bound.axis.shift([each]))
-  sources = sources_of(edits, shifts.map(shift => shift.reach()), disputes, disputes_in(helps))
+  amounts = shifts.map(shift => max(0, shift.lift else 0) + shift.gain)
+  prove every at, each in edits { amounts[at] == bound.axis.help_of(each) }
+  sources = sources_of(edits, amounts, disputes, disputes_in(helps))
   gains = sources.map(source => source.best([], _ => true))
   tolls = List.filled_by(edits.size, at => Toll {
     shift: shifts[at],
@@ -57,24 +71,11 @@ fn Rivalry.of(bound: Bound, edits: [Edit], disputes: Disputes) -> Rivalry? {
   Rivalry { axis: bound.axis, slack: bound.slack, ample: max(0, ample else 0), sources, tolls }
 }
 
-fn caps_of(sources: [Source], gains: [i128], each: Edit) -> List<Cap> {
-  var caps = List<Cap>()
-  alone = [each]
-  for at, source in sources {
-    most = source.best(alone, _ => true)
-    if most < gains[at] { caps.push(Cap { source: at, most }) }
-  }
-
-  caps
-}
-
-fn Toll.forgone(self, gains: [i128]) -> i128 {
-  @caps.sum(cap => max(0, gains[cap.source] - cap.most))
-}
-
 fn Shift.reach(self) -> i128 { (@lift else 0) + @gain }
 
 fn settings_of(each: Edit) -> List<Setting> {
+  claim every setting in result { setting.is_made_by(each) }
+
   each.effects().filter_map(effect => {
     :set(value) = effect.change else return none
     Setting { field: effect.field, value }
@@ -96,8 +97,10 @@ fn disputes_in(edits: [Edit]) -> Disputes {
 
 // Returns the value that a help counts as needing. It's the one that most helps have a say in.
 fn need_of(help: Edit, disputes: Disputes, among_helps: Disputes) -> Setting? {
+  claim if result is some(need) { need.is_made_by(help) }
+
   disputed = settings_of(help).filter(setting => disputes.has(setting.field))
-  disputed.max_by(setting => (among_helps.get(setting.field) else 0, setting.field[..]))
+  disputed[try disputed.find_max_by(need => (among_helps.get(need.field) else 0, need.field[..]))]
 }
 
 fn sources_of(
@@ -106,6 +109,14 @@ fn sources_of(
   disputes: Disputes,
   among_helps: Disputes,
 ) -> List<Source> {
+  require edits.size == amounts.size
+  claim every source in result { source.is_sound() }
+  claim every set: List<Edit> {
+    every at, each in edits {
+      if is_member(each, set) { amounts[at] <= shares_of(result, set, each) }
+    }
+  }
+
   needs = edits.map(each => need_of(each, disputes, among_helps))
   var anyway = Map<Text, i128>()
   for at, each in edits {
@@ -113,78 +124,379 @@ fn sources_of(
     if needs[at] is none { most = max(most, amounts[at]) }
   }
 
-  plain = List.filled_by(edits.size, at => min(amounts[at], anyway[edits[at].field]))
-  extra = List.filled_by(edits.size, at => amounts[at] - plain[at])
+  var plain = List<i128>(), stakes = List<Stake>()
+  for at, each in edits {
+    invariant plain.size == at
+    invariant every done in 0..at { is_staked(stakes, edits[done], amounts[done] - plain[done]) }
 
-  // Helps that don't dispute the field among themselves are kept apart, which gives closer caps.
-  var picks = Map<(Text, Text?), Map<Value, List<Size>>>()
-  for at in range(edits.size).sorted_by(at => -extra[at]) {
-    if extra[at] > 0 and needs[at] is some(need) {
-      owner: Text? = if among_helps.has(need.field) { none } else { edits[at].field }
-      picks.get_or_insert((need.field, owner), Map()).get_or_insert(need.value, []).push(at)
+    most = anyway[each.field]
+    if needs[at] is some(need) and amounts[at] > most {
+      stakes.push(Stake { need, help: Help { by: each, amount: amounts[at] - most } })
+      plain.push(most)
+    } else {
+      plain.push(amounts[at])
     }
   }
 
-  helpers_of(edits, plain).map(helper => Source.alone(helper)) + picks.map((key, by_value) => {
-    offers = Map.of(by_value.keys(), value => {
-      own = by_value[value]
-      (value, Offer(helpers_of(own.map(at => edits[at]), own.map(at => extra[at]))))
-    })
+  (helpers, choices) = (helpers_of(edits, plain), choices_of(stakes, among_helps))
+  alone = helpers.map(helper => Source.alone(helper))
+  one_of = choices.map(choice => Source.one_of(choice))
+  prove every set: List<Edit> {
+    every at, each in edits { plain[at] <= shares_of(alone, set, each) }
+  } by {
+    plain_is_shared(helpers, alone, set, each, plain[at])
+  }
 
-    Source.one_of(Choice {
-      field: key.0,
-      most: offers.map((_, offer) => offer.most).max() else 0,
-      offers,
-    })
+  prove every set: List<Edit> {
+    every at, each in edits {
+      if is_member(each, set) { amounts[at] - plain[at] <= shares_of(one_of, set, each) }
+    }
+  } by {
+    stake_is_shared(stakes, choices, one_of, set, each, amounts[at] - plain[at])
+  }
+
+  alone + one_of
+}
+
+// Helps that don't dispute a field among themselves are kept apart, which gives closer caps.
+fn choices_of(stakes: [Stake], among_helps: Disputes) -> List<Choice> {
+  claim every choice in result { choice.is_sound() }
+  claim every stake in stakes {
+    any choice in result { choice.lists(stake) }
+  }
+
+  groups = stakes.group_by(stake => {
+    (stake.need.field, if among_helps.has(stake.need.field) { none } else { stake.help.by.field })
   })
+
+  groups.keys().map(key => Choice(key.0, groups[key]))
 }
 
-fn range(size: Size) -> List<Size> { List.filled_by(size, at => Size(at)) }
-
-fn Offer.new(take helpers: List<Helper>) -> Offer {
-  Offer { most: helpers.sum(helper => helper.best([], _ => true)), helpers }
-}
-
-fn Offer.best(self, chosen: [Edit], is_wanted: fn([Str]) -> Bool) -> i128 {
-  @helpers.sum(helper => helper.best(chosen, is_wanted))
-}
-
-fn Choice.best(self, chosen: [Edit], is_wanted: fn([Str]) -> Bool) -> i128 {
-  if total_of(@field, chosen).set_to is some(value) {
-    return (@offers.get(value) else return 0).best(chosen, is_wanted)
+fn Choice.new(field: Str, stakes: [Stake]) -> Choice {
+  claim result.is_sound()
+  claim every stake in stakes {
+    if stake.need.field == field { result.lists(stake) }
   }
 
-  var best: i128 = 0
-  for _, offer in @offers {
-    if best >= @most { break }
-    if offer.most > best { best = max(best, offer.best(chosen, is_wanted)) }
+  // The best offers go first, so that the rest can usually be skipped.
+  by_value = stakes.sorted_by(stake => -stake.help.amount).group_by(stake => stake.need.value)
+  var offers = Map<Value, Offer>(), most: i128 = 0
+  for value, own in by_value {
+    invariant every _, offer in offers { offer.is_sound() and offer.most <= most }
+    invariant every stake in stakes {
+      _rest.has(stake.need.value)
+        or offers.get(stake.need.value) is some(offer)
+          and has_help(offer.helpers, stake.help.by, stake.help.amount)
+    }
+
+    offer = Offer(own)
+    most = max(most, offer.most)
+    offers[value] = offer
   }
 
-  best
+  Choice { field, offers, most }
 }
 
-fn Source.best(self, chosen: [Edit], is_wanted: fn([Str]) -> Bool) -> i128 {
-  match self {
-    :alone(helper) => helper.best(chosen, is_wanted)
-    :one_of(choice) => choice.best(chosen, is_wanted)
+fn Offer.new(stakes: [Stake]) -> Offer {
+  claim result.is_sound()
+  claim every stake in stakes { has_help(result.helpers, stake.help.by, stake.help.amount) }
+
+  helpers = helpers_of(stakes.map(each => each.help.by), stakes.map(each => i128(each.help.amount)))
+  Offer { most: helpers.sum(helper => helper.most()), helpers }
+}
+
+fn Helper.most(self) -> i128 { @helps.first()?.amount else 0 }
+
+fn caps_of(sources: [Source], gains: [i128], each: Edit) -> List<Cap> {
+  claim every set: List<Edit> {
+    if is_member(each, set) and (every source in sources { source.is_sound() }) {
+      are_caps_of(sources, each, set, result)
+    }
   }
+
+  var caps = List<Cap>()
+  alone = [each]
+  for at, source in sources {
+    invariant every cap in caps { cap.source < at }
+    invariant every set: List<Edit> {
+      if is_member(each, set) and (every one in sources { one.is_sound() }) {
+        are_caps_of(sources, each, set, caps)
+      }
+    }
+
+    most = source.best(alone, _ => true)
+    if most < gains[at] { caps.push(Cap { source: at, most }) }
+  }
+
+  caps
 }
 
 // Returns none if the chosen edits have ample to spare.
 fn Rivalry.prospect(self, chosen: [Edit], is_wanted: fn([Str]) -> Bool) -> Prospect? {
+  claim every set: List<Edit> {
+    if @covers(set) and is_grown_from(set, chosen, is_wanted) and result is some(prospect) {
+      prospect.suffices(self, chosen, set)
+    }
+  }
+
   shift = @axis.shift(chosen)
   var total = @slack + shift.reach(), gains = List<i128>()
-  for source in @sources {
+  for at, source in @sources {
+    invariant gains.size == at and total == @slack + @axis.reach_of(chosen) + gains.sum()
+    invariant every set: List<Edit> {
+      every done in 0..at {
+        if @covers(set) and is_grown_from(set, chosen, is_wanted) {
+          @sources[done].given(chosen, set) <= gains[done]
+        }
+      }
+    }
+
     if total >= @ample { return none }
     gain = source.best(chosen, is_wanted)
     total += gain
     gains.push(gain)
   }
 
-  Prospect { total, is_lifted: shift.lift is not none, gains }
+  prospect = Prospect { total, is_lifted: shift.lift is not none, gains }
+  prove every set: List<Edit> {
+    if @covers(set) and is_grown_from(set, chosen, is_wanted) {
+      prospect.suffices(self, chosen, set)
+    }
+  } by {
+    prospect_suffices(self, prospect, chosen, set)
+  }
+
+  prospect
 }
 
 fn Prospect.affords(self, toll: Toll) -> Bool {
-  @total - toll.forgone(@gains) + (if @is_lifted { toll.shift.gain } else { toll.shift.reach() })
-    >= 0
+  claim result == (@left_after(toll) >= 0)
+
+  moved = if @is_lifted { toll.shift.gain } else { toll.shift.reach() }
+  @total - toll.forgone(@gains) + moved >= 0
 }
+
+fn Toll.forgone(self, gains: [i128]) -> i128 {
+  claim result == forgone_by(@caps, gains)
+
+  @caps.sum(cap => max(0, gains[cap.source] - cap.most))
+}
+
+// Returns the most that this source could give, by edits that can join the chosen ones.
+fn Source.best(self, chosen: [Edit], is_wanted: fn([Str]) -> Bool) -> i128 {
+  claim every set: List<Edit> {
+    if @is_sound() and is_grown_from(set, chosen, is_wanted) and are_consistent(set) {
+      @given(chosen, set) <= result
+    }
+  }
+
+  match self {
+    :alone(helper) => helper.best(chosen, is_wanted)
+    :one_of(choice) => choice.best(chosen, is_wanted)
+  }
+}
+
+fn Choice.best(self, chosen: [Edit], is_wanted: fn([Str]) -> Bool) -> i128 {
+  claim every set: List<Edit> {
+    if @is_sound() and is_grown_from(set, chosen, is_wanted) and are_consistent(set) {
+      given_by(@helpers_for(set), chosen, set) <= result
+    }
+  }
+
+  if total_of(@field, chosen).set_to is some(value) {
+    prove every set: List<Edit> {
+      if is_grown_from(set, chosen, is_wanted) and are_consistent(set) {
+        set_by(@field, effects_of(set)) == value
+      }
+    } by {
+      value_stands(@field, chosen, set)
+    }
+
+    return (@offers.get(value) else return 0).best(chosen, is_wanted)
+  }
+
+  prove every set: List<Edit> {
+    every _, offer in @offers {
+      if @is_sound() { given_by(offer.helpers, chosen, set) <= offer.most }
+    }
+  } by {
+    most_is_most(offer, chosen, set)
+  }
+
+  var best: i128 = 0
+  for value, offer in @offers {
+    invariant best >= 0
+    invariant every set: List<Edit> {
+      every other, done in @offers {
+        if not _rest.has(other) and @is_sound() and is_grown_from(set, chosen, is_wanted) {
+          given_by(done.helpers, chosen, set) <= best
+        }
+      }
+    }
+
+    if best >= @most { return best }
+    if offer.most > best { best = max(best, offer.best(chosen, is_wanted)) }
+  }
+
+  best
+}
+
+fn Offer.best(self, chosen: [Edit], is_wanted: fn([Str]) -> Bool) -> i128 {
+  claim every set: List<Edit> {
+    if @is_sound() and is_grown_from(set, chosen, is_wanted) {
+      given_by(@helpers, chosen, set) <= result
+    }
+  }
+
+  var total: i128 = 0
+  for at, helper in @helpers {
+    invariant every set: List<Edit> {
+      if @is_sound() and is_grown_from(set, chosen, is_wanted) {
+        given_by(@helpers[..at], chosen, set) <= total
+      }
+    }
+
+    total += helper.best(chosen, is_wanted)
+  }
+
+  total
+}
+
+// The claims are written in terms of these definitions, which are never compiled.
+
+// Whether the set is one that this must never rule out.
+spec fn Rivalry.covers(self, set: [Edit]) -> Bool {
+  opaque
+  are_consistent(set)
+    and @slack + @axis.reach_of(set) >= 0
+    and (every source in @sources { source.is_sound() })
+    and every each in set { @axis.help_of(each) <= shares_of(@sources, set, each) }
+}
+
+spec fn Rivalry.has_tolls(self, edits: [Edit], set: [Edit]) -> Bool {
+  @tolls.size == edits.size and every pick, each in edits {
+    if set.has(each) { @tolls[pick].is_of(self, each, set) }
+  }
+}
+
+spec fn Toll.is_of(self, rivalry: Rivalry, each: Edit, set: [Edit]) -> Bool {
+  opaque
+  @shift.lift == rivalry.axis.lift_of([each])
+    and @shift.gain == rivalry.axis.gain_of([each])
+    and are_caps_of(rivalry.sources, each, set, @caps)
+}
+
+// Whether each cap is for another source, which gives no more than that to the rest of the set.
+spec fn are_caps_of(sources: [Source], each: Edit, set: [Edit], caps: [Cap]) -> Bool {
+  are_apart(caps) and every cap in caps {
+    sources.get(cap.source) is some(source) and source.given([each], set) <= cap.most
+  }
+}
+
+spec fn are_apart(caps: [Cap]) -> Bool {
+  every later in 0..caps.size {
+    every earlier in 0..later { caps[earlier].source != caps[later].source }
+  }
+}
+
+// Whether this rules out neither the set, nor any of the edits that it adds to the chosen ones.
+spec fn Prospect.suffices(self, rivalry: Rivalry, chosen: [Edit], set: [Edit]) -> Bool {
+  opaque
+  @total >= 0 and every each in set {
+    every toll: Toll {
+      if not chosen.has(each) and toll.is_of(rivalry, each, set) { @left_after(toll) >= 0 }
+    }
+  }
+}
+
+spec fn Prospect.left_after(self, toll: Toll) -> Int {
+  lift = if @is_lifted { 0 } else { toll.shift.lift else 0 }
+  @total - forgone_by(toll.caps, @gains) + toll.shift.gain + lift
+}
+
+spec fn forgone_by(caps: [Cap], gains: [i128]) -> Int {
+  caps.sum(cap => max(0, (gains.get(cap.source) else 0) - cap.most))
+}
+
+spec fn Source.is_sound(self) -> Bool {
+  match self {
+    :alone(helper) => helper.is_ranked()
+    :one_of(choice) => choice.is_sound()
+  }
+}
+
+spec fn Choice.is_sound(self) -> Bool {
+  every _, offer in @offers { offer.is_sound() and offer.most <= @most }
+}
+
+spec fn Offer.is_sound(self) -> Bool {
+  @most == @helpers.sum(helper => helper.most()) and every helper in @helpers { helper.is_ranked() }
+}
+
+spec fn Choice.lists(self, stake: Stake) -> Bool {
+  @field == stake.need.field
+    and @offers.get(stake.need.value) is some(offer)
+    and has_help(offer.helpers, stake.help.by, stake.help.amount)
+}
+
+spec fn is_staked(stakes: [Stake], each: Edit, amount: Int) -> Bool {
+  amount == 0 or any stake in stakes {
+    stake.help.by == each and stake.help.amount == amount and stake.need.is_made_by(each)
+  }
+}
+
+spec fn Setting.is_made_by(self, each: Edit) -> Bool {
+  any effect in effects_of_one(each) { effect.field == @field and effect.change == :set(@value) }
+}
+
+spec fn is_member(each: Edit, set: [Edit]) -> Bool {
+  set.has(each) and are_compatible(set) and are_consistent(set)
+}
+
+// The helpers of the offer that the set takes up, if any.
+spec fn Choice.helpers_for(self, set: [Edit]) -> [Helper] {
+  value = set_by(@field, effects_of(set)) else return []
+  offer = @offers.get(value) else return []
+  offer.helpers
+}
+
+spec fn Source.helpers_for(self, set: [Edit]) -> [Helper] {
+  match self {
+    :alone(helper) => [helper]
+    :one_of(choice) => choice.helpers_for(set)
+  }
+}
+
+// How much of an edit's help the sources account for, when it's made as part of the set.
+spec fn shares_of(sources: [Source], set: [Edit], each: Edit) -> Int {
+  sources.sum(source => share_in(source.helpers_for(set), each))
+}
+
+spec fn share_in(helpers: [Helper], each: Edit) -> Int { helpers.sum(helper => helper.share(each)) }
+
+spec fn Helper.share(self, each: Edit) -> Int {
+  if each.field == @field and @helps.find_where(help => help.by == each) is some(at) {
+    @helps[at].amount
+  } else {
+    0
+  }
+}
+
+// What the source really gives, by the edits that the set adds to the chosen ones.
+spec fn Source.given(self, chosen: [Edit], set: [Edit]) -> Int {
+  given_by(@helpers_for(set), chosen, set)
+}
+
+spec fn given_by(helpers: [Helper], chosen: [Edit], set: [Edit]) -> Int {
+  helpers.sum(helper => helper.given(chosen, set))
+}
+
+spec fn Helper.given(self, chosen: [Edit], set: [Edit]) -> Int {
+  at = set.find_where(each => each.field == @field) else return 0
+  if chosen.has(set[at]) { 0 } else { @share(set[at]) }
+}
+
+spec fn Axis.reach_of(self, set: [Edit]) -> Int { (@lift_of(set) else 0) + @gain_of(set) }
+
+// The most that an edit can add to a set's reach.
+spec fn Axis.help_of(self, each: Edit) -> Int { max(0, @lift_of([each]) else 0) + @gain_of([each]) }
