@@ -120,22 +120,21 @@ pub fn suggest<E>(
   open = allowed.open_edits(record)
 
   // If there are tests enough, one is held back for each edit, in case nothing else is found.
-  var last_resorts = if open.size <= options.max_tests / 4 { copy open } else { List<Edit>() }
-  var budget = Budget { tests_left: options.max_tests, held_back: last_resorts.size }
+  held_back = if open.size <= options.max_tests / 4 { open.size } else { 0 }
+  var budget = Budget { tests_left: options.max_tests, held_back }
   is_accepted = passes(record, allowed.limits, [], edit budget, accepts) catch OutOfTests(_) {
     panic("max_tests is at least 1")
   }
 
   if is_accepted { return :already_accepted }
 
-  var found = List<Suggestion>()
+  var found = List<Suggestion>(), reached: Effort = 0
   {
     reached = add_cheapest(record, allowed.limits, open, options, edit found, edit budget, accepts)
       else return if found.is_empty() { :impossible } else { :found(found) }
-    last_resorts.retain(each => each.effort >= reached and are_kept(record, allowed.limits, [each]))
   } catch OutOfTests(_) {}
 
-  add_guesses(record, allowed.limits, open, last_resorts, options, edit found, edit budget, accepts)
+  add_guesses(record, allowed.limits, open, reached, options, edit found, edit budget, accepts)
   :cut_short(options.variety.cheapest_first(found))
 }
 
@@ -339,12 +338,13 @@ fn add_cheapest<E>(
 }
 
 // Shares the tests that are left among the suggestions that are still missing. If there would
-// be no suggestion at all, the last tests go on trying each of the last resorts by itself.
+// be none at all, those that are held back go on the lone edits that the ordered search didn't
+// reach.
 fn add_guesses<E>(
   record: Record,
   limits: Limits,
   open: [Edit],
-  last_resorts: [Edit],
+  reached: Effort,
   options: Options,
   edit found: List<Suggestion>,
   edit budget: Budget,
@@ -375,7 +375,12 @@ fn add_guesses<E>(
     are_cheapest(record, limits, open, options.variety, found, accepts) and marked_come_first(found)
   }
 
-  budget.held_back = if found.is_empty() { last_resorts.size } else { 0 }
+  needs_them = found.is_empty() and budget.held_back > 0
+  last_resorts = open.filter(each => {
+    needs_them and each.effort >= reached and are_kept(record, limits, [each])
+  })
+
+  budget.held_back = last_resorts.size
   while found.size < options.max_suggestions {
     // Every run so far has been paid for.
     invariant run_test.calls.size <= old budget.tests_left - budget.tests_left
