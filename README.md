@@ -168,6 +168,7 @@ Of a search, guesses included, whatever your test does:
 - Your test is run at most `max_tests` times, even in a search that fails.
 - It's never run on a record that breaks a limit.
 - There are at most `max_suggestions`, and each differs from those before it, as `variety` says. `:found` has at least one, and all of them are marked `is_cheapest`.
+- If your test was run for a lone edit and accepted it, there's a suggestion that takes no more effort, unless the search fails.
 
 Of a plan, whatever your test does:
 - Your test is never run for a plan that isn't allowed or that breaks a limit, nor on any record that breaks one.
@@ -187,10 +188,12 @@ The rest is only proved for a test whose verdict depends on the record alone, an
 - With any one edit dropped, a suggestion is refused or breaks a limit. A guess or a plan may still have two edits that could be dropped together.
 - If a suggestion is marked `is_cheapest`, the test accepts no cheaper allowed set that differs enough from the suggestions before it. That holds in a search that's cut short too.
 - `:impossible` means that the test accepts no allowed set. If `:found` has fewer than you asked for, it accepts none that differs enough from them.
-- A search's suggestions come in order of effort.
+- A search's suggestions come in order of effort. So the first is never dearer than a lone edit that was accepted.
+- If the record is refused, one open edit alone keeps the limits and passes, and `max_tests` is at least four for each open edit, there's a suggestion, unless the search fails.
 
 ### Where the proofs stop
-- They don't say that you get any advice. A search that gave `:cut_short([])` for every refused record would keep every rule above, and so would a search or a plan that always failed. So `:cut_short([])` doesn't mean that your test accepted nothing.
+- They don't say that you get any advice, unless one edit alone would do. A search or a plan that always failed would keep every rule above. And `:cut_short([])` doesn't mean that your test accepted nothing, since there may have been no runs left to strip a set of several edits.
+- A lone edit only counts as accepted if the test was run for it, and not if another edit or set happened to make the same record.
 - They don't say that a call ends, how long it takes, or that it never panics. Indexes and sums that aren't proved safe are checked at run time.
 - The rules on when your test is run, and what it really said, are about calls of `run_test`, in trials.stet. That it calls your test just once and hands back the verdict, and that nothing else calls your test, is only tested.
 - Stet proves a function only for the closures that it's given. So proved.stet gives `suggest` and `try_plan` two tests that stand in for yours: one looks the record up in a list, which may be any list, and one answers at random.
@@ -203,4 +206,4 @@ tests/model.tests compares searches with a model that tries every subset, on dra
 
 It compares drawn plans with the model too. That checks that a plan with no needless edit comes back whole, that only parts of the plan are tried, how often the test is run, and that the order of an allowed plan doesn't change its answer. tests/plans.tests covers which edits are dropped, the order of the rest, and when a plan fails.
 
-Example tests cover `steps`, the defaults, how the tests are split between the ordered search and guesses, that guesses are found, may overlap and are repeatable, and the failures and how to catch them. The order of sets that tie is tested on drawn edits, a word listed twice on drawn directions, and the best guess's share of the tests on drawn searches. tests/limits.tests covers mistakes in limits, that passing over a set uses no run, that sets which overshoot don't keep a search from finishing, that a search gives up, and that guesses make use of the limits. test/large.stet measures guesses against the true optimum, test/growth.stet times large searches against small ones, and test/tight.stet times those where most sets break a limit.
+Example tests cover `steps`, the defaults, how the tests are split between the ordered search and guesses, that guesses are found, may overlap and are repeatable, and the failures and how to catch them. The order of sets that tie is tested on drawn edits, a word listed twice on drawn directions, and the best guess's share of the tests on drawn searches. tests/limits.tests covers mistakes in limits, that passing over a set uses no run, that sets which overshoot don't keep a search from finishing, that a search gives up, and that guesses make use of the limits. leeway.tests checks, on drawn rules, that rescues which contradict each other aren't counted together, and that no edit is queued if it shuts out the help that a set needs. tests/advice.tests checks, on examples and on drawn searches, that guesses go both ways, find the highest and the lowest record, and keep the saving of a set of several edits when the runs end. test/large.stet measures guesses against the true optimum, test/growth.stet times large searches against small ones, and test/tight.stet times those where most sets break a limit, or contradict the edit that pays.

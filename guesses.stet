@@ -8,15 +8,17 @@
 
 import random { Rng }
 import ./edits {
-  Edit, Effort, are_among, are_compatible, are_within, edited_fields, total_effort, without_clashes,
+  Edit, Effort, are_among, are_compatible, are_within, edited_fields, effort_of, part_is_no_dearer,
+  total_effort, without_clashes,
 }
 import ./fitting { Fitter }
 import ./leeway { within_reach }
 import ./limits { Limits, are_kept, is_within_limits }
-import ./queue { fits, is_among_wanted }
+import ./queue { fits, is_among_wanted, is_by_effort }
 import ./records { FieldError, Record }
 import ./trials {
-  Budget, OutOfTests, has_passed, has_verdict, is_just_enough, passes, run_test, strip,
+  Budget, OutOfTests, has_passed, has_verdict, is_best_alone, is_just_enough, none_passed_alone,
+  none_passed_alone_below, passes, run_test, strip,
 }
 
 // The edits that move one field one way, cheapest first, and then shortest first.
@@ -57,6 +59,9 @@ pub fn guess<E>(
     is_just_enough(record, limits, found, accepts)
   }
 
+  claim if succeeds { is_unbeaten_alone(result) }
+  claim if succeeds and result is none { budget.keeps_back(old budget) }
+
   usable = within_reach(record, limits, open.filter(each => fits([], each, is_wanted)))
   ladders = ladders_of(record, usable)
   prove every ladder in ladders { are_among(ladder, open) }
@@ -80,6 +85,8 @@ pub fn guess<E>(
       invariant run_test.calls.size <= old budget.tests_left - budget.tests_left
       invariant are_on(best else [], ladders) and are_compatible(best else [])
       invariant if best is some(rival) { is_among_wanted(rival, is_wanted) }
+      invariant is_unbeaten_alone(best)
+      invariant if best is none { budget.keeps_back(old budget) } else { budget.held_back == 0 }
 
       // If there's no room for every drastic edit, there are many drastic sets to try, and not one.
       is_early = best is none and at_start.tests_left - budget.tests_left < early_tests
@@ -107,12 +114,20 @@ pub fn guess<E>(
           proof stays_wanted(drastic, trial, is_wanted)
           best = copy trial
           budget.held_back = 0
+          prove none_passed_alone_below(effort_of(trial))
         }
 
         spec accepted = trial
         eased = ease(record, limits, ladders, trial, edit budget, accepts)
+        spec least = min(effort_of(eased), effort_of(best else []))
+        prove if eased.size == 1 { effort_of(eased) == eased[0].effort }
+        prove none_passed_alone_below(least)
         if best is some(rival) and total_effort(eased) < total_effort(rival) {
+          spec cheaper = eased
           best = strip(record, limits, eased, edit budget, accepts)
+          proof part_is_no_dearer(best else [], cheaper)
+          prove if best is some(kept) and kept.size == 1 { effort_of(kept) == kept[0].effort }
+          prove none_passed_alone_below(effort_of(best else []))
           prove adds_no_field(accepted, best else [])
           proof stays_wanted(accepted, best else [], is_wanted)
         }
@@ -140,12 +155,25 @@ pub fn cheapest_alone<E>(
     is_just_enough(record, limits, found, accepts)
   }
 
-  for each in edits.sorted_by(one => one.effort) {
+  claim if succeeds { is_unbeaten_alone(result) }
+  claim if succeeds
+      and result is none
+      and edits.size + old budget.held_back <= old budget.tests_left {
+    every each in edits { has_verdict(record, limits, [each], accepts, false) }
+  }
+
+  by_effort = edits.sorted_by(one => one.effort)
+  for at, each in by_effort {
     invariant run_test.calls.size <= old budget.tests_left - budget.tests_left
+    invariant none_passed_alone()
+    invariant budget.keeps_back(old budget) and budget.tests_left >= old budget.tests_left - at
+    invariant every done in 0..at {
+      has_verdict(record, limits, [by_effort[done]], accepts, false)
+    }
 
     alone: List<Edit> = [each]
     is_accepted = passes(record, limits, alone, edit budget, accepts) catch OutOfTests(_) {
-      panic("a test was held back for each edit")
+      return none
     }
 
     if is_accepted { return alone }
@@ -156,10 +184,15 @@ pub fn cheapest_alone<E>(
 
 fn ladders_of(record: Record, edits: [Edit]) -> List<Ladder> {
   claim every ladder in result { are_among(ladder, edits) }
-  claim have_one_field_each(result)
+  claim have_one_field_each(result) and are_by_effort(result)
 
   var by_way = Map<Way, Ladder>()
-  for each in edits.sorted_by(one => (one.effort, distance(record, one).abs())) {
+  sorted = edits.sorted_by(one => (one.effort, distance(record, one).abs()))
+  for at, each in sorted {
+    invariant every _, ladder in by_way {
+      is_by_effort(ladder) and every rung in ladder { sorted[..at].has(rung) }
+    }
+
     invariant every way, ladder in by_way {
       every rung in ladder { rung.field == way.field }
     }
@@ -384,6 +417,13 @@ fn ease<E>(
   claim run_test.calls.size <= old budget.tests_left - budget.tests_left
   claim run_test.calls.size <= old budget.tests_left
   claim before run_test(edited, _) { is_within_limits(record, limits, edited) }
+  claim budget.held_back == old budget.held_back
+  claim if old budget.held_back == 0 { never fails OutOfTests(_) }
+  claim if succeeds and are_by_effort(ladders) { is_best_alone(result) }
+  claim if succeeds and are_by_effort(ladders) and (old chosen).size == 1 {
+    result.size == 1 and result[0].effort <= (old chosen)[0].effort
+  }
+
   claim if succeeds { result == old chosen or has_passed(record, limits, result) }
   claim if succeeds and are_on(old chosen, ladders) { are_on(result, ladders) }
   claim if succeeds and are_compatible(old chosen) { are_compatible(result) }
@@ -397,6 +437,10 @@ fn ease<E>(
   second_pass = min(chosen.size - 1, max(0, budget.tests_left - chosen.size) / 2)
   for at in reverse 0..chosen.size {
     invariant run_test.calls.size <= old budget.tests_left - budget.tests_left
+    invariant if are_by_effort(ladders) { is_best_alone(chosen) }
+    invariant if are_by_effort(ladders) and (old chosen).size == 1 {
+      chosen.size == 1 and chosen[0].effort <= (old chosen)[0].effort
+    }
 
     others = chosen[..at] + chosen[at + 1..]
     ladder = ladder_for(record, ladders, chosen[at])
@@ -406,6 +450,17 @@ fn ease<E>(
     var low = if others.is_empty() { 0 } else { -1 }
     var high = ladder.partition_point(each => each.effort < chosen[at].effort), rung = high - 1
     while low < high {
+      invariant if are_by_effort(ladders) { is_best_alone(chosen) }
+      invariant if are_by_effort(ladders) and (old chosen).size == 1 {
+        chosen.size == 1 and chosen[0].effort <= (old chosen)[0].effort
+      }
+
+      invariant low >= high or chosen.size == others.size + 1 and low <= rung < high
+      invariant if others.is_empty() { low >= 0 and chosen.size == 1 }
+      invariant if are_by_effort(ladders) and others.is_empty() {
+        every lower in 0..high { ladder[lower].effort <= chosen[0].effort }
+      }
+
       if budget.tests_left <= (if chosen.size > 1 { chosen.size + second_pass } else { 0 }) {
         return chosen
       }
@@ -436,6 +491,15 @@ spec fn have_one_field_each(ladders: [Ladder]) -> Bool {
   every ladder in ladders {
     every rung in ladder { rung.field == ladder[0].field }
   }
+}
+
+spec fn are_by_effort(ladders: [Ladder]) -> Bool {
+  every ladder in ladders { is_by_effort(ladder) }
+}
+
+// Whether no lone edit has passed, or else none that's cheaper than this set.
+spec fn is_unbeaten_alone(best: List<Edit>?) -> Bool {
+  if best is some(set) { none_passed_alone_below(effort_of(set)) } else { none_passed_alone() }
 }
 
 spec fn adds_no_field(before: [Edit], after: [Edit]) -> Bool {

@@ -334,7 +334,7 @@ spec fn are_picked(by_effort: [Edit], picks: [Size], chosen: [Edit]) -> Bool {
   picks.size == chosen.size and every at, pick in picks { by_effort.get(pick) == chosen[at] }
 }
 
-spec fn is_by_effort(edits: [Edit]) -> Bool {
+pub spec fn is_by_effort(edits: [Edit]) -> Bool {
   every later in 0..edits.size {
     every earlier in 0..later { edits[earlier].effort <= edits[later].effort }
   }

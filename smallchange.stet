@@ -92,7 +92,16 @@ pub fn suggest<E>(
     open_edits_obey(allowed, record, suggestion.edits, suggestion.record)
   }
 
+  claim if succeeds { match_each_lone_pass(listed(result)) }
+
   // These are about a test whose verdict depends only on the record.
+  claim if succeeds
+      and not accepts(record)
+      and 4 * allowed.open_to(record).size <= options.max_tests {
+    listed(result).size > 0
+      or are_all_refused_alone(record, limits, allowed.open_to(record), accepts)
+  }
+
   claim if succeeds { (result is :already_accepted) == accepts(record) }
   claim if succeeds { all_just_enough(record, limits, listed(result), accepts) }
   claim if succeeds {
@@ -272,10 +281,21 @@ fn add_cheapest<E>(
     are_all_there_is(record, limits, open, options.variety, found, accepts)
   }
 
+  claim budget.keeps_back(old budget)
+  claim if succeeds or fails OutOfTests(_) { match_each_lone_pass(found) }
+  claim if is_fresh and succeeds and result is some(reached) {
+    every set: List<Edit> {
+      if would_do(record, limits, open, options.variety, found, set, accepts) {
+        reached <= effort_of(set)
+      }
+    }
+  }
+
   at_start = budget
   var sets = Queue(record, limits, open)
   while found.size < options.max_suggestions {
-    invariant sets.is_valid()
+    invariant sets.is_valid() and budget.keeps_back(old budget)
+    invariant match_each_lone_pass(found)
     invariant if (old found).size == 0 {
       every suggestion in found { suggestion.is_cheapest }
     }
@@ -375,6 +395,17 @@ fn add_guesses<E>(
     are_cheapest(record, limits, open, options.variety, found, accepts) and marked_come_first(found)
   }
 
+  claim found.size >= old found.size
+  claim every at, earlier in old found { identical(found[at], earlier) }
+  claim if succeeds { match_each_lone_pass(found) }
+  claim if succeeds
+      and found.size == 0
+      and 0 < open.size <= min(old budget.held_back, old budget.tests_left) {
+    every each in open {
+      each.effort < reached or has_verdict(record, limits, [each], accepts, false)
+    }
+  }
+
   needs_them = found.is_empty() and budget.held_back > 0
   last_resorts = open.filter(each => {
     needs_them and each.effort >= reached and are_kept(record, limits, [each])
@@ -384,6 +415,10 @@ fn add_guesses<E>(
   while found.size < options.max_suggestions {
     // Every run so far has been paid for.
     invariant run_test.calls.size <= old budget.tests_left - budget.tests_left
+    invariant match_each_lone_pass(found)
+    invariant if found.size == 0 {
+      budget.held_back == last_resorts.size and budget.tests_left == old budget.tests_left
+    }
 
     // There may be far fewer than were asked for, so tests are only kept back for a few more.
     share = budget.tests_left / min(options.max_suggestions - found.size, 3 * (found.size + 1))
@@ -450,6 +485,24 @@ pub spec fn all_just_enough<E>(
       and apply(record, suggestion.edits) returns edited
       and identical(suggestion.record, edited)
   }
+}
+
+// Whether each lone edit that has passed has a suggestion that's no dearer.
+pub spec fn match_each_lone_pass(found: [Suggestion]) -> Bool {
+  every passes(chosen: set) returned answer {
+    if answer and set.size == 1 {
+      any suggestion in found { suggestion.effort <= set[0].effort }
+    }
+  }
+}
+
+pub spec fn are_all_refused_alone<E>(
+  record: Record,
+  limits: Limits,
+  open: [Edit],
+  accepts: fn(Record) -> Bool fails E | FieldError,
+) -> Bool {
+  every each in open { not has_verdict(record, limits, [each], accepts, true) }
 }
 
 pub spec fn was_accepted(record: Record) -> Bool {

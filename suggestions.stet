@@ -90,6 +90,8 @@ internal fn Variety.admits(self, earlier: [Suggestion], fields: [Str]) -> Bool {
     if result and are_within(set, fields) { @may_follow(earlier, set) }
   }
 
+  claim if earlier.is_empty() { result }
+
   if earlier.is_empty() { return true }
 
   edited = Set.of(fields)
@@ -106,6 +108,7 @@ internal fn Variety.cheapest_first(self, suggestions: [Suggestion]) -> List<Sugg
   }
 
   claim @are_different(result) and are_in_order(result) and result.size <= suggestions.size
+  claim every given in suggestions { result.size > 0 and result[0].effort <= given.effort }
 
   // Those that are marked as the cheapest stay where they are, so the marks stay true.
   claim if @are_different(suggestions) and marked_come_first(suggestions) {
@@ -122,6 +125,11 @@ internal fn Variety.cheapest_first(self, suggestions: [Suggestion]) -> List<Sugg
   var kept = List<Suggestion>()
   for at, suggestion in sorted {
     invariant if is_tidy and at <= marked { identical(kept, suggestions[..at]) }
+    invariant if at == 0 {
+      kept.size == 0
+    } else {
+      kept.size > 0 and kept[0].effort == sorted[0].effort
+    }
 
     prove are_fields_of(edited_fields(suggestion.edits), suggestion.edits)
     prove are_within(suggestion.edits, edited_fields(suggestion.edits))

@@ -31,6 +31,9 @@ pub fn passes<E>(
   claim run_test.calls.size <= old budget.tests_left - budget.tests_left
   claim run_test.calls.size <= old budget.tests_left
   claim before run_test(edited, _) { is_within_limits(record, limits, edited) }
+  claim budget.keeps_back(old budget)
+  claim if fails OutOfTests(_) { old budget.tests_left <= old budget.held_back }
+  claim budget.tests_left >= old budget.tests_left - 1
 
   if not are_kept(record, limits, chosen) {
     budget.passed_over += 1
@@ -62,6 +65,9 @@ pub fn strip<E>(
   claim run_test.calls.size <= old budget.tests_left - budget.tests_left
   claim run_test.calls.size <= old budget.tests_left
   claim before run_test(edited, _) { is_within_limits(record, limits, edited) }
+  claim budget.keeps_back(old budget)
+  claim if (old chosen).size == 1 { succeeds }
+  claim if succeeds { is_best_alone(result) } else { none_passed_alone() }
   claim if succeeds { are_among(result, old chosen) }
   claim if succeeds and (old chosen).size > 0 { result.size > 0 }
   claim if succeeds { result == old chosen or has_passed(record, limits, result) }
@@ -77,6 +83,7 @@ pub fn strip<E>(
   var last_drop: Size = 0
   loop {
     invariant run_test.calls.size <= old budget.tests_left - budget.tests_left
+    invariant budget.keeps_back(old budget) and is_best_alone(chosen)
     invariant last_drop <= chosen.size
     invariant every done in 0..last_drop {
       has_verdict(record, limits, chosen.without(done), accepts, false)
@@ -85,6 +92,7 @@ pub fn strip<E>(
     size = chosen.size
     for at in reverse 0..size {
       invariant run_test.calls.size <= old budget.tests_left - budget.tests_left
+      invariant budget.keeps_back(old budget) and is_best_alone(chosen)
       invariant at <= chosen.size <= size
       invariant if has_verdict(record, limits, old chosen, accepts, true) {
         has_verdict(record, limits, chosen, accepts, true)
@@ -108,6 +116,27 @@ pub fn strip<E>(
 
     if chosen.size == size { return chosen }
   }
+}
+
+// Whether none of the tests that were held back has been run or released.
+pub spec fn Budget.keeps_back(self, before: Budget) -> Bool {
+  @held_back == before.held_back and @tests_left >= min(before.tests_left, before.held_back)
+}
+
+// Whether each lone edit that has passed takes at least this much effort.
+pub spec fn none_passed_alone_below(effort: Int) -> Bool {
+  every passes(chosen: set) returned answer {
+    if answer and set.size == 1 { effort <= set[0].effort }
+  }
+}
+
+pub spec fn none_passed_alone() -> Bool {
+  every passes(chosen: set) returned answer { not answer or set.size != 1 }
+}
+
+// Whether this is a lone edit that no other has beaten, or else no lone edit has passed.
+pub spec fn is_best_alone(chosen: [Edit]) -> Bool {
+  if chosen.size == 1 { none_passed_alone_below(chosen[0].effort) } else { none_passed_alone() }
 }
 
 // Whether the edits can be made, and the test then gives this verdict. Edits that break a limit
