@@ -25,6 +25,11 @@ test "a value that's set takes the place of the best that could be" {
   expect afforded(6, resets) == [true, false]
 }
 
+test "a field's edit that sets the value isn't counted together with its edit that adds to it" {
+  loans = [changing("loan", :set(:number(5))), changing("loan", :add(1))]
+  expect afforded(5, loans + [changing("tip", :add(-1))]) == [true, false, false]
+}
+
 fn setting(field: Str, number: Int) -> Effect { Effect { field, change: :set(:number(number)) } }
 
 fn compatible_sets(edits: [Edit]) -> List<List<Edit>> {

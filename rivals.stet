@@ -41,7 +41,8 @@ type Disputes = Map<Text, Size>
 // The part of a help that can only be had with a value.
 type Stake { need: Setting, help: Help }
 
-// Returns none if no help sets a field that's in dispute.
+// Returns none if no help sets a field that's in dispute, and no field helps both by adding and by
+// setting. The bound's own estimate is then as good.
 fn Rivalry.of(bound: Bound, edits: [Edit], disputes: Disputes) -> Rivalry? {
   claim every set: List<Edit> {
     if result is some(rivalry)
@@ -53,9 +54,9 @@ fn Rivalry.of(bound: Bound, edits: [Edit], disputes: Disputes) -> Rivalry? {
   }
 
   helps = (bound.adders + bound.setters).flat_map(helper => helper.helps.map(help => help.by))
-  if not helps.any(help => settings_of(help).any(setting => disputes.has(setting.field))) {
-    return none
-  }
+  is_disputed = helps.any(help => settings_of(help).any(setting => disputes.has(setting.field)))
+  is_counted_twice = bound.setters.any(a => bound.adders.any(b => a.field == b.field))
+  if not is_disputed and not is_counted_twice { return none }
 
   shifts = edits.map(each => bound.axis.shift([each]))
   amounts = shifts.map(shift => max(0, shift.lift else 0) + shift.gain)
