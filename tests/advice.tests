@@ -109,7 +109,8 @@ test "two edits keep their saving, though the runs end while they're eased" {
 type FewFields = Int where 1 <= it <= 4
 type FewTests = Int where 1 <= it <= 120
 
-// The test accepts any total that's large enough, apart from some that it refuses at random.
+// The test accepts any total that's large enough, apart from some records that it refuses on a
+// whim.
 test "the first suggestion is no dearer than any lone edit that was accepted" (
   seed: u32,
   field_count: FewFields,
@@ -120,7 +121,8 @@ test "the first suggestion is no dearer than any lone edit that was accepted" (
   prices = Map.of(fields, field => (field, rng.between(1, 5)))
   edits = fields.flat_map(field => steps(field, 1, 100, prices[field]))
   outcome = search(edits, max_tests, edited => {
-    is_accepted = total(edited, fields) >= wanted and not rng.chance(doubt)
+    var whim = random.stream(seed, fields.sum(field => prices[field] * edited.number(field)))
+    is_accepted = total(edited, fields) >= wanted and not whim.chance(doubt)
     if is_accepted and fields.filter(field => edited.number(field) != 0) is [only] {
       lone_efforts.push(prices[only] * edited.number(only))
     }
