@@ -59,3 +59,18 @@ pub spec fn are_all_there_is<E>(
     not would_do(record, limits, open, variety, found, set, accepts)
   }
 }
+
+// Whether no open edit passes by itself, of those that take less than this effort if one is given.
+pub spec fn are_refused_alone<E>(
+  record: Record,
+  limits: Limits,
+  open: [Edit],
+  below: Int?,
+  accepts: fn(Record) -> Bool fails E | FieldError,
+) -> Bool {
+  opaque
+  every each in open {
+    below is some(effort) and each.effort >= effort
+      or not has_verdict(record, limits, [each], accepts, true)
+  }
+}

@@ -3,7 +3,8 @@
 pub module
 
 import ./cheapest {
-  are_all_there_is, are_cheapest, marked_stay_first, refusal_stands, stay_cheapest, would_do,
+  are_all_there_is, are_cheapest, are_refused_alone, lone_edits_would_do, marked_stay_first,
+  refusal_stands, stay_cheapest, would_do,
 }
 import ./edits {
   apply, are_among, are_compatible, are_consistent, are_within, edited_fields, effects_of,
@@ -99,7 +100,7 @@ pub fn suggest<E>(
       and not accepts(record)
       and 4 * allowed.open_to(record).size <= options.max_tests {
     listed(result).size > 0
-      or are_all_refused_alone(record, limits, allowed.open_to(record), accepts)
+      or are_refused_alone(record, limits, allowed.open_to(record), none, accepts)
   }
 
   claim if succeeds { (result is :already_accepted) == accepts(record) }
@@ -143,7 +144,18 @@ pub fn suggest<E>(
       else return if found.is_empty() { :impossible } else { :found(found) }
   } catch OutOfTests(_) {}
 
+  prove if has_verdict(record, allowed.limits, [], accepts, false) and found.size == 0 {
+    are_refused_alone(record, allowed.limits, open, reached, accepts)
+  }
+
+  prove budget.held_back == held_back and held_back <= budget.tests_left
   add_guesses(record, allowed.limits, open, reached, options, edit found, edit budget, accepts)
+  prove if has_verdict(record, allowed.limits, [], accepts, false)
+      and found.size == 0
+      and 4 * open.size <= options.max_tests {
+    are_refused_alone(record, allowed.limits, open, none, accepts)
+  }
+
   :cut_short(options.variety.cheapest_first(found))
 }
 
@@ -283,12 +295,8 @@ fn add_cheapest<E>(
 
   claim budget.keeps_back(old budget)
   claim if succeeds or fails OutOfTests(_) { match_each_lone_pass(found) }
-  claim if is_fresh and succeeds and result is some(reached) {
-    every set: List<Edit> {
-      if would_do(record, limits, open, options.variety, found, set, accepts) {
-        reached <= effort_of(set)
-      }
-    }
+  claim if is_fresh and succeeds and found.size == 0 {
+    are_refused_alone(record, limits, open, result, accepts)
   }
 
   at_start = budget
@@ -314,6 +322,7 @@ fn add_cheapest<E>(
       }
     }
 
+    proof lone_edits_would_do(record, limits, open, options.variety, found, accepts)
     chosen = sets.next(fields => options.variety.admits(found, fields)) else break
     must_stop = if are_kept(record, limits, chosen) {
       budget.tests_left <= options.max_tests / 2
@@ -400,10 +409,9 @@ fn add_guesses<E>(
   claim if succeeds { match_each_lone_pass(found) }
   claim if succeeds
       and found.size == 0
-      and 0 < open.size <= min(old budget.held_back, old budget.tests_left) {
-    every each in open {
-      each.effort < reached or has_verdict(record, limits, [each], accepts, false)
-    }
+      and open.size <= min(old budget.held_back, old budget.tests_left)
+      and are_refused_alone(record, limits, open, reached, accepts) {
+    are_refused_alone(record, limits, open, none, accepts)
   }
 
   needs_them = found.is_empty() and budget.held_back > 0
@@ -494,15 +502,6 @@ pub spec fn match_each_lone_pass(found: [Suggestion]) -> Bool {
       any suggestion in found { suggestion.effort <= set[0].effort }
     }
   }
-}
-
-pub spec fn are_all_refused_alone<E>(
-  record: Record,
-  limits: Limits,
-  open: [Edit],
-  accepts: fn(Record) -> Bool fails E | FieldError,
-) -> Bool {
-  every each in open { not has_verdict(record, limits, [each], accepts, true) }
 }
 
 pub spec fn was_accepted(record: Record) -> Bool {

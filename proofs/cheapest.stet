@@ -81,3 +81,20 @@ pub proof fn marked_stay_first<E>(
     marked_come_first(found + [next])
   }
 }
+
+// Until there's a suggestion, any edit that passes by itself would do.
+pub proof fn lone_edits_would_do<E>(
+  record: Record,
+  limits: Limits,
+  open: [Edit],
+  variety: Variety,
+  found: [Suggestion],
+  accepts: fn(Record) -> Bool fails E | FieldError,
+) {
+  claim every each in open {
+    if found.size == 0 and has_verdict(record, limits, [each], accepts, true) {
+      would_do(record, limits, open, variety, found, [each], accepts)
+        and effort_of([each]) == each.effort
+    }
+  }
+}
