@@ -35,15 +35,15 @@ fn freelancing(job_for: fn(Int, Int) -> Text) -> List<Edit> {
     Effect { field: "job", change: :set(:word("permanent")) },
   ]
 
-  edits + [Edit { field: "loan", change: :add(1), effort: 500, side_effects }]
+  edits + [Edit { field: "loan", change: :set(:flag(true)), effort: 500, side_effects }]
 }
 
 // The test refuses everything, so the search goes on for as long as it can.
 fn search(edits: [Edit], balance: Int, limit: Limit?) -> Run {
-  fields = Set.of(edits.map(each => each.field)).keys()
+  fields = Set.of(edits.map(each => each.field)).keys().filter(field => field != "loan")
   record = Record.of(
     fields.map(field => (field, :number(0)))
-      + [("balance", :number(balance)), ("job", :word("temporary"))]
+      + [("balance", :number(balance)), ("job", :word("temporary")), ("loan", :flag(false))]
   )
   var rules = Rules { directions: Map.of(record.values.keys(), field => (field, :free)), edits }
   if limit is some(given) { rules.limits["balance"] = given }
@@ -120,14 +120,14 @@ fn main() -> u8 {
       search(freelancing((_, _) => "freelance"), 0, floor),
       cut_short,
       100_000,
-      15.0,
+      8.0,
     ),
     (
       "they contradict each other too",
       search(freelancing((_, k) => "job {k}"), 0, floor),
       cut_short,
       100_000,
-      15.0,
+      8.0,
     ),
   ] {
     Console.print(
