@@ -1,7 +1,7 @@
 # Notes
 
 ## Open questions about the spec
-None.
+1. Should rule 11 cover a lone edit that was never tried, if the test accepted the same record from a dearer edit or from a set of several? For now it doesn't: a lone edit counts as accepted only if the test was run for that edit by itself.
 
 ## Rules that must always hold
 1. If I make a suggestion's edits, I get a record that the test was really run on, and accepted.
@@ -27,7 +27,6 @@ None.
 - Passing over a set that breaks a limit uses no run of the test. A search that has passed over too many gives up, and is cut short, but sets that overshoot where no edit could bring the field back never count toward that.
 - An edit only counts as able to bring a field back if it could join the set: it's open, it's of a field that the set doesn't edit, it contradicts none of the set's edits, and the earlier suggestions leave room for it. Edits that set one field to different values don't count as able to do it together.
 - Guesses are fitted to the limits before they're tried. If the ordered search gives up, they get all the runs that it left, apart from any that are held back.
-- A lone edit counts as accepted if the test was run for that edit by itself, and not if some other set happened to make the same record.
 - Apart from rule 11, a guess's effort has no bound. If guesses get fewer than one or two runs for each field, besides those that are held back, there may be no guess at all, since an accepted set is dropped if the tests run out while it's being stripped.
 - When edits change the same field, a `set` comes first, and what the others add goes on top of it.
 - Two edits that would set one field to different values are never suggested together.

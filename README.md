@@ -120,7 +120,7 @@ Suggestions come cheapest first. Each has its `edits`, their total `effort`, the
 - **Savings are kept when the runs end.** The first suggestion never takes more effort than a lone edit that your test accepted. A set of several edits stops being made cheaper while there are still runs to show that each is needed: one for each edit, and up to as many again in case one has become needless. Only if stripping takes more than that do you get the dearer set from before.
 
 ### Time and memory
-With a quick test and the default options, a search of 100 fields with 20 steps each takes under a second and 10 MB. On a weighted sum of that size, the best guess was within 2% of the optimum, but with 1,000 fields it was three times the optimum. One suggestion and a million tests brought that within 1%, in half a minute. With limits that most sets break, the 100 fields take up to about 4 seconds, even if most edits contradict the one that pays. They take about 7 if every edit draws on ten limited fields, and 8 if half of them contradict 40 fields that pay.
+With a quick test and the default options, a search of 100 fields with 20 steps each takes under a second and 10 MB. On a weighted sum of that size, the best guess was within 2% of the optimum, but with 1,000 fields it was three times the optimum. One suggestion and a million tests brought that within 1%, in half a minute. With limits that most sets break, the 100 fields take up to about 4 seconds, even if most edits contradict the one that pays. They take about 7 if every edit draws on ten limited fields, and up to 10 if 40 fields pay and most others contradict them all.
 
 The time for each run of the test grows with the number of fields, and hardly at all with the number of steps. It does grow with the steps whose side effects contradict another edit's: two fields of 20,000 such steps took 7 seconds. So did finding 700 suggestions that overlap. It also grows with the steps that are too small to pay for another edit: 20,000 steps of borrowing for as many of spending took up to 6 seconds, and 100,000 up to two minutes. Memory grows with `max_tests`, to about 600 MB at ten million.
 
@@ -193,7 +193,7 @@ The rest is only proved for a test whose verdict depends on the record alone, an
 
 ### Where the proofs stop
 - They don't say that you get any advice, unless one edit alone would do. A search or a plan that always failed would keep every rule above. And `:cut_short([])` doesn't mean that your test accepted nothing, since there may have been no runs left to strip a set of several edits.
-- A lone edit only counts as accepted if the test was run for it, and not if another edit or set happened to make the same record.
+- A lone edit only counts as accepted if the test was run for it, and not if another edit or set happened to make the same record. That rule is about calls of `passes`, in trials.stet, which is the only caller of `run_test`.
 - They don't say that a call ends, how long it takes, or that it never panics. Indexes and sums that aren't proved safe are checked at run time.
 - The rules on when your test is run, and what it really said, are about calls of `run_test`, in trials.stet. That it calls your test just once and hands back the verdict, and that nothing else calls your test, is only tested.
 - Stet proves a function only for the closures that it's given. So proved.stet gives `suggest` and `try_plan` two tests that stand in for yours: one looks the record up in a list, which may be any list, and one answers at random.

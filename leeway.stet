@@ -1,6 +1,6 @@
 // Tells how far inside each limit a set of edits could end up, if every edit that could still join
 // it and would help were made. A set that's out even then has overshot for good, and so has every
-// set that includes it.
+// set that includes it. rivals.stet takes a closer look where helps are contradicted.
 
 part rivals, proofs/leeway, proofs/rivals
 

@@ -366,9 +366,8 @@ fn add_cheapest<E>(
   none
 }
 
-// Shares the tests that are left among the suggestions that are still missing. If there would
-// be none at all, those that are held back go on the lone edits that the ordered search didn't
-// reach.
+// Shares the tests that are left among the suggestions that are still missing. If there would be no
+// suggestion at all, the held-back tests go on lone edits that the ordered search didn't reach.
 fn add_guesses<E>(
   record: Record,
   limits: Limits,
@@ -414,9 +413,9 @@ fn add_guesses<E>(
     are_refused_alone(record, limits, open, none, accepts)
   }
 
-  needs_them = found.is_empty() and budget.held_back > 0
+  is_holding_back = found.is_empty() and budget.held_back > 0
   last_resorts = open.filter(each => {
-    needs_them and each.effort >= reached and are_kept(record, limits, [each])
+    is_holding_back and each.effort >= reached and are_kept(record, limits, [each])
   })
 
   budget.held_back = last_resorts.size
