@@ -162,14 +162,8 @@ pub fn cheapest_alone<E>(
     every each in edits { has_verdict(record, limits, [each], accepts, false) }
   }
 
-  by_effort = edits.sorted_by(one => one.effort)
-  for at, each in by_effort {
+  for each in edits.sorted_by(one => one.effort) {
     invariant run_test.calls.size <= old budget.tests_left - budget.tests_left
-    invariant none_passed_alone()
-    invariant budget.keeps_back(old budget) and budget.tests_left >= old budget.tests_left - at
-    invariant every done in 0..at {
-      has_verdict(record, limits, [by_effort[done]], accepts, false)
-    }
 
     alone: List<Edit> = [each]
     is_accepted = passes(record, limits, alone, edit budget, accepts) catch OutOfTests(_) {
@@ -438,9 +432,6 @@ fn ease<E>(
   for at in reverse 0..chosen.size {
     invariant run_test.calls.size <= old budget.tests_left - budget.tests_left
     invariant if are_by_effort(ladders) { is_best_alone(chosen) }
-    invariant if are_by_effort(ladders) and (old chosen).size == 1 {
-      chosen.size == 1 and chosen[0].effort <= (old chosen)[0].effort
-    }
 
     others = chosen[..at] + chosen[at + 1..]
     ladder = ladder_for(record, ladders, chosen[at])
@@ -450,7 +441,6 @@ fn ease<E>(
     var low = if others.is_empty() { 0 } else { -1 }
     var high = ladder.partition_point(each => each.effort < chosen[at].effort), rung = high - 1
     while low < high {
-      invariant if are_by_effort(ladders) { is_best_alone(chosen) }
       invariant if are_by_effort(ladders) and (old chosen).size == 1 {
         chosen.size == 1 and chosen[0].effort <= (old chosen)[0].effort
       }

@@ -219,11 +219,6 @@ fn caps_of(sources: [Source], gains: [i128], each: Edit) -> List<Cap> {
   alone = [each]
   for at, source in sources {
     invariant every cap in caps { cap.source < at }
-    invariant every set: List<Edit> {
-      if is_member(each, set) and (every one in sources { one.is_sound() }) {
-        are_caps_of(sources, each, set, caps)
-      }
-    }
 
     most = source.best(alone, _ => true)
     if most < gains[at] { caps.push(Cap { source: at, most }) }

@@ -43,6 +43,8 @@ pub fn passes<E>(
   if budget.tests_left <= budget.held_back { fail OutOfTests {} }
   budget.tests_left -= 1
   edited = apply(record, chosen)
+
+  // The edits keep the limits, so the record that the test sees is within them.
   proof result_is_within(record, limits, chosen, edited)
   run_test(edited, accepts)
 }

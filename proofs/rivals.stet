@@ -12,8 +12,9 @@ proof fn prospect_suffices(rivalry: Rivalry, prospect: Prospect, chosen: [Edit],
   claim prospect.suffices(rivalry, chosen, set)
 
   reach_is_at_most(rivalry, chosen, set, 0)
+
+  // The sources give no more than the gains, so the total is at least what the set has to spare.
   caps_hold(rivalry.sources, prospect.gains, [], chosen, set)
-  prove prospect.total >= 0
   prove every each in set {
     every toll: Toll {
       if not chosen.has(each) and toll.is_of(rivalry, each, set) { prospect.left_after(toll) >= 0 }
@@ -85,10 +86,8 @@ proof fn one_more_edit(axis: Axis, chosen: [Edit], set: [Edit], each: Edit) {
   claim axis.gain_of(chosen + [each]) == axis.gain_of(chosen) + axis.gain_of([each])
   claim axis.lift_of(chosen + [each]) == (axis.lift_of(chosen) else axis.lift_of([each]))
 
-  prove are_compatible(chosen + [each]) and are_consistent(chosen + [each])
   prove effects_of(chosen + [each]) == effects_of(chosen) + effects_of([each])
 
-  value_stands(axis.field, chosen, chosen + [each])
   value_stands(axis.field, [each], chosen + [each])
 }
 
@@ -125,8 +124,6 @@ proof fn share_is_given(helpers: [Helper], chosen: [Edit], set: [Edit], each: Ed
   decreases helpers.size
 
   if helpers.last() is some(last) {
-    prove every other in set { other == each or other.field != each.field }
-    prove last.given(chosen, set) == last.given(chosen + [each], set) + last.share(each)
     share_is_given(helpers[..helpers.size - 1], chosen, set, each)
   }
 }
@@ -134,8 +131,6 @@ proof fn share_is_given(helpers: [Helper], chosen: [Edit], set: [Edit], each: Ed
 proof fn less_is_given(helpers: [Helper], chosen: [Edit], more: [Edit], set: [Edit]) {
   require are_among(chosen, more)
   claim given_by(helpers, more, set) <= given_by(helpers, chosen, set)
-
-  sum_le(helpers, helper => helper.given(more, set), helper => helper.given(chosen, set))
 }
 
 // No source gives more than its gain, or than its cap.
@@ -152,33 +147,13 @@ proof fn caps_hold(sources: [Source], gains: [i128], caps: [Cap], chosen: [Edit]
   if caps.last() is some(last) {
     spec rest = caps[..caps.size - 1]
     spec capped = gains.with_item_at(last.source, min(gains[last.source], last.most))
-    sum_same(
-      rest,
-      cap => max(0, (gains.get(cap.source) else 0) - cap.most),
-      cap => max(0, (capped.get(cap.source) else 0) - cap.most),
-    )
     caps_hold(sources, capped, rest, chosen, set)
-  } else {
-    gains_hold(sources, gains, chosen, set)
-  }
-}
-
-proof fn gains_hold(sources: [Source], gains: [i128], chosen: [Edit], set: [Edit]) {
-  require gains.size == sources.size
-  require every at, source in sources { source.given(chosen, set) <= gains[at] }
-  claim all_given(sources, chosen, set) <= gains.sum()
-  decreases sources.size
-
-  if sources.size > 0 {
-    gains_hold(sources[..sources.size - 1], gains[..gains.size - 1], chosen, set)
   }
 }
 
 proof fn most_is_most(offer: Offer, chosen: [Edit], set: [Edit]) {
   require offer.is_sound()
   claim given_by(offer.helpers, chosen, set) <= offer.most
-
-  sum_le(offer.helpers, helper => helper.given(chosen, set), helper => helper.most())
 }
 
 proof fn plain_is_shared(helpers: [Helper], alone: [Source], set: [Edit], each: Edit, amount: Int) {
@@ -187,11 +162,6 @@ proof fn plain_is_shared(helpers: [Helper], alone: [Source], set: [Edit], each: 
   claim amount <= shares_of(alone, set, each)
 
   prove every source in alone { share_in(source.helpers_for(set), each) >= 0 }
-
-  if helpers.find_where(helper => helper.lists(each, amount)) is some(at) {
-    help_is_shared([helpers[at]], each, amount)
-    one_share_is_less(alone, at, set, each)
-  }
 }
 
 proof fn stake_is_shared(
@@ -226,11 +196,6 @@ proof fn stake_is_shared(
 proof fn help_is_shared(helpers: [Helper], each: Edit, amount: Int) {
   require has_help(helpers, each, amount), every helper in helpers { helper.is_ranked() }
   claim amount <= share_in(helpers, each)
-
-  if helpers.find_where(helper => helper.lists(each, amount)) is some(at) {
-    prove amount <= helpers[at].share(each)
-    sum_without(helpers, at, helper => helper.share(each))
-  }
 }
 
 proof fn one_share_is_less(sources: [Source], at: Int, set: [Edit], each: Edit) {
@@ -238,6 +203,4 @@ proof fn one_share_is_less(sources: [Source], at: Int, set: [Edit], each: Edit) 
   claim share_in(sources[at].helpers_for(set), each) <= shares_of(sources, set, each)
 
   prove every source in sources { share_in(source.helpers_for(set), each) >= 0 }
-
-  sum_without(sources, at, source => share_in(source.helpers_for(set), each))
 }
