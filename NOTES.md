@@ -1,20 +1,17 @@
 # Notes
 
-## Open questions about the spec
-1. Should rule 11 cover a lone edit that was never tried, if the test accepted the same record from a dearer edit or from a set of several? For now it doesn't: a lone edit counts as accepted only if the test was run for that edit by itself.
-
 ## Rules that must always hold
 1. If I make a suggestion's edits, I get a record that the test was really run on, and accepted.
 2. A field that I locked never changes, even as a side effect.
 3. A one-way field never moves the wrong way, even as a side effect.
-4. I'm never told to do something needless: without any one of a suggestion's edits, the test refuses or a limit is broken. That goes for a plan's suggestion too.
+4. Without any one of a suggestion's edits, my test refuses or a limit is broken. That goes for a plan's suggestion too. Two edits may still be needless together.
 5. The suggestions edit different fields, and each one's effort is the total of its edits.
 6. I'm only told that a suggestion is the cheapest, or that nothing would help, if that's so among the sets that keep my limits.
 7. My test is never run more often than I allowed.
 8. My test never sees a record that breaks a limit, and no suggestion breaks one.
 9. I'm only told that a plan works if my test really accepted it, and that it's refused if my test really refused it.
 10. My test is never run for a plan that isn't allowed or that breaks a limit.
-11. My first suggestion never takes more effort than a lone edit that my test accepted in that search.
+11. My first suggestion never takes more effort than a lone edit that my test accepted in that search. That only counts if the test was run for that edit by itself, and not if another edit or set made the same record.
 12. If one edit alone would do, and I allow four runs for each open edit, I get a suggestion.
 
 ## Other rules
