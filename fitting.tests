@@ -1,5 +1,5 @@
-import ./edits { Effect }
 import ./limits { are_kept }
+import ./tests/setup { adding }
 
 fn start() -> Record { Record.of([("cash", :number(5)), ("hours", :number(2))]) }
 
@@ -13,10 +13,7 @@ fn ladder(field: Str, cash: Int, hours: Int = 0) -> Ladder {
     field,
     change: :add(done + 1),
     effort: done + 1,
-    side_effects: [
-      Effect { field: "cash", change: :add(cash * (done + 1)) },
-      Effect { field: "hours", change: :add(hours * (done + 1)) },
-    ],
+    side_effects: [adding("cash", cash * (done + 1)), adding("hours", hours * (done + 1))],
   })
 }
 

@@ -1,7 +1,5 @@
 import ./edits { Effect }
-
-// Fields named "0", "1" and so on, which start at 0.
-fn zeros(count: Size) -> Record { Record.of(List.filled_by(count, i => ("{i}", :number(0)))) }
+import ./tests/setup { numbered, total, zeros }
 
 // Each field can be raised by 1 to 5, at its own price for each unit.
 fn raises(prices: [Int]) -> List<Edit> {
@@ -15,69 +13,59 @@ fn raises(prices: [Int]) -> List<Edit> {
   edits
 }
 
-fn total(record: Record) -> Int { record.values.keys().sum(field => record.number(field)) }
+// Makes one guess with no limits, in which every field starts at 0 and is wanted.
+fn guessed_effort(
+  prices: [Int],
+  max_tests: Size,
+  accepts: fn(Record) -> Bool fails FieldError,
+  share: Size? = none,
+) -> Effort? {
+  var budget = Budget { tests_left: max_tests }
+  (record, open) = (zeros(numbered(prices.size)), raises(prices))
+  best = guess(record, Map(), open, _ => true, share else max_tests, edit budget, accepts)
+  total_effort(try best)
+}
 
 test "it trades costly edits for cheap ones" {
-  var budget = Budget { tests_left: 3_000 }
-  open = raises(List.filled_by(20, i => if i % 2 == 0 { 10 } else { 1 }))
-  best = guess(zeros(20), Map(), open, _ => true, 3_000, edit budget, record => total(record) >= 42)
+  prices = List.filled_by(20, i => if i % 2 == 0 { 10 } else { 1 })
 
   // The ten cheap fields are enough by themselves.
-  expect best.map(chosen => total_effort(chosen)) == 42
+  expect guessed_effort(prices, 3_000, record => total(record, numbered(20)) >= 42) == 42
 }
 
 test "it gets past an edit that spoils the most drastic set" {
-  var budget = Budget { tests_left: 2_000 }
-  best = guess(
-    zeros(12),
-    Map(),
-    raises(List.filled(12, 1)),
-    _ => true,
-    100,
-    edit budget,
-    record => { record.number("3") == 0 and total(record) >= 45 },
-  )
+  effort = guessed_effort(List.filled(12, 1), 2_000, record => {
+    record.number("3") == 0 and total(record, numbered(12)) >= 45
+  }, share: 100)
 
-  expect best.map(chosen => total_effort(chosen)) == 45
+  expect effort == 45
 }
 
 test "no test is run if no field is wanted" {
   var budget = Budget { tests_left: 10 }
-  expect guess(zeros(2), Map(), raises([1, 1]), _ => false, 10, edit budget, _ => true) is none
+  record = zeros(numbered(2))
+  expect guess(record, Map(), raises([1, 1]), _ => false, 10, edit budget, _ => true) is none
   expect budget.tests_left == 10
 }
 
 test "a stripped set is returned even if no tests are left to ease it off" {
-  var budget = Budget { tests_left: 3 }
-  best =
-    guess(zeros(2), Map(), raises([1, 1]), _ => true, 3, edit budget, record => total(record) >= 7)
-  expect best.map(chosen => total_effort(chosen)) == 10
+  expect guessed_effort([1, 1], 3, record => total(record, numbered(2)) >= 7) == 10
 }
 
 test "the unedited record is never tried again, though nothing else is cheaper" {
-  var budget = Budget { tests_left: 100 }
-  best = guess(zeros(3), Map(), raises([1, 1, 1]), _ => true, 100, edit budget, record => {
-    expect total(record) > 0
+  effort = guessed_effort([1, 1, 1], 100, record => {
+    expect total(record, numbered(3)) > 0
     true
   })
 
-  expect best.map(chosen => total_effort(chosen)) == 1
+  expect effort == 1
 }
 
 test "more tests never make a guess dearer" {
   var efforts = List<Int>()
   for count in 10..60 {
-    var budget = Budget { tests_left: count }
-    best = guess(
-      zeros(3),
-      Map(),
-      raises([2, 3, 4]),
-      _ => true,
-      count,
-      edit budget,
-      record => total(record) >= 1,
-    )
-    efforts.push(total_effort(best else panic("any edit is enough")))
+    effort = guessed_effort([2, 3, 4], count, record => total(record, numbered(3)) >= 1)
+    efforts.push(effort else panic("any edit is enough"))
   }
 
   expect efforts.reversed().is_sorted() and efforts.last() == 2
@@ -121,7 +109,5 @@ test "only the edits that would make a set unwanted are dropped from it" {
 }
 
 test "a set of many fields is drawn without comparing each pair of them" {
-  var budget = Budget { tests_left: 10 }
-  open = raises(List.filled(20_000, 1))
-  expect guess(zeros(20_000), Map(), open, _ => true, 10, edit budget, _ => false) is none
+  expect guessed_effort(List.filled(20_000, 1), 10, _ => false) is none
 }

@@ -1,6 +1,7 @@
 import random { Rng }
 import ./edits { Effect }
 import ./limits { Limit, are_kept }
+import ./tests/setup { setting, zeros }
 
 fn changing(field: Str, change: edits.Change) -> Edit {
   Edit { field, change: :add(1), effort: 1, side_effects: [Effect { field: "cash", change }] }
@@ -8,7 +9,7 @@ fn changing(field: Str, change: edits.Change) -> Edit {
 
 // Says which of the others could join a purchase, when cash starts at its floor.
 fn afforded(price: Int, others: [Edit]) -> List<Bool> {
-  record = Record.of([("cash", :number(0))])
+  record = zeros(["cash"])
   purchase = changing("buy", :add(-price))
   leeway = Leeway(record, Map.of_pairs([("cash", Limit { floor: 0 })]), others + [purchase])
   outlook = leeway.after([purchase], _ => true) else panic("it can be paid for")
@@ -30,8 +31,6 @@ test "a field's edit that sets the value isn't counted together with its edit th
   expect afforded(5, loans + [changing("tip", :add(-1))]) == [true, false, false]
 }
 
-fn setting(field: Str, number: Int) -> Effect { Effect { field, change: :set(:number(number)) } }
-
 fn compatible_sets(edits: [Edit]) -> List<List<Edit>> {
   var sets: List<List<Edit>> = [[]]
   for extra in edits {
@@ -45,7 +44,7 @@ fn compatible_sets(edits: [Edit]) -> List<List<Edit>> {
 // Cash starts at its floor, or at its ceiling if the sign is -1.
 type Purse { sign: Int, edits: List<Edit> }
 
-fn Purse.record(self) -> Record { Record.of([("cash", :number(0))]) }
+fn Purse.record(self) -> Record { zeros(["cash"]) }
 
 fn Purse.limits(self) -> Limits {
   Map.of_pairs([("cash", if @sign > 0 { Limit { floor: 0 } } else { Limit { ceiling: 0 } })])

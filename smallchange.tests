@@ -1,3 +1,5 @@
+import ./tests/setup { adding, first_of, numbered, rules_for, total, zeros }
+
 fn applicant() -> Record {
   Record.of([
     ("age", :number(22)),
@@ -9,7 +11,7 @@ fn applicant() -> Record {
 }
 
 fn repay(amount: Int, effort: Effort) -> Edit {
-  side_effects: List<Effect> = [Effect { field: "savings", change: :add(-amount) }]
+  side_effects: List<Effect> = [adding("savings", -amount)]
   Edit { field: "debt", change: :add(-amount), effort, side_effects, label: "repay {amount}" }
 }
 
@@ -75,7 +77,7 @@ expect Options {} == Options { max_suggestions: 3, variety: :separate, max_tests
 // The record itself takes one test, and its five edits take five more.
 test "sets are tried in order for half of the tests, rounded up" {
   record = Record.of([("debt", :number(20))])
-  allowed = Rules { directions: Map.of_pairs([("debt", :down)]), edits: steps("debt", -1, 5, 1) }
+  allowed = rules_for(record, steps("debt", -1, 5, 1), :down)
   expect suggest(record, allowed, _ => false, Options { max_tests: 11 }) == :impossible
   expect suggest(record, allowed, _ => false, Options { max_tests: 10 }) == :cut_short([])
 }
@@ -83,14 +85,14 @@ test "sets are tried in order for half of the tests, rounded up" {
 // Twenty numbers that can each be raised five times, and have to reach a total. A step of every
 // other one takes 1 effort, and of the rest 10.
 fn total_outcome(target: Int, options: Options) -> Outcome {
-  names = List.filled_by(20, i => "{i}")
-  record = Record.of(names.map(name => (name, :number(0))))
-  var allowed = Rules { directions: Map.of(names, name => (name, :up)), edits: [] }
+  names = numbered(20)
+  record = zeros(names)
+  var allowed = rules_for(record, [], :up)
   for i, name in names {
     allowed.edits += steps(name, 1, 5, if i % 2 == 0 { 10 } else { 1 })
   }
 
-  suggest(record, allowed, edited => names.sum(name => edited.number(name)) >= target, options)
+  suggest(record, allowed, edited => total(edited, names) >= target, options)
 }
 
 test "the other half goes on making a guess cheaper" {
@@ -108,13 +110,6 @@ test "asking for many suggestions doesn't starve the best one of tests" {
 type Target = Int where 1 <= it <= 100
 type FewTests = Int where 1 <= it <= 150
 
-fn best_effort(outcome: Outcome) -> Int? {
-  match outcome {
-    :found(found) | :cut_short(found) => found.first()?.effort
-    :already_accepted | :impossible => none
-  }
-}
-
 test "with three times the tests, the best of any number is as good as a lone suggestion" (
   target: Target,
   third: FewTests,
@@ -122,22 +117,18 @@ test "with three times the tests, the best of any number is as good as a lone su
   variety: Variety,
 ) {
   lone = total_outcome(target, Options { max_suggestions: 1, max_tests: 2 * third })
-  limit = best_effort(lone) else return
+  limit = first_of(lone)?.effort else return
   many = total_outcome(target, Options { max_suggestions, variety, max_tests: 6 * third })
-  expect best_effort(many) is some(effort) and effort <= limit
+  expect first_of(many) is some(best) and best.effort <= limit
 }
 
 // Forty switches that are all off. The test wants all of the first 15, or else all of the last 20,
 // and in either case those that are essential.
 fn switch_outcome(options: Options, essential: [Str] = []) -> Outcome {
-  names = List.filled_by(40, i => "{i}")
+  names = numbered(40)
   record = Record.of(names.map(name => (name, :flag(false))))
-  allowed = Rules {
-    directions: Map.of(names, name => (name, :up)),
-    edits: names.map(field => Edit { field, change: :set(:flag(true)), effort: 1 }),
-  }
-
-  suggest(record, allowed, edited => {
+  edits = names.map(field => Edit { field, change: :set(:flag(true)), effort: 1 })
+  suggest(record, rules_for(record, edits, :up), edited => {
     essential.all(name => edited.flag(name))
       and (names[..15].all(name => edited.flag(name)) or names[20..].all(name => edited.flag(name)))
   }, options)

@@ -1,6 +1,8 @@
+import ./tests/setup { zeros }
+
 // A suggestion that raises these fields, each at the same effort.
 fn raising(fields: [Str], effort: Effort) -> Suggestion {
-  record = Record.of([("a", :number(0)), ("b", :number(0)), ("c", :number(0))])
+  record = zeros(["a", "b", "c"])
   Suggestion.of(record, Map(), fields.map(field => Edit { field, change: :add(1), effort }), false)
 }
 

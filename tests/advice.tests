@@ -5,25 +5,12 @@ import smallchange {
   Change, Edit, Effect, Limit, FieldError, Options, Outcome, Record, Rules, Suggestion, steps,
   suggest,
 }
-
-fn numbered(count: Size) -> List<Text> { List.filled_by(count, i => "{i}") }
-
-fn total(record: Record, fields: [Text]) -> Int { fields.sum(field => record.number(field)) }
+import ./setup { adding, first_of, numbered, rules_for, total, zeros, zeros_for }
 
 // Each field that's edited is a number that starts at 0, and may move either way.
 fn search(edits: [Edit], max_tests: Int, accepts: fn(Record) -> Bool fails FieldError) -> Outcome {
-  fields = Set.of(edits.map(each => each.field)).keys()
-  rules = Rules { directions: Map.of(fields, field => (field, :free)), edits }
-  suggest(Record.of(fields.map(field => (field, :number(0)))), rules, accepts, Options {
-    max_tests,
-  })
-}
-
-fn first_of(outcome: Outcome) -> Suggestion? {
-  match outcome {
-    :found(found) | :cut_short(found) => found.first()
-    :already_accepted | :impossible => none
-  }
+  record = zeros_for(edits)
+  suggest(record, rules_for(record, edits), accepts, Options { max_tests })
 }
 
 // Ten fields each have 20 steps up and 20 steps down.
@@ -75,9 +62,10 @@ test "there's advice if only the highest record passes, or only the lowest, what
   if wanted == starts { return }
 
   rng.shuffle(edit edits)
+  record = Record.of(starts.map((field, start) => (field, :number(start))))
   outcome = suggest(
-    Record.of(starts.map((field, start) => (field, :number(start)))),
-    Rules { directions: Map.of(starts.keys(), field => (field, :free)), edits },
+    record,
+    rules_for(record, edits),
     edited => wanted.all((field, value) => edited.number(field) == value),
     Options { max_tests: 2 * (4 + field_count) },
   )
@@ -191,7 +179,7 @@ test "with four runs for each open edit, there's advice if one edit alone would 
   (fields, most_edits) = (numbered(field_count), rng.between(1, 4))
   for field in fields {
     for amount in 1..=rng.between(1, most_edits) {
-      side_effects: List<Effect> = [Effect { field: "balance", change: :add(rng.between(-9, 9)) }]
+      side_effects: List<Effect> = [adding("balance", rng.between(-9, 9))]
       edits.push(Edit { field, change: :add(amount), effort: rng.below(30), side_effects })
     }
   }
@@ -199,8 +187,8 @@ test "with four runs for each open edit, there's advice if one edit alone would 
   edit mend = edits[rng.below(edits.size)]
   mend.side_effects = []
   (mended, amount) = (copy mend.field, mend.change)
-  record = Record.of((fields + ["balance"]).map(field => (field, :number(0))))
-  var rules = Rules { directions: Map.of(record.values.keys(), field => (field, :free)), edits }
+  record = zeros(fields + ["balance"])
+  var rules = rules_for(record, edits)
   rules.limits["balance"] = each(Limit {}, Limit { floor: 0 }, Limit { floor: 0, ceiling: 0 })
 
   outcome = suggest(

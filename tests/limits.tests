@@ -4,43 +4,8 @@ import random
 import smallchange {
   Edit, Effect, Limit, Options, Outcome, Record, Suggestion, Rules, steps, suggest,
 }
-
-fn applicant(savings: Int = 2_500) -> Record {
-  Record.of([
-    ("income", :number(38_000)),
-    ("debt", :number(9_000)),
-    ("savings", :number(savings)),
-    ("car", :flag(true)),
-  ])
-}
-
-fn approves(record: Record) -> Bool {
-  record.number("income") - 2 * record.number("debt") >= 28_000
-}
-
-fn adding(field: Str, amount: Int) -> Effect { Effect { field, change: :add(amount) } }
-
-fn loan_rules() -> Rules {
-  var edits = steps("debt", -500, count: 18, effort: 1, side_effects: [adding("savings", -500)])
-  edits += steps("income", 1_000, count: 15, effort: 3)
-  edits.push(Edit {
-    field: "car",
-    change: :set(:flag(false)),
-    effort: 4,
-    side_effects: [adding("savings", 3_000)],
-  })
-
-  Rules {
-    directions: Map.of_pairs([
-      ("income", :up),
-      ("debt", :down),
-      ("savings", :free),
-      ("car", :down),
-    ]),
-    edits,
-    limits: Map.of_pairs([("savings", Limit { floor: 0 })]),
-  }
-}
+import ./loan { applicant, approves, loan_rules }
+import ./setup { adding, numbered, rules_for, setting, total, zeros }
 
 // Searches with one more limit, and a test that mustn't be run.
 fn suggest_with(field: Str, limit: Limit) {
@@ -106,11 +71,11 @@ test "a suggestion names the fields that would break a limit without each edit" 
 }
 
 test "those fields are in the record's order, and not that of the limits or the side effects" {
-  record = Record.of([("a", :number(0)), ("z", :number(0)), ("b", :number(0)), ("y", :number(0))])
+  record = zeros(["a", "z", "b", "y"])
+  edits = steps("a", 1, 1, 1, [adding("y", -1), adding("z", 1)])
+    + steps("b", 1, 1, 2, [adding("y", 1), adding("z", -1)])
   rules = Rules {
-    directions: Map.of(record.values.keys(), field => (field, :free)),
-    edits: steps("a", 1, 1, 1, [adding("y", -1), adding("z", 1)])
-      + steps("b", 1, 1, 2, [adding("y", 1), adding("z", -1)]),
+    ..rules_for(record, edits),
     limits: Map.of_pairs([("y", Limit { floor: 0 }), ("z", Limit { ceiling: 0 })]),
   }
 
@@ -152,14 +117,12 @@ test "it's impossible if only sets that break a limit would pass, and those use 
 
 test "a set that overflows is passed over if it breaks a limit, and otherwise fails the search" {
   record = Record.of([("a", :number(Int.max_value() - 2))])
-  var rules = Rules { directions: Map.of_pairs([("a", :up)]), edits: steps("a", 1, 5, 1) }
+  var rules = rules_for(record, steps("a", 1, 5, 1), :up)
   rules.limits["a"] = Limit { ceiling: Int.max_value() }
   expect suggest(record, rules, _ => false) == :impossible
   rules.limits["a"] = Limit { floor: 0 }
   expect suggest(record, rules, _ => false) fails :overflow("a")
 }
-
-fn numbered(count: Size) -> List<Text> { List.filled_by(count, i => "{i}") }
 
 // The fields start at 0, and draw on a balance. They may all move either way.
 fn search_balance(
@@ -170,12 +133,9 @@ fn search_balance(
   accepts: fn(Record) -> Bool fails smallchange.FieldError,
   options: Options = Options {},
 ) -> (Outcome, Int) {
-  record = Record.of(fields.map(field => (field, :number(0))) + [("balance", :number(balance))])
-  rules = Rules {
-    directions: Map.of(record.values.keys(), field => (field, :free)),
-    edits,
-    limits: Map.of_pairs([("balance", limit)]),
-  }
+  var record = zeros(fields)
+  record.values["balance"] = :number(balance)
+  rules = Rules { ..rules_for(record, edits), limits: Map.of_pairs([("balance", limit)]) }
 
   var runs = 0
   outcome = suggest(record, rules, edited => {
@@ -219,8 +179,6 @@ test "nor do more of them than a search would ever pass over" {
     + steps("b", 1, 100_000, 1, [adding("balance", -1)])
   expect search_balance(["a", "b"], 2, Limit { floor: 0 }, edits, _ => false) == (:impossible, 6)
 }
-
-fn setting(field: Str, number: Int) -> Effect { Effect { field, change: :set(:number(number)) } }
 
 fn rescue(field: Str, side_effects: [Effect]) -> Edit {
   Edit { field, change: :add(1), effort: 50, side_effects }
@@ -287,8 +245,6 @@ test "a dear edit is known to be the cheapest, once those sets are out of the wa
   expect outcome is :found([only]) and only.edits == cosign and only.is_cheapest and runs < 1_500
 }
 
-fn total(record: Record, fields: [Text]) -> Int { fields.sum(field => record.number(field)) }
-
 test "a guess spends just what there is" {
   (outcome, _) = search_balance(
     numbered(30),
@@ -331,14 +287,13 @@ test "a guess finds edits that can only be made together" {
 test "the guesses aren't spent on one set, where each field has a ceiling of its own" {
   fields = numbered(10)
   rules = Rules {
-    directions: Map.of(fields, field => (field, :up)),
-    edits: spending(fields, []),
+    ..rules_for(zeros(fields), spending(fields, []), :up),
     limits: Map.of(fields, field => (field, Limit { ceiling: 8 })),
   }
 
   var totals = List<Int>()
   _ = suggest(
-    Record.of(fields.map(field => (field, :number(0)))),
+    zeros(fields),
     rules,
     edited => {
       totals.push(total(edited, fields))

@@ -1,21 +1,8 @@
 // Tries an applicant's own plans, as a caller would.
 
 import smallchange { Edit, Effect, Limit, PlanOutcome, Record, Rules, suggest, try_plan }
-
-fn applicant(income: Int = 38_000) -> Record {
-  Record.of([
-    ("income", :number(income)),
-    ("debt", :number(9_000)),
-    ("savings", :number(2_500)),
-    ("car", :flag(true)),
-  ])
-}
-
-fn approves(record: Record) -> Bool {
-  record.number("income") - 2 * record.number("debt") >= 28_000
-}
-
-fn adding(field: Str, amount: Int) -> Effect { Effect { field, change: :add(amount) } }
+import ./loan { applicant, approves, loan_rules, sell_car }
+import ./setup { adding, setting }
 
 fn repay(amount: Size) -> Edit {
   Edit {
@@ -28,30 +15,6 @@ fn repay(amount: Size) -> Edit {
 
 fn earn(amount: Size) -> Edit {
   Edit { field: "income", change: :add(amount), effort: 3 * amount / 1_000 }
-}
-
-fn sell_car() -> Edit {
-  Edit {
-    field: "car",
-    change: :set(:flag(false)),
-    effort: 4,
-    side_effects: [adding("savings", 3_000)],
-  }
-}
-
-fn loan_rules() -> Rules {
-  Rules {
-    directions: Map.of_pairs([
-      ("income", :up),
-      ("debt", :down),
-      ("savings", :free),
-      ("car", :down),
-    ]),
-    edits: smallchange.steps("debt", -500, 18, effort: 1, side_effects: [adding("savings", -500)])
-      + smallchange.steps("income", 1_000, 15, effort: 3)
-      + [sell_car()],
-    limits: Map.of_pairs([("savings", Limit { floor: 0 })]),
-  }
 }
 
 fn try_loan(plan: [Edit]) -> PlanOutcome { try_plan(applicant(), loan_rules(), approves, plan) }
@@ -126,11 +89,7 @@ test "an edit that differs from the rules' in any part isn't allowed" {
 }
 
 test "of two edits that set a field to different values, the later one's own field is named" {
-  spend_all = Edit {
-    ..earn(1_000),
-    side_effects: [Effect { field: "savings", change: :set(:number(0)) }],
-  }
-
+  spend_all = Edit { ..earn(1_000), side_effects: [setting("savings", 0)] }
   top_up = Edit { field: "savings", change: :set(:number(5_000)), effort: 1 }
   rules = Rules { ..loan_rules(), edits: [spend_all, top_up] }
   expect try_untested([top_up, spend_all], rules) == :not_allowed("income")
@@ -182,8 +141,7 @@ test "a plan that overflows fails, unless it's answered before its record is mad
 
 // Savings are full, so a sum overflows on the way if the sale comes before the repayment.
 test "the edits are made cheapest first, with ties in the rules' order, whatever the plan's order" {
-  var record = applicant()
-  record.values["savings"] = :number(Int.max_value())
+  record = applicant(savings: Int.max_value())
   sale = Edit { ..sell_car(), effort: each(5, 6, 7) }
   rules = Rules { ..loan_rules(), edits: [repay(3_000), sale] }
   plan = each(rules.edits, rules.edits.reversed())
@@ -195,8 +153,7 @@ test "the edits are made cheapest first, with ties in the rules' order, whatever
 }
 
 test "a part of a plan that overflows fails it, as it would a search" {
-  var record = applicant()
-  record.values["savings"] = :number(Int.max_value())
+  record = applicant(savings: Int.max_value())
   rules = Rules { ..loan_rules(), edits: [repay(4_000), Edit { ..sell_car(), effort: 9 }] }
   expect try_plan(record, rules, edited => not edited.flag("car"), rules.edits) fails :overflow(
     "savings"
