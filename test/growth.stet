@@ -2,19 +2,16 @@
 // search is timed against a smaller one, so that the machine's speed doesn't matter.
 
 import smallchange { Options, Record, Rules, Variety, steps, suggest }
+import ../tests/setup { numbered, rules_for, total, zeros }
 
 // The test wants the fields to add up to this percentage of the most that they can.
 data Search { field_count: Size, step_count: Size, percent: Int, variety: Variety, max_tests: Size }
 
 // Returns the least of three timings, in seconds for each field of each record that's tested.
 fn Search.pace(self) -> F64 {
-  names = List.filled_by(@field_count, i => "field {i}")
-  record = Record.of(names.map(name => (name, :number(0))))
-  rules = Rules {
-    directions: Map.of(names, name => (name, :up)),
-    edits: names.flat_map(name => steps(name, 1, @step_count, 1)),
-  }
-
+  names = numbered(@field_count)
+  record = zeros(names)
+  rules = rules_for(record, names.flat_map(name => steps(name, 1, @step_count, 1)), :up)
   target = (@field_count * @step_count * @percent).ceil_div(100)
   var least = F64.infinity()
   for _ in 0..3 {
@@ -28,7 +25,7 @@ fn Search.pace(self) -> F64 {
         rules,
         edited => {
           calls += 1
-          names.sum(name => edited.number(name)) >= target
+          total(edited, names) >= target
         },
         Options { variety: @variety, max_tests: @max_tests },
       )

@@ -4,6 +4,7 @@
 
 import random
 import smallchange { Options, Record, Rules, steps, suggest }
+import ../tests/setup { numbered, rules_for, zeros }
 
 type Lever { name: Text, gain: Int, price: Int }
 
@@ -24,19 +25,16 @@ fn least_effort(levers: [Lever], step_count: Size, target: Size) -> Int {
 
 // Returns whether the best suggestion is within a tenth of the optimum, and the budget was kept.
 fn is_near_optimum(field_count: Size, step_count: Size, options: Options) -> Bool {
-  var rng = random.new(1), rules = Rules { directions: Map(), edits: [] }
+  var rng = random.new(1)
   levers = List.filled_by(field_count, i => Lever {
     name: "field {i}",
     gain: rng.between(1, 9),
     price: rng.between(1, 9),
   })
 
-  for lever in levers {
-    rules.directions[lever.name] = :up
-    rules.edits += steps(lever.name, 1, step_count, lever.price)
-  }
-
-  record = Record.of(levers.map(lever => (lever.name, :number(0))))
+  record = zeros(levers.map(lever => lever.name))
+  edits = levers.flat_map(lever => steps(lever.name, 1, step_count, lever.price))
+  rules = rules_for(record, edits, :up)
   target = levers.sum(lever => lever.gain) * step_count / 4
   var calls = 0
   started = Clock.monotonic()
@@ -59,13 +57,10 @@ fn is_near_optimum(field_count: Size, step_count: Size, options: Options) -> Boo
 
 // Returns whether the one edit that would mend a design of 100 measures is found.
 fn is_mended(faulty: Size) -> Bool {
-  names = List.filled_by(100, i => "measure {i}")
-  rules = Rules {
-    directions: Map.of(names, name => (name, :free)),
-    edits: names.flat_map(name => steps(name, 1, 20, 1)),
-  }
-
-  outcome = suggest(Record.of(names.map(name => (name, :number(0)))), rules, edited => {
+  names = numbered(100)
+  record = zeros(names)
+  rules = rules_for(record, names.flat_map(name => steps(name, 1, 20, 1)))
+  outcome = suggest(record, rules, edited => {
     9 <= edited.number(names[faulty]) <= 11
       and names.all(name => name == names[faulty] or edited.number(name) <= 1)
   })

@@ -3,13 +3,14 @@
 // matter.
 
 import smallchange { Edit, Effect, Limit, Outcome, Record, Rules, suggest }
+import ../tests/setup { adding, rules_for, zeros_for }
 
 // Edit k of field i adds k for effort k, and adds `yield(i, k)` to a balance.
 fn edits_of(field_count: Size, step_count: Size, yield: fn(Int, Int) -> Int) -> List<Edit> {
   var edits = List<Edit>()
   for i in 0..field_count {
     for k in 1..=step_count {
-      side_effects: List<Effect> = [Effect { field: "balance", change: :add(yield(i, k)) }]
+      side_effects: List<Effect> = [adding("balance", yield(i, k))]
       edits.push(Edit { field: "{i}", change: :add(k), effort: k, side_effects })
     }
   }
@@ -19,33 +20,38 @@ fn edits_of(field_count: Size, step_count: Size, yield: fn(Int, Int) -> Int) -> 
 
 data Run { outcome: Outcome, calls: Int, seconds: F64 }
 
-// Fifteen fields each spend 1. Another 85 have 20 dear edits each, which set the job to a word that
-// the one loan contradicts.
-fn freelancing(job_for: fn(Int, Int) -> Text) -> List<Edit> {
+// Every field starts at 0, apart from the balance.
+fn search(edits: [Edit], balance: Int, limit: Limit?) -> Run {
+  var record = zeros_for(edits)
+  record.values["balance"] = :number(balance)
+  timed(record, edits, limit)
+}
+
+// Fifteen fields each spend 1 of an empty balance. Another 85 have 20 dear edits each, which set
+// the job to a word that the one loan contradicts.
+fn search_freelancing(job_for: fn(Int, Int) -> Text) -> Run {
   var edits = edits_of(15, 1, (_, _) => -1)
   for i in 15..100 {
     for k in 1..=20 {
-      side_effects: List<Effect> = [Effect { field: "job", change: :set(:word(job_for(i, k))) }]
+      side_effects: List<Effect> = [taking_job(job_for(i, k))]
       edits.push(Edit { field: "{i}", change: :add(k), effort: 100 + k, side_effects })
     }
   }
 
-  side_effects: List<Effect> = [
-    Effect { field: "balance", change: :add(1_000) },
-    Effect { field: "job", change: :set(:word("permanent")) },
-  ]
+  side_effects: List<Effect> = [adding("balance", 1_000), taking_job("permanent")]
+  edits.push(Edit { field: "loan", change: :set(:flag(true)), effort: 500, side_effects })
 
-  edits + [Edit { field: "loan", change: :set(:flag(true)), effort: 500, side_effects }]
+  var record = zeros_for(edits)
+  record.values["job"] = :word("temporary")
+  record.values["loan"] = :flag(false)
+  timed(record, edits, Limit { floor: 0 })
 }
 
+fn taking_job(job: Str) -> Effect { Effect { field: "job", change: :set(:word(job)) } }
+
 // The test refuses everything, so the search goes on for as long as it can.
-fn search(edits: [Edit], balance: Int, limit: Limit?) -> Run {
-  fields = Set.of(edits.map(each => each.field)).keys().filter(field => field != "loan")
-  record = Record.of(
-    fields.map(field => (field, :number(0)))
-      + [("balance", :number(balance)), ("job", :word("temporary")), ("loan", :flag(false))]
-  )
-  var rules = Rules { directions: Map.of(record.values.keys(), field => (field, :free)), edits }
+fn timed(record: Record, edits: [Edit], limit: Limit?) -> Run {
+  var rules = rules_for(record, edits)
   if limit is some(given) { rules.limits["balance"] = given }
 
   var calls = 0
@@ -117,14 +123,14 @@ fn main() -> u8 {
     ),
     (
       "most edits contradict the one that pays",
-      search(freelancing((_, _) => "freelance"), 0, floor),
+      search_freelancing((_, _) => "freelance"),
       cut_short,
       100_000,
       8.0,
     ),
     (
-      "they contradict each other too",
-      search(freelancing((_, k) => "job {k}"), 0, floor),
+      "most edits contradict the one that pays, and each other too",
+      search_freelancing((_, k) => "job {k}"),
       cut_short,
       100_000,
       8.0,
