@@ -27,12 +27,12 @@ fn step_counts(ladders: [Ladder]) -> List<Text> {
   fit_tops(ladders).map(each => "{each.effort} {each.field}")
 }
 
-test "the last edits are cut first, but not those that cost nothing or pay in" {
+test "fitting cuts the last edits first, but not those that cost nothing or pay in" {
   ladders = [ladder("a", -2), ladder("b", -1), ladder("c", -1), ladder("free", 0), ladder("pay", 1)]
   expect step_counts(ladders) == ["4 a", "1 b", "4 free", "4 pay"]
 }
 
-test "what one edit leaves over goes to another" {
+test "fitting gives what one edit leaves over to another" {
   expect step_counts([ladder("a", -2), ladder("b", -1)]) == ["2 a", "1 b"]
 }
 
@@ -40,7 +40,7 @@ test "an edit that mends one limit and breaks another is only made as far as bot
   expect step_counts([ladder("buy", -50), ladder("work", 50, hours: -1)]) == ["2 buy", "2 work"]
 }
 
-test "what's added goes on top of a value that's set" {
+test "fitting counts what's added on top of a value that's set" {
   reset: Ladder = [Edit { field: "cash", change: :set(:number(3)), effort: 1 }]
   expect step_counts([reset, ladder("a", -1)]) == ["1 cash", "3 a"]
 }

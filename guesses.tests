@@ -26,14 +26,14 @@ fn guessed_effort(
   total_effort(try best)
 }
 
-test "it trades costly edits for cheap ones" {
+test "a guess trades costly edits for cheap ones" {
   prices = List.filled_by(20, i => if i % 2 == 0 { 10 } else { 1 })
 
   // The ten cheap fields are enough by themselves.
   expect guessed_effort(prices, 3_000, record => total(record, numbered(20)) >= 42) == 42
 }
 
-test "it gets past an edit that spoils the most drastic set" {
+test "a guess gets past an edit that spoils the most drastic set" {
   effort = guessed_effort(List.filled(12, 1), 2_000, record => {
     record.number("3") == 0 and total(record, numbered(12)) >= 45
   }, share: 100)

@@ -16,12 +16,12 @@ fn afforded(price: Int, others: [Edit]) -> List<Bool> {
   List.filled_by(others.size, pick => leeway.affords(outlook, pick))
 }
 
-test "an edit takes the place of its field's most helpful one" {
+test "a set that takes one edit of a field can't count on that field's most helpful one" {
   work = [5, 4, 3, 0, -1].map(wage => changing("work", :add(wage)))
   expect afforded(6, work + [changing("sell", :add(2))]) == [true, true, false, false, false, true]
 }
 
-test "a value that's set takes the place of the best that could be" {
+test "a set that sets a limited field can't count on the best value that it could be set to" {
   resets = [changing("a", :set(:number(9))), changing("b", :set(:number(5)))]
   expect afforded(6, resets) == [true, false]
 }

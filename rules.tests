@@ -25,7 +25,7 @@ test "a number only moves in its direction, whether it's set or added to" {
   expect not is_open("income", :locked, rise) and not is_open("income", :locked, drop)
 }
 
-test "flags and words can be one-way too" {
+test "a flag or a word only moves in its direction" {
   expect is_open("cosigner", :up, :set(:flag(true)))
   expect not is_open("cosigner", :down, :set(:flag(true)))
   expect is_open("degree", degrees(), :set(:word("master")))

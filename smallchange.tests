@@ -95,7 +95,7 @@ fn total_outcome(target: Int, options: Options) -> Outcome {
   suggest(record, allowed, edited => total(edited, names) >= target, options)
 }
 
-test "the other half goes on making a guess cheaper" {
+test "the tests that the ordered search leaves go on making a guess cheaper" {
   outcome = total_outcome(42, Options { max_suggestions: 1, max_tests: 6_000 })
 
   // The ten cheap fields are enough by themselves.

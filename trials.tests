@@ -18,7 +18,7 @@ test "edits that make no difference are dropped" {
   expect kept == raises(["b"])
 }
 
-test "an edit goes too if it only made up for one that's dropped after it" {
+test "an edit is dropped if it only made up for one that's dropped after it" {
   var budget = Budget { tests_left: 100 }
   kept = strip(abc(), Map(), raises(["a", "b", "c"]), edit budget, record => {
     record.number("a") == 1 and record.number("c") >= record.number("b")

@@ -28,7 +28,7 @@ test "fields that may move both ways are tried both ways, whichever is listed fi
     is not none
 }
 
-test "a mixture of rises and falls is found too" {
+test "guesses find a mixture of rises and falls" {
   (rising, falling) = (numbered(10)[..5], numbered(10)[5..])
   outcome = search(both_ways(each(true, false)), 100_000, edited => {
     total(edited, rising) - total(edited, falling) >= 150

@@ -22,7 +22,7 @@ test "a field that the rules misspell can be caught whole, by its type or by its
 }
 
 // The third test is the first to read the field. Out of 4 that's a guess, and out of 100 it isn't.
-test "a field that the test misspells is caught in the same way, at any stage of the search" {
+test "a field that the test misspells can be caught, at any stage of the search" {
   var calls = 0, caught = ""
   _ = suggest(
     shelf(),

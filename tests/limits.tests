@@ -70,7 +70,7 @@ test "a suggestion names the fields that would break a limit without each edit" 
   expect sale.needed_for == [["savings"], []] and raise.needed_for == [[]]
 }
 
-test "those fields are in the record's order, and not that of the limits or the side effects" {
+test "needed_for is in the record's order, and not that of the limits or the side effects" {
   record = zeros(["a", "z", "b", "y"])
   edits = steps("a", 1, 1, 1, [adding("y", -1), adding("z", 1)])
     + steps("b", 1, 1, 2, [adding("y", 1), adding("z", -1)])
@@ -108,7 +108,7 @@ test "a field that starts outside one limit still has the other" {
 }
 
 // 18 sets keep the limits, counting the empty one. The ordered search gets half of the tests.
-test "it's impossible if only sets that break a limit would pass, and those use no tests" {
+test "a search is impossible if only sets that break a limit would pass, and those use no tests" {
   var rules = without_the_sale()
   rules.limits["income"] = Limit { ceiling: 40_000 }
   (outcome, seen) = search_loan(applicant(), rules, each(Options {}, Options { max_tests: 35 }))
@@ -174,7 +174,7 @@ test "sets that overshoot a floor or a ceiling don't keep a search from finishin
     == (:impossible, 496)
 }
 
-test "nor do more of them than a search would ever pass over" {
+test "a search finishes though more sets overshoot than it would ever pass over" {
   edits = steps("a", 1, 100_000, 1, [adding("balance", -1)])
     + steps("b", 1, 100_000, 1, [adding("balance", -1)])
   expect search_balance(["a", "b"], 2, Limit { floor: 0 }, edits, _ => false) == (:impossible, 6)
@@ -195,25 +195,25 @@ fn search_rescued(
   search_balance(fields, 1, Limit { floor: 0 }, edits, accepts, options)
 }
 
-test "nor do those that an edit could only bring part of the way back" {
+test "a search finishes if an edit could only bring overshooting sets part of the way back" {
   expect search_rescued([rescue("car", [adding("balance", 1)])], _ => false)
     == (:impossible, 31 + 496)
 }
 
-test "nor those that only two edits of one field could, or two that set it to one value" {
+test "a search finishes if rescues don't add up, as they edit one field or set one value" {
   sales = List.filled(20, rescue("car", [adding("balance", 1)]))
   expect search_rescued(sales, _ => false) == (:impossible, 31 + 20 * 496)
   resets = ["car", "boat", "house"].map(field => rescue(Text(field), [setting("balance", 3)]))
   expect search_rescued(resets, _ => false) == (:impossible, 31 + 7 * 5_456)
 }
 
-test "nor those that contradict the edit that would bring them back" {
+test "a search finishes if overshooting sets contradict the edit that would bring them back" {
   sale =
     rescue("car", [each(adding("balance", 1_000), setting("balance", 1_000)), setting("mode", 2)])
   expect search_rescued([sale], _ => false) == (:impossible, 31 + 1)
 }
 
-test "nor those whose rescue an earlier suggestion has taken" {
+test "a search finishes if an earlier suggestion has taken the rescue of overshooting sets" {
   sale = Edit { ..rescue("car", [adding("balance", 1_000)]), effort: 2 }
   options = Options { variety: each(smallchange.Variety.all) }
   (outcome, _) = search_rescued([sale], edited => edited.number("car") == 1, options)
@@ -235,11 +235,11 @@ fn search_car(
   search_balance(fields, 0, Limit { floor: 0 }, edits + others, accepts)
 }
 
-test "nor those that only edits which set one field to different values could bring back" {
+test "a search finishes if overshooting sets need rescues that set a field to different values" {
   expect search_car([], _ => false) == (:impossible, 1_399)
 }
 
-test "a dear edit is known to be the cheapest, once those sets are out of the way" {
+test "a dear edit is marked as the cheapest, though cheaper sets need rescues that contradict" {
   cosign = steps("cosigner", 1, 1, 100)
   (outcome, runs) = search_car(cosign, edited => edited.number("cosigner") == 1)
   expect outcome is :found([only]) and only.edits == cosign and only.is_cheapest and runs < 1_500

@@ -163,7 +163,7 @@ test "a part of a plan that overflows fails it, as it would a search" {
 data BureauDown {}
 
 // The three runs are on the record, on the plan, and on a part of it.
-test "the test's own failure is passed on, from any run" {
+test "a plan passes on the test's own failure, from any run" {
   failing_run = each(1..=3)
   var calls = 0
   expect try_plan(
@@ -178,7 +178,7 @@ test "the test's own failure is passed on, from any run" {
   ) fails BureauDown {}
 }
 
-test "a field that the test misspells can be caught" {
+test "a field that the test misspells can be caught from a plan" {
   var caught = ""
   _ = try_plan(applicant(), loan_rules(), edited => edited.flag("cat"), []) catch :missing(field) {
     caught = field
