@@ -1,4 +1,4 @@
-import ./tests/setup { adding, first_of, numbered, rules_for, total, zeros }
+import ./tests/setup { adding, first_of, numbered, rules_for, setting, total, zeros }
 
 fn applicant() -> Record {
   Record.of([
@@ -67,6 +67,26 @@ test "the search stops when it has as many as were asked for" {
 expect suggest(applicant(), loan_rules(), _ => true) == :already_accepted
 expect suggest(applicant(), loan_rules(), record => record.number("age") > 30) == :impossible
 expect suggest(applicant(), Rules { directions: Map(), edits: [] }, approves) == :impossible
+
+test "a side effect may set a locked field to the value that it has, but to no other" {
+  age = each(30, 31)
+  record = Record.of([("age", :number(30)), ("courses", :number(0))])
+  study = steps("courses", 1, 1, 1, [setting("age", age)])
+  var allowed = rules_for(record, study), calls = 0
+  allowed.directions["age"] = :locked
+  outcome = suggest(record, allowed, edited => {
+    calls += 1
+    edited.number("courses") == 1
+  })
+
+  if age == 30 {
+    expect outcome is :found([only])
+      and only.edits == study
+      and only.differences.map(each => each.field) == ["courses"]
+  } else {
+    expect outcome == :impossible and calls == 1
+  }
+}
 
 test "running out of tests is never taken to mean that nothing would help" {
   expect suggest(applicant(), loan_rules(), approves, Options { max_tests: 1 }) == :cut_short([])

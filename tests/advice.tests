@@ -37,6 +37,29 @@ test "guesses find a mixture of rises and falls" {
   expect first_of(outcome) is some(first) and first.effort <= 160
 }
 
+test "guesses take fields down as far as their floors, and no further" {
+  fields = numbered(10)
+  record = zeros(fields)
+  var rules = rules_for(record, both_ways(true))
+  rules.limits = Map.of(fields, field => (field, Limit { floor: -15 }))
+  wanted = each(-140, -151)
+  outcome = suggest(
+    record,
+    rules,
+    edited => {
+      expect fields.all(field => edited.number(field) >= -15)
+      total(edited, fields) <= wanted
+    },
+    Options { max_tests: 100 },
+  )
+
+  if wanted == -140 {
+    expect outcome is :cut_short([only]) and only.effort == 140
+  } else {
+    expect outcome == :cut_short([])
+  }
+}
+
 type FieldCount = Int where 5 <= it <= 12
 
 // Any edit may add or set, and its effort says nothing of how far it goes. The guesses get half of
@@ -92,6 +115,22 @@ test "the suggestion is the least that the test accepted, though the runs end wh
 test "two edits keep their saving, though the runs end while they're eased" {
   outcome = search(rises(2, 1_000), 50, edited => min(edited.number("0"), edited.number("1")) >= 20)
   expect first_of(outcome) is some(first) and first.effort <= 1_020
+}
+
+test "a lone edit that was never tried doesn't count, though a dearer one made the same record" {
+  jump = Edit { field: "0", change: :set(:number(10)), effort: 50 }
+  edits = rises(1, 10) + [jump]
+  (max_tests, expected) = each((2, jump), (4, edits[9]))
+  outcome = search(edits, max_tests, edited => edited.number("0") >= 10)
+  expect outcome is :cut_short([only]) and only.edits == [expected] and not only.is_cheapest
+}
+
+test "a suggestion keeps its mark as the cheapest when a guess follows it" {
+  edits = steps("a", 1, 1, 1) + steps("b", 1, 100, 1)
+  outcome = search(edits, 40, edited => edited.number("a") == 1 or edited.number("b") >= 90)
+  expect outcome is :cut_short(found)
+    and found.map(each => "{each}")
+      == ["a from 0 to 1 (effort 1)", "b from 0 to 90 (effort 90, and less may do)"]
 }
 
 type FewFields = Int where 1 <= it <= 4

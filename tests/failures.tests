@@ -1,6 +1,7 @@
 // Catches the package's failures as a caller would, with a test that reads fields itself.
 
 import smallchange { FieldError, Options, Record, Rules, steps, suggest }
+import ./setup { rules_for }
 
 fn shelf() -> Record { Record.of([("thickness", :number(17))]) }
 
@@ -63,6 +64,23 @@ test "the test's own failure can be told from a mistake in a field" {
 test "a set that takes a number past the range of an Int fails the search" {
   huge = Record.of([("thickness", :number(Int.max_value() - 2))])
   expect suggest(huge, thickening("thickness"), _ => false) fails :overflow("thickness")
+}
+
+test "an overflow loses the suggestion that was found, unless that's all that was asked for" {
+  record = Record.of([("earned", :number(0)), ("top", :number(Int.max_value()))])
+  earn = steps("earned", 1, 1, 1)
+  rules = rules_for(record, earn + steps("top", 1, 1, effort: 2))
+  var calls = 0
+  expect suggest(record, rules, edited => {
+    calls += 1
+    edited.number("earned") == 1
+  }) fails :overflow("top")
+
+  expect calls == 2
+
+  just_one = Options { max_suggestions: 1 }
+  outcome = suggest(record, rules, edited => edited.number("earned") == 1, just_one)
+  expect outcome is :found([only]) and only.edits == earn and only.effort == 1
 }
 
 test "each failure's message names its field" {

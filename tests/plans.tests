@@ -1,8 +1,8 @@
 // Tries an applicant's own plans, as a caller would.
 
-import smallchange { Edit, Effect, Limit, PlanOutcome, Record, Rules, suggest, try_plan }
+import smallchange { Edit, Effect, Limit, PlanOutcome, Record, Rules, steps, suggest, try_plan }
 import ./loan { applicant, approves, loan_rules, sell_car }
-import ./setup { adding, setting }
+import ./setup { adding, rules_for, setting, zeros_for }
 
 fn repay(amount: Size) -> Edit {
   Edit {
@@ -38,6 +38,18 @@ test "a plan may leave savings at exactly their floor" {
   :works(suggestion) = try_loan([repay(2_500), earn(3_000)]) else panic("it works")
   expect suggestion.effort == 14 and suggestion.record.number("savings") == 0
   expect suggestion.needed_for == [[], []]
+}
+
+test "a plan may leave an overdrawn applicant as overdrawn, but no more" {
+  (overdrawn, rules) = (applicant(savings: -1_000), loan_rules())
+  outcome = try_plan(overdrawn, rules, approves, [sell_car(), repay(3_000), earn(2_000)])
+  :works(suggestion) = outcome else panic("it works")
+  expect suggestion.effort == 16 and suggestion.record.number("savings") == -1_000
+  expect suggestion.edits[0] == sell_car() and suggestion.needed_for == [["savings"], [], []]
+
+  plan = [sell_car(), repay(3_500), earn(2_000)]
+  expect try_plan(overdrawn, rules, _ => panic("the test was run"), plan)
+    == :breaks_limits(["savings"])
 }
 
 test "a plan that falls short is refused, and so is the empty plan" {
@@ -116,6 +128,24 @@ test "a plan that works comes back without the edits that it doesn't need" {
   expect try_loan([sell_car(), repay(5_000), earn(1_000)]) == try_loan([sell_car(), repay(5_000)])
   expect try_loan([earn(8_000), sell_car()]) is :works(suggestion)
     and "{suggestion}" == "income from 38000 to 46000 (effort 24, and less may do)"
+}
+
+test "a plan keeps two edits that are only needless together" {
+  plan = steps("earned", 1, 1, 1)
+    + steps("borrowed", 1, 1, 1, [adding("cash", 1)])
+    + steps("spent", 1, 1, 1, [adding("cash", -1)])
+  record = zeros_for(plan)
+  var rules = rules_for(record, plan), calls = 0
+  rules.limits["cash"] = Limit { floor: 0, ceiling: 0 }
+  outcome = try_plan(record, rules, edited => {
+    calls += 1
+    edited.number("earned") == 1
+  }, plan)
+
+  :works(suggestion) = outcome else panic("it works")
+  expect suggestion.edits == plan and suggestion.effort == 3 and calls == 3
+  expect suggestion.needed_for == [[], ["cash"], ["cash"]]
+  expect suggestion.differences.map(each => each.field) == ["earned", "borrowed", "spent"]
 }
 
 test "if either of two parts would do, the dearest edit is dropped, in any order" {
