@@ -221,6 +221,12 @@ spec fn keeps_to(each: Edit, settled: Map<Text, Value>) -> Bool {
 
 pub spec fn effort_of(chosen: [Edit]) -> Int { chosen.sum(each => each.effort) }
 
+pub spec fn is_by_effort(edits: [Edit]) -> Bool {
+  every later in 0..edits.size {
+    every earlier in 0..later { edits[earlier].effort <= edits[later].effort }
+  }
+}
+
 // Whether no edit sets a field to two values by itself.
 pub spec fn are_consistent(chosen: [Edit]) -> Bool {
   every each in chosen {

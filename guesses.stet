@@ -8,18 +8,18 @@
 
 import random { Rng }
 import ./edits {
-  Edit, Effort, are_among, are_compatible, are_within, edited_fields, effort_of, part_is_no_dearer,
-  total_effort, without_clashes,
+  Edit, Effort, are_among, are_compatible, are_within, edited_fields, effort_of, is_by_effort,
+  part_is_no_dearer, total_effort, without_clashes,
 }
 import ./fitting { Fitter }
 import ./leeway { within_reach }
 import ./limits { Limits, are_kept, is_within_limits }
-import ./queue { fits, is_among_wanted, is_by_effort }
 import ./records { FieldError, Record }
 import ./trials {
   Budget, OutOfTests, has_passed, has_verdict, is_best_alone, is_just_enough, none_passed_alone,
   none_passed_alone_below, passes, run_test, strip,
 }
+import ./wanted { adds_no_field, fits, is_among_wanted, stays_wanted, wanted_part }
 
 // The edits that move one field one way, cheapest first, and then shortest first.
 pub type Ladder = List<Edit> where it.size > 0
@@ -362,18 +362,6 @@ fn fitted(
   wanted_part(without_clashes(lowered), is_wanted)
 }
 
-// Drops each edit whose field isn't wanted together with those before it.
-fn wanted_part(take chosen: List<Edit>, is_wanted: fn([Str]) -> Bool) -> List<Edit> {
-  claim are_among(result, old chosen) and is_among_wanted(result, is_wanted)
-  claim if are_compatible(old chosen) { are_compatible(result) }
-
-  loop {
-    fields = edited_fields(chosen)
-    if is_wanted(fields) { return chosen }
-    _ = chosen.remove(fields.size.partition_point(last => is_wanted(fields[..last + 1])))
-  }
-}
-
 // Drops or lowers the last edits, just enough to bring the total effort below the limit. The result
 // is empty if that takes them all.
 fn cut_down(
@@ -490,16 +478,4 @@ spec fn are_by_effort(ladders: [Ladder]) -> Bool {
 // Whether no lone edit has passed, or else none that's cheaper than this set.
 spec fn is_unbeaten_alone(best: List<Edit>?) -> Bool {
   if best is some(set) { none_passed_alone_below(effort_of(set)) } else { none_passed_alone() }
-}
-
-spec fn adds_no_field(before: [Edit], after: [Edit]) -> Bool {
-  every each in after {
-    any earlier in before { earlier.field == each.field }
-  }
-}
-
-proof fn stays_wanted(before: [Edit], after: [Edit], is_wanted: fn([Str]) -> Bool) {
-  claim if is_among_wanted(before, is_wanted) and adds_no_field(before, after) {
-    is_among_wanted(after, is_wanted)
-  }
 }

@@ -101,13 +101,6 @@ test "an edit isn't eased off to one that contradicts the rest" {
   expect eased == [a, b]
 }
 
-test "only the edits that would make a set unwanted are dropped from it" {
-  edits = raises([1, 1, 1, 1, 1]).filter(each => each.effort == 1)
-  kept =
-    wanted_part(edits, fields => not (fields.has("0") and (fields.has("1") or fields.has("3"))))
-  expect edited_fields(kept) == ["0", "2", "4"]
-}
-
 test "a set of many fields is drawn without comparing each pair of them" {
   expect guessed_effort(List.filled(20_000, 1), 10, _ => false) is none
 }

@@ -9,8 +9,8 @@ import ./edits {
   set_by, total_added,
 }
 import ./limits { Limits, keeps_limits, total_of }
-import ./queue { has_room, is_in_play }
 import ./records { Record, Value }
+import ./wanted { has_room, is_in_play }
 
 pub type Leeway {
   pub readonly edits: ProofOnly<List<Edit>>,

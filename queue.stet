@@ -11,11 +11,12 @@ part proofs/queue
 
 import ./edits {
   Edit, Effort, are_among, are_compatible, are_fields_of, are_within, edited_fields, effort_of,
-  go_together, part_is_no_dearer, total_effort,
+  go_together, is_by_effort, part_is_no_dearer, total_effort,
 }
 import ./leeway { Leeway, Outlook, is_sought, within_reach }
 import ./limits { Limits }
 import ./records { Record }
+import ./wanted { fits, has_room, is_in_play, is_ruled_out }
 
 pub type Queue {
   pub readonly by_effort: List<Edit>,
@@ -289,35 +290,6 @@ fn between(picks: [Size], from: Size, to: Size) -> [Size] {
   later[..later.partition_point(pick => pick < to)]
 }
 
-pub fn has_room(chosen: [Edit], field: Str, is_wanted: fn([Str]) -> Bool) -> Bool {
-  claim every extra: Edit {
-    if not result and extra.field == field { is_ruled_out(chosen, extra, is_wanted) }
-  }
-
-  var fields = edited_fields(chosen)
-  if fields.has(field) { return false }
-  fields.push(field)
-  is_wanted(fields)
-}
-
-// Whether one more edit can join the chosen ones.
-pub fn fits(chosen: [Edit], extra: Edit, is_wanted: fn([Str]) -> Bool) -> Bool {
-  claim if result {
-    every each in chosen { go_together(each, extra) and go_together(extra, each) }
-  }
-
-  claim result or is_ruled_out(chosen, extra, is_wanted)
-  claim if result { is_among_wanted([extra] + chosen, is_wanted) }
-
-  if chosen.any(each => each.clashes_with(extra)) { return false }
-
-  var fields = edited_fields(chosen)
-  fields.push(extra.field)
-  prove are_within([extra] + chosen, fields)
-
-  is_wanted(fields)
-}
-
 // The claims are written in terms of these definitions, which are never compiled.
 
 // This isn't a claim on the type, since those can't be used in a proof that compares records by
@@ -334,12 +306,6 @@ spec fn are_picked(by_effort: [Edit], picks: [Size], chosen: [Edit]) -> Bool {
   picks.size == chosen.size and every at, pick in picks { by_effort.get(pick) == chosen[at] }
 }
 
-pub spec fn is_by_effort(edits: [Edit]) -> Bool {
-  every later in 0..edits.size {
-    every earlier in 0..later { edits[earlier].effort <= edits[later].effort }
-  }
-}
-
 // Whether each edit's position is listed under its field, and the lists are in order.
 spec fn is_index_of(picks_by_field: Map<Text, List<Size>>, edits: [Edit]) -> Bool {
   opaque
@@ -354,14 +320,6 @@ spec fn is_index_of(picks_by_field: Map<Text, List<Size>>, edits: [Edit]) -> Boo
 spec fn can_join(by_effort: [Edit], chosen: [Edit], pick: Int) -> Bool {
   by_effort.get(pick) is some(extra)
     and every each in chosen { go_together(each, extra) and go_together(extra, each) }
-}
-
-// Whether no set that's in play adds this edit to the chosen ones.
-spec fn is_ruled_out(chosen: [Edit], extra: Edit, is_wanted: fn([Str]) -> Bool) -> Bool {
-  opaque
-  chosen.has(extra) or every set: List<Edit> {
-    not (is_in_play(set, is_wanted) and are_among(chosen, set) and set.has(extra))
-  }
 }
 
 spec fn Queue.is_passed_over(
@@ -401,17 +359,4 @@ spec fn can_grow(by_effort: [Edit], stem: [Edit], from: Int, set: [Edit]) -> Boo
   are_among(stem, set) and not are_among(set, stem) and every each in set {
     stem.has(each) or any at in 0..by_effort.size { at >= from and by_effort[at] == each }
   }
-}
-
-// Whether the set has no clash, and any of its fields are wanted together.
-pub spec fn is_in_play(set: [Edit], is_wanted: fn([Str]) -> Bool) -> Bool {
-  are_compatible(set) and every fields: [Str] {
-    if are_fields_of(fields, set) and is_wanted(fields) returns answer { answer }
-  }
-}
-
-// Whether the set's fields are wanted, perhaps with more beside them.
-pub spec fn is_among_wanted(set: [Edit], is_wanted: fn([Str]) -> Bool) -> Bool {
-  opaque
-  any fields: [Str] { is_wanted(fields) and are_within(set, fields) }
 }
