@@ -2,14 +2,13 @@
 // can. This only proposes a set, and one that breaks a limit is passed over like any other.
 
 import ./edits { Change, Edit }
-import ./guesses { Ladder, Way }
+import ./ladders { Ladders }
 import ./limits { Limit, Limits }
 import ./records { Record }
 
 pub type Fitter {
-  record: Record,
   blank: Ledger,
-  postings: Map<Way, List<Postings>>,  // For each rung of each ladder, in the ladders' order.
+  postings: List<List<Postings>>,  // For each rung of each ladder, by their positions.
 }
 
 // What one edit does to the limited fields.
@@ -19,9 +18,9 @@ type Posting { account: Size, change: Change }
 // A ladder that an edit was drawn from, up to that edit, and the rung that's now picked, if any.
 type Slot { ladder: Size, rungs: [Postings], pick: Size? }
 
-pub fn Fitter.new(record: Record, limits: Limits, ladders: [Ladder]) -> Fitter {
+pub fn Fitter.new(record: Record, limits: Limits, ladders: Ladders) -> Fitter {
   if limits.is_empty() {
-    return Fitter { record, blank: Ledger { accounts: [] }, postings: Map() }
+    return Fitter { blank: Ledger { accounts: [] }, postings: [] }
   }
 
   accounts = limits.map((field, limit) => {
@@ -29,11 +28,8 @@ pub fn Fitter.new(record: Record, limits: Limits, ladders: [Ladder]) -> Fitter {
     Account { limit, start, base: start }
   })
 
-  postings = Map.of(ladders, ladder => {
-    (Way.of(record, ladder[0]), ladder.map(each => postings_of(each, limits)))
-  })
-
-  Fitter { record, blank: Ledger { accounts }, postings }
+  postings = ladders.all.map(ladder => ladder.map(each => postings_of(each, limits)))
+  Fitter { blank: Ledger { accounts }, postings }
 }
 
 fn postings_of(each: Edit, limits: Limits) -> Postings {
@@ -43,10 +39,11 @@ fn postings_of(each: Edit, limits: Limits) -> Postings {
   })
 }
 
-// Returns how far the cheapest edit on this one's ladder moves the limited fields, by what it adds.
-pub fn Fitter.step_size(self, each: Edit) -> F64 {
+// Returns how far the cheapest edit of the ladder at this position moves the limited fields, by
+// what it adds.
+pub fn Fitter.step_size(self, ladder: Size) -> F64 {
   var size = 0.0
-  for posting in @postings[Way.of(@record, each)][0] {
+  for posting in @postings[ladder][0] {
     if posting.change is :add(amount) { size += F64(amount).abs() }
   }
 
@@ -55,7 +52,7 @@ pub fn Fitter.step_size(self, each: Edit) -> F64 {
 
 // Returns the ladder and the rung of each edit that's left. The last edits are cut first, and the
 // first ones get whatever that leaves over. No edit gets dearer.
-pub fn Fitter.fit(self, drawn: [Edit], ladders: [Ladder]) -> List<(Size, Size)> {
+pub fn Fitter.fit(self, drawn: [Edit], ladders: Ladders) -> List<(Size, Size)> {
   var slots = drawn.map(each => @slot_for(each, ladders)), ledger = copy @blank
   for slot in slots { ledger.enter(slot, 1) }
 
@@ -79,11 +76,11 @@ pub fn Fitter.fit(self, drawn: [Edit], ladders: [Ladder]) -> List<(Size, Size)> 
   slots.filter_map(slot => (slot.ladder, try slot.pick))
 }
 
-fn Fitter.slot_for(self, drawn: Edit, ladders: [Ladder]) -> Slot {
-  at = @postings.position(Way.of(@record, drawn)) else panic("every edit is on a ladder")
-  var rung = ladders[at].partition_point(each => each.effort < drawn.effort)
-  while ladders[at][rung] != drawn { rung += 1 }
-  Slot { ladder: at, rungs: @postings.value_at(at)[..rung + 1], pick: rung }
+fn Fitter.slot_for(self, drawn: Edit, ladders: Ladders) -> Slot {
+  at = ladders.position_of(drawn)
+  var rung = ladders.all[at].partition_point(each => each.effort < drawn.effort)
+  while ladders.all[at][rung] != drawn { rung += 1 }
+  Slot { ladder: at, rungs: @postings[at][..rung + 1], pick: rung }
 }
 
 // Where the limited fields stand as edits come and go, and how far out they are in all.

@@ -1,3 +1,4 @@
+import ./ladders { Ladder }
 import ./limits { are_kept }
 import ./tests/setup { adding }
 
@@ -18,9 +19,10 @@ fn ladder(field: Str, cash: Int, hours: Int = 0) -> Ladder {
 }
 
 // Fits the top edit of each ladder.
-fn fit_tops(ladders: [Ladder]) -> List<Edit> {
-  tops = ladders.map(rungs => rungs[rungs.size - 1])
-  Fitter(start(), limits(), ladders).fit(tops, ladders).map(((at, rung)) => ladders[at][rung])
+fn fit_tops(given: [Ladder]) -> List<Edit> {
+  ladders = Ladders(start(), given.flat_map(rungs => rungs))
+  tops = given.map(rungs => rungs[rungs.size - 1])
+  Fitter(start(), limits(), ladders).fit(tops, ladders).map(((at, rung)) => ladders.all[at][rung])
 }
 
 fn step_counts(ladders: [Ladder]) -> List<Text> {

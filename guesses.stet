@@ -12,6 +12,7 @@ import ./edits {
   part_is_no_dearer, total_effort, without_clashes,
 }
 import ./fitting { Fitter }
+import ./ladders { Ladders, Way }
 import ./leeway { within_reach }
 import ./limits { Limits, are_kept, is_within_limits }
 import ./records { FieldError, Record }
@@ -21,15 +22,12 @@ import ./trials {
 }
 import ./wanted { adds_no_field, fits, is_among_wanted, stays_wanted, wanted_part }
 
-// The edits that move one field one way, cheapest first, and then shortest first.
-pub type Ladder = List<Edit> where it.size > 0
-
 // The positions of the ladders that a set is drawn from.
 type Pool = List<Size>
 
-// An unmixed pool has one ladder for each field. There's a rising one and then a falling one, if
-// any field can go both ways. In the mixed pool, a field goes the way that's drawn first.
-type Pools { unmixed: List<Pool>, mixed: Pool }
+// The rising and the falling pool each have one ladder for every field, which goes that way if it
+// can. The mixed pool has them all, and there a field goes the way that's drawn first.
+type Pools { rising: Pool, falling: Pool, mixed: Pool }
 
 // How many sets a guess may pass over for a limit, besides those that its runs of the test earn.
 const patience = 5_000
@@ -63,19 +61,19 @@ pub fn guess<E>(
   claim if succeeds and result is none { budget.keeps_back(old budget) }
 
   usable = within_reach(record, limits, open.filter(each => fits([], each, is_wanted)))
-  ladders = ladders_of(record, usable)
-  prove every ladder in ladders { are_among(ladder, open) }
-  if ladders.is_empty() { return none }
+  ladders = Ladders(record, usable)
+  prove every ladder in ladders.all { are_among(ladder, open) }
+  if ladders.all.is_empty() { return none }
 
   at_start = budget
   stop_at = budget.tests_left - share
   var best: List<Edit>? = none
   var rng = random.new(0)  // A fixed seed, so that the same question gets the same answer.
-  pools = Pools(record, ladders)
+  pools = Pools(ladders)
   openings = openings_of(record, limits, ladders, pools, is_wanted, edit rng)
   fitter = Fitter(record, limits, ladders)
-  tight_pools = pools.unmixed.filter(pool => {
-    not are_kept(record, limits, without_clashes(dearest_of(ladders, pool)))
+  tight_pools = pools.unmixed().filter(pool => {
+    not are_kept(record, limits, without_clashes(ladders.dearest(pool)))
   })
 
   var turn: Size = 0
@@ -83,7 +81,7 @@ pub fn guess<E>(
     while (best is none or budget.tests_left > stop_at)
         and not budget.has_stalled(at_start, patience) {
       invariant run_test.calls.size <= old budget.tests_left - budget.tests_left
-      invariant are_on(best else [], ladders) and are_compatible(best else [])
+      invariant ladders.have(best else []) and are_compatible(best else [])
       invariant if best is some(rival) { is_among_wanted(rival, is_wanted) }
       invariant is_unbeaten_alone(best)
       invariant if best is none { budget.keeps_back(old budget) } else { budget.held_back == 0 }
@@ -95,8 +93,8 @@ pub fn guess<E>(
       } else if not tight_pools.is_empty() and is_early and rng.chance(0.7) {
         another_drastic(fitter, ladders, tight_pools[turn % tight_pools.size], is_wanted, edit rng)
       } else {
-        pool = pools.draw(record, best else [], turn, edit rng)
-        next_trial(record, best, ladders, pool, is_wanted, edit rng)
+        pool = pools.draw(ladders, best else [], turn, edit rng)
+        next_trial(best, ladders, pool, is_wanted, edit rng)
       }
 
       turn += 1
@@ -176,74 +174,33 @@ pub fn cheapest_alone<E>(
   none
 }
 
-fn ladders_of(record: Record, edits: [Edit]) -> List<Ladder> {
-  claim every ladder in result { are_among(ladder, edits) }
-  claim have_one_field_each(result) and are_by_effort(result)
-
-  var by_way = Map<Way, Ladder>()
-  sorted = edits.sorted_by(one => (one.effort, distance(record, one).abs()))
-  for at, each in sorted {
-    invariant every _, ladder in by_way {
-      is_by_effort(ladder) and every rung in ladder { sorted[..at].has(rung) }
-    }
-
-    invariant every way, ladder in by_way {
-      every rung in ladder { rung.field == way.field }
-    }
-
-    way = Way.of(record, each)
-    if edit by_way.get(way) is some(ladder) { ladder.push(each) } else { by_way[way] = [each] }
-  }
-
-  by_way.values()
+fn Pools.new(ladders: Ladders) -> Pools {
+  mixed = List.filled_by(ladders.all.size, at => Size(at))
+  Pools { rising: going(ladders, mixed, :rising), falling: going(ladders, mixed, :falling), mixed }
 }
 
-// Which ladder an edit is on.
-pub data Way { field: Text, is_down: Bool }
-
-pub fn Way.of(record: Record, each: Edit) -> Way {
-  Way { field: each.field, is_down: falls(record, each) }
+// Leaves out each ladder whose field has another that goes this way.
+fn going(ladders: Ladders, pool: Pool, way: Way) -> Pool {
+  pool.filter(at => ladders.position(ladders.all[at][0].field, way) is not some(own) or own == at)
 }
 
-fn falls(record: Record, each: Edit) -> Bool { distance(record, each) < 0 }
+// Whether any field can go both ways. If none can, the three pools are the same.
+fn Pools.are_different(self) -> Bool { @rising.size < @mixed.size }
 
-// Returns how far an edit raises its own field, which is 0 for a word or a flag.
-fn distance(record: Record, each: Edit) -> i128 {
-  match each.change {
-    :add(amount) => amount
-    :set(:number(to)) if record.values.get(each.field) is some(:number(from)) => i128(to) - from
-    :set(_) => 0
-  }
-}
-
-fn ladder_for(record: Record, ladders: [Ladder], each: Edit) -> read Ladder {
-  from ladders
-
-  ladders.first_where(ladder => {
-    ladder[0].field == each.field and falls(record, ladder[0]) == falls(record, each)
-  }) else panic("every edit is on a ladder")
-}
-
-fn Pools.new(record: Record, ladders: [Ladder]) -> Pools {
-  ways = ladders.map(ladder => Way.of(record, ladder[0]))
-  (known, mixed) = (Set.of(ways), List.filled_by(ladders.size, at => Size(at)))
-  var unmixed = [false, true].map(is_down => mixed.filter(at => {
-    ways[at].is_down == is_down or not known.has(Way { ..ways[at], is_down })
-  }))
-
-  unmixed.dedup()
-  Pools { unmixed, mixed }
+fn Pools.unmixed(self) -> List<Pool> {
+  if @are_different() { [@rising, @falling] } else { [@rising] }
 }
 
 // The two ways take turns until a set is accepted, and then the way that its edits go is favored.
-fn Pools.draw(self, record: Record, accepted: [Edit], turn: Size, edit rng: Rng) -> [Size] {
-  if @unmixed.size == 1 or rng.chance(0.25) { return @mixed }
-  each = rng.choice(accepted) else return @unmixed[turn % 2]
-  @unmixed[if falls(record, each) { 1 } else { 0 }]
-}
+fn Pools.draw(self, ladders: Ladders, accepted: [Edit], turn: Size, edit rng: Rng) -> [Size] {
+  from self
 
-fn dearest_of(ladders: [Ladder], pool: [Size]) -> List<Edit> {
-  pool.map(at => ladders[at][ladders[at].size - 1])
+  if not @are_different() or rng.chance(0.25) { return @mixed }
+  way = if rng.choice(accepted) is some(each) { ladders.way_of(each) } else { Way.all[turn % 2] }
+  match way {
+    :rising => @rising
+    :falling => @falling
+  }
 }
 
 // Returns the sets to try first: the dearest edits of each unmixed pool, and then every number at
@@ -251,28 +208,24 @@ fn dearest_of(ladders: [Ladder], pool: [Size]) -> List<Edit> {
 fn openings_of(
   record: Record,
   limits: Limits,
-  ladders: [Ladder],
+  ladders: Ladders,
   pools: Pools,
   is_wanted: fn([Str]) -> Bool,
   edit rng: Rng,
 ) -> List<List<Edit>> {
   claim every set in result {
-    are_on(set, ladders) and are_compatible(set) and is_among_wanted(set, is_wanted)
+    ladders.have(set) and are_compatible(set) and is_among_wanted(set, is_wanted)
   }
 
   var openings = List<List<Edit>>()
-  for pool in pools.unmixed {
+  for pool in pools.unmixed() {
     openings.push(with_more([], ladders, pool, pool.size, 1.0, is_wanted, edit rng))
   }
 
-  for is_down in [false, true] {
-    extreme = ladders.filter_map(ladder => {
-      if falls(record, ladder[0]) != is_down { return none }
-      ladder[try ladder.find_max_by(each => (distance(record, each).abs(), each.effort))]
-    })
-
+  for way in Way.all {
+    extreme = ladders.furthest(way)
     is_new =
-      not extreme.is_empty() and pools.unmixed.all(pool => extreme != dearest_of(ladders, pool))
+      not extreme.is_empty() and pools.unmixed().all(pool => extreme != ladders.dearest(pool))
     if is_new and are_kept(record, limits, extreme) {
       openings.push(wanted_part(without_clashes(extreme), is_wanted))
     }
@@ -283,22 +236,21 @@ fn openings_of(
 
 // Returns a trade on the best set, or a random set if there's none yet. It's never empty.
 fn next_trial(
-  record: Record,
   best: List<Edit>?,
-  ladders: [Ladder],
+  ladders: Ladders,
   pool: [Size],
   is_wanted: fn([Str]) -> Bool,
   edit rng: Rng,
 ) -> List<Edit> {
-  claim if are_on(best else [], ladders) { are_on(result, ladders) }
+  claim if ladders.have(best else []) { ladders.have(result) }
   claim are_compatible(result)
-  claim if have_one_field_each(ladders) { is_among_wanted(result, is_wanted) }
+  claim if ladders.is_valid() { is_among_wanted(result, is_wanted) }
 
   boldness = rng.float()
   count = rng.between(1, if best is none { pool.size } else { min(2, pool.size) })
   some(rival) = best else return with_more([], ladders, pool, count, boldness, is_wanted, edit rng)
   raised = with_more(rival, ladders, pool, count, boldness, is_wanted, edit rng)
-  traded = cut_down(record, raised, ladders, total_effort(rival))
+  traded = cut_down(raised, ladders, total_effort(rival))
   if traded.is_empty() { raised } else { traded }
 }
 
@@ -307,21 +259,21 @@ fn next_trial(
 // cut down last.
 fn with_more(
   base: [Edit],
-  ladders: [Ladder],
+  ladders: Ladders,
   pool: [Size],
   count: Size,
   boldness: F64,
   is_wanted: fn([Str]) -> Bool,
   edit rng: Rng,
 ) -> List<Edit> {
-  claim if are_on(base, ladders) { are_on(result, ladders) }
+  claim if ladders.have(base) { ladders.have(result) }
   claim are_compatible(result) and is_among_wanted(result, is_wanted)
 
   var shuffled = copy base, order = copy pool, drawn = List<Edit>()
   rng.shuffle(edit shuffled)
   rng.shuffle(edit order)
   for at in order.first_items(count) {
-    ladder = ladders[at]
+    ladder = ladders.all[at]
     drawn.push(ladder[if rng.chance(boldness) { ladder.size - 1 } else { rng.below(ladder.size) }])
   }
 
@@ -333,16 +285,17 @@ fn with_more(
 // furthest, so those usually get the first share.
 fn another_drastic(
   fitter: Fitter,
-  ladders: [Ladder],
+  ladders: Ladders,
   pool: [Size],
   is_wanted: fn([Str]) -> Bool,
   edit rng: Rng,
 ) -> List<Edit> {
-  claim are_on(result, ladders) and are_compatible(result) and is_among_wanted(result, is_wanted)
+  claim ladders.have(result) and are_compatible(result) and is_among_wanted(result, is_wanted)
 
   var drawn = with_more([], ladders, pool, pool.size, 1.0, is_wanted, edit rng)
   if rng.chance(0.7) {
-    prices = Map.of(drawn, each => (each.field, fitter.step_size(each) * rng.float()))
+    prices =
+      Map.of(drawn, each => (each.field, fitter.step_size(ladders.position_of(each)) * rng.float()))
     drawn.sort_by(each => prices[each.field])
   }
 
@@ -353,29 +306,24 @@ fn another_drastic(
 fn fitted(
   drawn: [Edit],
   fitter: Fitter,
-  ladders: [Ladder],
+  ladders: Ladders,
   is_wanted: fn([Str]) -> Bool,
 ) -> List<Edit> {
-  claim are_on(result, ladders) and are_compatible(result) and is_among_wanted(result, is_wanted)
+  claim ladders.have(result) and are_compatible(result) and is_among_wanted(result, is_wanted)
 
-  lowered = fitter.fit(drawn, ladders).map(((at, rung)) => ladders[at][rung])
+  lowered = fitter.fit(drawn, ladders).map(((at, rung)) => ladders.all[at][rung])
   wanted_part(without_clashes(lowered), is_wanted)
 }
 
 // Drops or lowers the last edits, just enough to bring the total effort below the limit. The result
 // is empty if that takes them all.
-fn cut_down(
-  record: Record,
-  take chosen: List<Edit>,
-  ladders: [Ladder],
-  limit: Effort,
-) -> List<Edit> {
-  claim if are_on(old chosen, ladders) { are_on(result, ladders) }
+fn cut_down(take chosen: List<Edit>, ladders: Ladders, limit: Effort) -> List<Edit> {
+  claim if ladders.have(old chosen) { ladders.have(result) }
   claim if are_compatible(old chosen) { are_compatible(result) }
-  claim if have_one_field_each(ladders) { adds_no_field(old chosen, result) }
+  claim if ladders.is_valid() { adds_no_field(old chosen, result) }
 
   while total_effort(chosen) >= limit and chosen.pop() is some(last) {
-    ladder = ladder_for(record, ladders, last)
+    ladder = ladders.ladder_for(last)
     room = limit - total_effort(chosen)
     rung = ladder.partition_point(each => each.effort < room) - 1
     if rung >= 0 and fits(chosen, ladder[rung], _ => true) { chosen.push(ladder[rung]) }
@@ -391,7 +339,7 @@ fn cut_down(
 fn ease<E>(
   record: Record,
   limits: Limits,
-  ladders: [Ladder],
+  ladders: Ladders,
   take chosen: List<Edit>,
   edit budget: Budget,
   accepts: fn(Record) -> Bool fails E | FieldError,
@@ -401,15 +349,15 @@ fn ease<E>(
   claim before run_test(edited, _) { is_within_limits(record, limits, edited) }
   claim budget.held_back == old budget.held_back
   claim if old budget.held_back == 0 { never fails OutOfTests(_) }
-  claim if succeeds and are_by_effort(ladders) { is_best_alone(result) }
-  claim if succeeds and are_by_effort(ladders) and (old chosen).size == 1 {
+  claim if succeeds and ladders.is_valid() { is_best_alone(result) }
+  claim if succeeds and ladders.is_valid() and (old chosen).size == 1 {
     result.size == 1 and result[0].effort <= (old chosen)[0].effort
   }
 
   claim if succeeds { result == old chosen or has_passed(record, limits, result) }
-  claim if succeeds and are_on(old chosen, ladders) { are_on(result, ladders) }
+  claim if succeeds and ladders.have(old chosen) { ladders.have(result) }
   claim if succeeds and are_compatible(old chosen) { are_compatible(result) }
-  claim if succeeds and have_one_field_each(ladders) { adds_no_field(old chosen, result) }
+  claim if succeeds and ladders.is_valid() { adds_no_field(old chosen, result) }
   claim if succeeds and has_verdict(record, limits, old chosen, accepts, true) {
     has_verdict(record, limits, result, accepts, true)
   }
@@ -419,23 +367,23 @@ fn ease<E>(
   second_pass = min(chosen.size - 1, max(0, budget.tests_left - chosen.size) / 2)
   for at in reverse 0..chosen.size {
     invariant run_test.calls.size <= old budget.tests_left - budget.tests_left
-    invariant if are_by_effort(ladders) { is_best_alone(chosen) }
+    invariant if ladders.is_valid() { is_best_alone(chosen) }
 
     others = chosen[..at] + chosen[at + 1..]
-    ladder = ladder_for(record, ladders, chosen[at])
+    ladder = ladders.ladder_for(chosen[at])
 
     // Rung -1 stands for no edit. Most edits have no slack at all, so the next rung down goes
     // first.
     var low = if others.is_empty() { 0 } else { -1 }
     var high = ladder.partition_point(each => each.effort < chosen[at].effort), rung = high - 1
     while low < high {
-      invariant if are_by_effort(ladders) and (old chosen).size == 1 {
+      invariant if ladders.is_valid() and (old chosen).size == 1 {
         chosen.size == 1 and chosen[0].effort <= (old chosen)[0].effort
       }
 
       invariant low >= high or chosen.size == others.size + 1 and low <= rung < high
       invariant if others.is_empty() { low >= 0 and chosen.size == 1 }
-      invariant if are_by_effort(ladders) and others.is_empty() {
+      invariant if ladders.is_valid() and others.is_empty() {
         every lower in 0..high { ladder[lower].effort <= chosen[0].effort }
       }
 
@@ -457,22 +405,6 @@ fn ease<E>(
   }
 
   chosen
-}
-
-spec fn are_on(chosen: [Edit], ladders: [Ladder]) -> Bool {
-  every each in chosen {
-    any ladder in ladders { ladder.has(each) }
-  }
-}
-
-spec fn have_one_field_each(ladders: [Ladder]) -> Bool {
-  every ladder in ladders {
-    every rung in ladder { rung.field == ladder[0].field }
-  }
-}
-
-spec fn are_by_effort(ladders: [Ladder]) -> Bool {
-  every ladder in ladders { is_by_effort(ladder) }
 }
 
 // Whether no lone edit has passed, or else none that's cheaper than this set.

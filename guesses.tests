@@ -87,14 +87,14 @@ fn finishes() -> List<Edit> {
 
 test "an edit isn't cut down to one that contradicts the rest" {
   [a, _, b] = finishes() else panic("there are three")
-  expect cut_down(unfinished(), [a, b], ladders_of(unfinished(), finishes()), 3) == [a]
+  expect cut_down([a, b], Ladders(unfinished(), finishes()), 3) == [a]
 }
 
 test "an edit isn't eased off to one that contradicts the rest" {
   [a, _, b] = finishes() else panic("there are three")
   record = unfinished()
   var budget = Budget { tests_left: 100 }
-  eased = ease(record, Map(), ladders_of(record, finishes()), [a, b], edit budget, edited => {
+  eased = ease(record, Map(), Ladders(record, finishes()), [a, b], edit budget, edited => {
     edited.number("a") > 0 and edited.number("b") > 0
   })
 
