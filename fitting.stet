@@ -4,7 +4,6 @@
 import ./edits { Change, Edit }
 import ./ladders { Ladders }
 import ./limits { Limit, Limits }
-import ./records { Record }
 
 pub type Fitter {
   blank: Ledger,
@@ -18,13 +17,13 @@ type Posting { account: Size, change: Change }
 // A ladder that an edit was drawn from, up to that edit, and the rung that's now picked, if any.
 type Slot { ladder: Size, rungs: [Postings], pick: Size? }
 
-pub fn Fitter.new(record: Record, limits: Limits, ladders: Ladders) -> Fitter {
+pub fn Fitter.new(limits: Limits, ladders: Ladders) -> Fitter {
   if limits.is_empty() {
     return Fitter { blank: Ledger { accounts: [] }, postings: [] }
   }
 
   accounts = limits.map((field, limit) => {
-    start = record.number(field) catch _ { panic("only numbers have limits") }
+    start = ladders.record.number(field) catch _ { panic("only numbers have limits") }
     Account { limit, start, base: start }
   })
 

@@ -1,5 +1,6 @@
 import ./ladders { Ladder }
 import ./limits { are_kept }
+import ./records { Record }
 import ./tests/setup { adding }
 
 fn start() -> Record { Record.of([("cash", :number(5)), ("hours", :number(2))]) }
@@ -22,7 +23,7 @@ fn ladder(field: Str, cash: Int, hours: Int = 0) -> Ladder {
 fn fit_tops(given: [Ladder]) -> List<Edit> {
   ladders = Ladders(start(), given.flat_map(rungs => rungs))
   tops = given.map(rungs => rungs[rungs.size - 1])
-  Fitter(start(), limits(), ladders).fit(tops, ladders).map(((at, rung)) => ladders.all[at][rung])
+  Fitter(limits(), ladders).fit(tops, ladders).map(((at, rung)) => ladders.all[at][rung])
 }
 
 fn step_counts(ladders: [Ladder]) -> List<Text> {

@@ -1,33 +1,22 @@
 // Finds a good set of edits when there are too many cheaper ones to try them all.
 //
-// It starts from drastic sets, since those are the likeliest to pass, and eases off an accepted
-// one as far as the test allows. Then it tries trades on the best so far: more effort on some
-// fields, and enough less on others to come out cheaper. A bad trade costs only one test.
-// A set that breaks a limit is fitted to the limits before it's tried. Nothing says whether a
-// number should rise or fall, so each way has a ladder of its own, and both are tried.
+// It tries the sets that proposals.stet draws. One that's accepted is eased off as far as the test
+// allows, and stripped.
 
-import random { Rng }
 import ./edits {
   Edit, Effort, are_among, are_compatible, are_within, edited_fields, effort_of, is_by_effort,
   part_is_no_dearer, total_effort, without_clashes,
 }
-import ./fitting { Fitter }
 import ./ladders { Ladders, Way }
 import ./leeway { within_reach }
 import ./limits { Limits, are_kept, is_within_limits }
+import ./proposals { Proposer }
 import ./records { FieldError, Record }
 import ./trials {
   Budget, OutOfTests, has_passed, has_verdict, is_best_alone, is_just_enough, none_passed_alone,
   none_passed_alone_below, passes, run_test, strip,
 }
 import ./wanted { adds_no_field, fits, is_among_wanted, stays_wanted, wanted_part }
-
-// The positions of the ladders that a set is drawn from.
-type Pool = List<Size>
-
-// The rising and the falling pool each have one ladder for every field, which goes that way if it
-// can. The mixed pool has them all, and there a field goes the way that's drawn first.
-type Pools { rising: Pool, falling: Pool, mixed: Pool }
 
 // How many sets a guess may pass over for a limit, besides those that its runs of the test earn.
 const patience = 5_000
@@ -68,37 +57,18 @@ pub fn guess<E>(
   at_start = budget
   stop_at = budget.tests_left - share
   var best: List<Edit>? = none
-  var rng = random.new(0)  // A fixed seed, so that the same question gets the same answer.
-  pools = Pools(ladders)
-  openings = openings_of(record, limits, ladders, pools, is_wanted, edit rng)
-  fitter = Fitter(record, limits, ladders)
-  tight_pools = pools.unmixed().filter(pool => {
-    not are_kept(record, limits, without_clashes(ladders.dearest(pool)))
-  })
-
-  var turn: Size = 0
+  var proposer = Proposer(ladders, limits, is_wanted)
   {
     while (best is none or budget.tests_left > stop_at)
         and not budget.has_stalled(at_start, patience) {
       invariant run_test.calls.size <= old budget.tests_left - budget.tests_left
-      invariant ladders.have(best else []) and are_compatible(best else [])
+      invariant proposer.ladders.have(best else []) and are_compatible(best else [])
       invariant if best is some(rival) { is_among_wanted(rival, is_wanted) }
       invariant is_unbeaten_alone(best)
       invariant if best is none { budget.keeps_back(old budget) } else { budget.held_back == 0 }
 
-      // If there's no room for every drastic edit, there are many drastic sets to try, and not one.
-      is_early = best is none and at_start.tests_left - budget.tests_left < early_tests
-      var trial = if turn < openings.size {
-        openings[turn]
-      } else if not tight_pools.is_empty() and is_early and rng.chance(0.7) {
-        another_drastic(fitter, ladders, tight_pools[turn % tight_pools.size], is_wanted, edit rng)
-      } else {
-        pool = pools.draw(ladders, best else [], turn, edit rng)
-        next_trial(best, ladders, pool, is_wanted, edit rng)
-      }
-
-      turn += 1
-      if not are_kept(record, limits, trial) { trial = fitted(trial, fitter, ladders, is_wanted) }
+      is_early = at_start.tests_left - budget.tests_left < early_tests
+      var trial = proposer.next(best else [], is_early, is_wanted)
 
       // There's no use in finding a cheaper set that can't be stripped.
       if best is not none and trial.size > 1 and budget.tests_left <= trial.size { break }
@@ -116,7 +86,7 @@ pub fn guess<E>(
         }
 
         spec accepted = trial
-        eased = ease(record, limits, ladders, trial, edit budget, accepts)
+        eased = ease(record, limits, proposer.ladders, trial, edit budget, accepts)
         spec least = min(effort_of(eased), effort_of(best else []))
         prove if eased.size == 1 { effort_of(eased) == eased[0].effort }
         prove none_passed_alone_below(least)
@@ -172,164 +142,6 @@ pub fn cheapest_alone<E>(
   }
 
   none
-}
-
-fn Pools.new(ladders: Ladders) -> Pools {
-  mixed = List.filled_by(ladders.all.size, at => Size(at))
-  Pools { rising: going(ladders, mixed, :rising), falling: going(ladders, mixed, :falling), mixed }
-}
-
-// Leaves out each ladder whose field has another that goes this way.
-fn going(ladders: Ladders, pool: Pool, way: Way) -> Pool {
-  pool.filter(at => ladders.position(ladders.all[at][0].field, way) is not some(own) or own == at)
-}
-
-// Whether any field can go both ways. If none can, the three pools are the same.
-fn Pools.are_different(self) -> Bool { @rising.size < @mixed.size }
-
-fn Pools.unmixed(self) -> List<Pool> {
-  if @are_different() { [@rising, @falling] } else { [@rising] }
-}
-
-// The two ways take turns until a set is accepted, and then the way that its edits go is favored.
-fn Pools.draw(self, ladders: Ladders, accepted: [Edit], turn: Size, edit rng: Rng) -> [Size] {
-  from self
-
-  if not @are_different() or rng.chance(0.25) { return @mixed }
-  way = if rng.choice(accepted) is some(each) { ladders.way_of(each) } else { Way.all[turn % 2] }
-  match way {
-    :rising => @rising
-    :falling => @falling
-  }
-}
-
-// Returns the sets to try first: the dearest edits of each unmixed pool, and then every number at
-// its highest and at its lowest, if that's different and keeps the limits.
-fn openings_of(
-  record: Record,
-  limits: Limits,
-  ladders: Ladders,
-  pools: Pools,
-  is_wanted: fn([Str]) -> Bool,
-  edit rng: Rng,
-) -> List<List<Edit>> {
-  claim every set in result {
-    ladders.have(set) and are_compatible(set) and is_among_wanted(set, is_wanted)
-  }
-
-  var openings = List<List<Edit>>()
-  for pool in pools.unmixed() {
-    openings.push(with_more([], ladders, pool, pool.size, 1.0, is_wanted, edit rng))
-  }
-
-  for way in Way.all {
-    extreme = ladders.furthest(way)
-    is_new =
-      not extreme.is_empty() and pools.unmixed().all(pool => extreme != ladders.dearest(pool))
-    if is_new and are_kept(record, limits, extreme) {
-      openings.push(wanted_part(without_clashes(extreme), is_wanted))
-    }
-  }
-
-  openings
-}
-
-// Returns a trade on the best set, or a random set if there's none yet. It's never empty.
-fn next_trial(
-  best: List<Edit>?,
-  ladders: Ladders,
-  pool: [Size],
-  is_wanted: fn([Str]) -> Bool,
-  edit rng: Rng,
-) -> List<Edit> {
-  claim if ladders.have(best else []) { ladders.have(result) }
-  claim are_compatible(result)
-  claim if ladders.is_valid() { is_among_wanted(result, is_wanted) }
-
-  boldness = rng.float()
-  count = rng.between(1, if best is none { pool.size } else { min(2, pool.size) })
-  some(rival) = best else return with_more([], ladders, pool, count, boldness, is_wanted, edit rng)
-  raised = with_more(rival, ladders, pool, count, boldness, is_wanted, edit rng)
-  traded = cut_down(raised, ladders, total_effort(rival))
-  if traded.is_empty() { raised } else { traded }
-}
-
-// Returns the base with new edits from `count` of the pool's ladders. Each is its ladder's
-// costliest with a chance of `boldness`. The new ones go first, so that they win any clash and are
-// cut down last.
-fn with_more(
-  base: [Edit],
-  ladders: Ladders,
-  pool: [Size],
-  count: Size,
-  boldness: F64,
-  is_wanted: fn([Str]) -> Bool,
-  edit rng: Rng,
-) -> List<Edit> {
-  claim if ladders.have(base) { ladders.have(result) }
-  claim are_compatible(result) and is_among_wanted(result, is_wanted)
-
-  var shuffled = copy base, order = copy pool, drawn = List<Edit>()
-  rng.shuffle(edit shuffled)
-  rng.shuffle(edit order)
-  for at in order.first_items(count) {
-    ladder = ladders.all[at]
-    drawn.push(ladder[if rng.chance(boldness) { ladder.size - 1 } else { rng.below(ladder.size) }])
-  }
-
-  drawn.append(shuffled)
-  wanted_part(without_clashes(drawn), is_wanted)
-}
-
-// Returns a set that does all it can within the limits. Edits that draw little on them tend to go
-// furthest, so those usually get the first share.
-fn another_drastic(
-  fitter: Fitter,
-  ladders: Ladders,
-  pool: [Size],
-  is_wanted: fn([Str]) -> Bool,
-  edit rng: Rng,
-) -> List<Edit> {
-  claim ladders.have(result) and are_compatible(result) and is_among_wanted(result, is_wanted)
-
-  var drawn = with_more([], ladders, pool, pool.size, 1.0, is_wanted, edit rng)
-  if rng.chance(0.7) {
-    prices =
-      Map.of(drawn, each => (each.field, fitter.step_size(ladders.position_of(each)) * rng.float()))
-    drawn.sort_by(each => prices[each.field])
-  }
-
-  fitted(drawn, fitter, ladders, is_wanted)
-}
-
-// Returns the set lowered to keep the limits, which may leave it empty.
-fn fitted(
-  drawn: [Edit],
-  fitter: Fitter,
-  ladders: Ladders,
-  is_wanted: fn([Str]) -> Bool,
-) -> List<Edit> {
-  claim ladders.have(result) and are_compatible(result) and is_among_wanted(result, is_wanted)
-
-  lowered = fitter.fit(drawn, ladders).map(((at, rung)) => ladders.all[at][rung])
-  wanted_part(without_clashes(lowered), is_wanted)
-}
-
-// Drops or lowers the last edits, just enough to bring the total effort below the limit. The result
-// is empty if that takes them all.
-fn cut_down(take chosen: List<Edit>, ladders: Ladders, limit: Effort) -> List<Edit> {
-  claim if ladders.have(old chosen) { ladders.have(result) }
-  claim if are_compatible(old chosen) { are_compatible(result) }
-  claim if ladders.is_valid() { adds_no_field(old chosen, result) }
-
-  while total_effort(chosen) >= limit and chosen.pop() is some(last) {
-    ladder = ladders.ladder_for(last)
-    room = limit - total_effort(chosen)
-    rung = ladder.partition_point(each => each.effort < room) - 1
-    if rung >= 0 and fits(chosen, ladder[rung], _ => true) { chosen.push(ladder[rung]) }
-  }
-
-  chosen
 }
 
 // Drops each edit of an accepted set, last first, or else swaps it for a cheaper one on its ladder.

@@ -1,4 +1,4 @@
-import ./edits { Effect }
+import ./tests/finishes { finishes, unfinished }
 import ./tests/setup { numbered, total, zeros }
 
 // Each field can be raised by 1 to 5, at its own price for each unit.
@@ -69,25 +69,6 @@ test "more tests never make a guess dearer" {
   }
 
   expect efforts.reversed().is_sorted() and efforts.last() == 2
-}
-
-fn unfinished() -> Record {
-  Record.of([("a", :number(0)), ("b", :number(0)), ("finish", :word("bare"))])
-}
-
-fn finishing(field: Str, amount: Size, finish: Str) -> Edit {
-  side_effects: List<Effect> = [Effect { field: "finish", change: :set(:word(finish)) }]
-  Edit { field, change: :add(amount), effort: amount, side_effects }
-}
-
-// The cheapest edit of "b" sets the finish to another word than the one edit of "a" does.
-fn finishes() -> List<Edit> {
-  [finishing("a", 1, "oil"), finishing("b", 1, "wax"), finishing("b", 2, "oil")]
-}
-
-test "an edit isn't cut down to one that contradicts the rest" {
-  [a, _, b] = finishes() else panic("there are three")
-  expect cut_down([a, b], Ladders(unfinished(), finishes()), 3) == [a]
 }
 
 test "an edit isn't eased off to one that contradicts the rest" {

@@ -13,9 +13,9 @@ pub type Way = rising | falling
 // A ladder is known by its position in `all`. The maps give that for each field that has one.
 pub type Ladders {
   pub readonly all: List<Ladder>,
+  pub readonly record: Record,
   rising: Map<Text, Size>,
   falling: Map<Text, Size>,
-  record: Record,
 }
 
 pub fn Ladders.new(record: Record, edits: [Edit]) -> Ladders {
