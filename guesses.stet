@@ -10,7 +10,7 @@ import ./edits {
 import ./ladders { Ladders, Way }
 import ./leeway { within_reach }
 import ./limits { Limits, are_kept, is_within_limits }
-import ./proposals { Proposer }
+import ./proposals { Proposer, is_proposal }
 import ./records { FieldError, Record }
 import ./trials {
   Budget, OutOfTests, has_passed, has_verdict, is_best_alone, is_just_enough, none_passed_alone,
@@ -19,14 +19,13 @@ import ./trials {
 import ./wanted { adds_no_field, fits, is_among_wanted, stays_wanted, wanted_part }
 
 // How many sets a guess may pass over for a limit, besides those that its runs of the test earn.
-const patience = 5_000
+const max_passed_over_per_guess = 5_000
 
 // For how many tests it favors drastic sets that are fitted to the limits, which are slow to draw.
 const early_tests = 1_000
 
 // Returns the cheapest accepted set that it comes across, stripped. It stops improving one after
-// about `share` tests, but spends the whole budget before it returns none, unless it stalls. Tests
-// that are held back are released once it has a set to return.
+// about `share` tests. Until it has one, it may spend all but `held_back` tests of the budget.
 pub fn guess<E>(
   record: Record,
   limits: Limits,
@@ -35,6 +34,7 @@ pub fn guess<E>(
   share: Size,
   edit budget: Budget,
   accepts: fn(Record) -> Bool fails E | FieldError,
+  held_back: Size = 0,
 ) -> List<Edit>? fails E | FieldError {
   claim run_test.calls.size <= old budget.tests_left - budget.tests_left
   claim run_test.calls.size <= old budget.tests_left
@@ -46,64 +46,183 @@ pub fn guess<E>(
     is_just_enough(record, limits, found, accepts)
   }
 
-  claim if succeeds { is_unbeaten_alone(result) }
-  claim if succeeds and result is none { budget.keeps_back(old budget) }
+  claim if succeeds and result is some(found) { none_passed_alone_below(effort_of(found)) }
+  claim if succeeds and result is none {
+    none_passed_alone() and budget.keeps_back(held_back, old budget)
+  }
 
   usable = within_reach(record, limits, open.filter(each => fits([], each, is_wanted)))
-  ladders = Ladders(record, usable)
-  prove every ladder in ladders.all { are_among(ladder, open) }
-  if ladders.all.is_empty() { return none }
+  if usable.is_empty() { return none }
 
   at_start = budget
-  stop_at = budget.tests_left - share
-  var best: List<Edit>? = none
-  var proposer = Proposer(ladders, limits, is_wanted)
+  var proposer = Proposer(Ladders(record, usable), limits, is_wanted)
+  prove every ladder in proposer.ladders.all { are_among(ladder, open) }
+  first = try find_any(record, limits, edit proposer, is_wanted, edit budget, accepts, held_back)
+  improved(record, limits, first, edit proposer, is_wanted, at_start, share, edit budget, accepts)
+}
+
+// Returns the first proposal that's accepted, or none if it stalls or runs out of tests. The set is
+// stripped, so that it's fit to suggest even if no tests are left to improve it.
+fn find_any<E>(
+  record: Record,
+  limits: Limits,
+  edit proposer: Proposer,
+  is_wanted: fn([Str]) -> Bool,
+  edit budget: Budget,
+  accepts: fn(Record) -> Bool fails E | FieldError,
+  held_back: Size,
+) -> List<Edit>? fails E | FieldError {
+  claim run_test.calls.size <= old budget.tests_left - budget.tests_left
+  claim run_test.calls.size <= old budget.tests_left
+  claim before run_test(edited, _) { is_within_limits(record, limits, edited) }
+  claim budget.keeps_back(held_back, old budget)
+  claim identical(proposer.ladders, old proposer.ladders)
+  claim if (old proposer).is_valid(is_wanted) { proposer.is_valid(is_wanted) }
+  claim if succeeds and result is some(found) { has_passed(record, limits, found) }
+  claim if succeeds and result is some(found) and has_verdict(record, limits, [], accepts, false) {
+    is_just_enough(record, limits, found, accepts)
+  }
+
+  claim if succeeds and result is some(found) and (old proposer).is_valid(is_wanted) {
+    is_proposal(found, proposer.ladders, is_wanted)
+  }
+
+  claim if succeeds and result is some(found) { none_passed_alone_below(effort_of(found)) }
+  claim if succeeds and result is none { none_passed_alone() }
+
+  at_start = budget
   {
-    while (best is none or budget.tests_left > stop_at)
-        and not budget.has_stalled(at_start, patience) {
+    while not budget.has_stalled(at_start, max_passed_over_per_guess) {
       invariant run_test.calls.size <= old budget.tests_left - budget.tests_left
-      invariant proposer.ladders.have(best else []) and are_compatible(best else [])
-      invariant if best is some(rival) { is_among_wanted(rival, is_wanted) }
-      invariant is_unbeaten_alone(best)
-      invariant if best is none { budget.keeps_back(old budget) } else { budget.held_back == 0 }
+      invariant budget.keeps_back(held_back, old budget) and none_passed_alone()
+      invariant identical(proposer.ladders, old proposer.ladders)
+      invariant if (old proposer).is_valid(is_wanted) { proposer.is_valid(is_wanted) }
 
       is_early = at_start.tests_left - budget.tests_left < early_tests
-      var trial = proposer.next(best else [], is_early, is_wanted)
-
-      // There's no use in finding a cheaper set that can't be stripped.
-      if best is not none and trial.size > 1 and budget.tests_left <= trial.size { break }
+      trial = proposer.next([], is_early, is_wanted)
       if trial.is_empty() {
         budget.passed_over += 1
-      } else if passes(record, limits, trial, edit budget, accepts) {
-        // Easing takes more tests than stripping, so the first find is made safe before it.
-        if best is none {
-          spec drastic = trial
-          trial = strip(record, limits, trial, edit budget, accepts)
-          proof stays_wanted(drastic, trial, is_wanted)
-          best = copy trial
-          budget.held_back = 0
-          prove none_passed_alone_below(effort_of(trial))
-        }
-
+      } else if passes(record, limits, trial, edit budget, accepts, held_back) {
         spec accepted = trial
-        eased = ease(record, limits, proposer.ladders, trial, edit budget, accepts)
-        spec least = min(effort_of(eased), effort_of(best else []))
-        prove if eased.size == 1 { effort_of(eased) == eased[0].effort }
-        prove none_passed_alone_below(least)
-        if best is some(rival) and total_effort(eased) < total_effort(rival) {
-          spec cheaper = eased
-          best = strip(record, limits, eased, edit budget, accepts)
-          proof part_is_no_dearer(best else [], cheaper)
-          prove if best is some(kept) and kept.size == 1 { effort_of(kept) == kept[0].effort }
-          prove none_passed_alone_below(effort_of(best else []))
-          prove adds_no_field(accepted, best else [])
-          proof stays_wanted(accepted, best else [], is_wanted)
-        }
+        needed = strip(record, limits, trial, edit budget, accepts, held_back)
+        proof stays_wanted(accepted, needed, is_wanted)
+        return needed
       }
     }
   } catch OutOfTests(_) {}
 
+  none
+}
+
+// Eases off the first set, and then tries trades on the best so far, until the guess has stalled or
+// has had its share of the tests.
+fn improved<E>(
+  record: Record,
+  limits: Limits,
+  first: [Edit],
+  edit proposer: Proposer,
+  is_wanted: fn([Str]) -> Bool,
+  at_start: Budget,
+  share: Size,
+  edit budget: Budget,
+  accepts: fn(Record) -> Bool fails E | FieldError,
+) -> List<Edit> fails E | FieldError {
+  claim run_test.calls.size <= old budget.tests_left - budget.tests_left
+  claim run_test.calls.size <= old budget.tests_left
+  claim before run_test(edited, _) { is_within_limits(record, limits, edited) }
+  claim identical(proposer.ladders, old proposer.ladders)
+  claim if succeeds { result == first or has_passed(record, limits, result) }
+
+  spec is_sound =
+    (old proposer).is_valid(is_wanted) and is_proposal(first, old proposer.ladders, is_wanted)
+  claim if succeeds and is_sound { is_proposal(result, proposer.ladders, is_wanted) }
+  claim if succeeds and is_sound {
+    effort_of(result) <= effort_of(first) and none_passed_alone_below(effort_of(result))
+  }
+
+  spec is_stripped = has_verdict(record, limits, [], accepts, false)
+    and is_just_enough(record, limits, first, accepts)
+  claim if succeeds and is_stripped { is_just_enough(record, limits, result, accepts) }
+
+  var best = copy first
+  keep_if_cheaper(record, limits, proposer.ladders, first, edit best, edit budget, accepts)
+  proof stays_wanted(first, best, is_wanted)
+  while at_start.tests_left - budget.tests_left < share
+      and not budget.has_stalled(at_start, max_passed_over_per_guess) {
+    invariant run_test.calls.size <= old budget.tests_left - budget.tests_left
+    invariant identical(proposer.ladders, old proposer.ladders)
+    invariant best == first or has_passed(record, limits, best)
+    invariant if is_stripped { is_just_enough(record, limits, best, accepts) }
+    invariant if is_sound {
+      proposer.is_valid(is_wanted) and is_proposal(best, proposer.ladders, is_wanted)
+    }
+
+    invariant if is_sound {
+      effort_of(best) <= effort_of(first) and none_passed_alone_below(effort_of(best))
+    }
+
+    trial = proposer.next(best, false, is_wanted)
+
+    // There's no use in finding a cheaper set that can't be stripped.
+    if trial.size > 1 and budget.tests_left <= trial.size { break }
+    if trial.is_empty() {
+      budget.passed_over += 1
+    } else if (passes(record, limits, trial, edit budget, accepts) catch OutOfTests(_) { break }) {
+      spec accepted = trial
+      keep_if_cheaper(record, limits, proposer.ladders, trial, edit best, edit budget, accepts)
+      proof stays_wanted(accepted, best, is_wanted)
+    }
+  }
+
   best
+}
+
+// Eases off an accepted set. If it's then cheaper than the best, and there are tests enough to
+// strip it, it takes the best one's place.
+fn keep_if_cheaper<E>(
+  record: Record,
+  limits: Limits,
+  ladders: Ladders,
+  take accepted: List<Edit>,
+  edit best: List<Edit>,
+  edit budget: Budget,
+  accepts: fn(Record) -> Bool fails E | FieldError,
+) fails E | FieldError {
+  claim run_test.calls.size <= old budget.tests_left - budget.tests_left
+  claim run_test.calls.size <= old budget.tests_left
+  claim before run_test(edited, _) { is_within_limits(record, limits, edited) }
+  claim if succeeds {
+    best == old best or best == old accepted or has_passed(record, limits, best)
+  }
+
+  claim if succeeds
+      and has_verdict(record, limits, [], accepts, false)
+      and has_verdict(record, limits, old accepted, accepts, true) {
+    best == old best or is_just_enough(record, limits, best, accepts)
+  }
+
+  spec is_sound = ladders.is_valid() and ladders.have(old accepted) and are_compatible(old accepted)
+  claim if succeeds and is_sound {
+    best == old best
+      or ladders.have(best) and are_compatible(best) and adds_no_field(old accepted, best)
+  }
+
+  claim if succeeds and is_sound { effort_of(best) <= effort_of(old best) }
+  claim if succeeds and is_sound { none_passed_alone_below(effort_of(best)) }
+  claim if succeeds and is_sound and (old accepted).size == 1 {
+    effort_of(best) <= (old accepted)[0].effort
+  }
+
+  {
+    eased = ease(record, limits, ladders, accepted, edit budget, accepts)
+    prove if eased.size == 1 { effort_of(eased) == eased[0].effort }
+    if total_effort(eased) < total_effort(best) {
+      spec cheaper = eased
+      best = strip(record, limits, eased, edit budget, accepts)
+      proof if is_sound { part_is_no_dearer(best, cheaper) }
+      prove if best.size == 1 { effort_of(best) == best[0].effort }
+    }
+  } catch OutOfTests(_) {}
 }
 
 // Tries each edit by itself, cheapest first, and returns the first that passes as a set of one.
@@ -123,10 +242,9 @@ pub fn cheapest_alone<E>(
     is_just_enough(record, limits, found, accepts)
   }
 
-  claim if succeeds { is_unbeaten_alone(result) }
-  claim if succeeds
-      and result is none
-      and edits.size + old budget.held_back <= old budget.tests_left {
+  claim if succeeds and result is some(found) { none_passed_alone_below(effort_of(found)) }
+  claim if succeeds and result is none { none_passed_alone() }
+  claim if succeeds and result is none and edits.size <= old budget.tests_left {
     every each in edits { has_verdict(record, limits, [each], accepts, false) }
   }
 
@@ -159,8 +277,7 @@ fn ease<E>(
   claim run_test.calls.size <= old budget.tests_left - budget.tests_left
   claim run_test.calls.size <= old budget.tests_left
   claim before run_test(edited, _) { is_within_limits(record, limits, edited) }
-  claim budget.held_back == old budget.held_back
-  claim if old budget.held_back == 0 { never fails OutOfTests(_) }
+  claim never fails OutOfTests(_)
   claim if succeeds and ladders.is_valid() { is_best_alone(result) }
   claim if succeeds and ladders.is_valid() and (old chosen).size == 1 {
     result.size == 1 and result[0].effort <= (old chosen)[0].effort
@@ -217,9 +334,4 @@ fn ease<E>(
   }
 
   chosen
-}
-
-// Whether no lone edit has passed, or else none that's cheaper than this set.
-spec fn is_unbeaten_alone(best: List<Edit>?) -> Bool {
-  if best is some(set) { none_passed_alone_below(effort_of(set)) } else { none_passed_alone() }
 }

@@ -131,7 +131,7 @@ pub fn suggest<E>(
 
   // If there are tests enough, one is held back for each edit, in case nothing else is found.
   held_back = if open.size <= options.max_tests / 4 { open.size } else { 0 }
-  var budget = Budget { tests_left: options.max_tests, held_back }
+  var budget = Budget { tests_left: options.max_tests }
   is_accepted = passes(record, allowed.limits, [], edit budget, accepts) catch OutOfTests(_) {
     panic("max_tests is at least 1")
   }
@@ -140,16 +140,34 @@ pub fn suggest<E>(
 
   var found = List<Suggestion>(), reached: Effort = 0
   {
-    reached = add_cheapest(record, allowed.limits, open, options, edit found, edit budget, accepts)
-      else return if found.is_empty() { :impossible } else { :found(found) }
+    reached = add_cheapest(
+      record,
+      allowed.limits,
+      open,
+      options,
+      edit found,
+      edit budget,
+      accepts,
+      held_back,
+    ) else return if found.is_empty() { :impossible } else { :found(found) }
   } catch OutOfTests(_) {}
 
   prove if has_verdict(record, allowed.limits, [], accepts, false) and found.size == 0 {
     are_refused_alone(record, allowed.limits, open, reached, accepts)
   }
 
-  prove budget.held_back == held_back and held_back <= budget.tests_left
-  add_guesses(record, allowed.limits, open, reached, options, edit found, edit budget, accepts)
+  prove held_back <= budget.tests_left
+  add_guesses(
+    record,
+    allowed.limits,
+    open,
+    reached,
+    options,
+    edit found,
+    edit budget,
+    accepts,
+    held_back,
+  )
   prove if has_verdict(record, allowed.limits, [], accepts, false)
       and found.size == 0
       and 4 * open.size <= options.max_tests {
@@ -259,6 +277,7 @@ fn add_cheapest<E>(
   edit found: List<Suggestion>,
   edit budget: Budget,
   accepts: fn(Record) -> Bool fails E | FieldError,
+  held_back: Size,
 ) -> Effort? fails E | FieldError | OutOfTests {
   claim run_test.calls.size <= old budget.tests_left - budget.tests_left
   claim run_test.calls.size <= old budget.tests_left
@@ -293,7 +312,7 @@ fn add_cheapest<E>(
     are_all_there_is(record, limits, open, options.variety, found, accepts)
   }
 
-  claim budget.keeps_back(old budget)
+  claim budget.keeps_back(held_back, old budget)
   claim if succeeds or fails OutOfTests(_) { match_each_lone_pass(found) }
   claim if is_fresh and succeeds and found.size == 0 {
     are_refused_alone(record, limits, open, result, accepts)
@@ -302,7 +321,7 @@ fn add_cheapest<E>(
   at_start = budget
   var sets = Queue(record, limits, open)
   while found.size < options.max_suggestions {
-    invariant sets.is_valid() and budget.keeps_back(old budget)
+    invariant sets.is_valid() and budget.keeps_back(held_back, old budget)
     invariant match_each_lone_pass(found)
     invariant if (old found).size == 0 {
       every suggestion in found { suggestion.is_cheapest }
@@ -331,12 +350,12 @@ fn add_cheapest<E>(
     }
 
     if must_stop { return total_effort(chosen) }
-    if passes(record, limits, chosen, edit budget, accepts) {
+    if passes(record, limits, chosen, edit budget, accepts, held_back) {
       spec accepted = chosen
 
       // Its subsets came earlier, so this seldom drops anything. But it keeps the promise that
       // every edit is needed from resting on the queue's order.
-      needed = strip(record, limits, chosen, edit budget, accepts)
+      needed = strip(record, limits, chosen, edit budget, accepts, held_back)
       proof part_is_no_dearer(needed, accepted)
       suggestion = Suggestion.of(record, limits, needed, is_cheapest: true)
       prove are_within(suggestion.edits, edited_fields(accepted))
@@ -377,6 +396,7 @@ fn add_guesses<E>(
   edit found: List<Suggestion>,
   edit budget: Budget,
   accepts: fn(Record) -> Bool fails E | FieldError,
+  held_back: Size,
 ) fails E | FieldError {
   claim if options.variety.are_different(old found) { options.variety.are_different(found) }
   claim run_test.calls.size <= old budget.tests_left - budget.tests_left
@@ -408,24 +428,21 @@ fn add_guesses<E>(
   claim if succeeds { match_each_lone_pass(found) }
   claim if succeeds
       and found.size == 0
-      and open.size <= min(old budget.held_back, old budget.tests_left)
+      and open.size <= min(held_back, old budget.tests_left)
       and are_refused_alone(record, limits, open, reached, accepts) {
     are_refused_alone(record, limits, open, none, accepts)
   }
 
-  is_holding_back = found.is_empty() and budget.held_back > 0
+  is_holding_back = found.is_empty() and held_back > 0
   last_resorts = open.filter(each => {
     is_holding_back and each.effort >= reached and are_kept(record, limits, [each])
   })
 
-  budget.held_back = last_resorts.size
   while found.size < options.max_suggestions {
     // Every run so far has been paid for.
     invariant run_test.calls.size <= old budget.tests_left - budget.tests_left
     invariant match_each_lone_pass(found)
-    invariant if found.size == 0 {
-      budget.held_back == last_resorts.size and budget.tests_left == old budget.tests_left
-    }
+    invariant if found.size == 0 { budget.tests_left == old budget.tests_left }
 
     // There may be far fewer than were asked for, so tests are only kept back for a few more.
     share = budget.tests_left / min(options.max_suggestions - found.size, 3 * (found.size + 1))
@@ -437,9 +454,9 @@ fn add_guesses<E>(
       share,
       edit budget,
       accepts,
+      held_back: if found.is_empty() { last_resorts.size } else { 0 },
     )
 
-    budget.held_back = 0
     if guessed is none and found.is_empty() {
       guessed = cheapest_alone(record, limits, last_resorts, edit budget, accepts)
     }

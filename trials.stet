@@ -4,8 +4,7 @@ import ./edits { Edit, apply, are_among, are_compatible }
 import ./limits { Limits, are_kept, is_within_limits, keeps_limits, result_is_within }
 import ./records { FieldError, Record }
 
-// The tests that are held back are among those left, but can't be run until they're released.
-pub data Budget { tests_left: Size, held_back: Size = 0, passed_over: Size = 0 }
+pub data Budget { tests_left: Size, passed_over: Size = 0 }
 pub data OutOfTests {}
 
 // Passing over a set uses no tests, so they can't be what ends a search where most sets break a
@@ -15,13 +14,15 @@ internal fn Budget.has_stalled(self, since: Budget, patience: Size) -> Bool {
   @passed_over - since.passed_over >= patience + (since.tests_left - @tests_left)
 }
 
-// Whether the edits keep the limits, and the test then accepts them.
+// Whether the edits keep the limits, and the test then accepts them. It won't run the last
+// `held_back` tests of the budget.
 pub fn passes<E>(
   record: Record,
   limits: Limits,
   chosen: [Edit],
   edit budget: Budget,
   accepts: fn(Record) -> Bool fails E | FieldError,
+  held_back: Size = 0,
 ) -> Bool fails E | FieldError | OutOfTests {
   claim if succeeds { has_verdict(record, limits, chosen, accepts, result) }
   claim if succeeds and keeps_limits(record, limits, chosen) { was_judged(record, chosen, result) }
@@ -31,8 +32,8 @@ pub fn passes<E>(
   claim run_test.calls.size <= old budget.tests_left - budget.tests_left
   claim run_test.calls.size <= old budget.tests_left
   claim before run_test(edited, _) { is_within_limits(record, limits, edited) }
-  claim budget.keeps_back(old budget)
-  claim if fails OutOfTests(_) { old budget.tests_left <= old budget.held_back }
+  claim budget.keeps_back(held_back, old budget)
+  claim if fails OutOfTests(_) { old budget.tests_left <= held_back }
   claim budget.tests_left >= old budget.tests_left - 1
 
   if not are_kept(record, limits, chosen) {
@@ -40,7 +41,7 @@ pub fn passes<E>(
     return false
   }
 
-  if budget.tests_left <= budget.held_back { fail OutOfTests {} }
+  if budget.tests_left <= held_back { fail OutOfTests {} }
   budget.tests_left -= 1
   edited = apply(record, chosen)
 
@@ -63,11 +64,12 @@ pub fn strip<E>(
   take chosen: List<Edit>,
   edit budget: Budget,
   accepts: fn(Record) -> Bool fails E | FieldError,
+  held_back: Size = 0,
 ) -> List<Edit> fails E | FieldError | OutOfTests {
   claim run_test.calls.size <= old budget.tests_left - budget.tests_left
   claim run_test.calls.size <= old budget.tests_left
   claim before run_test(edited, _) { is_within_limits(record, limits, edited) }
-  claim budget.keeps_back(old budget)
+  claim budget.keeps_back(held_back, old budget)
   claim if (old chosen).size == 1 { succeeds }
   claim if succeeds { is_best_alone(result) } else { none_passed_alone() }
   claim if succeeds { are_among(result, old chosen) }
@@ -85,7 +87,7 @@ pub fn strip<E>(
   var last_drop: Size = 0
   loop {
     invariant run_test.calls.size <= old budget.tests_left - budget.tests_left
-    invariant budget.keeps_back(old budget) and is_best_alone(chosen)
+    invariant budget.keeps_back(held_back, old budget) and is_best_alone(chosen)
     invariant last_drop <= chosen.size
     invariant every done in 0..last_drop {
       has_verdict(record, limits, chosen.without(done), accepts, false)
@@ -94,7 +96,7 @@ pub fn strip<E>(
     size = chosen.size
     for at in reverse 0..size {
       invariant run_test.calls.size <= old budget.tests_left - budget.tests_left
-      invariant budget.keeps_back(old budget) and is_best_alone(chosen)
+      invariant budget.keeps_back(held_back, old budget) and is_best_alone(chosen)
       invariant at <= chosen.size <= size
       invariant if has_verdict(record, limits, old chosen, accepts, true) {
         has_verdict(record, limits, chosen, accepts, true)
@@ -113,16 +115,18 @@ pub fn strip<E>(
 
       if chosen.size == 1 or chosen.size == size and at < last_drop { return chosen }
       rest = chosen[..at] + chosen[at + 1..]
-      if passes(record, limits, rest, edit budget, accepts) { (chosen, last_drop) = (rest, at) }
+      if passes(record, limits, rest, edit budget, accepts, held_back) {
+        (chosen, last_drop) = (rest, at)
+      }
     }
 
     if chosen.size == size { return chosen }
   }
 }
 
-// Whether none of the tests that were held back has been run or released.
-pub spec fn Budget.keeps_back(self, before: Budget) -> Bool {
-  @held_back == before.held_back and @tests_left >= min(before.tests_left, before.held_back)
+// Whether none of the tests that were held back has been run.
+pub spec fn Budget.keeps_back(self, held_back: Int, before: Budget) -> Bool {
+  @tests_left >= min(before.tests_left, held_back)
 }
 
 // Whether each lone edit that has passed takes at least this much effort.
