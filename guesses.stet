@@ -225,43 +225,6 @@ fn keep_if_cheaper<E>(
   } catch OutOfTests(_) {}
 }
 
-// Tries each edit by itself, cheapest first, and returns the first that passes as a set of one.
-pub fn cheapest_alone<E>(
-  record: Record,
-  limits: Limits,
-  edits: [Edit],
-  edit budget: Budget,
-  accepts: fn(Record) -> Bool fails E | FieldError,
-) -> List<Edit>? fails E | FieldError {
-  claim run_test.calls.size <= old budget.tests_left - budget.tests_left
-  claim run_test.calls.size <= old budget.tests_left
-  claim before run_test(edited, _) { is_within_limits(record, limits, edited) }
-  claim if succeeds and result is some(found) { has_passed(record, limits, found) }
-  claim if succeeds and result is some(found) { found.size == 1 and are_among(found, edits) }
-  claim if succeeds and result is some(found) and has_verdict(record, limits, [], accepts, false) {
-    is_just_enough(record, limits, found, accepts)
-  }
-
-  claim if succeeds and result is some(found) { none_passed_alone_below(effort_of(found)) }
-  claim if succeeds and result is none { none_passed_alone() }
-  claim if succeeds and result is none and edits.size <= old budget.tests_left {
-    every each in edits { has_verdict(record, limits, [each], accepts, false) }
-  }
-
-  for each in edits.sorted_by(one => one.effort) {
-    invariant run_test.calls.size <= old budget.tests_left - budget.tests_left
-
-    alone: List<Edit> = [each]
-    is_accepted = passes(record, limits, alone, edit budget, accepts) catch OutOfTests(_) {
-      return none
-    }
-
-    if is_accepted { return alone }
-  }
-
-  none
-}
-
 // Drops each edit of an accepted set, last first, or else swaps it for a cheaper one on its ladder.
 // The bisection supposes that more effort helps more. Where that's wrong it only misses a saving,
 // since nothing is kept that the test hasn't accepted. It stops while there are still tests enough
