@@ -8,12 +8,14 @@ import ./edits { Edit, Effort, are_among, effort_of }
 import ./guesses { guess }
 import ./limits { Limits, are_kept, is_within_limits }
 import ./options { Options }
-import ./promises { all_just_enough, all_made_from, match_each_lone_pass, was_accepted }
+import ./promises {
+  all_just_enough, all_made_from, no_lone_pass_beats_the_suggestions, was_accepted,
+}
 import ./records { FieldError, Record }
 import ./suggestions { Suggestion, marked_come_first }
 import ./trials {
-  Budget, OutOfTests, has_passed, has_verdict, is_just_enough, none_passed_alone,
-  none_passed_alone_below, passes, run_test,
+  Budget, OutOfTests, has_passed, has_verdict, is_just_enough, no_lone_edit_passed,
+  no_lone_pass_is_cheaper, passes, run_test,
 }
 
 // Returns how many tests the ordered search has to leave for last resorts: one for each edit,
@@ -47,8 +49,8 @@ pub fn first_guess<E>(
     not first.is_cheapest and are_cheapest(record, limits, open, options.variety, [first], accepts)
   }
 
-  claim if succeeds and result is some(first) { none_passed_alone_below(first.effort) }
-  claim if succeeds and result is none { none_passed_alone() }
+  claim if succeeds and result is some(first) { no_lone_pass_is_cheaper(first.effort) }
+  claim if succeeds and result is none { no_lone_edit_passed() }
   claim if succeeds
       and result is none
       and 4 * open.size <= options.max_tests
@@ -96,21 +98,21 @@ pub fn add_guesses<E>(
   }
 
   claim found.size <= max(old found.size, options.max_suggestions)
-  spec is_tidy = has_verdict(record, limits, [], accepts, false)
+  spec are_marks_true = has_verdict(record, limits, [], accepts, false)
     and are_cheapest(record, limits, open, options.variety, old found, accepts)
     and marked_come_first(old found)
-  claim if is_tidy {
+  claim if are_marks_true {
     are_cheapest(record, limits, open, options.variety, found, accepts) and marked_come_first(found)
   }
 
   claim found.size >= old found.size
   claim every at, earlier in old found { identical(found[at], earlier) }
-  claim if succeeds { match_each_lone_pass(found) }
+  claim if succeeds { no_lone_pass_beats_the_suggestions(found) }
 
   while found.size < options.max_suggestions {
     // Every run so far has been paid for.
     invariant run_test.calls.size <= old budget.tests_left - budget.tests_left
-    invariant match_each_lone_pass(found)
+    invariant no_lone_pass_beats_the_suggestions(found)
 
     needed = guess(
       record,
@@ -153,8 +155,8 @@ fn cheapest_alone<E>(
     is_just_enough(record, limits, found, accepts)
   }
 
-  claim if succeeds and result is some(found) { none_passed_alone_below(effort_of(found)) }
-  claim if succeeds and result is none { none_passed_alone() }
+  claim if succeeds and result is some(found) { no_lone_pass_is_cheaper(effort_of(found)) }
+  claim if succeeds and result is none { no_lone_edit_passed() }
   claim if succeeds and result is none and edits.size <= old budget.tests_left {
     every each in edits { has_verdict(record, limits, [each], accepts, false) }
   }

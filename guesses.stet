@@ -13,8 +13,8 @@ import ./limits { Limits, are_kept, is_within_limits }
 import ./proposals { Proposer, is_proposal }
 import ./records { FieldError, Record }
 import ./trials {
-  Budget, OutOfTests, has_passed, has_verdict, is_best_alone, is_just_enough, none_passed_alone,
-  none_passed_alone_below, passes, run_test, strip,
+  Budget, OutOfTests, has_passed, has_verdict, is_cheapest_lone_pass_if_any, is_just_enough,
+  no_lone_edit_passed, no_lone_pass_is_cheaper, passes, run_test, strip,
 }
 import ./wanted { adds_no_field, fits, is_among_wanted, stays_wanted, wanted_part }
 
@@ -46,9 +46,9 @@ pub fn guess<E>(
     is_just_enough(record, limits, found, accepts)
   }
 
-  claim if succeeds and result is some(found) { none_passed_alone_below(effort_of(found)) }
+  claim if succeeds and result is some(found) { no_lone_pass_is_cheaper(effort_of(found)) }
   claim if succeeds and result is none {
-    none_passed_alone() and budget.keeps_back(held_back, old budget)
+    no_lone_edit_passed() and budget.keeps_back(held_back, old budget)
   }
 
   usable = within_reach(record, limits, open.filter(each => fits([], each, is_wanted)))
@@ -87,14 +87,14 @@ fn find_any<E>(
     is_proposal(found, proposer.ladders, is_wanted)
   }
 
-  claim if succeeds and result is some(found) { none_passed_alone_below(effort_of(found)) }
-  claim if succeeds and result is none { none_passed_alone() }
+  claim if succeeds and result is some(found) { no_lone_pass_is_cheaper(effort_of(found)) }
+  claim if succeeds and result is none { no_lone_edit_passed() }
 
   at_start = budget
   {
     while not budget.has_stalled(at_start, max_passed_over_per_guess) {
       invariant run_test.calls.size <= old budget.tests_left - budget.tests_left
-      invariant budget.keeps_back(held_back, old budget) and none_passed_alone()
+      invariant budget.keeps_back(held_back, old budget) and no_lone_edit_passed()
       invariant identical(proposer.ladders, old proposer.ladders)
       invariant if (old proposer).is_valid(is_wanted) { proposer.is_valid(is_wanted) }
 
@@ -137,7 +137,7 @@ fn improved<E>(
     (old proposer).is_valid(is_wanted) and is_proposal(first, old proposer.ladders, is_wanted)
   claim if succeeds and is_sound { is_proposal(result, proposer.ladders, is_wanted) }
   claim if succeeds and is_sound {
-    effort_of(result) <= effort_of(first) and none_passed_alone_below(effort_of(result))
+    effort_of(result) <= effort_of(first) and no_lone_pass_is_cheaper(effort_of(result))
   }
 
   spec is_stripped = has_verdict(record, limits, [], accepts, false)
@@ -158,7 +158,7 @@ fn improved<E>(
     }
 
     invariant if is_sound {
-      effort_of(best) <= effort_of(first) and none_passed_alone_below(effort_of(best))
+      effort_of(best) <= effort_of(first) and no_lone_pass_is_cheaper(effort_of(best))
     }
 
     trial = proposer.next(best, false, is_wanted)
@@ -208,7 +208,7 @@ fn keep_if_cheaper<E>(
   }
 
   claim if succeeds and is_sound { effort_of(best) <= effort_of(old best) }
-  claim if succeeds and is_sound { none_passed_alone_below(effort_of(best)) }
+  claim if succeeds and is_sound { no_lone_pass_is_cheaper(effort_of(best)) }
   claim if succeeds and is_sound and (old accepted).size == 1 {
     effort_of(best) <= (old accepted)[0].effort
   }
@@ -241,7 +241,7 @@ fn ease<E>(
   claim run_test.calls.size <= old budget.tests_left
   claim before run_test(edited, _) { is_within_limits(record, limits, edited) }
   claim never fails OutOfTests(_)
-  claim if succeeds and ladders.is_valid() { is_best_alone(result) }
+  claim if succeeds and ladders.is_valid() { is_cheapest_lone_pass_if_any(result) }
   claim if succeeds and ladders.is_valid() and (old chosen).size == 1 {
     result.size == 1 and result[0].effort <= (old chosen)[0].effort
   }
@@ -259,7 +259,7 @@ fn ease<E>(
   second_pass = min(chosen.size - 1, max(0, budget.tests_left - chosen.size) / 2)
   for at in reverse 0..chosen.size {
     invariant run_test.calls.size <= old budget.tests_left - budget.tests_left
-    invariant if ladders.is_valid() { is_best_alone(chosen) }
+    invariant if ladders.is_valid() { is_cheapest_lone_pass_if_any(chosen) }
 
     others = chosen[..at] + chosen[at + 1..]
     ladder = ladders.ladder_for(chosen[at])

@@ -10,7 +10,9 @@ import ./edits {
 }
 import ./limits { Limits, are_kept, is_within_limits }
 import ./options { Options }
-import ./promises { all_just_enough, all_made_from, match_each_lone_pass, was_accepted }
+import ./promises {
+  all_just_enough, all_made_from, no_lone_pass_beats_the_suggestions, was_accepted,
+}
 import ./queue { Queue }
 import ./records { FieldError, Record }
 import ./suggestions { Suggestion, marked_come_first }
@@ -48,7 +50,7 @@ pub fn search_in_order<E>(
   }
 
   claim if succeeds { all_made_from(record, limits, open, result.found) }
-  claim if succeeds { match_each_lone_pass(result.found) }
+  claim if succeeds { no_lone_pass_beats_the_suggestions(result.found) }
   claim if succeeds and has_verdict(record, limits, [], accepts, false) {
     all_just_enough(record, limits, result.found, accepts)
   }
@@ -77,7 +79,7 @@ pub fn search_in_order<E>(
   var found = List<Suggestion>(), sets = Queue(record, limits, open)
   while found.size < options.max_suggestions {
     invariant sets.is_valid() and budget.keeps_back(held_back, old budget)
-    invariant match_each_lone_pass(found)
+    invariant no_lone_pass_beats_the_suggestions(found)
     invariant every suggestion in found { suggestion.is_cheapest }
     invariant if is_sound {
       are_cheapest(record, limits, open, options.variety, found, accepts)

@@ -39,8 +39,8 @@ pub spec fn all_just_enough<E>(
   }
 }
 
-// Whether each lone edit that has passed has a suggestion that's no dearer.
-pub spec fn match_each_lone_pass(found: [Suggestion]) -> Bool {
+// Whether there's a suggestion that's no dearer for each edit that has passed by itself.
+pub spec fn no_lone_pass_beats_the_suggestions(found: [Suggestion]) -> Bool {
   every passes(chosen: set) returned answer {
     if answer and set.size == 1 {
       any suggestion in found { suggestion.effort <= set[0].effort }

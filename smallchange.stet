@@ -24,7 +24,7 @@ import ./plans {
   first_not_allowed, in_search_order, is_allowed_plan, is_first_not_allowed, order_changes_nothing,
 }
 import ./promises {
-  all_just_enough, all_made_from, match_each_lone_pass, was_accepted, was_plan_judged,
+  all_just_enough, all_made_from, no_lone_pass_beats_the_suggestions, was_accepted, was_plan_judged,
 }
 import ./records
 import ./rules { open_edits_obey }
@@ -88,7 +88,7 @@ pub fn suggest<E>(
     open_edits_obey(allowed, record, suggestion.edits, suggestion.record)
   }
 
-  claim if succeeds { match_each_lone_pass(listed(result)) }
+  claim if succeeds { no_lone_pass_beats_the_suggestions(listed(result)) }
 
   // These are about a test whose verdict depends only on the record.
   claim if succeeds

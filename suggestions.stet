@@ -121,10 +121,10 @@ internal fn Variety.cheapest_first(self, suggestions: [Suggestion]) -> List<Sugg
 
   sorted = by_effort(suggestions)
   spec marked = marked_count(suggestions)
-  spec is_tidy = @are_different(suggestions) and marked_come_first(suggestions)
+  spec do_marked_stay = @are_different(suggestions) and marked_come_first(suggestions)
   var kept = List<Suggestion>()
   for at, suggestion in sorted {
-    invariant if is_tidy and at <= marked { identical(kept, suggestions[..at]) }
+    invariant if do_marked_stay and at <= marked { identical(kept, suggestions[..at]) }
     invariant if at == 0 {
       kept.size == 0
     } else {
@@ -133,7 +133,7 @@ internal fn Variety.cheapest_first(self, suggestions: [Suggestion]) -> List<Sugg
 
     prove are_fields_of(edited_fields(suggestion.edits), suggestion.edits)
     prove are_within(suggestion.edits, edited_fields(suggestion.edits))
-    prove if is_tidy and at < marked { @may_follow(kept, suggestion.edits) }
+    prove if do_marked_stay and at < marked { @may_follow(kept, suggestion.edits) }
     if @admits(kept, edited_fields(suggestion.edits)) { kept.push(suggestion) }
   }
 

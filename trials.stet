@@ -71,7 +71,7 @@ pub fn strip<E>(
   claim before run_test(edited, _) { is_within_limits(record, limits, edited) }
   claim budget.keeps_back(held_back, old budget)
   claim if (old chosen).size == 1 { succeeds }
-  claim if succeeds { is_best_alone(result) } else { none_passed_alone() }
+  claim if succeeds { is_cheapest_lone_pass_if_any(result) } else { no_lone_edit_passed() }
   claim if succeeds { are_among(result, old chosen) }
   claim if succeeds and (old chosen).size > 0 { result.size > 0 }
   claim if succeeds { result == old chosen or has_passed(record, limits, result) }
@@ -87,7 +87,7 @@ pub fn strip<E>(
   var last_drop: Size = 0
   loop {
     invariant run_test.calls.size <= old budget.tests_left - budget.tests_left
-    invariant budget.keeps_back(held_back, old budget) and is_best_alone(chosen)
+    invariant budget.keeps_back(held_back, old budget) and is_cheapest_lone_pass_if_any(chosen)
     invariant last_drop <= chosen.size
     invariant every done in 0..last_drop {
       has_verdict(record, limits, chosen.without(done), accepts, false)
@@ -96,7 +96,7 @@ pub fn strip<E>(
     size = chosen.size
     for at in reverse 0..size {
       invariant run_test.calls.size <= old budget.tests_left - budget.tests_left
-      invariant budget.keeps_back(held_back, old budget) and is_best_alone(chosen)
+      invariant budget.keeps_back(held_back, old budget) and is_cheapest_lone_pass_if_any(chosen)
       invariant at <= chosen.size <= size
       invariant if has_verdict(record, limits, old chosen, accepts, true) {
         has_verdict(record, limits, chosen, accepts, true)
@@ -129,20 +129,21 @@ pub spec fn Budget.keeps_back(self, held_back: Int, before: Budget) -> Bool {
   @tests_left >= min(before.tests_left, held_back)
 }
 
-// Whether each lone edit that has passed takes at least this much effort.
-pub spec fn none_passed_alone_below(effort: Int) -> Bool {
+// A lone pass is a run of the test that was for one edit by itself, and accepted it. This is
+// whether each so far has taken at least this much effort.
+pub spec fn no_lone_pass_is_cheaper(effort: Int) -> Bool {
   every passes(chosen: set) returned answer {
     if answer and set.size == 1 { effort <= set[0].effort }
   }
 }
 
-pub spec fn none_passed_alone() -> Bool {
+pub spec fn no_lone_edit_passed() -> Bool {
   every passes(chosen: set) returned answer { not answer or set.size != 1 }
 }
 
-// Whether this is a lone edit that no other has beaten, or else no lone edit has passed.
-pub spec fn is_best_alone(chosen: [Edit]) -> Bool {
-  if chosen.size == 1 { none_passed_alone_below(chosen[0].effort) } else { none_passed_alone() }
+// If there's been any lone pass, this set is a lone edit too, and none of them was cheaper.
+pub spec fn is_cheapest_lone_pass_if_any(chosen: [Edit]) -> Bool {
+  if chosen.size == 1 { no_lone_pass_is_cheaper(chosen[0].effort) } else { no_lone_edit_passed() }
 }
 
 // Whether the edits can be made, and the test then gives this verdict. Edits that break a limit

@@ -71,11 +71,11 @@ pub proof fn marked_stay_first<E>(
   next: Suggestion,
   accepts: fn(Record) -> Bool fails E | FieldError,
 ) {
-  spec is_tidy =
+  spec are_marks_true =
     are_cheapest(record, limits, open, variety, found, accepts) and marked_come_first(found)
   spec is_next = would_do(record, limits, open, variety, found, next.edits, accepts)
     and next.effort == effort_of(next.edits)
-  claim if is_tidy
+  claim if are_marks_true
       and is_next
       and (not next.is_cheapest or every each in found { each.is_cheapest }) {
     marked_come_first(found + [next])
