@@ -4,6 +4,7 @@
 import ./edits { Change, Edit }
 import ./ladders { Ladders }
 import ./limits { Limit, Limits }
+import ./totals { Total }
 
 pub type Fitter {
   blank: Ledger,
@@ -24,7 +25,7 @@ pub fn Fitter.new(limits: Limits, ladders: Ladders) -> Fitter {
 
   accounts = limits.map((field, limit) => {
     start = ladders.record.number(field) catch _ { panic("only numbers have limits") }
-    Account { limit, start, base: start }
+    Account { limit, start, value: start }
   })
 
   postings = ladders.all.map(ladder => ladder.map(each => postings_of(each, limits)))
@@ -53,7 +54,7 @@ pub fn Fitter.step_size(self, ladder: Size) -> F64 {
 // first ones get whatever that leaves over. No edit gets dearer.
 pub fn Fitter.fit(self, drawn: [Edit], ladders: Ladders) -> List<(Size, Size)> {
   var slots = drawn.map(each => @slot_for(each, ladders)), ledger = copy @blank
-  for slot in slots { ledger.enter(slot, 1) }
+  for slot in slots { ledger.update(slot, Account.enter) }
 
   // Cutting down can keep edits that each need the other.
   for at in reverse 0..slots.size {
@@ -85,48 +86,64 @@ fn Fitter.slot_for(self, drawn: Edit, ladders: Ladders) -> Slot {
 // Where the limited fields stand as edits come and go, and how far out they are in all.
 type Ledger { accounts: List<Account>, excess: i128 = 0 }
 
+// A fit tries many picks for each slot, so these totals are kept as it goes and not worked out
+// anew.
 type Account {
   limit: Limit,
   start: Int,
-  base: Int,
-  set_count: Int = 0,
-  added: i128 = 0,
+  total: Total = Total {},
+  set_count: Int = 0,  // How many of the changes in the total are sets.
+  value: i128,         // Where the total leaves the field.
   excess: i128 = 0,
 }
 
-// Makes a change if `sign` is 1, and takes it back if it's -1.
-fn Account.post(edit self, change: Change, sign: Int) {
-  match change {
-    :add(amount) => @added += i128(amount) * sign
-    :set(:number(value)) => {
-      @set_count += sign
-      @base = if @set_count > 0 { value } else { @start }
-    }
-    :set(_) => panic("a limited field is only set to numbers")
-  }
-
-  @excess = @limit.excess(@start, @base + @added)
+fn Account.enter(edit self, change: Change) {
+  @total.add(change)
+  if change is :set(_) { @set_count += 1 }
 }
 
-fn Ledger.enter(edit self, slot: Slot, sign: Int) {
+// A Total can't take a change back, since it doesn't know whether another edit sets the field too.
+// If one does, it's taken to set the same value, as edits that go together do.
+fn Account.take_back(edit self, change: Change) {
+  match change {
+    :add(amount) => @total.added -= amount
+    :set(value) => {
+      @set_count -= 1
+      @total.set_to = if @set_count > 0 { value } else { none }
+    }
+  }
+}
+
+fn Account.value_after(self, total: Total) -> i128 {
+  total.applied_to(@start) else panic("a limited field is only set to numbers")
+}
+
+// Returns the excess that one more change would leave. Fitting spends most of its time here, so it
+// doesn't call `Total.add` on a copy, which made some searches a tenth slower.
+fn Account.excess_with(self, change: Change) -> i128 {
+  @limit.excess(@start, match change {
+    :add(amount) => @value + amount
+    :set(value) => @value_after(Total { ..@total, set_to: value })
+  })
+}
+
+// Enters the slot's pick or takes it back, by `post`.
+fn Ledger.update(edit self, slot: Slot, post: fn(edit Account, Change)) {
   for posting in slot.rungs[slot.pick else return] {
     edit account = @accounts[posting.account]
+    post(edit account, posting.change)
     @excess -= account.excess
-    account.post(posting.change, sign)
+    account.value = account.value_after(account.total)
+    account.excess = account.limit.excess(account.start, account.value)
     @excess += account.excess
   }
 }
 
+// Returns what the excess would be with one more edit.
 fn Ledger.excess_with(self, postings: Postings) -> i128 {
   @excess + postings.sum(posting => {
     account = @accounts[posting.account]
-    value = match posting.change {
-      :add(amount) => account.base + account.added + amount
-      :set(:number(value)) => value + account.added
-      :set(_) => panic("a limited field is only set to numbers")
-    }
-
-    account.limit.excess(account.start, value) - account.excess
+    account.excess_with(posting.change) - account.excess
   })
 }
 
@@ -134,9 +151,9 @@ fn Ledger.excess_with(self, postings: Postings) -> i128 {
 fn Ledger.refit(edit self, edit slot: Slot) {
   if @excess == 0 and slot.pick == slot.rungs.size - 1 { return }
 
-  @enter(slot, -1)
+  @update(slot, Account.take_back)
   slot.pick = @best_rung(slot.rungs)
-  @enter(slot, 1)
+  @update(slot, Account.enter)
 }
 
 // The higher rung wins a tie. The bisection supposes that a field's edits are steps of one thing,

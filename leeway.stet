@@ -8,8 +8,9 @@ import ./edits {
   Edit, agree, are_among, are_compatible, are_consistent, effects_of, effects_of_one, same_is_added,
   set_by, total_added,
 }
-import ./limits { Limits, keeps_limits, total_of }
+import ./limits { Limits, keeps_limits }
 import ./records { Record, Value }
+import ./totals { total_of }
 import ./wanted { has_room, is_in_play }
 
 pub type Leeway {

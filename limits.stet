@@ -2,6 +2,7 @@
 
 import ./edits { Change, Edit, Effect, effects_of, is_result_of, last_set, set_by, total_added }
 import ./records { FieldError, Record, Value }
+import ./totals { Total }
 
 // A value equal to a limit keeps it. If the field starts outside one, its starting value takes that
 // one's place.
@@ -50,7 +51,7 @@ pub fn broken_fields(record: Record, limits: Limits, chosen: [Edit]) -> List<Tex
     field = record.values.key_at(at)
     is_broken = totals.get(field) is some(total)
       and record.values.value_at(at) is :number(start)
-      and not total.keeps(limits[field], start)
+      and not (total.applied_to(start) is some(value) and limits[field].excess(start, value) == 0)
     prove is_broken == breaks(record, limits, chosen, field)
     if is_broken { broken.push(field) }
   }
@@ -58,21 +59,8 @@ pub fn broken_fields(record: Record, limits: Limits, chosen: [Edit]) -> List<Tex
   broken
 }
 
-// What some edits do to one field.
-pub data Total { set_to: Value? = none, added: i128 = 0 }
-
-fn Total.add(edit self, change: Change) {
-  match change {
-    :set(value) => @set_to = value
-    :add(amount) => @added += amount
-  }
-}
-
-fn Total.keeps(self, limit: Limit, start: Int) -> Bool {
-  (@set_to else :number(start)) is :number(base) and limit.excess(start, base + @added) == 0
-}
-
-// Returns a total for each limited field that the edits name.
+// Returns a total for each limited field that the edits name. Calling `total_of` for each
+// would walk the edits once for every limit, and there may be a thousand of both.
 fn totals_of(limits: Limits, chosen: [Edit]) -> Map<Text, Total> {
   claim are_totals_of(result, limits, effects_of(chosen))
 
@@ -107,25 +95,6 @@ fn add_to(edit totals: Map<Text, Total>, limits: Limits, field: Str, change: Cha
   if limits.has(field) { totals.get_or_insert(field, Total {}).add(change) }
 }
 
-pub fn total_of(field: Str, chosen: [Edit]) -> Total {
-  claim result.is_of(field, effects_of(chosen))
-
-  var total = Total {}
-  for at, each in chosen {
-    invariant total.is_of(field, effects_of(chosen[..at]))
-
-    spec done = effects_of(chosen[..at]) + [Effect { field: each.field, change: each.change }]
-    if each.field == field { total.add(each.change) }
-    for next, effect in each.side_effects {
-      invariant total.is_of(field, done + each.side_effects[..next])
-
-      if effect.field == field { total.add(effect.change) }
-    }
-  }
-
-  total
-}
-
 // The claims are written in terms of these definitions, which are never compiled.
 
 // Whether each limited number is inside its limits, or else no further out than it started.
@@ -157,10 +126,6 @@ pub spec fn breaks(record: Record, limits: Limits, set: [Edit], field: Str) -> B
 
 pub spec fn broken_by(record: Record, limits: Limits, set: [Edit]) -> [Text] {
   record.values.keys().filter(field => breaks(record, limits, set, field))
-}
-
-pub spec fn Total.is_of(self, field: Str, effects: [Effect]) -> Bool {
-  @set_to == set_by(field, effects) and @added == total_added(field, effects)
 }
 
 spec fn are_totals_of(totals: Map<Text, Total>, limits: Limits, effects: [Effect]) -> Bool {
