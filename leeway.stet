@@ -6,12 +6,16 @@ part rivals, proofs/leeway, proofs/rivals
 
 import ./edits {
   Edit, agree, are_among, are_compatible, are_consistent, effects_of, effects_of_one, same_is_added,
-  set_by, total_added,
+  set_by, total_added, value_stands,
 }
 import ./limits { Limits, keeps_limits }
 import ./records { Record, Value }
+import ./sources {
+  Choice, Help, Helper, Offer, Source, all_given, has_help, help_is_shared, helpers_of,
+  less_is_given, one_share_is_less, plain_is_shared, share_in, shares_are_given, shares_of,
+}
 import ./totals { total_of }
-import ./wanted { has_room, is_in_play }
+import ./wanted { is_grown_from }
 
 pub type Leeway {
   pub readonly edits: ProofOnly<List<Edit>>,
@@ -34,10 +38,6 @@ type Axis { field: Text, start: Int, is_floor: Bool }
 
 // How far some edits move a field by setting it, if they do, and how far by adding to it.
 type Shift { lift: i128?, gain: i128 }
-
-// The edits of one field that move another the safe way, with the most helpful first.
-type Helper { field: Text, helps: List<Help> }
-type Help { by: Edit, amount: i128 } where amount > 0
 
 // What one edit does at a bound. It takes the place of its own field's adder, if there's one.
 type Sway { bound: Size, shift: Shift, adder: Size? }
@@ -120,35 +120,6 @@ fn Bound.new(take axis: Axis, limit: Int, edits: [Edit]) -> Bound {
 
 // Returns the width of the least range that has all the amounts and 0.
 fn spread(amounts: [i128]) -> i128 { max(0, amounts.max() else 0) - min(0, amounts.min() else 0) }
-
-fn helpers_of(edits: [Edit], amounts: [i128]) -> List<Helper> {
-  require edits.size == amounts.size
-  claim every helper in result { helper.is_ranked() }
-  claim every at, each in edits { has_help(result, each, amounts[at]) }
-
-  var by_field = Map<Text, List<Help>>()
-  for at, each in edits {
-    invariant every done in 0..at {
-      amounts[done] <= 0
-        or by_field.get(edits[done].field) is some(helps)
-          and helps.has(Help { by: edits[done], amount: amounts[done] })
-    }
-
-    if amounts[at] > 0 {
-      by_field.get_or_insert(each.field, []).push(Help { by: each, amount: amounts[at] })
-    }
-  }
-
-  by_field.keys().map(field => Helper(field, by_field[field]))
-}
-
-fn Helper.new(field: Str, helps: [Help]) -> Helper {
-  claim result.field == field
-    and result.is_ranked()
-    and every help in helps { result.helps.has(help) }
-
-  Helper { field, helps: helps.sorted_by(help => -help.amount) }
-}
 
 fn sways_of(bounds: [Bound], each: Edit) -> List<Sway> {
   claim are_sways_of(bounds, each, result)
@@ -278,19 +249,6 @@ fn Bound.best_lift(self, chosen: [Edit], is_wanted: fn([Str]) -> Bool) -> i128 {
   best
 }
 
-// Returns the most that one of these edits could help, of those that can join the chosen ones.
-fn Helper.best(self, chosen: [Edit], is_wanted: fn([Str]) -> Bool) -> i128 {
-  claim result >= 0
-  claim every set: List<Edit> {
-    if is_grown_from(set, chosen, is_wanted) and @is_ranked() {
-      @gives_at_most(result, chosen, set)
-    }
-  }
-
-  if not has_room(chosen, @field, is_wanted) { return 0 }
-  @helps.first_where(help => not chosen.any(each => each.clashes_with(help.by)))?.amount else 0
-}
-
 // The claims are written in terms of these definitions, which are never compiled.
 
 // Whether the set is made of these edits, can be made, and keeps the limits.
@@ -330,10 +288,6 @@ pub spec fn Leeway.is_afforded(self, outlook: Outlook, pick: Int) -> Bool {
     }
 }
 
-pub spec fn is_grown_from(set: [Edit], chosen: [Edit], is_wanted: fn([Str]) -> Bool) -> Bool {
-  are_compatible(chosen) and are_among(chosen, set) and is_in_play(set, is_wanted)
-}
-
 spec fn Bound.covers(self, set: [Edit]) -> Bool {
   opaque
   are_consistent(set) and @knows(set) and @is_kept_by(set)
@@ -358,31 +312,6 @@ spec fn Bound.knows(self, edits: [Edit]) -> Bool {
       has_help(@adders, each, @axis.gain_of([each]))
         and has_help(@setters, each, @axis.lift_of([each]) else 0)
     }
-}
-
-spec fn has_help(helpers: [Helper], each: Edit, amount: Int) -> Bool {
-  opaque
-  amount <= 0 or any helper in helpers { helper.lists(each, amount) }
-}
-
-spec fn Helper.lists(self, each: Edit, amount: Int) -> Bool {
-  @field == each.field and any help in @helps { help.by == each and help.amount == amount }
-}
-
-spec fn Helper.is_ranked(self) -> Bool {
-  opaque
-  every later in 0..@helps.size {
-    every earlier in 0..later { @helps[earlier].amount >= @helps[later].amount }
-  }
-}
-
-// Whether none of these helps that the set adds to the chosen edits is more than the amount.
-spec fn Helper.gives_at_most(self, amount: Int, chosen: [Edit], set: [Edit]) -> Bool {
-  every help in @helps {
-    if help.by.field == @field and set.has(help.by) and not chosen.has(help.by) {
-      help.amount <= amount
-    }
-  }
 }
 
 spec fn are_sways_of(bounds: [Bound], each: Edit, sways: [Sway]) -> Bool {

@@ -15,14 +15,6 @@ type Rivalry {
   tolls: List<Toll>,  // For each edit, by its position.
 }
 
-// What the sources give adds up. A help that needs a value is split between two of them: its own
-// field's has as much as that field could give anyway, and the value's offer has the rest.
-type Source = alone(Helper) | one_of(Choice)
-
-// The help that needs each value of one field. A set can only take up one offer.
-type Choice { field: Text, offers: Map<Value, Offer>, most: i128 }
-type Offer { helpers: List<Helper>, most: i128 }
-
 // What one edit does at a rivalry's bound. It has a cap for each source that it stands in the way
 // of.
 type Toll { shift: Shift, caps: List<Cap> }
@@ -163,20 +155,20 @@ fn sources_of(
 fn choices_of(stakes: [Stake], among_helps: Disputes) -> List<Choice> {
   claim every choice in result { choice.is_sound() }
   claim every stake in stakes {
-    any choice in result { choice.lists(stake) }
+    any choice in result { is_listed(stake, choice) }
   }
 
   groups = stakes.group_by(stake => {
     (stake.need.field, if among_helps.has(stake.need.field) { none } else { stake.help.by.field })
   })
 
-  groups.keys().map(key => Choice(key.0, groups[key]))
+  groups.keys().map(key => choice_of(key.0, groups[key]))
 }
 
-fn Choice.new(field: Str, stakes: [Stake]) -> Choice {
+fn choice_of(field: Str, stakes: [Stake]) -> Choice {
   claim result.is_sound()
   claim every stake in stakes {
-    if stake.need.field == field { result.lists(stake) }
+    if stake.need.field == field { is_listed(stake, result) }
   }
 
   // The best offers go first, so that the rest can usually be skipped.
@@ -190,7 +182,7 @@ fn Choice.new(field: Str, stakes: [Stake]) -> Choice {
           and has_help(offer.helpers, stake.help.by, stake.help.amount)
     }
 
-    offer = Offer(own)
+    offer = offer_of(own)
     most = max(most, offer.most)
     offers[value] = offer
   }
@@ -198,15 +190,13 @@ fn Choice.new(field: Str, stakes: [Stake]) -> Choice {
   Choice { field, offers, most }
 }
 
-fn Offer.new(stakes: [Stake]) -> Offer {
+fn offer_of(stakes: [Stake]) -> Offer {
   claim result.is_sound()
   claim every stake in stakes { has_help(result.helpers, stake.help.by, stake.help.amount) }
 
   helpers = helpers_of(stakes.map(each => each.help.by), stakes.map(each => i128(each.help.amount)))
   Offer { most: helpers.sum(helper => helper.most()), helpers }
 }
-
-fn Helper.most(self) -> i128 { @helps.first()?.amount else 0 }
 
 fn caps_of(sources: [Source], gains: [i128], each: Edit) -> List<Cap> {
   claim every set: List<Edit> {
@@ -278,86 +268,6 @@ fn Toll.forgone(self, gains: [i128]) -> i128 {
   @caps.sum(cap => max(0, gains[cap.source] - cap.most))
 }
 
-// Returns the most that this source could give, by edits that can join the chosen ones.
-fn Source.best(self, chosen: [Edit], is_wanted: fn([Str]) -> Bool) -> i128 {
-  claim every set: List<Edit> {
-    if @is_sound() and is_grown_from(set, chosen, is_wanted) and are_consistent(set) {
-      @given(chosen, set) <= result
-    }
-  }
-
-  match self {
-    :alone(helper) => helper.best(chosen, is_wanted)
-    :one_of(choice) => choice.best(chosen, is_wanted)
-  }
-}
-
-fn Choice.best(self, chosen: [Edit], is_wanted: fn([Str]) -> Bool) -> i128 {
-  claim every set: List<Edit> {
-    if @is_sound() and is_grown_from(set, chosen, is_wanted) and are_consistent(set) {
-      given_by(@helpers_for(set), chosen, set) <= result
-    }
-  }
-
-  if total_of(@field, chosen).set_to is some(value) {
-    prove every set: List<Edit> {
-      if is_grown_from(set, chosen, is_wanted) and are_consistent(set) {
-        set_by(@field, effects_of(set)) == value
-      }
-    } by {
-      value_stands(@field, chosen, set)
-    }
-
-    return (@offers.get(value) else return 0).best(chosen, is_wanted)
-  }
-
-  prove every set: List<Edit> {
-    every _, offer in @offers {
-      if @is_sound() { given_by(offer.helpers, chosen, set) <= offer.most }
-    }
-  } by {
-    most_is_most(offer, chosen, set)
-  }
-
-  var best: i128 = 0
-  for value, offer in @offers {
-    invariant best >= 0
-    invariant every set: List<Edit> {
-      every other, done in @offers {
-        if not _rest.has(other) and @is_sound() and is_grown_from(set, chosen, is_wanted) {
-          given_by(done.helpers, chosen, set) <= best
-        }
-      }
-    }
-
-    if best >= @most { return best }
-    if offer.most > best { best = max(best, offer.best(chosen, is_wanted)) }
-  }
-
-  best
-}
-
-fn Offer.best(self, chosen: [Edit], is_wanted: fn([Str]) -> Bool) -> i128 {
-  claim every set: List<Edit> {
-    if @is_sound() and is_grown_from(set, chosen, is_wanted) {
-      given_by(@helpers, chosen, set) <= result
-    }
-  }
-
-  var total: i128 = 0
-  for at, helper in @helpers {
-    invariant every set: List<Edit> {
-      if @is_sound() and is_grown_from(set, chosen, is_wanted) {
-        given_by(@helpers[..at], chosen, set) <= total
-      }
-    }
-
-    total += helper.best(chosen, is_wanted)
-  }
-
-  total
-}
-
 // The claims are written in terms of these definitions, which are never compiled.
 
 // Whether the set is one that this must never rule out.
@@ -414,24 +324,9 @@ spec fn forgone_by(caps: [Cap], gains: [i128]) -> Int {
   caps.sum(cap => max(0, (gains.get(cap.source) else 0) - cap.most))
 }
 
-spec fn Source.is_sound(self) -> Bool {
-  match self {
-    :alone(helper) => helper.is_ranked()
-    :one_of(choice) => choice.is_sound()
-  }
-}
-
-spec fn Choice.is_sound(self) -> Bool {
-  every _, offer in @offers { offer.is_sound() and offer.most <= @most }
-}
-
-spec fn Offer.is_sound(self) -> Bool {
-  @most == @helpers.sum(helper => helper.most()) and every helper in @helpers { helper.is_ranked() }
-}
-
-spec fn Choice.lists(self, stake: Stake) -> Bool {
-  @field == stake.need.field
-    and @offers.get(stake.need.value) is some(offer)
+spec fn is_listed(stake: Stake, choice: Choice) -> Bool {
+  choice.field == stake.need.field
+    and choice.offers.get(stake.need.value) is some(offer)
     and has_help(offer.helpers, stake.help.by, stake.help.amount)
 }
 
@@ -447,49 +342,6 @@ spec fn Setting.is_made_by(self, each: Edit) -> Bool {
 
 spec fn is_member(each: Edit, set: [Edit]) -> Bool {
   set.has(each) and are_compatible(set) and are_consistent(set)
-}
-
-// The helpers of the offer that the set takes up, if any.
-spec fn Choice.helpers_for(self, set: [Edit]) -> [Helper] {
-  value = set_by(@field, effects_of(set)) else return []
-  offer = @offers.get(value) else return []
-  offer.helpers
-}
-
-spec fn Source.helpers_for(self, set: [Edit]) -> [Helper] {
-  match self {
-    :alone(helper) => [helper]
-    :one_of(choice) => choice.helpers_for(set)
-  }
-}
-
-// How much of an edit's help the sources account for, when it's made as part of the set.
-spec fn shares_of(sources: [Source], set: [Edit], each: Edit) -> Int {
-  sources.sum(source => share_in(source.helpers_for(set), each))
-}
-
-spec fn share_in(helpers: [Helper], each: Edit) -> Int { helpers.sum(helper => helper.share(each)) }
-
-spec fn Helper.share(self, each: Edit) -> Int {
-  if each.field == @field and @helps.find_where(help => help.by == each) is some(at) {
-    @helps[at].amount
-  } else {
-    0
-  }
-}
-
-// What the source really gives, by the edits that the set adds to the chosen ones.
-spec fn Source.given(self, chosen: [Edit], set: [Edit]) -> Int {
-  given_by(@helpers_for(set), chosen, set)
-}
-
-spec fn given_by(helpers: [Helper], chosen: [Edit], set: [Edit]) -> Int {
-  helpers.sum(helper => helper.given(chosen, set))
-}
-
-spec fn Helper.given(self, chosen: [Edit], set: [Edit]) -> Int {
-  at = set.find_where(each => each.field == @field) else return 0
-  if chosen.has(set[at]) { 0 } else { @share(set[at]) }
 }
 
 spec fn Axis.reach_of(self, set: [Edit]) -> Int { (@lift_of(set) else 0) + @gain_of(set) }

@@ -66,6 +66,11 @@ pub spec fn is_in_play(set: [Edit], is_wanted: fn([Str]) -> Bool) -> Bool {
   }
 }
 
+// Whether the set is one that the chosen edits could grow into.
+pub spec fn is_grown_from(set: [Edit], chosen: [Edit], is_wanted: fn([Str]) -> Bool) -> Bool {
+  are_compatible(chosen) and are_among(chosen, set) and is_in_play(set, is_wanted)
+}
+
 // Whether the set's fields are wanted, perhaps with more beside them.
 pub spec fn is_among_wanted(set: [Edit], is_wanted: fn([Str]) -> Bool) -> Bool {
   opaque

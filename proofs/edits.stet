@@ -88,3 +88,16 @@ proof fn agreed_is_set(field: Str, before: Value, effects: [Effect]) {
     }
   }
 }
+
+// Once some of a set's edits set a field, the others can only agree.
+pub proof fn value_stands(field: Str, part: [Edit], set: [Edit]) {
+  require are_compatible(set), are_consistent(set), are_among(part, set)
+  claim if set_by(field, effects_of(part)) is some(value) {
+    set_by(field, effects_of(set)) == value
+  }
+
+  prove every x in effects_of(part) { effects_of(set).has(x) }
+  prove every x in effects_of(set) {
+    every y in effects_of(set) { agree(x, y) }
+  }
+}

@@ -47,7 +47,7 @@ proof fn one_more_is_afforded(
   require set.has(each), not chosen.has(each), sway.is_of(bound, each)
   claim spare.left_after(sway) >= 0
 
-  lift_stands(bound.axis, [each], set)
+  value_stands(bound.axis.field, [each], set)
 
   prove every other in set { other == each or other.field != each.field }
   if sway.adder is some(at) {
@@ -111,17 +111,6 @@ proof fn gain_without(axis: Axis, set: [Edit], at: Int) {
   claim axis.gain_of(set) == axis.gain_of(set.without(at)) + axis.gain_of([set[at]])
 }
 
-// Once some of a set's edits set the field, the others can only agree.
-proof fn lift_stands(axis: Axis, part: [Edit], set: [Edit]) {
-  require are_compatible(set), are_consistent(set), are_among(part, set)
-  claim axis.lift_of(part) is none or axis.lift_of(set) == axis.lift_of(part)
-
-  prove every x in effects_of(part) { effects_of(set).has(x) }
-  prove every x in effects_of(set) {
-    every y in effects_of(set) { agree(x, y) }
-  }
-}
-
 proof fn lift_has_a_setter(axis: Axis, set: [Edit]) {
   require are_compatible(set), are_consistent(set)
   claim axis.lift_of(set) is none or any each in set { axis.lift_of([each]) == axis.lift_of(set) }
@@ -143,7 +132,7 @@ proof fn lift_is_at_most(bound: Bound, chosen: [Edit], set: [Edit], lift: Int) {
 
   claim (bound.axis.lift_of(set) else 0) <= lift
 
-  lift_stands(bound.axis, chosen, set)
+  value_stands(bound.axis.field, chosen, set)
   lift_has_a_setter(bound.axis, set)
   prove every each in set {
     if bound.axis.lift_of(chosen) is none and not chosen.has(each) {
@@ -156,6 +145,6 @@ proof fn lift_is_at_most(bound: Bound, chosen: [Edit], set: [Edit], lift: Int) {
   prove every each in chosen {
     bound.axis.lift_of([each]) is none or bound.axis.lift_of(chosen) is not none
   } by {
-    lift_stands(bound.axis, [each], chosen)
+    value_stands(bound.axis.field, [each], chosen)
   }
 }

@@ -63,8 +63,8 @@ proof fn reach_is_at_most(rivalry: Rivalry, chosen: [Edit], set: [Edit], done: I
 
   if done == set.size {
     same_is_added(rivalry.axis.field, chosen, set)
-    lift_stands(rivalry.axis, chosen, set)
-    lift_stands(rivalry.axis, set, chosen)
+    value_stands(rivalry.axis.field, chosen, set)
+    value_stands(rivalry.axis.field, set, chosen)
     prove every source in rivalry.sources { source.given(chosen, set) >= 0 }
     prove all_given(rivalry.sources, chosen, set) >= 0
   } else if chosen.has(set[done]) {
@@ -76,10 +76,6 @@ proof fn reach_is_at_most(rivalry: Rivalry, chosen: [Edit], set: [Edit], done: I
   }
 }
 
-spec fn all_given(sources: [Source], chosen: [Edit], set: [Edit]) -> Int {
-  sources.sum(source => source.given(chosen, set))
-}
-
 proof fn one_more_edit(axis: Axis, chosen: [Edit], set: [Edit], each: Edit) {
   require is_member(each, set), are_compatible(chosen), are_among(chosen, set), not chosen.has(each)
   claim are_compatible(chosen + [each]) and are_among(chosen + [each], set)
@@ -89,48 +85,6 @@ proof fn one_more_edit(axis: Axis, chosen: [Edit], set: [Edit], each: Edit) {
   prove effects_of(chosen + [each]) == effects_of(chosen) + effects_of([each])
 
   value_stands(axis.field, [each], chosen + [each])
-}
-
-// Once some of a set's edits set a field, the others can only agree.
-proof fn value_stands(field: Str, part: [Edit], set: [Edit]) {
-  require are_compatible(set), are_consistent(set), are_among(part, set)
-  claim if set_by(field, effects_of(part)) is some(value) {
-    set_by(field, effects_of(set)) == value
-  }
-
-  prove every x in effects_of(part) { effects_of(set).has(x) }
-  prove every x in effects_of(set) {
-    every y in effects_of(set) { agree(x, y) }
-  }
-}
-
-// Choosing one more of the set's edits takes just its shares off what's still to be given.
-proof fn shares_are_given(sources: [Source], chosen: [Edit], set: [Edit], each: Edit) {
-  require are_compatible(set), set.has(each), not chosen.has(each)
-  claim all_given(sources, chosen, set)
-    == all_given(sources, chosen + [each], set) + shares_of(sources, set, each)
-  decreases sources.size
-
-  if sources.last() is some(last) {
-    share_is_given(last.helpers_for(set), chosen, set, each)
-    shares_are_given(sources[..sources.size - 1], chosen, set, each)
-  }
-}
-
-proof fn share_is_given(helpers: [Helper], chosen: [Edit], set: [Edit], each: Edit) {
-  require are_compatible(set), set.has(each), not chosen.has(each)
-  claim given_by(helpers, chosen, set)
-    == given_by(helpers, chosen + [each], set) + share_in(helpers, each)
-  decreases helpers.size
-
-  if helpers.last() is some(last) {
-    share_is_given(helpers[..helpers.size - 1], chosen, set, each)
-  }
-}
-
-proof fn less_is_given(helpers: [Helper], chosen: [Edit], more: [Edit], set: [Edit]) {
-  require are_among(chosen, more)
-  claim given_by(helpers, more, set) <= given_by(helpers, chosen, set)
 }
 
 // No source gives more than its gain, or than its cap.
@@ -151,19 +105,6 @@ proof fn caps_hold(sources: [Source], gains: [i128], caps: [Cap], chosen: [Edit]
   }
 }
 
-proof fn most_is_most(offer: Offer, chosen: [Edit], set: [Edit]) {
-  require offer.is_sound()
-  claim given_by(offer.helpers, chosen, set) <= offer.most
-}
-
-proof fn plain_is_shared(helpers: [Helper], alone: [Source], set: [Edit], each: Edit, amount: Int) {
-  require alone.size == helpers.size, every at, helper in helpers { alone[at] == :alone(helper) }
-  require has_help(helpers, each, amount), every helper in helpers { helper.is_ranked() }
-  claim amount <= shares_of(alone, set, each)
-
-  prove every source in alone { share_in(source.helpers_for(set), each) >= 0 }
-}
-
 proof fn stake_is_shared(
   stakes: [Stake],
   choices: [Choice],
@@ -176,7 +117,7 @@ proof fn stake_is_shared(
   require is_member(each, set), is_staked(stakes, each, amount)
   require every choice in choices { choice.is_sound() }
   require every stake in stakes {
-    any choice in choices { choice.lists(stake) }
+    any choice in choices { is_listed(stake, choice) }
   }
 
   claim amount <= shares_of(one_of, set, each)
@@ -185,22 +126,10 @@ proof fn stake_is_shared(
 
   if stakes.first_where(stake => {
     stake.help.by == each and stake.help.amount == amount and stake.need.is_made_by(each)
-  }) is some(stake) and choices.find_where(choice => choice.lists(stake)) is some(at) {
+  }) is some(stake) and choices.find_where(choice => is_listed(stake, choice)) is some(at) {
     prove set_by(stake.need.field, effects_of([each])) == stake.need.value
     value_stands(stake.need.field, [each], set)
     help_is_shared(choices[at].helpers_for(set), each, amount)
     one_share_is_less(one_of, at, set, each)
   }
-}
-
-proof fn help_is_shared(helpers: [Helper], each: Edit, amount: Int) {
-  require has_help(helpers, each, amount), every helper in helpers { helper.is_ranked() }
-  claim amount <= share_in(helpers, each)
-}
-
-proof fn one_share_is_less(sources: [Source], at: Int, set: [Edit], each: Edit) {
-  require 0 <= at < sources.size
-  claim share_in(sources[at].helpers_for(set), each) <= shares_of(sources, set, each)
-
-  prove every source in sources { share_in(source.helpers_for(set), each) >= 0 }
 }
