@@ -236,6 +236,11 @@ pub spec fn are_consistent(chosen: [Edit]) -> Bool {
   }
 }
 
+// Whether the edit is in the set, and the set can be made.
+pub spec fn is_member(each: Edit, set: [Edit]) -> Bool {
+  set.has(each) and are_compatible(set) and are_consistent(set)
+}
+
 pub spec fn are_fields_of(fields: [Str], set: [Edit]) -> Bool {
   opaque
   every field in fields {

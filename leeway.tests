@@ -31,6 +31,37 @@ test "a field's edit that sets the value isn't counted together with its edit th
   expect afforded(5, loans + [changing("tip", :add(-1))]) == [true, false, false]
 }
 
+fn adding_and_setting(field: Str, amount: Int, other: Str, value: Int) -> Edit {
+  var each = changing(field, :add(amount))
+  each.side_effects.push(setting(other, value))
+  each
+}
+
+// Says whether a purchase of 3 is ruled out by the estimate by field, and by the one by value.
+fn rulings(others: [Edit]) -> (Bool, Bool) {
+  purchase = changing("buy", :add(-3))
+  limits = Limits.of_pairs([("cash", Limit { floor: 0 })])
+  leeway = Leeway(zeros(["cash"]), limits, others + [purchase])
+  verdicts = leeway.estimates.map(estimate => {
+    estimate.best_case([purchase], _ => true, ample: 0) is some(best) and best.margin < 0
+  })
+
+  expect leeway.after([purchase], _ => true) is none
+  [by_field, by_value] = verdicts else panic("the bound has both estimates")
+  (by_field, by_value)
+}
+
+test "only the estimate by value sees that the car can't be both sold and leased" {
+  ways = [adding_and_setting("sell", 2, "car", 1), adding_and_setting("lease", 2, "car", 2)]
+  expect rulings(ways) == (false, true)
+}
+
+test "only the estimate by field sees that two loans with different terms are one field's edits" {
+  loans = [adding_and_setting("loan", 2, "job", 1), adding_and_setting("loan", 2, "home", 1)]
+  disputers = [adding_and_setting("quit", 0, "job", 2), adding_and_setting("move", 0, "home", 2)]
+  expect rulings(loans[..] + disputers) == (true, false)
+}
+
 fn compatible_sets(edits: [Edit]) -> List<List<Edit>> {
   var sets: List<List<Edit>> = [[]]
   for extra in edits {

@@ -1,70 +1,41 @@
-// A bound counts on the best help of every field at once, which is too hopeful if those contradict
-// each other, or the edit that's about to join. This is a second estimate for such a bound, and a
-// set has to pass both.
+// Finds the sources of help for an estimate by value, where helps are rivals: they contradict each
+// other or the edit that's about to join, or they're one field's edits that add and that set.
 //
-// The most that any edits could give together is too slow to work out. So each help only counts as
-// needing one of the values that it sets, which is exact unless contradictions are tangled.
+// Each help only counts as needing one of the values that it sets, which is exact unless
+// contradictions are tangled. A help that needs a value is split between two sources. Its own
+// field's has as much as that field could give anyway, and the value's offer has the rest.
 
-part of leeway
+part proofs/rivals
 
-type Rivalry {
-  axis: Axis,
-  slack: i128,
-  ample: i128,  // The most that one more edit could take off what a set has to spare.
-  sources: List<Source>,
-  tolls: List<Toll>,  // For each edit, by its position.
+import ./edits { Edit, effects_of, effects_of_one, is_member, set_by, value_stands }
+import ./records { Value }
+import ./sources {
+  Choice, Help, Helper, Offer, Source, has_help, help_is_shared, helpers_of, one_share_is_less,
+  plain_is_shared, share_in, shares_of,
 }
-
-// What one edit does at a rivalry's bound. It has a cap for each source that it stands in the way
-// of.
-type Toll { shift: Shift, caps: List<Cap> }
-type Cap { source: Size, most: i128 }
-
-// How a set could stand at a rivalry's bound. The total counts on what each source could give.
-type Prospect { total: i128, is_lifted: Bool, gains: List<i128> }
 
 // A value that a field is set to.
 type Setting { field: Text, value: Value }
 
 // The fields that edits of different fields set to different values, each with the number of fields
 // whose edits set it.
-type Disputes = Map<Text, Size>
+pub type Disputes = Map<Text, Size>
 
 // The part of a help that can only be had with a value.
 type Stake { need: Setting, help: Help }
 
-// Returns none if no help sets a field that's in dispute, and no field helps both by adding and by
-// setting. The bound's own estimate is then as good.
-fn Rivalry.of(bound: Bound, edits: [Edit], disputes: Disputes) -> Rivalry? {
-  claim every set: List<Edit> {
-    if result is some(rivalry)
-        and bound.covers(set)
-        and are_compatible(set)
-        and are_among(set, edits) {
-      rivalry.covers(set) and rivalry.has_tolls(edits, set)
-    }
-  }
-
-  helps = (bound.adders + bound.setters).flat_map(helper => helper.helps.map(help => help.by))
-  is_disputed = helps.any(help => settings_of(help).any(setting => disputes.has(setting.field)))
-  is_counted_twice = bound.setters.any(a => bound.adders.any(b => a.field == b.field))
-  if not is_disputed and not is_counted_twice { return none }
-
-  shifts = edits.map(each => bound.axis.shift([each]))
-  amounts = shifts.map(shift => max(0, shift.lift else 0) + shift.gain)
-  prove every at, each in edits { amounts[at] == bound.axis.help_of(each) }
-  sources = sources_of(edits, amounts, disputes, disputes_in(helps))
-  gains = sources.map(source => source.best([], _ => true))
-  tolls = List.filled_by(edits.size, at => Toll {
-    shift: shifts[at],
-    caps: caps_of(sources, gains, edits[at]),
+// Whether a help sets a field that's in dispute, or a field helps both by adding and by setting.
+pub fn are_rivals(adders: [Helper], setters: [Helper], disputes: Disputes) -> Bool {
+  is_disputed = edits_of(adders + setters).any(help => {
+    settings_of(help).any(setting => disputes.has(setting.field))
   })
 
-  ample = tolls.map(toll => toll.forgone(gains) - min(toll.shift.gain, toll.shift.reach())).max()
-  Rivalry { axis: bound.axis, slack: bound.slack, ample: max(0, ample else 0), sources, tolls }
+  is_disputed or setters.any(setter => adders.any(adder => adder.field == setter.field))
 }
 
-fn Shift.reach(self) -> i128 { (@lift else 0) + @gain }
+fn edits_of(helpers: [Helper]) -> List<Edit> {
+  helpers.flat_map(helper => helper.helps.map(help => help.by))
+}
 
 fn settings_of(each: Edit) -> List<Setting> {
   claim every setting in result { setting.is_made_by(each) }
@@ -75,7 +46,7 @@ fn settings_of(each: Edit) -> List<Setting> {
   })
 }
 
-fn disputes_in(edits: [Edit]) -> Disputes {
+pub fn disputes_in(edits: [Edit]) -> Disputes {
   var values = Map<Text, Set<Value>>(), parties = Map<Text, Set<Text>>()
   for each in edits {
     for setting in settings_of(each) {
@@ -96,11 +67,12 @@ fn need_of(help: Edit, disputes: Disputes, among_helps: Disputes) -> Setting? {
   disputed[try disputed.find_max_by(need => (among_helps.get(need.field) else 0, need.field[..]))]
 }
 
-fn sources_of(
+// Takes how much each of the edits helps, and the helpers of the estimate by field.
+pub fn sources_by_value(
   edits: [Edit],
   amounts: [i128],
+  by_field: [Helper],
   disputes: Disputes,
-  among_helps: Disputes,
 ) -> List<Source> {
   require edits.size == amounts.size
   claim every source in result { source.is_sound() }
@@ -110,6 +82,7 @@ fn sources_of(
     }
   }
 
+  among_helps = disputes_in(edits_of(by_field))
   needs = edits.map(each => need_of(each, disputes, among_helps))
   var anyway = Map<Text, i128>()
   for at, each in edits {
@@ -198,131 +171,7 @@ fn offer_of(stakes: [Stake]) -> Offer {
   Offer { most: helpers.sum(helper => helper.most()), helpers }
 }
 
-fn caps_of(sources: [Source], gains: [i128], each: Edit) -> List<Cap> {
-  claim every set: List<Edit> {
-    if is_member(each, set) and (every source in sources { source.is_sound() }) {
-      are_caps_of(sources, each, set, result)
-    }
-  }
-
-  var caps = List<Cap>()
-  alone = [each]
-  for at, source in sources {
-    invariant every cap in caps { cap.source < at }
-
-    most = source.best(alone, _ => true)
-    if most < gains[at] { caps.push(Cap { source: at, most }) }
-  }
-
-  caps
-}
-
-// Returns none if the chosen edits have ample to spare.
-fn Rivalry.prospect(self, chosen: [Edit], is_wanted: fn([Str]) -> Bool) -> Prospect? {
-  claim every set: List<Edit> {
-    if @covers(set) and is_grown_from(set, chosen, is_wanted) and result is some(prospect) {
-      prospect.suffices(self, chosen, set)
-    }
-  }
-
-  shift = @axis.shift(chosen)
-  var total = @slack + shift.reach(), gains = List<i128>()
-  for at, source in @sources {
-    invariant gains.size == at and total == @slack + @axis.reach_of(chosen) + gains.sum()
-    invariant every set: List<Edit> {
-      every done in 0..at {
-        if @covers(set) and is_grown_from(set, chosen, is_wanted) {
-          @sources[done].given(chosen, set) <= gains[done]
-        }
-      }
-    }
-
-    if total >= @ample { return none }
-    gain = source.best(chosen, is_wanted)
-    total += gain
-    gains.push(gain)
-  }
-
-  prospect = Prospect { total, is_lifted: shift.lift is not none, gains }
-  prove every set: List<Edit> {
-    if @covers(set) and is_grown_from(set, chosen, is_wanted) {
-      prospect.suffices(self, chosen, set)
-    }
-  } by {
-    prospect_suffices(self, prospect, chosen, set)
-  }
-
-  prospect
-}
-
-fn Prospect.affords(self, toll: Toll) -> Bool {
-  claim result == (@left_after(toll) >= 0)
-
-  moved = if @is_lifted { toll.shift.gain } else { toll.shift.reach() }
-  @total - toll.forgone(@gains) + moved >= 0
-}
-
-fn Toll.forgone(self, gains: [i128]) -> i128 {
-  claim result == forgone_by(@caps, gains)
-
-  @caps.sum(cap => max(0, gains[cap.source] - cap.most))
-}
-
 // The claims are written in terms of these definitions, which are never compiled.
-
-// Whether the set is one that this must never rule out.
-spec fn Rivalry.covers(self, set: [Edit]) -> Bool {
-  opaque
-  are_consistent(set)
-    and @slack + @axis.reach_of(set) >= 0
-    and (every source in @sources { source.is_sound() })
-    and every each in set { @axis.help_of(each) <= shares_of(@sources, set, each) }
-}
-
-spec fn Rivalry.has_tolls(self, edits: [Edit], set: [Edit]) -> Bool {
-  @tolls.size == edits.size and every pick, each in edits {
-    if set.has(each) { @tolls[pick].is_of(self, each, set) }
-  }
-}
-
-spec fn Toll.is_of(self, rivalry: Rivalry, each: Edit, set: [Edit]) -> Bool {
-  opaque
-  @shift.lift == rivalry.axis.lift_of([each])
-    and @shift.gain == rivalry.axis.gain_of([each])
-    and are_caps_of(rivalry.sources, each, set, @caps)
-}
-
-// Whether each cap is for another source, which gives no more than that to the rest of the set.
-spec fn are_caps_of(sources: [Source], each: Edit, set: [Edit], caps: [Cap]) -> Bool {
-  are_apart(caps) and every cap in caps {
-    sources.get(cap.source) is some(source) and source.given([each], set) <= cap.most
-  }
-}
-
-spec fn are_apart(caps: [Cap]) -> Bool {
-  every later in 0..caps.size {
-    every earlier in 0..later { caps[earlier].source != caps[later].source }
-  }
-}
-
-// Whether this rules out neither the set, nor any of the edits that it adds to the chosen ones.
-spec fn Prospect.suffices(self, rivalry: Rivalry, chosen: [Edit], set: [Edit]) -> Bool {
-  opaque
-  @total >= 0 and every each in set {
-    every toll: Toll {
-      if not chosen.has(each) and toll.is_of(rivalry, each, set) { @left_after(toll) >= 0 }
-    }
-  }
-}
-
-spec fn Prospect.left_after(self, toll: Toll) -> Int {
-  lift = if @is_lifted { 0 } else { toll.shift.lift else 0 }
-  @total - forgone_by(toll.caps, @gains) + toll.shift.gain + lift
-}
-
-spec fn forgone_by(caps: [Cap], gains: [i128]) -> Int {
-  caps.sum(cap => max(0, (gains.get(cap.source) else 0) - cap.most))
-}
 
 spec fn is_listed(stake: Stake, choice: Choice) -> Bool {
   choice.field == stake.need.field
@@ -339,12 +188,3 @@ spec fn is_staked(stakes: [Stake], each: Edit, amount: Int) -> Bool {
 spec fn Setting.is_made_by(self, each: Edit) -> Bool {
   any effect in effects_of_one(each) { effect.field == @field and effect.change == :set(@value) }
 }
-
-spec fn is_member(each: Edit, set: [Edit]) -> Bool {
-  set.has(each) and are_compatible(set) and are_consistent(set)
-}
-
-spec fn Axis.reach_of(self, set: [Edit]) -> Int { (@lift_of(set) else 0) + @gain_of(set) }
-
-// The most that an edit can add to a set's reach.
-spec fn Axis.help_of(self, each: Edit) -> Int { max(0, @lift_of([each]) else 0) + @gain_of([each]) }

@@ -50,6 +50,14 @@ fn Helper.new(field: Str, helps: [Help]) -> Helper {
   Helper { field, helps: helps.sorted_by(help => -help.amount) }
 }
 
+// Returns the most that this source could give a set that has no edits yet.
+pub fn Source.most(self) -> i128 {
+  match self {
+    :alone(helper) => helper.most()
+    :one_of(choice) => choice.most
+  }
+}
+
 pub fn Helper.most(self) -> i128 { @helps.first()?.amount else 0 }
 
 // Returns the most that this source could give, by edits that can join the chosen ones.
