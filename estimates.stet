@@ -5,13 +5,13 @@ part proofs/estimates
 
 import ./bounds { Bound, Shift }
 import ./edits {
-  Edit, are_among, are_compatible, are_consistent, effects_of, is_member, same_is_added, set_by,
+  Edit, are_among, are_compatible, are_consistent, effects_of, is_member, same_is_added,
   value_stands,
 }
 import ./rivals { Disputes, are_rivals, sources_by_value }
 import ./sources {
-  Helper, Source, all_given, has_help, helpers_of, less_is_given, plain_is_shared, share_in,
-  shares_are_given, shares_of,
+  Helper, Source, all_given, has_help, helpers_of, less_is_given, plain_is_shared, shares_are_given,
+  shares_of,
 }
 import ./wanted { is_grown_from }
 

@@ -3,20 +3,17 @@
 // It tries the sets that proposals.stet draws. One that's accepted is eased off as far as the test
 // allows, and stripped.
 
-import ./edits {
-  Edit, Effort, are_among, are_compatible, are_within, edited_fields, effort_of, is_by_effort,
-  part_is_no_dearer, total_effort, without_clashes,
-}
-import ./ladders { Ladders, Way }
+import ./edits { Edit, are_among, are_compatible, effort_of, part_is_no_dearer, total_effort }
+import ./ladders { Ladders }
 import ./leeway { within_reach }
-import ./limits { Limits, are_kept, is_within_limits }
+import ./limits { Limits, is_within_limits }
 import ./proposals { Proposer, is_proposal }
 import ./records { FieldError, Record }
 import ./trials {
   Budget, OutOfTests, has_passed, has_verdict, is_cheapest_lone_pass_if_any, is_just_enough,
   no_lone_edit_passed, no_lone_pass_is_cheaper, passes, run_test, strip,
 }
-import ./wanted { adds_no_field, fits, is_among_wanted, stays_wanted, wanted_part }
+import ./wanted { adds_no_field, fits, is_among_wanted, stays_wanted }
 
 // How many sets a guess may pass over for a limit, besides those that its runs of the test earn.
 const max_passed_over_per_guess = 5_000
@@ -151,7 +148,6 @@ fn improved<E>(
       and not budget.has_stalled(at_start, max_passed_over_per_guess) {
     invariant run_test.calls.size <= old budget.tests_left - budget.tests_left
     invariant identical(proposer.ladders, old proposer.ladders)
-    invariant best == first or has_passed(record, limits, best)
     invariant if is_stripped { is_just_enough(record, limits, best, accepts) }
     invariant if is_sound {
       proposer.is_valid(is_wanted) and is_proposal(best, proposer.ladders, is_wanted)
@@ -161,7 +157,7 @@ fn improved<E>(
       effort_of(best) <= effort_of(first) and no_lone_pass_is_cheaper(effort_of(best))
     }
 
-    trial = proposer.next(best, false, is_wanted)
+    trial = proposer.next(best, is_early: false, is_wanted: is_wanted)
 
     // There's no use in finding a cheaper set that can't be stripped.
     if trial.size > 1 and budget.tests_left <= trial.size { break }

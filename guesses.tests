@@ -1,3 +1,4 @@
+import ./edits { Effort }
 import ./tests/finishes { finishes, unfinished }
 import ./tests/setup { numbered, total, zeros }
 

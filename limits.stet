@@ -1,7 +1,7 @@
 // Floors and ceilings on numbers, and which of them a set of edits breaks.
 
-import ./edits { Change, Edit, Effect, effects_of, is_result_of, last_set, set_by, total_added }
-import ./records { FieldError, Record, Value }
+import ./edits { Change, Edit, Effect, effects_of, is_result_of, last_set, total_added }
+import ./records { FieldError, Record }
 import ./totals { Total }
 
 // A value equal to a limit keeps it. If the field starts outside one, its starting value takes that

@@ -10,8 +10,8 @@
 part proofs/queue
 
 import ./edits {
-  Edit, Effort, are_among, are_compatible, are_fields_of, are_within, edited_fields, effort_of,
-  go_together, is_by_effort, part_is_no_dearer, total_effort,
+  Edit, Effort, are_among, are_compatible, are_fields_of, edited_fields, effort_of, go_together,
+  is_by_effort, part_is_no_dearer, total_effort,
 }
 import ./leeway { Leeway, Outlook, is_sought, within_reach }
 import ./limits { Limits }

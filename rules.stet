@@ -1,6 +1,6 @@
 // Which way each field may move, and so which edits are open to a record.
 
-import ./edits { Change, Edit, Effect, are_consistent, effects_of, effects_of_one, is_result_of }
+import ./edits { Change, Edit, Effect, are_consistent, effects_of, is_result_of }
 import ./limits { Limits }
 import ./records { FieldError, Record, Value }
 

@@ -6,17 +6,11 @@
 
 pub module
 
-import ./cheapest {
-  are_all_there_is, are_cheapest, are_refused_alone, lone_edits_would_do, marked_stay_first,
-  refusal_stands, stay_cheapest, would_do,
-}
-import ./edits {
-  apply, are_among, are_compatible, are_consistent, are_within, edited_fields, effects_of,
-  effort_of, is_result_of, part_is_no_dearer, total_effort,
-}
+import ./cheapest { are_all_there_is, are_cheapest, are_refused_alone }
+import ./edits
 import ./fallback { add_guesses, first_guess, tests_to_hold_back }
 import ./limits as limiting {
-  Limits, are_kept, broken_by, broken_fields, is_within_limits, keeps_limits, result_is_within,
+  broken_by, broken_fields, is_within_limits, keeps_limits, result_is_within,
 }
 import ./options as choosing
 import ./ordered { search_in_order }
@@ -28,10 +22,8 @@ import ./promises {
 }
 import ./records
 import ./rules { open_edits_obey }
-import ./suggestions { are_differences, are_in_order, are_needed_for, marked_come_first }
-import ./trials {
-  Budget, OutOfTests, has_passed, has_verdict, is_just_enough, passes, run_test, strip,
-}
+import ./suggestions { are_in_order }
+import ./trials { Budget, OutOfTests, passes, run_test, strip }
 
 pub type Record = records.Record
 pub type Value = records.Value

@@ -1,7 +1,7 @@
 // Checks that the work between two runs of the test doesn't grow faster than the record does. Each
 // search is timed against a smaller one, so that the machine's speed doesn't matter.
 
-import smallchange { Options, Record, Rules, Variety, steps, suggest }
+import smallchange { Options, Variety, steps, suggest }
 import ../tests/setup { numbered, rules_for, total, zeros }
 
 // The test wants the fields to add up to this percentage of the most that they can.

@@ -3,7 +3,7 @@
 // just one edit that would do, which has to be found.
 
 import random
-import smallchange { Options, Record, Rules, steps, suggest }
+import smallchange { Options, steps, suggest }
 import ../tests/setup { numbered, rules_for, zeros }
 
 type Lever { name: Text, gain: Int, price: Int }

@@ -2,7 +2,7 @@
 // fields that has no limits, which takes under a second, so that the machine's speed doesn't
 // matter.
 
-import smallchange { Edit, Effect, Limit, Outcome, Record, Rules, suggest }
+import smallchange { Edit, Effect, Limit, Outcome, Record, suggest }
 import ../tests/setup { adding, rules_for, zeros_for }
 
 // Edit k of field i adds k for effort k, and adds `yield(i, k)` to a balance.

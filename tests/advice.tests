@@ -2,8 +2,7 @@
 
 import random
 import smallchange {
-  Change, Edit, Effect, Limit, FieldError, Options, Outcome, Record, Rules, Suggestion, steps,
-  suggest,
+  Change, Edit, Effect, Limit, FieldError, Options, Outcome, Record, steps, suggest,
 }
 import ./setup { adding, first_of, numbered, rules_for, total, zeros, zeros_for }
 

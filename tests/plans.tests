@@ -1,6 +1,6 @@
 // Tries an applicant's own plans, as a caller would.
 
-import smallchange { Edit, Effect, Limit, PlanOutcome, Record, Rules, steps, suggest, try_plan }
+import smallchange { Edit, Limit, PlanOutcome, Rules, steps, suggest, try_plan }
 import ./loan { applicant, approves, loan_rules, sell_car }
 import ./setup { adding, rules_for, setting, zeros_for }
 
