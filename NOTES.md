@@ -15,30 +15,33 @@
 12. If one edit alone would do, and I allow four runs for each open edit, I get a suggestion.
 
 ## Other rules
-- By default no two suggestions edit the same field, even if that leaves just one. Side effects never count toward that.
-- Locks and directions bind each side effect by itself. An edit that goes against one is left out, even if another edit would make up for it.
-- Limits bind the record that a whole set makes, side effects included, so one edit may pay for another. An edit that breaks a limit by itself is still open.
-- A value equal to a limit keeps it. If a field starts outside a limit, its starting value takes that limit's place, and its other limit still applies.
-- A limit has to be on a number that the record has, with its floor no higher than its ceiling. It needs no direction unless an edit names the field.
-- For each of its edits, a suggestion names the fields that would break a limit without that edit, in the record's order. They aren't printed.
-- Passing over a set that breaks a limit uses no run of the test. A search that has passed over too many gives up, and is cut short, but sets that overshoot where no edit could bring the field back never count toward that.
-- An edit only counts as able to bring a field back if it could join the set: it's open, it's of a field that the set doesn't edit, it contradicts none of the set's edits, and the earlier suggestions leave room for it. Edits that set one field to different values don't count as able to do it together.
-- Guesses are fitted to the limits before they're tried. If the ordered search gives up, they get all the runs that it left, apart from any that are held back.
-- Apart from rule 11, a guess's effort has no bound. If guesses get fewer than one or two runs for each field, besides those that are held back, there may be no guess at all, since an accepted set is dropped if the tests run out while it's being stripped.
+These are the ones that neither SPEC.md nor README.md gives.
+
+### Edits and limits
+- Locks and directions bind each side effect by itself, even if another edit would make up for it.
 - When edits change the same field, a `set` comes first, and what the others add goes on top of it.
-- Two edits that would set one field to different values are never suggested together.
+- An edit can't name one field twice, and the efforts of all the edits have to add up to an Int. For a field that moves `:along` a list, its word in the record and each word that it could be set to have to be listed exactly once. Even edits that aren't open are checked.
+- A limit has to be on a number that the record has, with its floor no higher than its ceiling. If a field starts outside a limit, its starting value takes that limit's place, and its other limit still applies.
+- The fields in `needed_for` and `:breaks_limits` are in the record's order. A suggestion is printed without its `needed_for`.
+- An overflow fails the whole search, so the suggestions found so far are lost. That's so even if a later edit of the set would bring the number back. A set that's passed over for a limit doesn't fail it.
+
+### The ordered search
 - Of two sets that take the same effort, the one with fewer edits is tried first.
+- The ordered search's half of `max_tests` is rounded up, and the run on the unedited record counts toward it. Stripping the last set that it finds may take a few more.
+- Passing over a set that breaks a limit uses no run of the test. The ordered search gives up after 50,000 of those, and each guess after 5,000, plus one for each run that it has made. So a search may be cut short with runs to spare.
+- A set doesn't count toward that if no edits could bring its field back. An edit only counts as able to if it could join the set: it's open, it's of a field that the set doesn't edit, it contradicts none of the set's edits, and the earlier suggestions leave room for it. Edits that set one field to different values don't count as able to do it together.
+- A set that nothing could rescue may still count, in three tangled cases. One field's rescues set more than one field that's in dispute. Or the set breaks two limits, and the edits that mend them can't be made together. Or several fields have edits that set the limited field itself, and other rescues contradict each other.
+
+### Guesses
 - The same question and the same verdicts always give the same suggestions, guesses included.
-- The rules are checked before the test is first run, even those edits that a direction leaves out. An edit can't name one field twice, and the efforts of all the edits have to add up to an Int, even those that could never be made together.
-- For a field that moves `:along` a list, its word in the record and each word that it could be set to have to be listed exactly once.
-- If a set of edits that's tried would take a number past the range of an Int, the whole search fails with `:overflow`, and the suggestions found so far are lost. That's so even if a later edit of the set would bring it back. A set that's passed over for a limit doesn't fail it.
-- The ordered search gets half of `max_tests`, rounded up, and the run on the unedited record counts toward it. Stripping the last set that it finds may take a few more.
-- If `max_tests` is at least four for each open edit, and there's no suggestion yet, a run is held back for each edit that keeps the limits by itself and that the ordered search didn't reach. If guesses find nothing with the rest, those edits are tried alone, cheapest first. With fewer runs, nothing is held back.
-- The other tests are shared evenly among the suggestions that are missing, except that the first gets at least a third of them, the second a sixth of the rest, the third a ninth, and so on.
-- A plan's answer is the first of these that applies: not allowed, breaks limits, already accepted, refused, works. Mistakes in the rules fail before any of them. No edit outside the plan is tried.
-- A plan that works comes back without its needless edits. That takes more runs of the test, all on parts of the plan.
-- If the record passes as it is, a plan that would overflow is already accepted, since its record is never made.
-- A plan's edit has to equal one of the open edits in every part, including its effort, side effects and label. Giving one edit twice edits its field twice, so it isn't allowed.
-- A plan's order only decides which edit is the first that isn't allowed. Its edits are made and listed cheapest first, with ties in the rules' order, and needless ones are dropped from the end of that list first.
-- A plan has no `max_tests`. The test is run on the record as it is, then on the whole plan unless that's empty, and then on parts of a plan that works.
-- If a part of a plan overflows or makes the test fail while needless edits are being dropped, the plan fails in the same way.
+- Guesses get all the runs that the ordered search left. Those are shared evenly among the suggestions that are missing, except that the first gets at least a third of them, the second a sixth of the rest, the third a ninth, and so on.
+- If `max_tests` is at least four for each open edit, and there's no suggestion yet, a run is held back for each edit that keeps the limits by itself and that the ordered search didn't reach. If guesses find nothing with the rest, those edits are tried alone, cheapest first.
+- Guesses are lowered to fit the limits before they're tried, and try numbers both ways, whichever is listed first or is dearer. If there are only numbers, with no limits or side effects, they find the record with every field at its highest, or at its lowest, within four runs. A mixture of rises and falls isn't always found.
+- Apart from rule 11, a guess's effort has no bound. An accepted set is dropped if the runs end while it's being stripped, which usually takes one or two for each field. So `:cut_short([])` doesn't mean that the test accepted nothing.
+- A set of several edits stops being made cheaper while there are still runs to strip it: one for each edit, and up to as many again. Only if stripping takes more than that is the dearer set from before suggested.
+
+### Plans
+- A plan's edit has to equal one of the open edits in every part, including its effort, side effects and label.
+- A plan's order only decides which edit is the first that isn't allowed. Its edits are made and listed cheapest first, with ties in the rules' order. Needless ones are dropped from the end of that list first, and are never swapped for smaller ones.
+- A plan has no `max_tests`. The test is run on the record as it is, then on the whole plan unless that's empty, and then on parts of a plan that works. For n edits, the parts take about n runs if all are needed, and at worst about n²/2.
+- A plan only overflows when its record is made, so not if the record passes as it is. If a part of a plan overflows or makes the test fail while needless edits are being dropped, the plan fails in the same way.
