@@ -23,9 +23,10 @@ pub type Estimate { bound: Bound, sources: List<Source>, setters: List<Helper>, 
 // from each source.
 pub type BestCase { pub readonly margin: i128, lift: i128, gains: List<i128> }
 
-// What one more edit does to a best case. It has a cap for each source that it stands in the way
-// of.
-pub type Cost { shift: Shift, caps: List<Cap> }
+// What one more edit does to a best case. By field, it only takes the place of its own field's
+// source, if there's one. By value, it has a cap for each source that it stands in the way of. The
+// first could be a cap of 0 too, but reading that from a list made some searches a fifth slower.
+pub type Cost { shift: Shift, own_source: Size? = none, caps: List<Cap> = [] }
 type Cap { source: Size, most: i128 }
 
 pub fn Estimate.by_field(bound: Bound, edits: [Edit]) -> Estimate {
@@ -143,22 +144,28 @@ pub fn Estimate.cost_of(self, alone: [Edit; 1]) -> Cost? {
   }
 
   shift = @bound.shift(alone)
-  caps = if @is_by_value { caps_on_any(@sources, alone) } else { cap_on_own(@sources, alone[0]) }
-  if shift.gain == 0 and shift.lift is none and caps.is_empty() { return none }
-  Cost { shift, caps }
-}
-
-// An edit takes the place of its own field's helps. That's all that an estimate by field sees.
-fn cap_on_own(sources: [Source], each: Edit) -> List<Cap> {
-  claim every set: List<Edit> {
-    if is_member(each, set) { are_caps_of(sources, each, set, result) }
+  cost = if @is_by_value {
+    Cost { shift, caps: caps_of(@sources, alone) }
+  } else {
+    Cost { shift, own_source: own_source_of(@sources, alone[0]) }
   }
 
-  own = sources.find_where(source => source is :alone(helper) and helper.field == each.field)
-  [Cap { source: own else return [], most: 0 }]
+  is_free =
+    shift.gain == 0 and shift.lift is none and cost.own_source is none and cost.caps.is_empty()
+  if is_free { none } else { cost }
 }
 
-fn caps_on_any(sources: [Source], alone: [Edit; 1]) -> List<Cap> {
+fn own_source_of(sources: [Source], each: Edit) -> Size? {
+  claim every set: List<Edit> {
+    if is_member(each, set) and result is some(at) {
+      sources.get(at) is some(source) and source.given([each], set) <= 0
+    }
+  }
+
+  try sources.find_where(source => source is :alone(helper) and helper.field == each.field)
+}
+
+fn caps_of(sources: [Source], alone: [Edit; 1]) -> List<Cap> {
   claim every set: List<Edit> {
     if is_member(alone[0], set) and (every source in sources { source.is_sound() }) {
       are_caps_of(sources, alone[0], set, result)
@@ -186,7 +193,8 @@ pub fn Estimate.worst_of(self, cost: Cost) -> i128 {
     0
   }
 
-  cost.caps.sum(cap => @sources[cap.source].most() - cap.most) + lost_lift - cost.shift.gain
+  own = if cost.own_source is some(at) { @sources[at].most() } else { 0 }
+  own + cost.caps.sum(cap => @sources[cap.source].most() - cap.most) + lost_lift - cost.shift.gain
 }
 
 pub fn BestCase.affords(self, cost: Cost) -> Bool {
@@ -194,9 +202,12 @@ pub fn BestCase.affords(self, cost: Cost) -> Bool {
 
   var margin = @margin + cost.shift.gain
   if cost.shift.lift is some(lift) { margin += lift - @lift }
+  if cost.own_source is some(own) { margin -= @gains[own] }
+  if margin < 0 { return false }
+
+  spec uncapped = margin
   for at, cap in cost.caps {
-    invariant margin
-      == @margin_after(Cost { ..cost, caps: [] }) - forgone_by(cost.caps[..at], @gains)
+    invariant margin == uncapped - forgone_by(cost.caps[..at], @gains)
 
     gain = @gains[cap.source]
     if gain > cap.most { margin -= gain - cap.most }
@@ -244,7 +255,9 @@ pub spec fn BestCase.suffices(self, estimate: Estimate, chosen: [Edit], set: [Ed
 }
 
 pub spec fn BestCase.margin_after(self, cost: Cost) -> Int {
-  @margin - forgone_by(cost.caps, @gains) + cost.shift.gain - @lift + (cost.shift.lift else @lift)
+  own = if cost.own_source is some(at) { @gains.get(at) else 0 } else { 0 }
+  moved = cost.shift.gain - @lift + (cost.shift.lift else @lift)
+  @margin + moved - own - forgone_by(cost.caps, @gains)
 }
 
 spec fn forgone_by(caps: [Cap], gains: [i128]) -> Int {
@@ -255,7 +268,11 @@ pub spec fn Cost.is_of(self, estimate: Estimate, each: Edit, set: [Edit]) -> Boo
   opaque
   @shift.lift == estimate.bound.lift_of([each])
     and @shift.gain == estimate.bound.gain_of([each])
-    and are_caps_of(estimate.sources, each, set, @caps)
+    and if @own_source is some(at) {
+      @caps.size == 0 and are_caps_of(estimate.sources, each, set, [Cap { source: at, most: 0 }])
+    } else {
+      are_caps_of(estimate.sources, each, set, @caps)
+    }
 }
 
 // Whether each cap is for another source, which gives no more than that to the rest of the set.

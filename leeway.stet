@@ -29,11 +29,14 @@ import ./wanted { is_grown_from }
 pub type Leeway {
   pub readonly edits: ProofOnly<List<Edit>>,
   estimates: List<Estimate>,
-  costs: List<Costs>,  // For each edit, by its position.
+  // The queue scans these, so they're in one list. Each edit's run from its start to the next
+  // one's.
+  costs: Costs,
+  starts: List<Size>,
   amples: List<i128>,  // For each estimate, a margin that no one edit could use up.
 }
 
-// What one edit costs in each estimate that it makes a difference to, with that one's position.
+// What an edit costs in each estimate that it makes a difference to, with that one's position.
 type Costs = List<(Size, Cost)>
 
 // A set's best case in each estimate, which is none where its margin is ample.
@@ -74,8 +77,23 @@ pub fn Leeway.new(record: Record, limits: Limits, edits: [Edit]) -> Leeway {
   var estimates = estimates_by_field(record, limits, edits)
   disputes = if estimates.is_empty() { Disputes() } else { disputes_in(edits) }
   estimates += estimates.filter_map(estimate => estimate.by_value(edits, disputes))
-  costs = edits.map(each => costs_of(estimates, each))
-  Leeway { edits: proof_only(edits), amples: amples_of(estimates, costs), estimates, costs }
+  var costs = Costs(), starts: List<Size> = [0]
+  for pick, each in edits {
+    invariant starts.size == pick + 1 and starts[pick] == costs.size
+    invariant every done in 0..pick { starts[done] <= starts[done + 1] <= costs.size }
+    invariant every set: List<Edit> {
+      every done in 0..pick {
+        if all_cover(estimates, set) and is_member(edits[done], set) {
+          are_costs_of(estimates, edits[done], set, costs[starts[done]..starts[done + 1]])
+        }
+      }
+    }
+
+    costs.append(costs_of(estimates, each))
+    starts.push(costs.size)
+  }
+
+  Leeway { edits: proof_only(edits), amples: amples_of(estimates, costs), estimates, costs, starts }
 }
 
 fn estimates_by_field(record: Record, limits: Limits, edits: [Edit]) -> List<Estimate> {
@@ -104,11 +122,9 @@ fn costs_of(estimates: [Estimate], each: Edit) -> Costs {
   costs
 }
 
-fn amples_of(estimates: [Estimate], costs: [Costs]) -> List<i128> {
+fn amples_of(estimates: [Estimate], costs: Costs) -> List<i128> {
   var amples = List.filled(estimates.size, i128(0))
-  for own in costs {
-    for (at, cost) in own { amples[at] = max(amples[at], estimates[at].worst_of(cost)) }
-  }
+  for (at, cost) in costs { amples[at] = max(amples[at], estimates[at].worst_of(cost)) }
 
   amples
 }
@@ -133,7 +149,11 @@ pub fn Leeway.after(self, chosen: [Edit], is_wanted: fn([Str]) -> Bool) -> Outlo
 pub fn Leeway.affords(self, outlook: Outlook, pick: Size) -> Bool {
   claim result == @is_afforded(outlook, pick)
 
-  @costs[pick].all(((at, cost)) => outlook[at] is not some(best) or best.affords(cost))
+  for (at, cost) in @costs[@starts[pick]..@starts[pick + 1]] {
+    if outlook[at] is some(best) and not best.affords(cost) { return false }
+  }
+
+  true
 }
 
 // The claims are written in terms of these definitions, which are never compiled.
@@ -149,19 +169,27 @@ pub spec fn is_sought(record: Record, limits: Limits, edits: [Edit], set: [Edit]
 // Whether the set is one that this must never rule out.
 pub spec fn Leeway.covers(self, set: [Edit]) -> Bool {
   opaque
-  are_compatible(set)
-    and all_cover(@estimates, set)
-    and @costs.size == @edits.size
-    and every pick, each in @edits {
-      if set.has(each) { are_costs_of(@estimates, each, set, @costs[pick]) }
-    }
+  are_compatible(set) and all_cover(@estimates, set) and every pick, each in @edits {
+    @costs_at(pick) is some(costs)
+      and if set.has(each) { are_costs_of(@estimates, each, set, costs) }
+  }
+}
+
+spec fn Leeway.costs_at(self, pick: Int) -> [(Size, Cost)]? {
+  (from, to) = (try @starts.get(pick), try @starts.get(pick + 1))
+  if from <= to <= @costs.size { @costs[from..to] } else { none }
 }
 
 spec fn all_cover(estimates: [Estimate], set: [Edit]) -> Bool {
   every estimate in estimates { estimate.covers(set) }
 }
 
-spec fn are_costs_of(estimates: [Estimate], each: Edit, set: [Edit], costs: Costs) -> Bool {
+spec fn are_costs_of(
+  estimates: [Estimate],
+  each: Edit,
+  set: [Edit],
+  costs: [(Size, Cost)],
+) -> Bool {
   every pair in costs {
     estimates.get(pair.0) is some(estimate) and pair.1.is_of(estimate, each, set)
   }
@@ -175,7 +203,7 @@ pub spec fn Leeway.affords_the_rest(self, outlook: Outlook, chosen: [Edit], set:
 
 pub spec fn Leeway.is_afforded(self, outlook: Outlook, pick: Int) -> Bool {
   opaque
-  @costs.get(pick) is some(costs) and every pair in costs {
+  @costs_at(pick) is some(costs) and every pair in costs {
     if outlook.get(pair.0) is some(some(best)) { best.margin_after(pair.1) >= 0 }
   }
 }

@@ -54,7 +54,11 @@ proof fn cost_is_afforded(
     less_is_given(source.helpers_for(set), [each], more, set)
   }
 
-  caps_hold(estimate.sources, best.gains, cost.caps, more, set)
+  if cost.own_source is some(at) {
+    caps_hold(estimate.sources, best.gains, [Cap { source: at, most: 0 }], more, set)
+  } else {
+    caps_hold(estimate.sources, best.gains, cost.caps, more, set)
+  }
 }
 
 // The set's other edits add no more than the lift and what the sources give. The first `done` are
