@@ -153,13 +153,13 @@ These searches are known to be slower, and there may be others.
 
 | Search | Time |
 |-|-|
-| Of 100 fields, 40 pay into a limited field, and most others contradict them. | 8 seconds |
+| Of 100 fields, 40 pay into a limited field, and most others contradict them. | 8 to 10 seconds |
 | Ten fields of 10,000 steps are under a floor, and their efforts are equal. | 12 to 15 seconds, or 1 if the efforts rise |
 | Two fields have 100,000 steps, and one cheap edit uses up the savings that they draw on. | 8 seconds, or 1 without that edit |
 | Two fields have 20,000 steps that contradict each other. | 7 seconds, and more under a limit |
 | Many steps of borrowing are each too small to pay for a step of spending. | Up to 6 seconds for 20,000 steps, and two minutes for 100,000 |
 | Each of 1,000 fields has a floor and a ceiling. | 3 to 5 seconds, even with 100 runs |
-| You ask for all 15,504 overlapping suggestions of 20 fields. | Six minutes, and it's cut short. With `max_tests` of 200,000, it finishes in about 20 seconds. |
+| You ask for all 15,504 overlapping suggestions of 20 fields. | It takes four to six minutes, and is cut short. With `max_tests` of 200,000, it finishes in about 20 seconds. |
 
 ## What's proved
 These hold whatever your test does.
