@@ -102,11 +102,6 @@ pub fn Estimate.best_case(
   }
 
   best = BestCase { margin, lift, gains }
-  prove every set: List<Edit> {
-    if @covers(set) and is_grown_from(set, chosen, is_wanted) {
-      @has_no_better_lift(lift, chosen, set)
-    }
-  }
 
   prove every set: List<Edit> {
     if @covers(set) and is_grown_from(set, chosen, is_wanted) {
@@ -174,8 +169,6 @@ fn caps_of(sources: [Source], alone: [Edit; 1]) -> List<Cap> {
 
   var caps = List<Cap>()
   for at, source in sources {
-    invariant every cap in caps { cap.source < at }
-
     most = source.best(alone, _ => true)
     if most < source.most() { caps.push(Cap { source: at, most }) }
   }

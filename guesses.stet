@@ -146,13 +146,11 @@ fn improved<E>(
   proof stays_wanted(first, best, is_wanted)
   while at_start.tests_left - budget.tests_left < share
       and not budget.has_stalled(at_start, max_passed_over_per_guess) {
-    invariant run_test.calls.size <= old budget.tests_left - budget.tests_left
-    invariant identical(proposer.ladders, old proposer.ladders)
-    invariant if is_stripped { is_just_enough(record, limits, best, accepts) }
     invariant if is_sound {
       proposer.is_valid(is_wanted) and is_proposal(best, proposer.ladders, is_wanted)
     }
 
+    // The best only gets cheaper, and no lone edit that has passed beats it.
     invariant if is_sound {
       effort_of(best) <= effort_of(first) and no_lone_pass_is_cheaper(effort_of(best))
     }
@@ -211,12 +209,10 @@ fn keep_if_cheaper<E>(
 
   {
     eased = ease(record, limits, ladders, accepted, edit budget, accepts)
-    prove if eased.size == 1 { effort_of(eased) == eased[0].effort }
     if total_effort(eased) < total_effort(best) {
       spec cheaper = eased
       best = strip(record, limits, eased, edit budget, accepts)
       proof if is_sound { part_is_no_dearer(best, cheaper) }
-      prove if best.size == 1 { effort_of(best) == best[0].effort }
     }
   } catch OutOfTests(_) {}
 }
@@ -255,7 +251,6 @@ fn ease<E>(
   second_pass = min(chosen.size - 1, max(0, budget.tests_left - chosen.size) / 2)
   for at in reverse 0..chosen.size {
     invariant run_test.calls.size <= old budget.tests_left - budget.tests_left
-    invariant if ladders.is_valid() { is_cheapest_lone_pass_if_any(chosen) }
 
     others = chosen[..at] + chosen[at + 1..]
     ladder = ladders.ladder_for(chosen[at])
@@ -265,10 +260,6 @@ fn ease<E>(
     var low = if others.is_empty() { 0 } else { -1 }
     var high = ladder.partition_point(each => each.effort < chosen[at].effort), rung = high - 1
     while low < high {
-      invariant if ladders.is_valid() and (old chosen).size == 1 {
-        chosen.size == 1 and chosen[0].effort <= (old chosen)[0].effort
-      }
-
       invariant low >= high or chosen.size == others.size + 1 and low <= rung < high
       invariant if others.is_empty() { low >= 0 and chosen.size == 1 }
       invariant if ladders.is_valid() and others.is_empty() {

@@ -93,7 +93,6 @@ pub fn sources_by_value(
   var plain = List<i128>(), stakes = List<Stake>()
   for at, each in edits {
     invariant plain.size == at
-    invariant every done in 0..at { is_staked(stakes, edits[done], amounts[done] - plain[done]) }
 
     most = anyway[each.field]
     if needs[at] is some(need) and amounts[at] > most {

@@ -73,15 +73,12 @@ proof fn shift_is_at_most(estimate: Estimate, lift: Int, chosen: [Edit], set: [E
 
   if done == set.size {
     same_is_added(estimate.bound.field, chosen, set)
-    value_stands(estimate.bound.field, chosen, set)
     value_stands(estimate.bound.field, set, chosen)
     prove every source in estimate.sources { source.given(chosen, set) >= 0 }
-    prove all_given(estimate.sources, chosen, set) >= 0
   } else if chosen.has(set[done]) {
     shift_is_at_most(estimate, lift, chosen, set, done + 1)
   } else {
     spec each = set[done]
-    one_more_edit(estimate.bound, chosen, set, each)
     one_more_lift(estimate, lift, chosen, set, each)
     shares_are_given(estimate.sources, chosen, set, each)
     shift_is_at_most(

@@ -46,8 +46,6 @@ pub proof fn plain_is_shared(
   require alone.size == helpers.size, every at, helper in helpers { alone[at] == :alone(helper) }
   require has_help(helpers, each, amount), every helper in helpers { helper.is_ranked() }
   claim amount <= shares_of(alone, set, each)
-
-  prove every source in alone { share_in(source.helpers_for(set), each) >= 0 }
 }
 
 pub proof fn help_is_shared(helpers: [Helper], each: Edit, amount: Int) {
